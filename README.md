@@ -1,0 +1,3 @@
+# tempering
+
+A replica exchange runner for platinum alloys, as SPEC.md describes.
