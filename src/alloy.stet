@@ -1,0 +1,89 @@
+// What's simulated: a lattice, how many atoms of each element fill it, and the bonds' energies.
+import ./lattice { Cells, Lattice }
+
+// An energy for each element fills one 16-byte vector, which is how a replica stores them.
+pub const max_elements = 8
+
+// In meV. The limit lets the sum of a site's twelve bonds, or any change in it, fit in an i16.
+pub type BondEnergy = i16 where -1000 <= it <= 1000
+
+// An element's part of the whole, as the 3 and the 1 are in Pt3Co1.
+pub type Share = u32 where it >= 1
+
+// Atoms are numbered element by element, and this one's are `first_atom..first_atom + count`.
+pub data Element { name: Text, first_atom: Size, count: Size }
+
+pub type Alloy {
+  pub readonly lattice: Lattice,
+  pub readonly elements: List<Element>,
+  pub readonly bonds: [[BondEnergy; max_elements]; max_elements],
+} where 2 <= elements.size <= max_elements
+
+pub type Problem =
+  | element_count
+  | bad_name(Text)
+  | repeated_element(Text)
+  | uneven_shares(sites: Size)
+  | unknown_bond(Text)
+  | repeated_bond(Text)
+
+pub fn Problem.message(self) -> Text {
+  match self {
+    :element_count => "an alloy needs from 2 to {max_elements} elements"
+    :bad_name(name) => "\"{name}\" can't name an element, since a name is one or more letters"
+    :repeated_element(name) => "the element {name} is given twice"
+    :uneven_shares(sites) => "those shares don't divide the {sites} sites into whole atoms"
+    :unknown_bond(pair) => "the bond \"{pair}\" isn't two of the alloy's elements, joined by a dash"
+    :repeated_bond(pair) => "the bond {pair} is given twice"
+  }
+}
+
+// A bond is named as in "Pt-Co", in either order. One that isn't listed has no energy.
+pub fn Alloy.new(cells: Cells, shares: [(Text, Share)], bonds: [(Text, BondEnergy)]) -> Alloy {
+  elements = divide_sites(lattice.site_count(cells), shares)
+  Alloy { lattice: Lattice.new(cells), bonds: bond_table(elements, bonds), elements }
+}
+
+pub fn Alloy.atom_count(self) -> Size { @lattice.neighbors.size }
+
+fn divide_sites(sites: Size, shares: [(Text, Share)]) -> List<Element> {
+  if not (2 <= shares.size <= max_elements) { fail Problem.element_count }
+
+  whole = shares.sum(((_, share)) => Int(share))
+  var elements = List<Element>(), first_atom = 0
+  for (name, share) in shares {
+    if name.is_empty() or not name.bytes.all(c => c.is_letter()) { fail Problem.bad_name(name) }
+    if elements.any(element => element.name == name) { fail Problem.repeated_element(name) }
+    if sites * share % whole != 0 { fail Problem.uneven_shares(sites) }
+
+    count = sites * share / whole
+    elements.push(Element { name, first_atom, count })
+    first_atom += count
+  }
+
+  elements
+}
+
+fn bond_table(
+  elements: [Element],
+  bonds: [(Text, BondEnergy)],
+) -> [[BondEnergy; max_elements]; max_elements] {
+  var energies: [[BondEnergy; max_elements]; max_elements] = [[0; max_elements]; max_elements]
+  var seen = Set<(Int, Int)>()
+  for (pair, energy) in bonds {
+    (a, b) = find_pair(elements, pair) else fail Problem.unknown_bond(pair)
+    if seen.has((a, b)) or seen.has((b, a)) { fail Problem.repeated_bond(pair) }
+    seen.add((a, b))
+    energies[a][b] = energy
+    energies[b][a] = energy
+  }
+
+  energies
+}
+
+fn find_pair(elements: [Element], pair: Str) -> (Int, Int)? {
+  (first, some(second)) = pair.cut('-') else return none
+  a = try elements.find_where(element => element.name == first)
+  b = try elements.find_where(element => element.name == second)
+  (a, b)
+}
