@@ -16,6 +16,7 @@ pub data Element { name: Text, first_atom: Size, count: Size }
 pub type Alloy {
   pub readonly lattice: Lattice,
   pub readonly elements: List<Element>,
+  pub readonly element_of: List<u8>,  // by atom
   pub readonly bonds: [[BondEnergy; max_elements]; max_elements],
 } where 2 <= elements.size <= max_elements
 
@@ -41,7 +42,9 @@ pub fn Problem.message(self) -> Text {
 // A bond is named as in "Pt-Co", in either order. One that isn't listed has no energy.
 pub fn Alloy.new(cells: Cells, shares: [(Text, Share)], bonds: [(Text, BondEnergy)]) -> Alloy {
   elements = divide_sites(lattice.site_count(cells), shares)
-  Alloy { lattice: Lattice.new(cells), bonds: bond_table(elements, bonds), elements }
+  var element_of = List<u8>()
+  for number, element in elements { element_of.grow_by(element.count, u8(number)) }
+  Alloy { lattice: Lattice.new(cells), bonds: bond_table(elements, bonds), elements, element_of }
 }
 
 pub fn Alloy.atom_count(self) -> Size { @lattice.neighbors.size }

@@ -49,6 +49,8 @@ pub fn Lattice.new(cells: Cells) -> Lattice {
   Lattice { cells, neighbors }
 }
 
+pub inline fn Lattice.are_neighbors(self, a: Site, b: Site) -> Bool { @neighbors[a].has(b) }
+
 // Calls `visit` once for each pair of neighbors.
 pub inline fn Lattice.each_bond(self, visit: fn(Int, Int)) {
   for site, around in @neighbors {

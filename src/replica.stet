@@ -1,0 +1,111 @@
+// One copy of the alloy, and the Monte Carlo moves that rearrange it.
+//
+// A move picks two atoms of different elements, anywhere in the crystal, and has them trade sites.
+// Atoms never change element, so no move can change a count, and the chance of picking a pair
+// doesn't depend on where they are, as detailed balance needs.
+import arrays
+import random
+import ./alloy { Alloy, max_elements }
+import ./lattice { Site }
+import ./thermal { Metropolis, Offer }
+
+// For each element, the energy of the twelve bonds that an atom of it would have at one site.
+type Field = [i16; max_elements]
+
+// It's unique, so only one thread at a time can hold it.
+pub unique type Replica {
+  pub readonly sites: List<Site>,  // by atom
+  pub readonly energy: Int,        // in meV
+  fields: List<Field>,             // by site, so that judging a move doesn't visit its neighbors
+  rng: random.Rng,
+}
+
+// Scatters the atoms at random. Each `number` of a seed has random numbers of its own.
+pub fn Replica.new(alloy: Alloy, seed: u64, number: Size) -> Replica {
+  var rng = random.stream(seed, number)
+  var sites = List.filled_by(alloy.atom_count(), site => u16(site))
+  rng.shuffle(edit sites)
+
+  occupants = elements_by_site(alloy, sites)
+  var fields = List<Field>.filled(sites.size, [0; max_elements]), energy = 0
+  for site, element in occupants {
+    bonds = arrays.map(alloy.bonds[element], bond => i16(bond))
+    add_to_neighbors(edit fields, alloy.lattice.neighbors[site], bonds)
+  }
+
+  alloy.lattice.each_bond((a, b) => { energy += alloy.bonds[occupants[a]][occupants[b]] })
+  Replica { sites, energy, fields, rng }
+}
+
+// Returns the number of the element at each site, given each atom's site.
+pub fn elements_by_site(alloy: Alloy, sites: [Site]) -> List<u8> {
+  var occupants = List<u8>.filled(sites.size, 0)
+  for number, element in alloy.elements {
+    for site in sites[element.first_atom..][..element.count] { occupants[site] = u8(number) }
+  }
+
+  occupants
+}
+
+// Each atom in turn tries to trade sites with a random atom of another element.
+pub simd fn Replica.sweep(edit self, alloy: Alloy, metropolis: Metropolis) {
+  var rng = @rng, energy = @energy
+  for a, element in alloy.elements {
+    for atom in element.first_atom..element.first_atom + element.count {
+      pick = rng.below(@sites.size - element.count)
+      other = pick + element.count * Int(pick >= element.first_atom)
+      b = alloy.element_of[other]
+      (here, there) = (@sites[atom], @sites[other])
+
+      change = change_in_energy(alloy, @fields, a, here, b, there)
+      if rng.float() < metropolis.chance(change) {
+        @sites.swap(atom, other)
+        energy += change
+        add_to_neighbors(edit @fields, alloy.lattice.neighbors[here], replacing(alloy, a, b))
+        add_to_neighbors(edit @fields, alloy.lattice.neighbors[there], replacing(alloy, b, a))
+      }
+    }
+  }
+
+  @rng = rng
+  @energy = energy
+}
+
+pub fn Replica.offer(edit self, kelvin: F64) -> Offer {
+  claim result.energy == @energy
+
+  Offer { kelvin, energy: @energy, draw: @rng.float() }
+}
+
+// For a trade between an atom of element `a` at `here` and one of `b` at `there`.
+inline fn change_in_energy(
+  alloy: Alloy,
+  fields: [Field],
+  a: Int,
+  here: Site,
+  b: Int,
+  there: Site,
+) -> Int {
+  apart = Int(fields[here][b]) - fields[here][a] + fields[there][a] - fields[there][b]
+
+  // If they're neighbors, each field has supposed that the other atom stays put.
+  shared_bond = 2 * Int(alloy.bonds[a][b]) - alloy.bonds[a][a] - alloy.bonds[b][b]
+  apart + shared_bond * Int(alloy.lattice.are_neighbors(here, there))
+}
+
+// How the field at a site changes when one of its neighbors changes element.
+inline fn replacing(alloy: Alloy, from: Int, to: Int) -> Field {
+  var change: Field = [0; max_elements]
+  for k in 0..max_elements { change[k] = alloy.bonds[to][k] - alloy.bonds[from][k] }
+  change
+}
+
+inline fn add_to_neighbors(
+  edit fields: [Field],
+  neighbors: [Site; lattice.neighbor_count],
+  change: Field,
+) {
+  for neighbor in neighbors {
+    for k in 0..max_elements { fields[neighbor][k] += change[k] }
+  }
+}
