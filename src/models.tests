@@ -1,5 +1,9 @@
 // Sample alloys, and slow, obvious versions of the physics, for the other tests to compare with.
 import ./alloy { Alloy }
+import ./exchange { Plan, Results, Row }
+import ./order
+import ./replica { Replica }
+import ./thermal
 
 pub fn pt3co(cells: Int) -> Alloy { Alloy.new(cells, [("Pt", 3), ("Co", 1)], [("Pt-Co", -60)]) }
 
@@ -19,4 +23,38 @@ pub fn plain_energy(alloy: Alloy, occupants: [u8]) -> Int {
   }
 
   twice / 2
+}
+
+pub fn small_plan(copies: Size, rounds: Size, seed: u64) -> Plan {
+  kelvins = thermal.geometric(500.0, 2000.0, copies)
+  Plan { alloy: ternary(2), kelvins, warm_up: rounds / 3, rounds, sweeps: 2, seed }
+}
+
+// The textbook method has one thread. All the copies run, then all the pairs meet, and so on.
+pub fn run_in_lockstep(plan: Plan) -> Results {
+  count = plan.kelvins.size
+  var copies = List.filled_by(count, number => Replica.new(plan.alloy, plan.seed, number))
+  var results = Results { rows: List.filled(count, Row {}), owners: List.filled_by(count, n => n) }
+  rules = plan.kelvins.map(kelvin => thermal.Metropolis.new(kelvin))
+  for round in 0..plan.rounds {
+    is_measured = round >= plan.warm_up
+    var offers = List<thermal.Offer>()
+    for at, edit current in copies {
+      for _ in 0..plan.sweeps { current.sweep(plan.alloy, rules[at]) }
+      offers.push(current.offer(plan.kelvins[at]))
+      measured = order.measure(plan.alloy, replica.elements_by_site(plan.alloy, current.sites))
+      if is_measured { results.rows[at].tally.add(current.energy, measured) }
+    }
+
+    for at in round % 2..count - 1 by 2 {
+      results.rows[at].meetings += Int(is_measured)
+      if thermal.accepts_swap(offers[at], offers[at + 1]) {
+        results.rows[at].swaps += Int(is_measured)
+        results.owners.swap(at, at + 1)
+        copies.swap(at, at + 1)
+      }
+    }
+  }
+
+  results
 }

@@ -1,0 +1,86 @@
+// A whole run, cut into jobs. Each job is one copy's round at one temperature.
+//
+// Jobs may be run and handed in in any order, and the results are the same. A job depends only on
+// its copy, which has its own random numbers, a meeting only on its two offers, and each
+// temperature's rounds come one after another.
+import ./alloy { Alloy }
+import ./ladder { Ladder }
+import ./order { Order }
+import ./replica { Replica, elements_by_site }
+import ./tally { Tally }
+import ./thermal { Metropolis, Offer }
+
+pub type Count = Size where it >= 1
+
+pub data Plan {
+  alloy: Alloy,
+  kelvins: List<F64>,  // from coldest to hottest
+  warm_up: Size,       // the first rounds, which aren't measured
+  rounds: Count,       // including those
+  sweeps: Count,       // in each round
+  seed: u64,
+} where kelvins.size >= 2 and warm_up < rounds
+
+// What was measured at one temperature. The meetings are those with the next hotter one.
+pub data Row { tally: Tally = Tally.new(), meetings: Size = 0, swaps: Size = 0 }
+
+pub data Results {
+  rows: List<Row>,
+  owners: List<Size>,  // the copy that ended at each temperature
+}
+
+pub type Exchange {
+  ladder: Ladder,
+  parked: List<Replica?>,  // by copy, and none while a job has it
+  warm_up: Size,
+  rows: List<Row>,
+}
+
+pub type Job { rung: Size, replica: Replica }
+pub type FinishedJob { rung: Size, replica: Replica, offer: Offer, order: Order }
+
+pub fn Exchange.new(plan: Plan) -> Exchange {
+  count = plan.kelvins.size
+  Exchange {
+    ladder: Ladder.new(count, plan.rounds),
+    parked: List.filled_by(count, number => some(Replica.new(plan.alloy, plan.seed, number))),
+    warm_up: plan.warm_up,
+    rows: List.filled(count, Row {}),
+  }
+}
+
+// Returns none if every copy is running, waiting for its partner or finished.
+pub fn Exchange.next_job(edit self) -> Job? {
+  rung = try @ladder.start_next()
+  replica = @parked[@ladder.rungs[rung].owner].take() else panic("a ready copy isn't parked")
+  Job { rung, replica }
+}
+
+// `rules` has the Metropolis rule for each of the plan's temperatures.
+pub fn Job.run(take self, plan: Plan, rules: [Metropolis]) -> FinishedJob {
+  for _ in 0..plan.sweeps { @replica.sweep(plan.alloy, rules[@rung]) }
+  offer = @replica.offer(plan.kelvins[@rung])
+  measured = order.measure(plan.alloy, elements_by_site(plan.alloy, @replica.sites))
+  FinishedJob { rung: @rung, replica: take @replica, offer, order: measured }
+}
+
+pub fn Exchange.hand_in(edit self, take job: FinishedJob) {
+  ladder.Rung { owner, round, .. } = @ladder.rungs[job.rung]
+  @parked[owner] = take job.replica
+  meeting = @ladder.arrive(job.rung, job.offer)
+  if round < @warm_up { return }
+
+  @rows[job.rung].tally.add(job.offer.energy, job.order)
+  if meeting is some(held) {
+    @rows[held.colder].meetings += 1
+    @rows[held.colder].swaps += Int(held.swapped)
+  }
+}
+
+pub fn Exchange.is_finished(self) -> Bool { @ladder.is_finished() }
+
+pub fn Exchange.results(self) -> Results {
+  require @is_finished()
+
+  Results { rows: @rows, owners: @ladder.rungs.map(rung => rung.owner) }
+}

@@ -1,0 +1,56 @@
+import random
+import ./models { plain_energy, run_in_lockstep, small_plan }
+
+// Acts as several threads would, with `schedule` choosing which of them finishes next.
+fn run_shuffled(plan: Plan, threads: Int, schedule: u64) -> Results {
+  rules = plan.kelvins.map(kelvin => Metropolis.new(kelvin))
+  var exchange = Exchange.new(plan), jobs = List<Job>(), rng = random.new(schedule)
+  while not exchange.is_finished() {
+    while jobs.size < threads { jobs.push(exchange.next_job() else break) }
+    exchange.hand_in(jobs.swap_remove(rng.below(jobs.size)).run(plan, rules))
+  }
+
+  exchange.results()
+}
+
+type Few = Int where 1 <= it <= 6
+
+test "jobs in any order give the results of a run in lockstep" (
+  pairs: Few,
+  rounds: Few,
+  threads: Few,
+  seed: u64,
+  schedule: u64,
+) {
+  plan = small_plan(pairs + 1, rounds, seed)
+  expect run_shuffled(plan, threads, schedule) == run_in_lockstep(plan)
+}
+
+// The energy of every way to put two atoms of element 1 and one of element 2 on 32 sites.
+fn every_energy(dilute: Alloy) -> List<F64> {
+  var energies = List<F64>()
+
+  // All sites are alike, so the single atom can stay at site 0.
+  for first in 1..32 {
+    for second in first + 1..32 {
+      var occupants = [u8(0); 32]
+      (occupants[0], occupants[first], occupants[second]) = (2, 1, 1)
+      energies.push(F64(plain_energy(dilute, occupants)))
+    }
+  }
+
+  energies
+}
+
+// The means are over 30 meV apart, and these rounds measure them to about 1.
+test "mean energies match the exact Boltzmann averages of a system small enough to list" {
+  dilute = Alloy.new(2, [("Pt", 29), ("Co", 2), ("Ni", 1)], [("Co-Co", -50), ("Co-Ni", -80)])
+  kelvins = [300.0, 800.0, 3000.0]
+  plan = Plan { alloy: dilute, kelvins, warm_up: 100, rounds: 5000, sweeps: 1, seed: 1 }
+  energies = every_energy(dilute)
+  for at, row in run_shuffled(plan, threads: 2, schedule: 1).rows {
+    scale = thermal.boltzmann * kelvins[at]
+    exact = energies.sum(e => e * (-e / scale).exp()) / energies.sum(e => (-e / scale).exp())
+    expect (row.tally.energy - exact).abs() < 3.0
+  }
+}
