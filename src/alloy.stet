@@ -28,13 +28,13 @@ pub type Problem =
   | unknown_bond(Text)
   | repeated_bond(Text)
 
-pub fn Problem.message(self) -> Text {
+pub fn Problem.message(self) -> LogLine {
   match self {
     :element_count => "an alloy needs from 2 to {max_elements} elements"
-    :bad_name(name) => "\"{name}\" can't name an element, since a name is one or more letters"
+    :bad_name(name) => "{name} can't name an element, since a name is one or more letters"
     :repeated_element(name) => "the element {name} is given twice"
     :uneven_shares(sites) => "those shares don't divide the {sites} sites into whole atoms"
-    :unknown_bond(pair) => "the bond \"{pair}\" isn't two of the alloy's elements, joined by a dash"
+    :unknown_bond(pair) => "the bond {pair} isn't two of the alloy's elements, joined by a dash"
     :repeated_bond(pair) => "the bond {pair} is given twice"
   }
 }

@@ -10,7 +10,7 @@ import ./replica { Replica, elements_by_site }
 import ./tally { Tally }
 import ./thermal { Metropolis, Offer }
 
-pub type Count = Size where it >= 1
+pub type Count = u32 where it >= 1
 
 pub data Plan {
   alloy: Alloy,

@@ -13,7 +13,7 @@ fn run_shuffled(plan: Plan, threads: Int, schedule: u64) -> Results {
   exchange.results()
 }
 
-type Few = Int where 1 <= it <= 6
+type Few = u8 where 1 <= it <= 6
 
 test "jobs in any order give the results of a run in lockstep" (
   pairs: Few,

@@ -1,15 +1,65 @@
+// The command. Results go to standard output, which depends only on the options and never on
+// --threads. The timing goes to standard error.
 import cli
+import cores
+import io
+import ./alloy { Alloy, BondEnergy, Share }
+import ./exchange { Count, Plan }
 import ./lattice { Cells }
+import ./report
+import ./thermal
+import ./workers { Threads }
+
+type Kelvin = Int where it >= 1
+type Copies = u32 where it >= 2
 
 // Simulates an alloy at many temperatures at once, by replica exchange.
 data Options {
-  cells: Cells = 4,  // cubic cells along each edge, of 4 atoms each
+  cells: Cells = 4,                 // cubic cells along each edge, of 4 atoms each
+  atoms: List<(Text, Share)>,       // an element and its share (default: Pt=3 and Co=1)
+  bonds: List<(Text, BondEnergy)>,  // a bond's energy (default: Pt-Co=-60)
+  coldest: Kelvin = 500,            // the lowest temperature, in kelvin
+  hottest: Kelvin = 1000,           // the highest
+  copies: Copies = 24,              // how many temperatures, with a copy for each
+  rounds: Count = 4000,             // how many times each copy runs and then meets a neighbor
+  warm_up: Size?,                   // how many of the rounds aren't measured (default: a quarter)
+  sweeps: Count = 20,               // moves that each atom tries in a round
+  seed: u64 = 1,                    // the same seed gives the same results
+  threads: Threads?,                // how many threads (default: the cores, or the copies if fewer)
 }
+  where coldest < hottest, "--coldest has to be below --hottest",
+    (warm_up else 0) < rounds, "--warm-up has to be less than --rounds",
+    atoms.is_empty() or not bonds.is_empty(), "--atoms needs at least one --bond"
 
-Options is cli.Cli
+Options is cli.Cli { atoms as "--atoms NAME=SHARE", bonds as "--bond PAIR=MEV" }
+
+const default_atoms: List<(Text, Share)> = [("Pt", 3), ("Co", 1)]
+const default_bonds: List<(Text, BondEnergy)> = [("Pt-Co", -60)]
+
+fn Options.plan(self) -> Plan {
+  atoms = if @atoms.is_empty() { default_atoms } else { @atoms }
+  bonds = if @bonds.is_empty() { default_bonds } else { @bonds }
+  Plan {
+    alloy: Alloy.new(@cells, atoms, bonds),
+    kelvins: thermal.geometric(F64(@coldest), F64(@hottest), @copies),
+    warm_up: @warm_up else (@rounds / 4),
+    rounds: @rounds,
+    sweeps: @sweeps,
+    seed: @seed,
+  }
+}
 
 fn main() -> u8 {
   options = cli.read<Options>("tempering") catch e { return cli.report(e) }
-  Console.print("{lattice.site_count(options.cells)} sites")
+  plan = options.plan() catch problem {
+    return cli.report(cli.invalid("tempering", problem.message()))
+  }
+
+  (results, timing) = workers.run(plan, options.threads else min(cores.count(), options.copies))
+  io.write_stdout(report.results_text(plan, results)) catch e {
+    return io.report(1, "tempering: the results were lost: {e}")
+  }
+
+  io.print_error(report.timing_text(timing))
   0
 }

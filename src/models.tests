@@ -1,6 +1,6 @@
 // Sample alloys, and slow, obvious versions of the physics, for the other tests to compare with.
 import ./alloy { Alloy }
-import ./exchange { Plan, Results, Row }
+import ./exchange { Count, Plan, Results, Row }
 import ./order
 import ./replica { Replica }
 import ./thermal
@@ -25,7 +25,7 @@ pub fn plain_energy(alloy: Alloy, occupants: [u8]) -> Int {
   twice / 2
 }
 
-pub fn small_plan(copies: Size, rounds: Size, seed: u64) -> Plan {
+pub fn small_plan(copies: Size, rounds: Count, seed: u64) -> Plan {
   kelvins = thermal.geometric(500.0, 2000.0, copies)
   Plan { alloy: ternary(2), kelvins, warm_up: rounds / 3, rounds, sweeps: 2, seed }
 }

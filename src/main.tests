@@ -1,0 +1,58 @@
+// These tests run the real main on a simulated machine.
+import server/scenarios { CommandResult, run_command }
+
+const short_run = "--cells 2 --copies 5 --rounds 12 --sweeps 2"
+
+fn with_tool(scene: fn()) { scenarios.run(main, autostart: false, scene) }
+
+test "the output depends on the seed, and not on the threads" with scenarios {
+  with_tool(() => {
+    one = run_command("{short_run} --threads 1")
+    expect one.exit_code == 0 and one.stderr.starts_with("1 thread, ")
+    expect one.stdout.starts_with(
+      "24 Pt, 8 Co on an fcc lattice, seed 1\n12 rounds of 2 sweeps, with 3 "
+    )
+    expect run_command("{short_run} --threads 3").stdout == one.stdout
+    expect run_command("{short_run} --seed 2").stdout.lines()[1..] != one.stdout.lines()[1..]
+  })
+}
+
+// If all bonds are alike, each atom has six bonds' worth of energy however they're arranged.
+test "it simulates the alloy that it's given, and equal energies always swap" with scenarios {
+  with_tool(() => {
+    bonds = "--bond Pt-Pt=-5 --bond Rh-Pt=-5 --bond Rh-Rh=-5"
+    result =
+      run_command("{short_run} --atoms Pt=1 --atoms Rh=1 {bonds} --coldest 100 --hottest 1600")
+    lines = result.stdout.lines()
+    expect lines[0].starts_with("16 Pt, 16 Rh ")
+    expect lines[4..9].map(line => line.words().list()[..4].join(" ")) == [
+      "100.0 -30.00 0.00 100.0%",
+      "200.0 -30.00 0.00 100.0%",
+      "400.0 -30.00 0.00 100.0%",
+      "800.0 -30.00 0.00 100.0%",
+      "1600.0 -30.00 0.00 -",
+    ]
+  })
+}
+
+fn expect_refusal(arguments: Str, message: Str) {
+  result = run_command(arguments)
+  expect result.exit_code == 2 and result.stdout == ""
+  expect result.stderr.contains(message)
+}
+
+test "bad options are refused, with the reason" with scenarios {
+  with_tool(() => {
+    expect_refusal("--coldest 1000", "--coldest has to be below --hottest")
+    expect_refusal("--rounds 5 --warm-up 5", "--warm-up has to be less than --rounds")
+    expect_refusal("--atoms Pt=1 --atoms Co=1", "--atoms needs at least one --bond")
+    expect_refusal("--atoms Pt=2 --atoms Co=1 --bond Pt-Co=1", "don't divide the 256 sites")
+    expect_refusal("--bond Pt-Ni=1", "isn't two of the alloy's elements")
+    expect_refusal("--bond Pt-Co=1001", "--bond")
+    expect_refusal("--cells 26", "--cells")
+    expect_refusal("--copies 1", "--copies")
+    for option in ["--coldest", "--rounds", "--sweeps", "--threads"] {
+      expect_refusal("{option} 0", option)
+    }
+  })
+}

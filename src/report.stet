@@ -1,0 +1,42 @@
+// The text that a run prints.
+import unicode
+import ./exchange { Plan, Results, Row }
+import ./workers { Timing }
+
+const bar_width = 20
+
+pub fn results_text(plan: Plan, results: Results) -> Text {
+  atoms = plan.alloy.elements.map(element => "{element.count} {element.name}").join(", ")
+  rounds = Int(plan.rounds).with_noun("round", "rounds")
+  sweeps = Int(plan.sweeps).with_noun("sweep", "sweeps")
+  var cells: List<List<Text>> = [
+    ["kelvin", "meV/atom", "Cv/k", "swaps", "short", "long", "ordering"],
+  ]
+  for at, row in results.rows {
+    cells.push(row_cells(row, plan.kelvins[at], plan.alloy.atom_count()))
+  }
+
+  "{atoms} on an fcc lattice, seed {plan.seed}\n"
+    + "{rounds} of {sweeps}, with {plan.warm_up.with_commas()} of them to warm up\n\n"
+    + unicode.format_table(cells, [:right; 6])
+}
+
+pub fn timing_text(timing: Timing) -> Text {
+  idle = timing.idle_fraction().map(fraction => percent(fraction)) else "-"
+  seconds = timing.elapsed.float_seconds().to_fixed(2)
+  "{timing.threads.with_noun("thread", "threads")}, {seconds} s, idle {idle}"
+}
+
+fn row_cells(row: Row, kelvin: F64, atoms: Size) -> List<Text> {
+  [
+    kelvin.to_fixed(1),
+    (row.tally.energy / F64(atoms)).to_fixed(2),
+    (row.tally.heat_capacity(kelvin) / F64(atoms)).to_fixed(2),
+    if row.meetings == 0 { "-" } else { percent(F64(row.swaps) / F64(row.meetings)) },
+    row.tally.short_range.to_fixed(3),
+    row.tally.long_range.to_fixed(3),
+    "#".repeat((row.tally.long_range * F64(bar_width)).round().to_int_clamped(0, bar_width)),
+  ]
+}
+
+fn percent(fraction: F64) -> Text { "{(100.0 * fraction).to_fixed(1)}%" }
