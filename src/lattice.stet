@@ -49,7 +49,16 @@ pub fn Lattice.new(cells: Cells) -> Lattice {
   Lattice { cells, neighbors }
 }
 
-pub inline fn Lattice.are_neighbors(self, a: Site, b: Site) -> Bool { @neighbors[a].has(b) }
+pub inline fn Lattice.are_neighbors(self, a: Site, b: Site) -> Bool {
+  // Two overlapping vectors of eight cover all twelve, with no branch.
+  around = @neighbors[a]
+  var found: u32 = 0
+  for k in 0..8 {
+    found |= if (around[k] == b) | (around[k + 4] == b) { u32(1) << k } else { 0 }
+  }
+
+  found != 0
+}
 
 // Calls `visit` once for each pair of neighbors.
 pub inline fn Lattice.each_bond(self, visit: fn(Int, Int)) {

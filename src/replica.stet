@@ -100,12 +100,15 @@ inline fn replacing(alloy: Alloy, from: Int, to: Int) -> Field {
   change
 }
 
+// A field is a sum of twelve BondEnergies, so this never wraps. A checked sum would take nine more
+// vector instructions for each neighbor.
 inline fn add_to_neighbors(
   edit fields: [Field],
   neighbors: [Site; lattice.neighbor_count],
   change: Field,
 ) {
   for neighbor in neighbors {
-    for k in 0..max_elements { fields[neighbor][k] += change[k] }
+    edit field = fields[neighbor]
+    for k in 0..max_elements { field[k] = field[k] +% change[k] }
   }
 }
