@@ -77,6 +77,8 @@ pub fn Exchange.hand_in(edit self, take job: FinishedJob) {
   }
 }
 
+pub fn Exchange.has_job(self) -> Bool { @ladder.rungs.any(rung => rung.phase is :ready) }
+
 pub fn Exchange.is_finished(self) -> Bool { @ladder.is_finished() }
 
 pub fn Exchange.results(self) -> Results {

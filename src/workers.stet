@@ -21,45 +21,48 @@ pub fn Timing.idle_fraction(self) -> F64? {
 
 pub fn run(plan: Plan, threads: Threads) -> (Results, Timing) {
   rules = plan.kelvins.map(kelvin => Metropolis.new(kelvin))
-  with Jobs = Board { exchange: Exchange.new(plan), changed: tasks.Notify.new() } {
+  bells = List.filled_by(threads, _ => tasks.Notify.new())
+  with Jobs = Board { exchange: Exchange.new(plan), bells } {
     start = Clock.monotonic()
-    cores.each(threads, _ => work(plan, rules))
+    cores.each(threads, thread => work(thread, bells[thread], plan, rules))
     (Jobs.results(), Timing { threads, elapsed: Clock.monotonic() - start, busy: Jobs.busy_time() })
   }
 }
 
-fn work(plan: Plan, rules: [Metropolis]) {
-  var next = wait_for_job()
+fn work(thread: Int, bell: tasks.Notify, plan: Plan, rules: [Metropolis]) {
+  var next = wait_for_job(thread, bell)
   while next.take() is some(job) {
     start = Clock.monotonic()
     finished = job.run(plan, rules)
-    next = Jobs.trade(finished, Clock.monotonic() - start) else wait_for_job()
+    next = Jobs.trade(finished, Clock.monotonic() - start) else wait_for_job(thread, bell)
   }
 }
 
 // Returns none when the run is over.
-fn wait_for_job() -> Job? {
+fn wait_for_job(thread: Int, bell: tasks.Notify) -> Job? {
   var job: Job? = none
-  _ = Jobs.notify().wait_until(test: () => {
-    job = Jobs.next_job()
+  _ = bell.wait_until(test: () => {
+    job = Jobs.ask(thread)
     job is not none or Jobs.is_finished()
   })
 
   job
 }
 
-locked port Jobs = Board { next_job, trade, is_finished, notify, results, busy_time }
+locked port Jobs = Board { ask, trade, is_finished, results, busy_time }
 
 type Board {
   exchange: Exchange,
-  changed: tasks.Notify,
-  has_sleepers: Bool = false,  // whether a thread has been turned away since the last wake
+  bells: List<tasks.Notify>,  // by thread, so that one new job doesn't wake them all
+  sleepers: List<Int> = [],
   busy: Duration = 0s,
 }
 
-fn Board.next_job(edit self) -> Job? {
+// If no job is ready, the thread is listed to be woken.
+fn Board.ask(edit self, thread: Int) -> Job? {
+  @sleepers.retain(sleeper => sleeper != thread)  // It can wake without its bell.
   job = @exchange.next_job()
-  if job is none { @has_sleepers = true }
+  if job is none { @sleepers.push(thread) }
   job
 }
 
@@ -67,11 +70,17 @@ fn Board.next_job(edit self) -> Job? {
 fn Board.trade(edit self, take finished: FinishedJob, took: Duration) -> Job? {
   @exchange.hand_in(finished)
   @busy += took
-  if replace(edit @has_sleepers, false) { @changed.wake_all() }
-  @next_job()
+  job = @exchange.next_job()
+  if job is none and @exchange.is_finished() {
+    for bell in @bells { bell.wake_all() }
+  } else if not @sleepers.is_empty() and @exchange.has_job() {
+    // A meeting frees two copies and this thread has taken one, so one helper is enough.
+    @bells[@sleepers.remove(@sleepers.size - 1)].wake_all()
+  }
+
+  job
 }
 
 fn Board.is_finished(self) -> Bool { @exchange.is_finished() }
-fn Board.notify(self) -> tasks.Notify { @changed }
 fn Board.results(self) -> Results { @exchange.results() }
 fn Board.busy_time(self) -> Duration { @busy }

@@ -12,3 +12,21 @@ test "idle time is what's left of every thread's time" {
   expect Timing { threads: 4, elapsed: 2s, busy: 6s }.idle_fraction() == 0.25
   expect Timing { threads: 4, elapsed: 0s, busy: 0s }.idle_fraction() is none
 }
+
+test "a meeting wakes one sleeper, and an offer wakes none" {
+  plan = small_plan(copies: 2, rounds: 2, seed: 3)
+  rules = plan.kelvins.map(kelvin => Metropolis.new(kelvin))
+  var board = Board {
+    exchange: Exchange.new(plan),
+    bells: List.filled_by(4, _ => tasks.Notify.new()),
+  }
+
+  first = board.ask(0) else panic("no first job")
+  second = board.ask(1) else panic("no second job")
+  expect board.ask(2) is none and board.ask(3) is none and board.ask(3) is none
+
+  expect board.trade(first.run(plan, rules), 1s) is none
+  expect board.sleepers == [2, 3]
+  expect board.trade(second.run(plan, rules), 2s) is not none
+  expect board.sleepers == [2] and board.busy == 3s
+}
