@@ -63,3 +63,24 @@ test "in any order, each temperature has one owner and each round is run" (seed:
 
   expect ladder.is_finished()
 }
+
+// Time is simulated here, so that a busy machine can't change the answer. As in a real run, the
+// hottest jobs take about three times as long as the coldest.
+test "four threads that share ten uneven copies are idle under 2% of the time" {
+  var ladder = Ladder.new(10, rounds: 200), rng = random.new(each(1, 2, 3))
+  var running = List<(Int, Size)>(), now = 0, busy = 0
+  while not ladder.is_finished() {
+    while running.size < 4 and ladder.start_next() is some(at) {
+      cost = 100 + 25 * at + rng.below(50)
+      running.push((now + cost, at))
+      busy += cost
+    }
+
+    running.sort()
+    (end, done) = running.remove(0)
+    now = end
+    _ = ladder.arrive(done, offer_at(done, 0))
+  }
+
+  expect 100 * busy > 98 * 4 * now
+}
