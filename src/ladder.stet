@@ -14,6 +14,35 @@ pub data Rung {
 }
 
 pub type Ladder { pub readonly rungs: List<Rung>, pub readonly rounds: Size }
+  // Every temperature has exactly one owner: each rung has a copy, and no copy has two rungs.
+  claim every rung in @rungs { rung.owner < @rungs.size }
+  claim every i in 0..@rungs.size {
+    every j in 0..i { @rungs[i].owner != @rungs[j].owner }
+  }
+
+  // These are what `never_deadlocks` rests on.
+  claim every rung in @rungs {
+    rung.round <= @rounds and (rung.phase is :finished) == (rung.round == @rounds)
+  }
+  claim every at in 1..@rungs.size { are_in_step(at - 1, @rungs[at - 1], @rungs[at]) }
+  claim every at, rung in @rungs {
+    if rung.phase is :offered(_) { meets(@rungs, at, at - 1) or meets(@rungs, at, at + 1) }
+  }
+
+// Two neighbors agree on the round of their next meeting, and haven't both left an offer for it.
+spec fn are_in_step(at: Int, colder: Rung, hotter: Rung) -> Bool {
+  meeting = next_meeting(at, colder.round)
+  meeting == next_meeting(at, hotter.round)
+    and not (waits_in(colder, meeting) and waits_in(hotter, meeting))
+}
+
+spec fn next_meeting(colder: Int, round: Int) -> Int {
+  if colder % 2 == round % 2 { round } else { round + 1 }
+}
+
+spec fn waits_in(rung: Rung, round: Int) -> Bool {
+  rung.round == round and rung.phase is :offered(_)
+}
 
 // The outcome of a meeting between the rungs `colder` and `colder + 1`.
 pub data Meeting { colder: Size, swapped: Bool }
@@ -26,8 +55,22 @@ pub fn Ladder.new(rung_count: Size, rounds: Size) -> Ladder {
 
 // Starts the ready rung that's furthest behind, since that's the one that others will wait for.
 pub fn Ladder.start_next(edit self) -> Size? {
+  // A thread is turned away only if no copy is ready, and only a ready copy is started.
+  claim (result is none) == every rung in old @rungs { rung.phase is not :ready }
+  claim if result is some(at) {
+    at < @rungs.size and (old @rungs)[at].phase is :ready and @rungs[at].phase is :running
+  }
+
+  claim @rungs.size == (old @rungs).size
+  claim every at, rung in @rungs { rung.owner == (old @rungs)[at].owner }
+  claim every at, rung in @rungs { result == at or identical(rung, (old @rungs)[at]) }
+
   var next: Size? = none, earliest = @rounds
   for at, rung in @rungs {
+    invariant if next is none {
+      earliest == @rounds and every i in 0..at { @rungs[i].phase is not :ready }
+    }
+
     if rung.phase is :ready and rung.round < earliest { (next, earliest) = (at, rung.round) }
   }
 
@@ -39,6 +82,28 @@ pub fn Ladder.start_next(edit self) -> Size? {
 // partner, or has no partner in this round.
 pub fn Ladder.arrive(edit self, at: Size, offer: Offer) -> Meeting? {
   require at < @rungs.size and @rungs[at].phase is :running
+
+  // If a neighbor is waiting for this copy, and a swap gives the colder rung the lower energy, then
+  // the two trade places, whichever of them arrived first.
+  spec before = old @rungs
+  claim @rungs.size == before.size
+  claim if offer_for(before, at, at + 1) is some(hotter) and hotter.energy <= offer.energy {
+    have_traded(before, @rungs, at)
+  }
+
+  claim if offer_for(before, at, at - 1) is some(colder) and offer.energy <= colder.energy {
+    have_traded(before, @rungs, at - 1)
+  }
+
+  // If the partner has arrived, neither waits any longer. No other rung is touched.
+  claim if @rungs[at].phase is :offered(left) { identical(left, offer) }
+  claim every other in 0..@rungs.size {
+    if offer_for(before, at, other) is not none {
+      @rungs[at].phase is (:ready | :finished) and @rungs[other].phase is (:ready | :finished)
+    } else {
+      other == at or identical(@rungs[other], before[other])
+    }
+  }
 
   partner = partner_of(at, @rungs[at].round)
   if not (0 <= partner < @rungs.size) {
@@ -73,4 +138,38 @@ fn partner_of(at: Size, round: Size) -> Int {
 fn Rung.advance(edit self, rounds: Size) {
   @round += 1
   @phase = if @round == rounds { :finished } else { :ready }
+}
+
+// Whether rung `at` ends its current round by meeting rung `other`.
+spec fn meets(rungs: [Rung], at: Int, other: Int) -> Bool {
+  0 <= at < rungs.size
+    and 0 <= other < rungs.size
+    and (other == at + 1 or other == at - 1)
+    and next_meeting(min(at, other), rungs[at].round) == rungs[at].round
+}
+
+// The offer that rung `other` has left for rung `at`.
+spec fn offer_for(rungs: [Rung], at: Int, other: Int) -> Offer? {
+  if not meets(rungs, at, other) or rungs[other].round != rungs[at].round { return none }
+  if rungs[other].phase is :offered(offer) { offer } else { none }
+}
+
+spec fn have_traded(before: [Rung], after: [Rung], colder: Int) -> Bool {
+  0 <= colder
+    and colder + 1 < before.size
+    and before.size == after.size
+    and after[colder].owner == before[colder + 1].owner
+    and after[colder + 1].owner == before[colder].owner
+}
+
+// The ladder can't deadlock: while any rung is unfinished, some copy is ready or running.
+pub proof fn never_deadlocks(ladder: Ladder, at: Int) {
+  require 0 <= at < ladder.rungs.size and ladder.rungs[at].phase is not :finished
+  claim any rung in ladder.rungs { rung.phase is (:ready | :running) }
+  decreases (ladder.rungs[at].round, Int(ladder.rungs[at].phase is :offered(_)))
+
+  // A waiting copy's partner is further behind, or else isn't waiting, so the chain has an end.
+  if ladder.rungs[at].phase is :offered(_) {
+    never_deadlocks(ladder, if meets(ladder.rungs, at, at + 1) { at + 1 } else { at - 1 })
+  }
 }
