@@ -19,9 +19,17 @@ pub unique type Replica {
   fields: List<Field>,             // by site, so that judging a move doesn't visit its neighbors
   rng: random.Rng,
 }
+  claim fills_every_site(@sites)
+
+// Each site has exactly one atom.
+pub spec fn fills_every_site(sites: [Site]) -> Bool {
+  is_permutation(sites.map(site => Int(site)), range_list(0, sites.size))
+}
 
 // Scatters the atoms at random. Each `number` of a seed has random numbers of its own.
 pub fn Replica.new(alloy: Alloy, seed: u64, number: Size) -> Replica {
+  claim result.sites.size == alloy.atom_count()
+
   var rng = random.stream(seed, number)
   var sites = List.filled_by(alloy.atom_count(), site => u16(site))
   rng.shuffle(edit sites)
@@ -39,16 +47,29 @@ pub fn Replica.new(alloy: Alloy, seed: u64, number: Size) -> Replica {
 
 // Returns the number of the element at each site, given each atom's site.
 pub fn elements_by_site(alloy: Alloy, sites: [Site]) -> List<u8> {
+  require sites.size == alloy.element_of.size
+
+  // The crystal has exactly the alloy's count of each element.
+  claim if fills_every_site(sites) { is_permutation(result, alloy.element_of) }
+
   var occupants = List<u8>.filled(sites.size, 0)
-  for number, element in alloy.elements {
-    for site in sites[element.first_atom..][..element.count] { occupants[site] = u8(number) }
+  for atom, site in sites {
+    invariant if fills_every_site(sites) {
+      every done in 0..atom { occupants[sites[done]] == alloy.element_of[done] }
+    }
+
+    proof no_site_is_shared(sites)
+    occupants[site] = alloy.element_of[atom]
   }
 
+  proof counts_match(sites, alloy.element_of, occupants)
   occupants
 }
 
 // Each atom in turn tries to trade sites with a random atom of another element.
 pub simd fn Replica.sweep(edit self, alloy: Alloy, metropolis: Metropolis) {
+  claim is_permutation(@sites, old @sites)
+
   var rng = @rng, energy = @energy
   for a, element in alloy.elements {
     for atom in element.first_atom..element.first_atom + element.count {
@@ -112,3 +133,30 @@ inline fn add_to_neighbors(
     for k in 0..max_elements { field[k] = field[k] +% change[k] }
   }
 }
+
+proof fn no_site_is_shared(sites: [Site]) {
+  claim if fills_every_site(sites) {
+    every i in 0..sites.size {
+      sites[i] < sites.size and every j in 0..i { sites[i] != sites[j] }
+    }
+  }
+}
+
+// Reading the crystal in the order of the atoms' sites lists the atoms, and visits each site once.
+proof fn counts_match(sites: [Site], element_of: [u8], occupants: [u8]) {
+  require sites.size == element_of.size == occupants.size
+  claim if fills_every_site(sites)
+      and every atom, site in sites { occupants.get(site) == element_of[atom] } {
+    is_permutation(occupants, element_of)
+  } by {
+    permutation_map(
+      sites.map(site => Int(site)),
+      range_list(0, sites.size),
+      site => occupant_at(occupants, site),
+    )
+    prove sites.map(site => Int(site)).map(site => occupant_at(occupants, site)) == element_of
+    prove range_list(0, sites.size).map(site => occupant_at(occupants, site)) == occupants
+  }
+}
+
+spec fn occupant_at(occupants: [u8], site: Int) -> u8 { occupants.get(site) else 0 }
