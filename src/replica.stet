@@ -53,14 +53,7 @@ pub fn elements_by_site(alloy: Alloy, sites: [Site]) -> List<u8> {
   claim if fills_every_site(sites) { is_permutation(result, alloy.element_of) }
 
   var occupants = List<u8>.filled(sites.size, 0)
-  for atom, site in sites {
-    invariant if fills_every_site(sites) {
-      every done in 0..atom { occupants[sites[done]] == alloy.element_of[done] }
-    }
-
-    proof no_site_is_shared(sites)
-    occupants[site] = alloy.element_of[atom]
-  }
+  for atom, site in sites { occupants[site] = alloy.element_of[atom] }
 
   proof counts_match(sites, alloy.element_of, occupants)
   occupants
@@ -134,14 +127,6 @@ inline fn add_to_neighbors(
   }
 }
 
-proof fn no_site_is_shared(sites: [Site]) {
-  claim if fills_every_site(sites) {
-    every i in 0..sites.size {
-      sites[i] < sites.size and every j in 0..i { sites[i] != sites[j] }
-    }
-  }
-}
-
 // Reading the crystal in the order of the atoms' sites lists the atoms, and visits each site once.
 proof fn counts_match(sites: [Site], element_of: [u8], occupants: [u8]) {
   require sites.size == element_of.size == occupants.size
@@ -149,11 +134,6 @@ proof fn counts_match(sites: [Site], element_of: [u8], occupants: [u8]) {
       and every atom, site in sites { occupants.get(site) == element_of[atom] } {
     is_permutation(occupants, element_of)
   } by {
-    permutation_map(
-      sites.map(site => Int(site)),
-      range_list(0, sites.size),
-      site => occupant_at(occupants, site),
-    )
     prove sites.map(site => Int(site)).map(site => occupant_at(occupants, site)) == element_of
     prove range_list(0, sites.size).map(site => occupant_at(occupants, site)) == occupants
   }
