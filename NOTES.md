@@ -13,3 +13,17 @@
 4. A swap that would give the colder temperature the lower energy is always accepted.
 5. A copy waits only for its partner, and never holds a thread while it waits.
 6. The averages at each temperature are those of the Boltzmann distribution.
+
+## Other rules
+- Temperatures are spaced by a fixed ratio from `--coldest` to `--hottest`, which are whole kelvins.
+- In even rounds, counting from 0, the coldest temperature meets the second, the third meets the
+  fourth, and so on. Odd rounds have the other pairs. An end with no partner goes straight on.
+- A swap between equal energies is accepted.
+- Shares have to divide the sites into whole atoms. They're never rounded.
+- An alloy has 2 to 8 elements, named in letters, and 2 to 25 cells along an edge. A bond is from
+  -1,000 to 1,000 meV. These limits keep the inner loop's numbers in 16 bits.
+- Any `--bond` replaces the default bond, and a pair that isn't listed has no energy. `--atoms` with
+  no `--bond` is refused.
+- Warm-up rounds count toward neither the averages nor the swap rates. A pair that never met in a
+  measured round shows `-`.
+- A bad option exits with 2, and results that can't be written exit with 1.
