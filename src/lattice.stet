@@ -1,7 +1,5 @@
 // A face-centered cubic crystal, like platinum's, that wraps around at its faces.
 
-import arrays
-
 // Each cubic cell has one site of each sublattice: a corner and three face centers.
 pub const sublattice_count = 4
 pub const neighbor_count = 12
@@ -43,7 +41,9 @@ pub fn sublattice_of(site: Size) -> Size { site % sublattice_count }
 pub fn Lattice.new(cells: Cells) -> Lattice {
   neighbors = List.filled_by(site_count(cells), site => {
     (x, y, z) = position_of(site, cells)
-    arrays.map(steps, ((dx, dy, dz)) => site_at((x + dx, y + dy, z + dz), cells))
+    var around: [Site; neighbor_count] = [0; neighbor_count]
+    for k, (dx, dy, dz) in steps { around[k] = site_at((x + dx, y + dy, z + dz), cells) }
+    around
   })
 
   Lattice { cells, neighbors }

@@ -3,7 +3,6 @@
 // A move picks two atoms of different elements, anywhere in the crystal, and has them trade sites.
 // Atoms never change element, so no move can change a count, and the chance of picking a pair
 // doesn't depend on where they are, as detailed balance needs.
-import arrays
 import random
 import ./alloy { Alloy, max_elements }
 import ./lattice { Site }
@@ -37,7 +36,8 @@ pub fn Replica.new(alloy: Alloy, seed: u64, number: Size) -> Replica {
   occupants = elements_by_site(alloy, sites)
   var fields = List<Field>.filled(sites.size, [0; max_elements]), energy = 0
   for site, element in occupants {
-    bonds = arrays.map(alloy.bonds[element], bond => i16(bond))
+    var bonds: Field = [0; max_elements]
+    for k, bond in alloy.bonds[element] { bonds[k] = bond }
     add_to_neighbors(edit fields, alloy.lattice.neighbors[site], bonds)
   }
 
