@@ -18,6 +18,7 @@ pub type Alloy {
   pub readonly elements: List<Element>,
   pub readonly element_of: List<u8>,  // by atom
   pub readonly bonds: [[BondEnergy; max_elements]; max_elements],
+  pub readonly unlike_by_chance: F64,  // the share of unlike pairs in a random mix
 } where 2 <= elements.size <= max_elements
 
 pub type Problem =
@@ -44,7 +45,14 @@ pub fn Alloy.new(cells: Cells, shares: [(Text, Share)], bonds: [(Text, BondEnerg
   elements = divide_sites(lattice.site_count(cells), shares)
   var element_of = List<u8>()
   for number, element in elements { element_of.grow_by(element.count, u8(number)) }
-  Alloy { lattice: Lattice.new(cells), bonds: bond_table(elements, bonds), elements, element_of }
+  like_by_chance = elements.sum(element => (F64(element.count) / F64(element_of.size)).powi(2))
+  Alloy {
+    lattice: Lattice.new(cells),
+    bonds: bond_table(elements, bonds),
+    elements,
+    element_of,
+    unlike_by_chance: 1.0 - like_by_chance,
+  }
 }
 
 pub fn Alloy.atom_count(self) -> Size { @lattice.neighbors.size }

@@ -36,8 +36,8 @@ pub type Exchange {
   rows: List<Row>,
 }
 
-pub type Job { rung: Size, replica: Replica }
-pub type FinishedJob { rung: Size, replica: Replica, offer: Offer, order: Order }
+pub type Job { rung: Size, replica: Replica, is_measured: Bool }
+pub type FinishedJob { rung: Size, replica: Replica, offer: Offer, order: Order? }
 
 pub fn Exchange.new(plan: Plan) -> Exchange {
   count = plan.kelvins.size
@@ -53,24 +53,28 @@ pub fn Exchange.new(plan: Plan) -> Exchange {
 pub fn Exchange.next_job(edit self) -> Job? {
   rung = try @ladder.start_next()
   replica = @parked[@ladder.rungs[rung].owner].take() else panic("a ready copy isn't parked")
-  Job { rung, replica }
+  Job { rung, replica, is_measured: @ladder.rungs[rung].round >= @warm_up }
 }
 
 // `rules` has the Metropolis rule for each of the plan's temperatures.
 pub fn Job.run(take self, plan: Plan, rules: [Metropolis]) -> FinishedJob {
   for _ in 0..plan.sweeps { @replica.sweep(plan.alloy, rules[@rung]) }
   offer = @replica.offer(plan.kelvins[@rung])
-  measured = order.measure(plan.alloy, elements_by_site(plan.alloy, @replica.sites))
+  measured: Order? = if @is_measured {
+    order.measure(plan.alloy, elements_by_site(plan.alloy, @replica.sites))
+  } else {
+    none
+  }
+
   FinishedJob { rung: @rung, replica: take @replica, offer, order: measured }
 }
 
 pub fn Exchange.hand_in(edit self, take job: FinishedJob) {
-  ladder.Rung { owner, round, .. } = @ladder.rungs[job.rung]
-  @parked[owner] = take job.replica
+  @parked[@ladder.rungs[job.rung].owner] = take job.replica
   meeting = @ladder.arrive(job.rung, job.offer)
-  if round < @warm_up { return }
+  measured = job.order else return
 
-  @rows[job.rung].tally.add(job.offer.energy, job.order)
+  @rows[job.rung].tally.add(job.offer.energy, measured)
   if meeting is some(held) {
     @rows[held.colder].meetings += 1
     @rows[held.colder].swaps += Int(held.swapped)

@@ -11,31 +11,38 @@ pub data Order {
   long_range: F64,
 }
 
+// For each element, its atoms on each sublattice.
+pub type Census = [[i32; sublattice_count]; max_elements]
+
 // `occupants` has the number of the element at each site.
 pub fn measure(alloy: Alloy, occupants: [u8]) -> Order {
-  unlike_by_chance =
-    1.0 - alloy.elements.sum(element => fraction(element.count, occupants.size).powi(2))
+  var unlike_bonds = 0, census: Census = [[0; sublattice_count]; max_elements]
+  alloy.lattice.each_bond((a, b) => { unlike_bonds += Int(occupants[a] != occupants[b]) })
+  for site, element in occupants { census[element][sublattice_of(site)] += 1 }
+  from_counts(alloy, unlike_bonds, census)
+}
+
+// `unlike_bonds` are those that join different elements.
+pub inline fn from_counts(alloy: Alloy, unlike_bonds: Int, census: Census) -> Order {
+  unlike = fraction(unlike_bonds, alloy.atom_count() * neighbor_count / 2)
   Order {
-    short_range: 1.0 - unlike_bonds(alloy, occupants) / unlike_by_chance,
-    long_range: (sublattice_variance(alloy, occupants) / unlike_by_chance).sqrt(),
+    short_range: 1.0 - unlike / alloy.unlike_by_chance,
+    long_range: (sublattice_variance(alloy, census) / alloy.unlike_by_chance).sqrt(),
   }
 }
 
-// The fraction of bonds that join different elements.
-fn unlike_bonds(alloy: Alloy, occupants: [u8]) -> F64 {
-  var unlike = 0
-  alloy.lattice.each_bond((a, b) => { unlike += Int(occupants[a] != occupants[b]) })
-  fraction(unlike, occupants.size * neighbor_count / 2)
-}
-
 // The variance of an element's concentration among the sublattices, summed over the elements.
-fn sublattice_variance(alloy: Alloy, occupants: [u8]) -> F64 {
-  var counts = [[0; sublattice_count]; max_elements], total = 0.0
-  for site, element in occupants { counts[element][sublattice_of(site)] += 1 }
+inline fn sublattice_variance(alloy: Alloy, census: Census) -> F64 {
+  var total = 0.0
   for number, element in alloy.elements {
-    for count in counts[number] {
-      total += fraction(sublattice_count * count - element.count, occupants.size).powi(2)
+    counts = census[number]
+    var excess = [0.0; sublattice_count]
+    for k in 0..sublattice_count {
+      excess[k] =
+        (F64(sublattice_count) * F64(counts[k]) - F64(element.count)) / F64(alloy.atom_count())
     }
+
+    for k in 0..sublattice_count { total += excess[k] * excess[k] }
   }
 
   total / F64(sublattice_count)
