@@ -1,0 +1,43 @@
+import ./models { ternary }
+
+fn expect_plain_draws(alloy: Alloy, take rng: random.Rng, sweeps_per_round: Size, sweeps: Size) {
+  layout = Layout.new(alloy, sweeps_per_round)
+  atoms = alloy.atom_count()
+  var draws = Draws.new(layout, rng)
+  for sweep in 1..=sweeps {
+    draws.start_sweep(layout)
+    for first in 0..atoms by batch_size {
+      (picks, coins) = (draws.picks(layout, first), draws.coins(layout, first))
+      for k in 0..min(batch_size, atoms - first) {
+        expect picks[k] == rng.below(atoms - alloy.elements[alloy.element_of[first + k]].count)
+        coin = rng.float()
+        expect F64(coins[k]) == (65_536.0 * coin).floor()
+        if k == sweep { expect draws.exact_coin(layout, first + k) == coin }
+      }
+    }
+
+    if sweep % sweeps_per_round == 0 { expect draws.offer() == rng.float() }
+  }
+}
+
+test "the numbers are the Rng's own, however rounds and blocks line up" (seed: u64, shape: u8) {
+  expect_plain_draws(ternary(2 + shape % 4), random.new(seed), 1 + shape % 11, sweeps: 26)
+}
+
+// The generator that reaches this state after one more draw.
+fn step_back(rng: random.Rng) -> random.Rng {
+  (a, b, c, d) = rng.stand_in()
+  b_xor_d = d.rotate_right(45)
+  mixed = b ^ c
+  old_b = mixed ^ (mixed <<% 17) ^ (mixed <<% 34) ^ (mixed <<% 51)
+  old_a = a ^ b_xor_d
+  random.Rng.from_stand_in((old_a, old_b, b ^ old_a ^ old_b, b_xor_d ^ old_b)) else panic("zero")
+}
+
+// No seed is known to get there, so this works back from a state whose next draw is 0.
+test "a pick that the Rng rejects is drawn again, and all that follows moves up" {
+  var rng = random.Rng.from_stand_in((0x1234_5678_9abc_def1, 0, 0xfedc_ba98_7654_3211, 77))
+    else panic("zero")
+  for _ in 0..each(0, 100, 700) { rng = step_back(rng) }
+  expect_plain_draws(ternary(each(3, 5)), rng, sweeps_per_round: 5, sweeps: 20)
+}
