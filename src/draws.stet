@@ -8,12 +8,7 @@ import masks
 import random
 import ./alloy { Alloy }
 import ./generators { Generators, Jump, Lanes, lane_count }
-
-// How many moves are read at once.
-pub const batch_size = 64
-
-// A number for each move of a batch.
-pub type Numbers = [u16; batch_size]
+import ./rows { WideRow, batch_size }
 
 // Each lane's numbers are stored this many at a time, which is one vector.
 const tile_size = 32
@@ -98,12 +93,12 @@ pub inline fn Draws.start_sweep(edit self, layout: Layout) {
 }
 
 // For the sweep's moves from `atom` on. Those past the last atom mean nothing.
-pub inline fn Draws.picks(self, layout: Layout, atom: Size) -> Numbers {
+pub inline fn Draws.picks(self, layout: Layout, atom: Size) -> WideRow {
   load(@numbers, @sweep * layout.stride + atom)
 }
 
 // The top 16 bits of the same moves' coins, which nearly always decide them.
-pub inline fn Draws.coins(self, layout: Layout, atom: Size) -> Numbers {
+pub inline fn Draws.coins(self, layout: Layout, atom: Size) -> WideRow {
   load(@numbers, (lane_count + @sweep) * layout.stride + atom)
 }
 
@@ -123,11 +118,9 @@ pub fn Draws.exact_coin(self, layout: Layout, atom: Size) -> F64 {
 // The offer's draw, from 0 to 1, after a round's last sweep.
 pub inline fn Draws.offer(self) -> F64 { F64(Int(@block.offers[@sweep] >> 11)) / F64(1 << 53) }
 
-inline fn load(numbers: [u16], at: Size) -> Numbers {
+inline fn load(numbers: [u16], at: Size) -> WideRow {
   window = numbers[at..at + batch_size]
-  var row: Numbers = [0; batch_size]
-  for k in 0..batch_size { row[k] = window[k] }
-  row
+  rows.wide_row(k => window[k])
 }
 
 simd fn Block.draw(edit self, layout: Layout, edit numbers: [u16]) {
@@ -199,10 +192,12 @@ inline fn Block.draw_in_vectors(edit self, layout: Layout, edit numbers: [u16]) 
 type Tile = [u16; tile_size]
 
 // For each lane, the same 16-bit quarter of each of four numbers.
-inline fn gather_quarters(rows: [Lanes; 4], quarter: Size) -> Tile {
+inline fn gather_quarters(vectors: [Lanes; 4], quarter: Size) -> Tile {
   var tiles = [[u16(0); tile_size]; 4]
   for row in 0..4 {
-    for k in 0..tile_size { tiles[row][k] = u16.wrap(rows[row][k / 4] >> (16 * (k % 4))) }
+    for k in 0..tile_size {
+      tiles[row][k] = u16.wrap(vectors[row][k / 4] >> (16 * (k % 4)))
+    }
   }
 
   (a, b, c, d) = (tiles[0], tiles[1], tiles[2], tiles[3])
@@ -224,17 +219,17 @@ inline fn gather_quarters(rows: [Lanes; 4], quarter: Size) -> Tile {
 
 // Each row has four numbers for each lane. Three perfect shuffles give each lane a row of its own.
 inline fn store_tile(quads: [Tile; lane_count], edit numbers: [u16], stride: Size) {
-  rows = shuffle(shuffle(shuffle(quads)))
+  vectors = shuffle(shuffle(shuffle(quads)))
   for lane in 0..lane_count {
     edit window = numbers[lane * stride..lane * stride + tile_size]
-    for k in 0..tile_size { window[k] = rows[lane][k] }
+    for k in 0..tile_size { window[k] = vectors[lane][k] }
   }
 }
 
-inline fn shuffle(rows: [Tile; lane_count]) -> [Tile; lane_count] {
+inline fn shuffle(vectors: [Tile; lane_count]) -> [Tile; lane_count] {
   var mixed = [[u16(0); tile_size]; lane_count]
   for row in 0..lane_count {
-    (a, b) = (rows[row / 2], rows[row / 2 + 4])
+    (a, b) = (vectors[row / 2], vectors[row / 2 + 4])
     for k in 0..tile_size {
       from = 16 * (row % 2) + k / 8 * 4 + k % 4
       mixed[row][k] = if k % 8 < 4 { a[from] } else { b[from] }
@@ -264,8 +259,8 @@ fn Block.draw_singly(edit self, layout: Layout, edit numbers: [u16]) {
 }
 
 // Puts each lane where it will start the next block, if that rejects no draw.
-fn Block.spread(edit self, layout: Layout, take rng: random.Rng, sweeps_left: Size) {
-  var left = sweeps_left
+fn Block.spread(edit self, layout: Layout, start: random.Rng, sweeps_left: Size) {
+  var rng = copy start, left = sweeps_left
   for lane in 0..lane_count {
     @next.set(lane, rng)
     @sweeps_left[lane] = left

@@ -7,6 +7,14 @@ import ./thermal
 
 pub fn pt3co(cells: Int) -> Alloy { Alloy.new(cells, [("Pt", 3), ("Co", 1)], [("Pt-Co", -60)]) }
 
+pub fn pt2coni(cells: Int) -> Alloy {
+  Alloy.new(
+    cells,
+    [("Pt", 2), ("Co", 1), ("Ni", 1)],
+    [("Pt-Co", -60), ("Pt-Ni", -40), ("Co-Ni", -20)],
+  )
+}
+
 // No two of its bonds are the same, so that using the wrong one shows.
 pub fn ternary(cells: Int) -> Alloy {
   Alloy.new(

@@ -1,0 +1,42 @@
+// A row has a byte for each move of a batch, and is one vector where there's AVX-512.
+import masks
+
+pub const batch_size = 64
+
+pub type Row = [u8; batch_size]
+pub type WideRow = [u16; batch_size]
+
+// A bit for each move of a batch.
+pub type Moves = u64
+
+pub type Lane = masks.Lane64
+
+pub inline fn row(byte_at: fn(Lane) -> u8) -> Row {
+  var bytes: Row = [0; batch_size]
+  for k in 0..batch_size { bytes[k] = byte_at(k) }
+  bytes
+}
+
+pub inline fn wide_row(number_at: fn(Lane) -> u16) -> WideRow {
+  var numbers: WideRow = [0; batch_size]
+  for k in 0..batch_size { numbers[k] = number_at(k) }
+  numbers
+}
+
+pub inline fn moves_where(is_chosen: fn(Lane) -> Bool) -> Moves { masks.bitmask_x64(is_chosen) }
+
+pub inline fn first_moves(count: Size) -> Moves {
+  require 1 <= count <= batch_size
+
+  u64.max_value() >> (batch_size - count)
+}
+
+pub inline fn has(moves: Moves, lane: Lane) -> Bool { (moves >> lane) & 1 != 0 }
+
+// Reads the bytes as signed.
+pub inline fn signed_sum(bytes: Row, moves: Moves) -> Int {
+  raised = row(k => (if has(moves, k) { bytes[k] } else { 0 }) ^ 128)
+  var sum = 0
+  for k in 0..batch_size { sum += raised[k] }
+  sum - 128 * batch_size
+}
