@@ -57,6 +57,13 @@ pub fn Alloy.new(cells: Cells, shares: [(Text, Share)], bonds: [(Text, BondEnerg
 
 pub fn Alloy.atom_count(self) -> Size { @lattice.neighbors.size }
 
+// In meV. `occupants` has the number of the element at each site.
+pub fn Alloy.energy(self, occupants: [u8]) -> Int {
+  var energy = 0
+  @lattice.each_bond((a, b) => { energy += @bonds[occupants[a]][occupants[b]] })
+  energy
+}
+
 fn divide_sites(sites: Size, shares: [(Text, Share)]) -> List<Element> {
   if not (2 <= shares.size <= max_elements) { fail Problem.element_count }
 

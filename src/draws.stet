@@ -94,12 +94,12 @@ pub inline fn Draws.start_sweep(edit self, layout: Layout) {
 
 // For the sweep's moves from `atom` on. Those past the last atom mean nothing.
 pub inline fn Draws.picks(self, layout: Layout, atom: Size) -> WideRow {
-  load(@numbers, @sweep * layout.stride + atom)
+  rows.wide_row_at(@numbers, @sweep * layout.stride + atom)
 }
 
 // The top 16 bits of the same moves' coins, which nearly always decide them.
 pub inline fn Draws.coins(self, layout: Layout, atom: Size) -> WideRow {
-  load(@numbers, (lane_count + @sweep) * layout.stride + atom)
+  rows.wide_row_at(@numbers, (lane_count + @sweep) * layout.stride + atom)
 }
 
 // The whole of one coin, from 0 to 1. It's drawn again from the start of its lane.
@@ -117,11 +117,6 @@ pub fn Draws.exact_coin(self, layout: Layout, atom: Size) -> F64 {
 
 // The offer's draw, from 0 to 1, after a round's last sweep.
 pub inline fn Draws.offer(self) -> F64 { F64(Int(@block.offers[@sweep] >> 11)) / F64(1 << 53) }
-
-inline fn load(numbers: [u16], at: Size) -> WideRow {
-  window = numbers[at..at + batch_size]
-  rows.wide_row(k => window[k])
-}
 
 simd fn Block.draw(edit self, layout: Layout, edit numbers: [u16]) {
   @start = @next

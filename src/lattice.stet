@@ -14,7 +14,7 @@ pub type Site = u16
 pub type Lattice { pub readonly cells: Cells, pub readonly neighbors: List<[Site; neighbor_count]> }
 
 // A position or a step, in halves of a cell's edge.
-type Point = (Int, Int, Int)
+pub type Point = (Int, Int, Int)
 
 const basis: [Point; sublattice_count] = [(0, 0, 0), (1, 0, 1), (0, 1, 1), (1, 1, 0)]
 
@@ -67,7 +67,7 @@ pub inline fn Lattice.each_bond(self, visit: fn(Int, Int)) {
   }
 }
 
-fn position_of(site: Size, cells: Cells) -> Point {
+pub fn position_of(site: Size, cells: Cells) -> Point {
   cell = site / sublattice_count
   (x, y, z) = basis[sublattice_of(site)]
   (x + 2 * (cell % cells), y + 2 * (cell / cells % cells), z + 2 * (cell / cells / cells))

@@ -26,23 +26,28 @@ pub spec fn fills_every_site(sites: [Site]) -> Bool {
 }
 
 // Scatters the atoms at random. Each `number` of a seed has random numbers of its own.
-pub fn Replica.new(alloy: Alloy, seed: u64, number: Size) -> Replica {
-  claim result.sites.size == alloy.atom_count()
+pub fn scatter(alloy: Alloy, seed: u64, number: Size) -> (List<Site>, random.Rng) {
+  claim result.0.size == alloy.atom_count() and fills_every_site(result.0)
 
   var rng = random.stream(seed, number)
   var sites = List.filled_by(alloy.atom_count(), site => u16(site))
   rng.shuffle(edit sites)
+  (sites, rng)
+}
 
+pub fn Replica.new(alloy: Alloy, seed: u64, number: Size) -> Replica {
+  claim result.sites.size == alloy.atom_count()
+
+  (sites, rng) = scatter(alloy, seed, number)
   occupants = elements_by_site(alloy, sites)
-  var fields = List<Field>.filled(sites.size, [0; max_elements]), energy = 0
+  var fields = List<Field>.filled(sites.size, [0; max_elements])
   for site, element in occupants {
     var bonds: Field = [0; max_elements]
     for k, bond in alloy.bonds[element] { bonds[k] = bond }
     add_to_neighbors(edit fields, alloy.lattice.neighbors[site], bonds)
   }
 
-  alloy.lattice.each_bond((a, b) => { energy += alloy.bonds[occupants[a]][occupants[b]] })
-  Replica { sites, energy, fields, rng }
+  Replica { sites, energy: alloy.energy(occupants), fields, rng }
 }
 
 // Returns the number of the element at each site, given each atom's site.

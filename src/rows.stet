@@ -23,6 +23,19 @@ pub inline fn wide_row(number_at: fn(Lane) -> u16) -> WideRow {
   numbers
 }
 
+pub inline fn wide_row_at(numbers: [u16], at: Size) -> WideRow {
+  window = numbers[at..at + batch_size]
+  wide_row(k => window[k])
+}
+
+// Only the low six bits of each index count.
+pub inline fn shuffle(table: Row, indexes: Row) -> Row { row(k => table[indexes[k] & 63]) }
+
+// Only the low four bits of each index count.
+pub inline fn look_up(table: [u8; 16], indexes: Row) -> Row {
+  shuffle(row(k => table[k % 16]), indexes)
+}
+
 pub inline fn moves_where(is_chosen: fn(Lane) -> Bool) -> Moves { masks.bitmask_x64(is_chosen) }
 
 pub inline fn first_moves(count: Size) -> Moves {
@@ -40,3 +53,6 @@ pub inline fn signed_sum(bytes: Row, moves: Moves) -> Int {
   for k in 0..batch_size { sum += raised[k] }
   sum - 128 * batch_size
 }
+
+// The moves that come after the first of these, and none if there are none.
+pub inline fn after_first(moves: Moves) -> Moves { ~(moves ^ (moves -% 1)) }

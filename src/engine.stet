@@ -1,0 +1,82 @@
+// Runs copies' rounds, in the fastest way that suits the alloy. Every way gives the same results.
+import ./exchange { Plan }
+import ./kernel { Driver, Packed }
+import ./order { Order }
+import ./planes { Planes }
+import ./quanta { Quanta }
+import ./replica { Replica }
+import ./thermal { Metropolis, Offer }
+
+pub type Engine =
+  | plain(rules: List<Metropolis>)  // by rung
+  | planes(Driver, Planes)
+
+// A copy, in its engine's form.
+pub type Specimen = plain(Box<Replica>) | packed(Packed)
+
+// One copy's round at one temperature. Running it fills in the offer, and the order if it's
+// measured.
+pub data Job {
+  rung: Size,
+  specimen: Specimen,
+  is_measured: Bool,
+  offer: Offer,
+  order: Order = Order { short_range: 0.0, long_range: 0.0 },
+}
+
+// A thread's scratch space.
+pub type Desks { planes: List<planes.Desk> = [] }
+
+pub fn Desks.new() -> Desks { Desks {} }
+
+pub fn Job.new(rung: Size, kelvin: F64, take specimen: Specimen, is_measured: Bool) -> Job {
+  Job { rung, specimen, is_measured, offer: Offer { kelvin, energy: 0, draw: 0.0 } }
+}
+
+pub inline fn Job.packed(self) -> edit Packed {
+  match edit @specimen {
+    :packed(packed) => packed
+    :plain(_) => panic("the copy is another engine's")
+  }
+}
+
+pub fn Engine.new(plan: Plan) -> Engine { Engine.batched(plan) else Engine.one_by_one(plan) }
+
+pub fn Engine.one_by_one(plan: Plan) -> Engine {
+  :plain(plan.kelvins.map(kelvin => Metropolis.new(kelvin)))
+}
+
+fn Engine.batched(plan: Plan) -> Engine? {
+  if plan.alloy.lattice.cells > planes.max_cells { return none }
+
+  quanta = try Quanta.of(plan.alloy)
+  driver = try Driver.new(plan.alloy, quanta, plan.kelvins, plan.sweeps)
+  :planes(driver, Planes.new(plan.alloy, quanta))
+}
+
+pub fn Engine.new_copy(self, plan: Plan, number: Size) -> Specimen {
+  match self {
+    :plain(_) => :plain(Box.of(Replica.new(plan.alloy, plan.seed, number)))
+    :planes(driver, kernel) => :packed(driver.new_copy(kernel, plan.alloy, plan.seed, number))
+  }
+}
+
+// Runs the jobs that `group` lists.
+pub fn Engine.run(self, plan: Plan, edit desks: Desks, edit jobs: [Job], group: [Size]) {
+  match self {
+    :plain(rules) => for member in group { jobs[member].run_plainly(plan, rules) }
+    :planes(driver, kernel) => {
+      while desks.planes.size < group.size { desks.planes.push(planes.Desk.new()) }
+      driver.run(kernel, plan.alloy, edit desks.planes[..group.size], edit jobs, group)
+    }
+  }
+}
+
+fn Job.run_plainly(edit self, plan: Plan, rules: [Metropolis]) {
+  :plain(plain) = edit @specimen else panic("the copy is another engine's")
+  for _ in 0..plan.sweeps { plain.sweep(plan.alloy, rules[@rung]) }
+  @offer = plain.offer(@offer.kelvin)
+  if @is_measured {
+    @order = order.measure(plan.alloy, replica.elements_by_site(plan.alloy, plain.sites))
+  }
+}

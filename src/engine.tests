@@ -1,0 +1,61 @@
+import random
+import ./alloy { Alloy }
+import ./models { pt2coni }
+import ./lattice
+
+fn plan_of(alloy: Alloy, kelvins: [F64], sweeps: exchange.Count, seed: u64) -> Plan {
+  Plan { alloy, kelvins, warm_up: 0, rounds: 3, sweeps, seed }
+}
+
+// Runs all the copies as one group, and lists all that their rounds give.
+fn history(engine: Engine, plan: Plan) -> List<(Offer, Order)> {
+  group: List<Size> = List.filled_by(plan.kelvins.size, rung => rung)
+  var jobs = group.map(rung => Job.new(rung, plan.kelvins[rung], engine.new_copy(plan, rung), true))
+  var desks = Desks.new(), given = List<(Offer, Order)>()
+  for _ in 0..plan.rounds {
+    engine.run(plan, edit desks, edit jobs, group)
+    for job in jobs { given.push((job.offer, job.order)) }
+  }
+
+  given
+}
+
+fn expect_plain_history(plan: Plan) {
+  batched = Engine.batched(plan) else panic("no kernel suits the plan")
+  expect history(batched, plan) == history(Engine.one_by_one(plan), plan)
+}
+
+// Its counts are uneven, and its bonds are round enough for a kernel.
+fn any_alloy(edit rng: random.Rng, cells: Int, elements: Int) -> Alloy {
+  names = List.filled_by(elements, number => "X".repeat(number + 1))
+  var shares = List<(Text, alloy.Share)>(), bonds = List<(Text, alloy.BondEnergy)>()
+  var left = lattice.site_count(cells)
+  unit = rng.between(1, 500)
+  for number, name in names {
+    later = elements - 1 - number
+    count = if later == 0 { left } else { rng.between(1, left - later) }
+    shares.push((name, u32(count)))
+    left -= count
+    for other in names[number..] {
+      bonds.push(("{name}-{other}", i16(unit * rng.between(-2, 2))))
+    }
+  }
+
+  Alloy.new(cells, shares, bonds)
+}
+
+test "a kernel gives the plain engine's offers and order, on any alloy" (seed: u64) {
+  var rng = random.new(seed)
+  (cells, elements) = (rng.between(2, 5), rng.between(2, 8))
+  alloy = any_alloy(edit rng, cells, elements)
+  quanta = Quanta.of(alloy) else panic("the bonds aren't round enough")
+
+  // With many elements, a kernel takes only temperatures at which large rises are rare.
+  hottest = if elements == 2 { 1e6 } else { 60.0 * F64(quanta.size) }
+  kelvins = [1.0, 1.0 + 20.0 * F64(quanta.size) * rng.float(), hottest]
+  expect_plain_history(plan_of(alloy, kelvins, u32(rng.between(1, 3)), seed))
+}
+
+test "so it does on every lattice that it takes" {
+  expect_plain_history(plan_of(pt2coni(each(2..=8)), [300.0, 1000.0], sweeps: 1, seed: 1))
+}

@@ -1,0 +1,142 @@
+// Makes the moves of `Replica.sweep` a batch at a time, with one move in each lane of a row.
+//
+// A kernel first works out each move's change in energy as if no other were made. Then it takes
+// steps. A step makes the first move that's accepted, and corrects the changes of those after it.
+// So a rejected move costs almost nothing, and no branch depends on a single coin.
+//
+// Each step has to wait for the one before, so several copies take their steps by turns.
+import ./alloy { Alloy }
+import ./draws { Draws, Layout }
+import ./engine { Job }
+import ./order { Order }
+import ./quanta { Allowances, Quanta }
+import ./rows { Moves, Row, WideRow, batch_size }
+import ./lattice
+import ./replica
+
+// The moves of some consecutive atoms, which are all of one element.
+pub data Batch { first_atom: u16, moves: Moves, element: u8, ends_element: Bool }
+
+pub trait Kernel {
+  // Where a copy is worked on. It has the crystal, and the batch that's under way.
+  type Desk: Owned
+
+  // Returns a crystal, as it's kept between jobs, given each atom's site.
+  pack(self, alloy: Alloy, sites: [lattice.Site]) -> List<u8>
+
+  load(self, edit desk: Self.Desk, crystal: [u8])
+  store(self, desk: Self.Desk, edit crystal: [u8])
+
+  // `others` has the atom that each of the next batch's moves would trade sites with.
+  deal(self, edit desk: Self.Desk, others: WideRow, allowed: Row)
+
+  // These return the moves that aren't settled yet. A step changes nothing once there are none.
+  begin(self, edit desk: Self.Desk, batch: Batch) -> Moves
+  step(self, edit desk: Self.Desk, batch: Batch) -> Moves
+
+  // Returns the batch's change in energy, in quanta.
+  finish(self, edit desk: Self.Desk, batch: Batch) -> Int
+
+  measure(self, desk: Self.Desk, alloy: Alloy) -> Order
+}
+
+// A copy, in a kernel's form. It's unique, so only one thread at a time can hold it.
+pub unique type Packed { crystal: List<u8>, energy: Int, draws: Draws }
+
+// What every kernel needs to know about a run.
+pub type Driver {
+  batches: List<Batch>,
+  sweeps: Size,
+  layout: Layout,
+  quantum: Int,
+  allowances: List<Allowances>,  // by rung
+}
+
+pub fn Driver.new(alloy: Alloy, quanta: Quanta, kelvins: [F64], sweeps: Size) -> Driver? {
+  var allowances = List<Allowances>()
+  for kelvin in kelvins { allowances.push(try quanta.allowances(kelvin)) }
+  layout = Layout.new(alloy, sweeps)
+  Driver { batches: batches_of(alloy), sweeps, layout, quantum: quanta.size, allowances }
+}
+
+pub fn batches_of(alloy: Alloy) -> List<Batch> {
+  var batches = List<Batch>()
+  for number, element in alloy.elements {
+    for done in 0..element.count by batch_size {
+      left = element.count - done
+      batches.push(Batch {
+        first_atom: u16(element.first_atom + done),
+        moves: rows.first_moves(min(left, batch_size)),
+        element: u8(number),
+        ends_element: left <= batch_size,
+      })
+    }
+  }
+
+  batches
+}
+
+// The copy that `Replica.new` makes.
+pub fn Driver.new_copy(self, kernel: any Kernel, alloy: Alloy, seed: u64, number: Size) -> Packed {
+  (sites, rng) = replica.scatter(alloy, seed, number)
+  Packed {
+    crystal: kernel.pack(alloy, sites),
+    energy: alloy.energy(replica.elements_by_site(alloy, sites)),
+    draws: Draws.new(@layout, rng),
+  }
+}
+
+// Runs the jobs that `group` lists, each at a desk of its own.
+pub simd fn Driver.run<K: Kernel>(
+  self,
+  kernel: K,
+  alloy: Alloy,
+  edit desks: [K.Desk],
+  edit jobs: [Job],
+  group: [Size],
+) {
+  require desks.size == group.size
+
+  for at, edit desk in desks { kernel.load(edit desk, jobs[group[at]].packed().crystal) }
+
+  for _ in 0..@sweeps {
+    for member in group { jobs[member].packed().draws.start_sweep(@layout) }
+
+    for batch in @batches {
+      element = alloy.elements[batch.element]
+      (first_alike, alike) = (u16(element.first_atom), u16(element.count))
+      for at, edit desk in desks {
+        job = jobs[group[at]]
+        draws = job.packed().draws
+        picks = draws.picks(@layout, batch.first_atom)
+        others =
+          rows.wide_row(k => if picks[k] >= first_alike { picks[k] +% alike } else { picks[k] })
+        allowed = @allowances[job.rung].of(
+          draws.coins(@layout, batch.first_atom),
+          batch.moves,
+          lane => draws.exact_coin(@layout, Int(batch.first_atom) + lane),
+        )
+        kernel.deal(edit desk, others, allowed)
+      }
+
+      var pending: Moves = 0
+      for edit desk in desks { pending |= kernel.begin(edit desk, batch) }
+      while pending != 0 {
+        pending = 0
+        for edit desk in desks { pending |= kernel.step(edit desk, batch) }
+      }
+
+      for at, edit desk in desks {
+        jobs[group[at]].packed().energy += @quantum * kernel.finish(edit desk, batch)
+      }
+    }
+  }
+
+  for at, desk in desks {
+    edit job = jobs[group[at]]
+    edit packed = job.packed()
+    kernel.store(desk, edit packed.crystal)
+    (job.offer.energy, job.offer.draw) = (packed.energy, packed.draws.offer())
+    if job.is_measured { job.order = kernel.measure(desk, alloy) }
+  }
+}

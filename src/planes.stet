@@ -1,0 +1,453 @@
+// The kernel for any number of elements, on up to 8 cells along an edge.
+//
+// Each element has a *plane*, with a bit for each site that it holds. A byte of it is a *line* of
+// sites along x, and the whole plane is four vectors, so a batch counts its neighbors by shuffles.
+// Positions are in halves of a cell's edge, and two sites are neighbors if they differ by at most 1
+// along every axis.
+import ./alloy { Alloy, max_elements }
+import ./kernel { Batch, Kernel }
+import ./lattice { Site, neighbor_count }
+import ./order { Order }
+import ./quanta { Quanta }
+import ./rows { Lane, Moves, Row, WideRow, batch_size, has, look_up, moves_where, row, wide_row }
+
+pub const max_cells = 8
+
+const plane_bits = 2048
+const plane_words = plane_bits / 64
+
+// An atom's bit among all the planes. From the top, it has 3 bits of element, then x % 2, 4 bits of
+// z, 3 of y / 2 and 3 of x / 2. The sum of x, y and z is even, which gives y % 2.
+type Spot = u16
+
+// The x, y and z of a site for each move, which are below 16.
+type Positions = [Row; 3]
+
+// What a later move has to do with one that's made, as bits. `here` is where a move's own atom
+// stands, and `there` is where the other does.
+const here_near_here = 1
+const here_near_there = 2
+const there_near_here = 4
+const there_near_there = 8
+const there_at_here = 64  // With either of these last two, both moves have picked the same atom.
+const there_at_there = 128
+const here_bits: u8 = here_near_here | here_near_there
+
+pub type Planes {
+  // By the made move's two coordinates along an axis, and then one of the later move's: the bits
+  // that this axis allows.
+  relations: [[u8; 16]; 256],
+
+  // By the made move's two elements, and then 16 times the later one's other element plus its bits.
+  corrections: List<[u8; 128]>,
+
+  // By a move's own element, a neighbor's element, and the move's other element.
+  couplings: [[[u8; 16]; max_elements]; max_elements],
+  shared_bonds: [[u8; 16]; max_elements],  // the same, where the neighbor is the other atom
+
+  // By coordinate: the bits around an x in each half of a plane, and what the y or z before it, at
+  // it and after it adds to a line's offset.
+  x_bits: [[u8; 16]; 2],
+  y_offsets: [[u8; 16]; 3],
+  z_offsets: [[u8; 16]; 3],
+
+  is_near: Row,  // 255 or 0, by the difference of two coordinates
+  all_sites: [u64; plane_words],
+  batches: List<Batch>,
+  elements: Size,
+  atoms: Size,
+} where elements <= max_elements and atoms <= plane_bits
+
+pub type Desk {
+  // While an element's atoms take their turns, its own plane isn't needed, and is left stale.
+  planes: [u64; plane_words * max_elements] = [0; plane_words * max_elements],
+
+  others: WideRow = [0; batch_size],
+  from: WideRow = [0; batch_size],  // the other atom's spot
+  to: WideRow = [0; batch_size],    // and its spot if the move is made
+  here: Positions = [[0; batch_size]; 3],
+  there: Positions = [[0; batch_size]; 3],
+  both: [Row; 3] = [[0; batch_size]; 3],  // 16 times here, plus there
+  kinds: Row = [0; batch_size],           // 16 times the other element
+  changes: Row = [0; batch_size],         // signed
+  allowed: Row = [0; batch_size],
+  tables: Row = [0; batch_size],  // which corrections toggling the move would call for
+  made: Moves = 0,
+  pending: Moves = 0,
+  spots: List<Spot> = List.filled(plane_bits + batch_size, 0),  // by atom
+  _to_whole_vectors: [u64; 3] = [0; 3],
+}
+
+pub fn Desk.new() -> Desk { Desk {} }
+
+pub fn Planes.new(alloy: Alloy, quanta: Quanta) -> Planes {
+  require alloy.lattice.cells <= max_cells
+
+  edge = 2 * alloy.lattice.cells
+  elements = alloy.elements.size
+  var planes = Planes {
+    relations: [[0; 16]; 256],
+    corrections: List.filled(2 * elements * elements, [0; 128]),
+    couplings: [[[0; 16]; max_elements]; max_elements],
+    shared_bonds: [[0; 16]; max_elements],
+    x_bits: [[0; 16]; 2],
+    y_offsets: [[0; 16]; 3],
+    z_offsets: [[0; 16]; 3],
+    is_near: [0; batch_size],
+    all_sites: [0; plane_words],
+    batches: kernel.batches_of(alloy),
+    elements,
+    atoms: alloy.atom_count(),
+  }
+
+  for at in 0..edge {
+    for side in 0..3 {
+      beside = (at + side - 1).floor_mod(edge)
+      planes.x_bits[beside % 2][at] |= 1 << (beside / 2)
+      planes.y_offsets[side][at] = u8(beside / 2)
+      planes.z_offsets[side][at] = u8(8 * beside)
+      planes.is_near[(beside - at).floor_mod(batch_size)] = 255
+    }
+
+    for pair in 0..256 {
+      planes.relations[pair][at] = relation(pair / 16, pair % 16, at, edge)
+    }
+  }
+
+  for site in 0..planes.atoms {
+    spot = spot_of(alloy, site, 0)
+    planes.all_sites[spot / 64] |= 1 << (spot % 64)
+  }
+
+  for a in 0..elements {
+    for b in 0..elements {
+      planes.shared_bonds[a][b] = u8.wrap(-quanta.coupling(alloy, a, b, b))
+      for neighbor in 0..elements {
+        coupling = quanta.coupling(alloy, a, b, neighbor)
+        planes.couplings[a][neighbor][b] = u8.wrap(coupling)
+        for bits in 0..16 {
+          table = 2 * (a * elements + neighbor)
+          planes.corrections[table][16 * b + bits] = u8.wrap(coupling * neighbors_gained(bits))
+          planes.corrections[table + 1][16 * b + bits] = u8.wrap(-coupling * neighbors_gained(bits))
+        }
+      }
+    }
+  }
+
+  planes
+}
+
+fn relation(here: Int, there: Int, later: Int, edge: Int) -> u8 {
+  var bits: u8 = 0
+  if later == here { bits |= there_at_here }
+  if later == there { bits |= there_at_there }
+  if (later - here + 1).floor_mod(edge) <= 2 { bits |= here_near_here | there_near_here }
+  if (later - there + 1).floor_mod(edge) <= 2 { bits |= here_near_there | there_near_there }
+  bits
+}
+
+// When an atom goes from there to here: what a later move's here gains, less what its there does.
+fn neighbors_gained(bits: Int) -> Int {
+  (bits & (here_near_here | there_near_there)).count_ones()
+    - (bits & (here_near_there | there_near_here)).count_ones()
+}
+
+fn spot_of(alloy: Alloy, site: Size, element: Size) -> Spot {
+  (x, y, z) = lattice.position_of(site, alloy.lattice.cells)
+  u16(plane_bits * element + 1024 * (x % 2) + 64 * z + 8 * (y / 2) + x / 2)
+}
+
+// An atom's spot once it has taken another's site.
+inline fn moved(spot: Spot, other: Spot) -> Spot { spot ^ ((spot ^ other) & (plane_bits - 1)) }
+
+pub Planes is Kernel {
+  Desk = Desk
+
+  // A crystal is its planes, and then its spots.
+  fn pack(self, alloy: Alloy, sites: [Site]) -> List<u8> {
+    var crystal = List<u8>.filled(plane_bits / 8 * @elements + 2 * @atoms, 0)
+    for atom, site in sites {
+      spot = spot_of(alloy, site, alloy.element_of[atom])
+      crystal[spot / 8] |= 1 << (spot % 8)
+      crystal.store_le16(plane_bits / 8 * @elements + 2 * atom, spot)
+    }
+
+    crystal
+  }
+
+  inline fn load(self, edit desk: Desk, crystal: [u8]) {
+    for word in 0..plane_words * @elements { desk.planes[word] = crystal.load_le64(8 * word) }
+    spots = crystal[plane_bits / 8 * @elements..][..2 * @atoms]
+    for atom in 0..@atoms { desk.spots[atom] = spots.load_le16(2 * atom) }
+  }
+
+  inline fn store(self, desk: Desk, edit crystal: [u8]) {
+    for word in 0..plane_words * @elements { crystal.store_le64(8 * word, desk.planes[word]) }
+    edit spots = crystal[plane_bits / 8 * @elements..][..2 * @atoms]
+    for atom in 0..@atoms { spots.store_le16(2 * atom, desk.spots[atom]) }
+  }
+
+  inline fn deal(self, edit desk: Desk, others: WideRow, allowed: Row) {
+    for k in 0..batch_size { desk.allowed[k] = allowed[k] }
+    for k in 0..batch_size { desk.others[k] = others[k] % plane_bits }
+    for k in 0..batch_size { desk.from[k] = desk.spots[desk.others[k]] }
+  }
+
+  inline fn begin(self, edit desk: Desk, batch: Batch) -> Moves {
+    own = rows.wide_row_at(desk.spots, batch.first_atom)
+    from = wide_row(k => desk.from[k])
+    for k in 0..batch_size { desk.to[k] = moved(from[k], own[k]) }
+
+    (here, there) = (positions_of(own), positions_of(from))
+    kinds = row(k => (u8(from[k] >> 8) >> 3) & 7)
+    (around_here, around_there) = (@lines_around(here), @lines_around(there))
+
+    // If the two are neighbors, each count supposes that the other atom stays put.
+    var changes = look_up(@shared_bonds[batch.element], kinds)
+    for axis in 0..3 {
+      near = rows.shuffle(@is_near, row(k => here[axis][k] -% there[axis][k]))
+      for k in 0..batch_size { changes[k] &= near[k] }
+    }
+
+    for neighbor in 0..@elements {
+      if neighbor == batch.element { continue }
+
+      couplings = look_up(@couplings[batch.element][neighbor], kinds)
+      (gained, lost) = (desk.count(neighbor, around_here), desk.count(neighbor, around_there))
+      for k in 0..batch_size {
+        changes[k] = changes[k] +% couplings[k] *% (gained[k] -% lost[k])
+      }
+    }
+
+    for axis in 0..3 {
+      for k in 0..batch_size {
+        desk.here[axis][k] = here[axis][k]
+        desk.there[axis][k] = there[axis][k]
+        desk.both[axis][k] = (here[axis][k] <<% 4) | there[axis][k]
+      }
+    }
+
+    first_table = u8(2 * @elements * batch.element)
+    for k in 0..batch_size {
+      desk.kinds[k] = kinds[k] <<% 4
+      desk.changes[k] = changes[k]
+      desk.tables[k] = first_table +% kinds[k] +% kinds[k]
+    }
+
+    desk.made = 0
+    desk.pending = batch.moves & quanta.accepted(changes, desk.allowed)
+    desk.pending
+  }
+
+  // Few of a batch's moves affect each other, so this makes all that are accepted as things stand,
+  // and takes back any that no longer are. The first of those is certain, so the steps do end.
+  inline fn step(self, edit desk: Desk, batch: Batch) -> Moves {
+    if desk.pending == 0 { return 0 }
+
+    (here, there) = (in_registers(desk.here), in_registers(desk.there))
+    kinds = row(k => desk.kinds[k])
+    var changes = row(k => desk.changes[k]), left = desk.pending
+    while left != 0 {
+      lane = left.trailing_zeros() % batch_size
+      later = batch.moves & rows.after_first(left)
+      bits = @relate(desk.both, lane, here, there)
+      if moves_where(k => has(later, k) & (bits[k] >= there_at_here)) != 0 { break }
+
+      corrections = @toggle(edit desk, lane, row(k => kinds[k] | bits[k]))
+      for k in 0..batch_size {
+        changes[k] = if has(later, k) { changes[k] +% corrections[k] } else { changes[k] }
+      }
+
+      left &= left - 1
+    }
+
+    for k in 0..batch_size { desk.changes[k] = changes[k] }
+    desk.made ^= desk.pending ^ left
+    if left != 0 { @toggle_shared(edit desk, batch, left.trailing_zeros()) }
+
+    desk.pending = desk.made ^ (batch.moves & quanta.accepted(desk.changes, desk.allowed))
+    desk.pending
+  }
+
+  inline fn finish(self, edit desk: Desk, batch: Batch) -> Int {
+    stayed = rows.wide_row_at(desk.spots, batch.first_atom)
+    made = desk.made
+    spots = wide_row(k => if has(made, k) { moved(stayed[k], desk.from[k]) } else { stayed[k] })
+    edit own = desk.spots[batch.first_atom..][..batch_size]
+    for k in 0..batch_size { own[k] = spots[k] }
+    if batch.ends_element { @refresh_plane(edit desk, batch.element) }
+    rows.signed_sum(desk.changes, made)
+  }
+
+  simd fn measure(self, desk: Desk, alloy: Alloy) -> Order {
+    var like_ends = 0, census: order.Census = [[0; 4]; max_elements]
+    for batch in @batches {
+      here = positions_of(rows.wide_row_at(desk.spots, batch.first_atom))
+      like_ends += rows.signed_sum(desk.count(batch.element, @lines_around(here)), batch.moves)
+    }
+
+    for element in 0..@elements {
+      plane = desk.planes[plane_words * element..][..plane_words]
+      var counts = [0; 4]
+      for z in 0..16 {
+        counts[2 * (z % 2)] += plane[z].count_ones()
+        counts[3 - 2 * (z % 2)] += plane[16 + z].count_ones()
+      }
+
+      for k in 0..4 { census[element][k] = i32(counts[k]) }
+    }
+
+    order.from_counts(alloy, (neighbor_count * @atoms - like_ends) / 2, census)
+  }
+}
+
+inline fn in_registers(at: Positions) -> Positions {
+  [row(k => at[0][k]), row(k => at[1][k]), row(k => at[2][k])]
+}
+
+// What each move has to do with the one in `lane`.
+inline fn Planes.relate(
+  self,
+  both: [Row; 3],
+  lane: Lane,
+  here: Positions,
+  there: Positions,
+) -> Row {
+  var of_here = row(_ => 255), of_there = row(_ => 255)
+  for axis in 0..3 {
+    relations = @relations[both[axis][lane]]
+    (by_here, by_there) = (look_up(relations, here[axis]), look_up(relations, there[axis]))
+    for k in 0..batch_size {
+      of_here[k] &= by_here[k]
+      of_there[k] &= by_there[k]
+    }
+  }
+
+  row(k => (of_here[k] & here_bits) | (of_there[k] & ~here_bits))
+}
+
+// Makes a move or takes it back, and returns what that adds to later moves' changes.
+inline fn Planes.toggle(self, edit desk: Desk, lane: Lane, kinds_and_bits: Row) -> Row {
+  (from, to) = (Int(desk.from[lane]), Int(desk.to[lane]))
+  other = desk.others[lane]
+  desk.spots[other] ^= u16(from ^ to)
+  desk.planes[from >> 6] ^= 1 << (from & 63)
+  desk.planes[to >> 6] ^= 1 << (to & 63)
+
+  table = desk.tables[lane]
+  desk.tables[lane] = table ^ 1
+  corrections = @corrections[table]
+  row(k => corrections[kinds_and_bits[k] & 127])
+}
+
+// Toggles a move whose other atom has been picked by later moves too, so that they have to follow
+// it. That's simple only while no later move is made, so those are taken back first, in reverse.
+inline fn Planes.toggle_shared(self, edit desk: Desk, batch: Batch, first: Lane) {
+  var left = (desk.made | (1 << first)) >> first << first
+  while left != 0 {
+    lane = left.bit_width() - 1
+    later = batch.moves & rows.after_first(1 << lane)
+    bits = @relate(desk.both, lane, desk.here, desk.there)
+    sharers = later & moves_where(k => bits[k] >= there_at_here)
+    corrections = @toggle(edit desk, lane, row(k => desk.kinds[k] | bits[k]))
+    desk.made ^= 1 << lane
+    left ^= 1 << lane
+
+    // Making this move and then a sharer's has the outcome that the sharer's alone would have had.
+    own = if has(desk.made, lane) { 0 -% desk.changes[lane] } else { desk.changes[lane] }
+    for k in 0..batch_size {
+      correction = if has(sharers, k) { own } else { corrections[k] }
+      desk.changes[k] = if has(later, k) { desk.changes[k] +% correction } else { desk.changes[k] }
+    }
+
+    desk.follow(lane, sharers)
+  }
+}
+
+// Points the `sharers` at where the other atom of the move in `lane` now is.
+inline fn Desk.follow(edit self, lane: Lane, sharers: Moves) {
+  is_made = has(@made, lane)
+  spot = if is_made { @to[lane] } else { @from[lane] }
+  for k in 0..batch_size {
+    @from[k] = if has(sharers, k) { spot } else { @from[k] }
+  }
+
+  for axis in 0..3 {
+    at = if is_made { @here[axis][lane] } else { @there[axis][lane] }
+    there = row(k => if has(sharers, k) { at } else { @there[axis][k] })
+    for k in 0..batch_size {
+      @there[axis][k] = there[k]
+      @both[axis][k] = (@here[axis][k] <<% 4) | there[k]
+    }
+  }
+}
+
+// An element holds the sites that no other does.
+inline fn Planes.refresh_plane(self, edit desk: Desk, element: Size) {
+  var left = copy @all_sites
+  for other in 0..@elements {
+    plane = desk.planes[plane_words * other..][..plane_words]
+    if other != element {
+      for word in 0..plane_words { left[word] ^= plane[word] }
+    }
+  }
+
+  desk.planes[plane_words * element..][..plane_words].copy_from(left)
+}
+
+inline fn positions_of(spots: WideRow) -> Positions {
+  (high, low) = (row(k => u8(spots[k] >> 8)), row(k => u8.wrap(spots[k])))
+  var at: Positions = [[0; batch_size]; 3]
+  for k in 0..batch_size {
+    at[0][k] = ((low[k] +% low[k]) & 14) | ((high[k] >> 2) & 1)
+    at[1][k] = ((low[k] >> 2) & 14) | (((high[k] >> 2) ^ (low[k] >> 6)) & 1)
+    at[2][k] = ((high[k] <<% 2) & 12) | (low[k] >> 6)
+  }
+
+  at
+}
+
+// A site's neighbors lie on eight lines, of which four are in each half of a plane.
+type Lines {
+  offsets: [[Row; 4]; 2],
+  bits: [Row; 2],  // which sites of those lines
+}
+
+// The lines that differ in both y and z have a neighbor at the same x. The others have two.
+inline fn Planes.lines_around(self, at: Positions) -> Lines {
+  (x, y, z) = (at[0], at[1], at[2])
+  ys = [look_up(@y_offsets[0], y), look_up(@y_offsets[1], y), look_up(@y_offsets[2], y)]
+  zs = [look_up(@z_offsets[0], z), look_up(@z_offsets[1], z), look_up(@z_offsets[2], z)]
+  is_odd = moves_where(k => x[k] & 1 != 0)
+  var lines = Lines {
+    offsets: [[[0; batch_size]; 4]; 2],
+    bits: [look_up(@x_bits[0], x), look_up(@x_bits[1], x)],
+  }
+
+  for line in 0..4 {
+    corner = row(k => ys[line / 2 * 2][k] | zs[line % 2 * 2][k])
+    side = row(k => ys[(2 * line + 1) / 3][k] | zs[(2 * line + 1) % 3][k])
+    for k in 0..batch_size {
+      lines.offsets[0][line][k] = if has(is_odd, k) { side[k] } else { corner[k] }
+      lines.offsets[1][line][k] = if has(is_odd, k) { corner[k] } else { side[k] }
+    }
+  }
+
+  lines
+}
+
+// How many of each site's neighbors are of this element.
+inline fn Desk.count(self, element: Size, lines: Lines) -> Row {
+  plane = @planes[plane_words * element..][..plane_words]
+  var counts = row(_ => 0)
+  for half in 0..2 {
+    var bytes = [u8(0); 128]
+    for k in 0..16 { bytes.store_le64(8 * k, plane[16 * half + k]) }
+    for line in 0..4 {
+      found = row(k => bytes[lines.offsets[half][line][k] & 127] & lines.bits[half][k])
+      for k in 0..batch_size { counts[k] = counts[k] +% u8(found[k].count_ones()) }
+    }
+  }
+
+  counts
+}
