@@ -4,11 +4,9 @@
 // its copy, which has its own random numbers, a meeting only on its two offers, and each
 // temperature's rounds come one after another.
 import ./alloy { Alloy }
+import ./engine { Engine, Job, Specimen }
 import ./ladder { Ladder }
-import ./order { Order }
-import ./replica { Replica, elements_by_site }
 import ./tally { Tally }
-import ./thermal { Metropolis, Offer }
 
 pub type Count = u32 where it >= 1
 
@@ -31,19 +29,18 @@ pub data Results {
 
 pub type Exchange {
   ladder: Ladder,
-  parked: List<Replica?>,  // by copy, and none while a job has it
+  parked: List<Specimen?>,  // by copy, and none while a job has it
+  kelvins: List<F64>,
   warm_up: Size,
   rows: List<Row>,
 }
 
-pub type Job { rung: Size, replica: Replica, is_measured: Bool }
-pub type FinishedJob { rung: Size, replica: Replica, offer: Offer, order: Order? }
-
-pub fn Exchange.new(plan: Plan) -> Exchange {
+pub fn Exchange.new(plan: Plan, engine: Engine) -> Exchange {
   count = plan.kelvins.size
   Exchange {
     ladder: Ladder.new(count, plan.rounds),
-    parked: List.filled_by(count, number => some(Replica.new(plan.alloy, plan.seed, number))),
+    parked: List.filled_by(count, number => some(engine.new_copy(plan, number))),
+    kelvins: plan.kelvins,
     warm_up: plan.warm_up,
     rows: List.filled(count, Row {}),
   }
@@ -52,29 +49,18 @@ pub fn Exchange.new(plan: Plan) -> Exchange {
 // Returns none if every copy is running, waiting for its partner or finished.
 pub fn Exchange.next_job(edit self) -> Job? {
   rung = try @ladder.start_next()
-  replica = @parked[@ladder.rungs[rung].owner].take() else panic("a ready copy isn't parked")
-  Job { rung, replica, is_measured: @ladder.rungs[rung].round >= @warm_up }
+  ladder.Rung { owner, round, .. } = @ladder.rungs[rung]
+  specimen = @parked[owner].take() else panic("a ready copy isn't parked")
+  Job.new(rung, @kelvins[rung], specimen, is_measured: round >= @warm_up)
 }
 
-// `rules` has the Metropolis rule for each of the plan's temperatures.
-pub fn Job.run(take self, plan: Plan, rules: [Metropolis]) -> FinishedJob {
-  for _ in 0..plan.sweeps { @replica.sweep(plan.alloy, rules[@rung]) }
-  offer = @replica.offer(plan.kelvins[@rung])
-  measured: Order? = if @is_measured {
-    order.measure(plan.alloy, elements_by_site(plan.alloy, @replica.sites))
-  } else {
-    none
-  }
-
-  FinishedJob { rung: @rung, replica: take @replica, offer, order: measured }
-}
-
-pub fn Exchange.hand_in(edit self, take job: FinishedJob) {
-  @parked[@ladder.rungs[job.rung].owner] = take job.replica
+// Takes back a job that has been run.
+pub fn Exchange.hand_in(edit self, take job: Job) {
+  @parked[@ladder.rungs[job.rung].owner] = take job.specimen
   meeting = @ladder.arrive(job.rung, job.offer)
-  measured = job.order else return
+  if not job.is_measured { return }
 
-  @rows[job.rung].tally.add(job.offer.energy, measured)
+  @rows[job.rung].tally.add(job.offer.energy, job.order)
   if meeting is some(held) {
     @rows[held.colder].meetings += 1
     @rows[held.colder].swaps += Int(held.swapped)

@@ -1,13 +1,14 @@
 import random
-import ./models { plain_energy, run_in_lockstep, small_plan }
+import ./models { plain_energy, run_in_lockstep, run_job, small_plan }
+import ./thermal
 
 // Acts as several threads would, with `schedule` choosing which of them finishes next.
 fn run_shuffled(plan: Plan, threads: Int, schedule: u64) -> Results {
-  rules = plan.kelvins.map(kelvin => Metropolis.new(kelvin))
-  var exchange = Exchange.new(plan), jobs = List<Job>(), rng = random.new(schedule)
+  engine = Engine.new(plan)
+  var exchange = Exchange.new(plan, engine), jobs = List<Job>(), rng = random.new(schedule)
   while not exchange.is_finished() {
     while jobs.size < threads { jobs.push(exchange.next_job() else break) }
-    exchange.hand_in(jobs.swap_remove(rng.below(jobs.size)).run(plan, rules))
+    exchange.hand_in(run_job(engine, plan, jobs.swap_remove(rng.below(jobs.size))))
   }
 
   exchange.results()

@@ -1,5 +1,6 @@
 // Sample alloys, and slow, obvious versions of the physics, for the other tests to compare with.
 import ./alloy { Alloy }
+import ./engine { Desks, Engine, Job }
 import ./exchange { Count, Plan, Results, Row }
 import ./order
 import ./replica { Replica }
@@ -33,9 +34,17 @@ pub fn plain_energy(alloy: Alloy, occupants: [u8]) -> Int {
   twice / 2
 }
 
+// Even seeds get an alloy that suits a kernel, and odd ones get one that doesn't.
 pub fn small_plan(copies: Size, rounds: Count, seed: u64) -> Plan {
   kelvins = thermal.geometric(500.0, 2000.0, copies)
-  Plan { alloy: ternary(2), kelvins, warm_up: rounds / 3, rounds, sweeps: 2, seed }
+  alloy = if seed % 2 == 0 { pt2coni(2) } else { ternary(2) }
+  Plan { alloy, kelvins, warm_up: rounds / 3, rounds, sweeps: 2, seed }
+}
+
+pub fn run_job(engine: Engine, plan: Plan, take job: Job) -> Job {
+  var desks = Desks.new(), jobs: List<Job> = [job]
+  engine.run(plan, edit desks, edit jobs, [0])
+  jobs.remove(0)
 }
 
 // The textbook method has one thread. All the copies run, then all the pairs meet, and so on.

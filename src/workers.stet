@@ -4,8 +4,8 @@
 // anywhere on the ladder is ready, and never for one particular partner.
 import cores
 import tasks
-import ./exchange { Exchange, FinishedJob, Job, Plan, Results }
-import ./thermal { Metropolis }
+import ./engine { Desks, Engine, Job }
+import ./exchange { Exchange, Plan, Results }
 
 pub type Threads = Int where 1 <= it <= 256  // The runtime can't start more.
 
@@ -20,21 +20,22 @@ pub fn Timing.idle_fraction(self) -> F64? {
 }
 
 pub fn run(plan: Plan, threads: Threads) -> (Results, Timing) {
-  rules = plan.kelvins.map(kelvin => Metropolis.new(kelvin))
+  engine = Engine.new(plan)
   bells = List.filled_by(threads, _ => tasks.Notify.new())
-  with Jobs = Board { exchange: Exchange.new(plan), bells } {
+  with Jobs = Board { exchange: Exchange.new(plan, engine), bells } {
     start = Clock.monotonic()
-    cores.each(threads, thread => work(thread, bells[thread], plan, rules))
+    cores.each(threads, thread => work(thread, bells[thread], plan, engine))
     (Jobs.results(), Timing { threads, elapsed: Clock.monotonic() - start, busy: Jobs.busy_time() })
   }
 }
 
-fn work(thread: Int, bell: tasks.Notify, plan: Plan, rules: [Metropolis]) {
-  var next = wait_for_job(thread, bell)
+fn work(thread: Int, bell: tasks.Notify, plan: Plan, engine: Engine) {
+  var desks = Desks.new(), jobs = List<Job>(), next = wait_for_job(thread, bell)
   while next.take() is some(job) {
+    jobs.push(job)
     start = Clock.monotonic()
-    finished = job.run(plan, rules)
-    next = Jobs.trade(finished, Clock.monotonic() - start) else wait_for_job(thread, bell)
+    engine.run(plan, edit desks, edit jobs, [0])
+    next = Jobs.trade(jobs.remove(0), Clock.monotonic() - start) else wait_for_job(thread, bell)
   }
 }
 
@@ -67,7 +68,7 @@ fn Board.ask(edit self, thread: Int) -> Job? {
 }
 
 // Hands in a job, and takes another if one is ready.
-fn Board.trade(edit self, take finished: FinishedJob, took: Duration) -> Job? {
+fn Board.trade(edit self, take finished: Job, took: Duration) -> Job? {
   @exchange.hand_in(finished)
   @busy += took
   job = @exchange.next_job()

@@ -1,4 +1,4 @@
-import ./models { run_in_lockstep, small_plan }
+import ./models { run_in_lockstep, run_job, small_plan }
 
 // With 5 threads for 4 copies some always sleep, so a lost wake would hang this.
 test "racing threads give the results of a run in lockstep" {
@@ -15,9 +15,9 @@ test "idle time is what's left of every thread's time" {
 
 test "a meeting wakes one sleeper, and an offer wakes none" {
   plan = small_plan(copies: 2, rounds: 2, seed: 3)
-  rules = plan.kelvins.map(kelvin => Metropolis.new(kelvin))
+  engine = Engine.new(plan)
   var board = Board {
-    exchange: Exchange.new(plan),
+    exchange: Exchange.new(plan, engine),
     bells: List.filled_by(4, _ => tasks.Notify.new()),
   }
 
@@ -25,8 +25,8 @@ test "a meeting wakes one sleeper, and an offer wakes none" {
   second = board.ask(1) else panic("no second job")
   expect board.ask(2) is none and board.ask(3) is none and board.ask(3) is none
 
-  expect board.trade(first.run(plan, rules), 1s) is none
+  expect board.trade(run_job(engine, plan, first), 1s) is none
   expect board.sleepers == [2, 3]
-  expect board.trade(second.run(plan, rules), 2s) is not none
+  expect board.trade(run_job(engine, plan, second), 2s) is not none
   expect board.sleepers == [2] and board.busy == 3s
 }
