@@ -1,4 +1,5 @@
 // Runs copies' rounds, in the fastest way that suits the alloy. Every way gives the same results.
+import ./binary { Binary }
 import ./exchange { Plan }
 import ./kernel { Driver, Packed }
 import ./order { Order }
@@ -10,6 +11,7 @@ import ./thermal { Metropolis, Offer }
 pub type Engine =
   | plain(rules: List<Metropolis>)  // by rung
   | planes(Driver, Planes)
+  | binary(Driver, Binary)
 
 // A copy, in its engine's form.
 pub type Specimen = plain(Box<Replica>) | packed(Packed)
@@ -25,7 +27,7 @@ pub data Job {
 }
 
 // A thread's scratch space.
-pub type Desks { planes: List<planes.Desk> = [] }
+pub type Desks { planes: List<planes.Desk> = [], binary: List<binary.Desk> = [] }
 
 pub fn Desks.new() -> Desks { Desks {} }
 
@@ -51,6 +53,8 @@ fn Engine.batched(plan: Plan) -> Engine? {
 
   quanta = try Quanta.of(plan.alloy)
   driver = try Driver.new(plan.alloy, quanta, plan.kelvins, plan.sweeps)
+  if Binary.of(plan.alloy, quanta) is some(kernel) { return :binary(driver, kernel) }
+
   :planes(driver, Planes.new(plan.alloy, quanta))
 }
 
@@ -58,6 +62,7 @@ pub fn Engine.new_copy(self, plan: Plan, number: Size) -> Specimen {
   match self {
     :plain(_) => :plain(Box.of(Replica.new(plan.alloy, plan.seed, number)))
     :planes(driver, kernel) => :packed(driver.new_copy(kernel, plan.alloy, plan.seed, number))
+    :binary(driver, kernel) => :packed(driver.new_copy(kernel, plan.alloy, plan.seed, number))
   }
 }
 
@@ -68,6 +73,10 @@ pub fn Engine.run(self, plan: Plan, edit desks: Desks, edit jobs: [Job], group: 
     :planes(driver, kernel) => {
       while desks.planes.size < group.size { desks.planes.push(planes.Desk.new()) }
       driver.run(kernel, plan.alloy, edit desks.planes[..group.size], edit jobs, group)
+    }
+    :binary(driver, kernel) => {
+      while desks.binary.size < group.size { desks.binary.push(binary.Desk.new()) }
+      driver.run(kernel, plan.alloy, edit desks.binary[..group.size], edit jobs, group)
     }
   }
 }

@@ -56,6 +56,14 @@ test "a kernel gives the plain engine's offers and order, on any alloy" (seed: u
   expect_plain_history(plan_of(alloy, kelvins, u32(rng.between(1, 3)), seed))
 }
 
-test "so it does on every lattice that it takes" {
+test "so does the kernel for two elements" (seed: u64) {
+  var rng = random.new(seed)
+  cells = rng.between(2, 4)
+  alloy = any_alloy(edit rng, cells, elements: 2)
+  kelvins = [1.0, F64(rng.between(2, 20_000)), 1e6]
+  expect_plain_history(plan_of(alloy, kelvins, u32(rng.between(1, 3)), seed))
+}
+
+test "so does the kernel for more, on every lattice that it takes" {
   expect_plain_history(plan_of(pt2coni(each(2..=8)), [300.0, 1000.0], sweeps: 1, seed: 1))
 }

@@ -1,8 +1,8 @@
 // Makes the moves of `Replica.sweep` a batch at a time, with one move in each lane of a row.
 //
 // A kernel first works out each move's change in energy as if no other were made. Then it takes
-// steps. A step makes the first move that's accepted, and corrects the changes of those after it.
-// So a rejected move costs almost nothing, and no branch depends on a single coin.
+// steps, which make accepted moves and correct the changes of those after them. So a rejected move
+// costs almost nothing, and no branch depends on a single coin.
 //
 // Each step has to wait for the one before, so several copies take their steps by turns.
 import ./alloy { Alloy }
@@ -37,7 +37,7 @@ pub trait Kernel {
   // Returns the batch's change in energy, in quanta.
   finish(self, edit desk: Self.Desk, batch: Batch) -> Int
 
-  measure(self, desk: Self.Desk, alloy: Alloy) -> Order
+  measure(self, desk: Self.Desk, alloy: Alloy, energy: Int) -> Order
 }
 
 // A copy, in a kernel's form. It's unique, so only one thread at a time can hold it.
@@ -137,6 +137,6 @@ pub simd fn Driver.run<K: Kernel>(
     edit packed = job.packed()
     kernel.store(desk, edit packed.crystal)
     (job.offer.energy, job.offer.draw) = (packed.energy, packed.draws.offer())
-    if job.is_measured { job.order = kernel.measure(desk, alloy) }
+    if job.is_measured { job.order = kernel.measure(desk, alloy, packed.energy) }
   }
 }

@@ -279,7 +279,7 @@ pub Planes is Kernel {
     rows.signed_sum(desk.changes, made)
   }
 
-  simd fn measure(self, desk: Desk, alloy: Alloy) -> Order {
+  simd fn measure(self, desk: Desk, alloy: Alloy, _energy: Int) -> Order {
     var like_ends = 0, census: order.Census = [[0; 4]; max_elements]
     for batch in @batches {
       here = positions_of(rows.wide_row_at(desk.spots, batch.first_atom))

@@ -23,6 +23,16 @@ pub inline fn wide_row(number_at: fn(Lane) -> u16) -> WideRow {
   numbers
 }
 
+pub inline fn row_at(bytes: [u8], at: Size) -> Row {
+  window = bytes[at..at + batch_size]
+  row(k => window[k])
+}
+
+pub inline fn put(edit bytes: [u8], at: Size, values: Row) {
+  edit window = bytes[at..at + batch_size]
+  for k in 0..batch_size { window[k] = values[k] }
+}
+
 pub inline fn wide_row_at(numbers: [u16], at: Size) -> WideRow {
   window = numbers[at..at + batch_size]
   wide_row(k => window[k])
