@@ -13,8 +13,8 @@ pub type Engine =
   | planes(Driver, Planes)
   | binary(Driver, Binary)
 
-// A copy, in its engine's form.
-pub type Specimen = plain(Box<Replica>) | packed(Packed)
+// A copy, in its engine's form. It's away while it waits for another thread.
+pub type Specimen = plain(Box<Replica>) | packed(Packed) | away
 
 // One copy's round at one temperature. Running it fills in the offer, and the order if it's
 // measured.
@@ -38,7 +38,7 @@ pub fn Job.new(rung: Size, kelvin: F64, take specimen: Specimen, is_measured: Bo
 pub inline fn Job.packed(self) -> edit Packed {
   match edit @specimen {
     :packed(packed) => packed
-    :plain(_) => panic("the copy is another engine's")
+    :plain(_) | :away => panic("the job has no packed copy")
   }
 }
 
@@ -82,7 +82,7 @@ pub fn Engine.run(self, plan: Plan, edit desks: Desks, edit jobs: [Job], group: 
 }
 
 fn Job.run_plainly(edit self, plan: Plan, rules: [Metropolis]) {
-  :plain(plain) = edit @specimen else panic("the copy is another engine's")
+  :plain(plain) = edit @specimen else panic("the job has no plain copy")
   for _ in 0..plan.sweeps { plain.sweep(plan.alloy, rules[@rung]) }
   @offer = plain.offer(@offer.kelvin)
   if @is_measured {

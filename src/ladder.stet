@@ -131,7 +131,7 @@ pub fn Ladder.is_finished(self) -> Bool { @rungs.all(rung => rung.phase is :fini
 
 // Even rounds pair 0 with 1, 2 with 3 and so on, and odd rounds pair 1 with 2. At either end, the
 // result may be off the ladder.
-fn partner_of(at: Size, round: Size) -> Int {
+pub fn partner_of(at: Size, round: Size) -> Int {
   if at % 2 == round % 2 { at + 1 } else { at - 1 }
 }
 

@@ -1,0 +1,69 @@
+import random
+import ./engine { Desks }
+import ./models { run_in_lockstep, small_plan }
+
+fn blank_results(count: Size) -> Results {
+  Results { rows: List.filled(count, Row {}), owners: List.filled(count, 0) }
+}
+
+// Acts as several threads would, with `schedule` choosing what happens next. Their idle times are
+// made up, so that the borders move often.
+fn run_shuffled(plan: Plan, threads: Size, schedule: u64) -> Results {
+  engine = Engine.new(plan)
+  count = plan.kelvins.size
+  var stretches = List.filled_by(
+    threads,
+    n => Stretch.new(plan, engine, count * n / threads, count * (n + 1) / threads),
+  )
+  var posts = List.filled_by(threads + 1, _ => Post.new())
+  var desks = Desks.new(), ready = List<Size>(), rng = random.new(schedule)
+  while not stretches.all(stretch => stretch.is_finished()) {
+    thread = rng.below(threads)
+    edit stretch = stretches[thread]
+    side = Side.all[rng.below(2)]
+    stretch.list_ready(edit ready)
+    if rng.chance(0.5) and stretch.is_meeting(side) {
+      _ = stretch.visit(side, edit posts[thread + Int(side is :hotter)], patience * rng.below(4))
+    } else if rng.choice(ready) is some(at) {
+      engine.run(plan, edit desks, edit stretch.jobs, [at])
+      stretch.arrive(at)
+    }
+  }
+
+  var results = blank_results(count)
+  for stretch in stretches { stretch.report(edit results) }
+  results
+}
+
+type Few = u8 where 1 <= it <= 6
+
+test "any stretches, in any order, give the results of a run in lockstep" (
+  pairs: Few,
+  rounds: Few,
+  threads: Few,
+  seed: u64,
+  schedule: u64,
+) {
+  plan = small_plan(pairs + 1, rounds, seed)
+  expect run_shuffled(plan, min(threads, pairs + 1), schedule) == run_in_lockstep(plan)
+}
+
+test "the first at a border leaves its copy, and the second settles it and spares a rung" {
+  plan = small_plan(copies: 6, rounds: 2, seed: 1)
+  engine = Engine.new(plan)
+  var cold = Stretch.new(plan, engine, 0, 3), hot = Stretch.new(plan, engine, 3, 6)
+  var post = Post.new()
+  cold.jobs[2].offer = Offer { kelvin: 1.0, energy: 5, draw: 1.0 }
+  hot.jobs[0].offer = Offer { kelvin: 2.0, energy: 4, draw: 1.0 }
+  (idle, cold_owners) = each((patience, [0, 1, 3][..]), (patience * 2, [0, 1, 3, 2][..]))
+
+  cold.arrive(2)
+  expect not cold.visit(:hotter, edit post, idle)
+  expect not cold.visit(:hotter, edit post, idle) and cold.is_meeting(:hotter)
+
+  hot.arrive(0)
+  expect hot.visit(:colder, edit post, 0s) and not hot.is_meeting(:colder)
+  expect not cold.visit(:hotter, edit post, idle) and not cold.is_meeting(:hotter)
+  expect cold.seats.map(seat => Int(seat.owner)) == cold_owners
+  expect (cold.seats + hot.seats).map(seat => seat.owner) == [0, 1, 3, 2, 4, 5]
+}
