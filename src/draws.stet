@@ -92,6 +92,16 @@ pub inline fn Draws.start_sweep(edit self, layout: Layout) {
   }
 }
 
+// Starts to load the rest of the block, which may be in another core's cache.
+pub fn Draws.prefetch(self, layout: Layout) {
+  @block.offers.prefetch(0)
+  @block.offers.prefetch(7)
+  for at in (@sweep + 1) * layout.stride..layout.sweeps_per_block * layout.stride by tile_size {
+    @numbers.prefetch(at)
+    @numbers.prefetch(lane_count * layout.stride + at)
+  }
+}
+
 // For the sweep's moves from `atom` on. Those past the last atom mean nothing.
 pub inline fn Draws.picks(self, layout: Layout, atom: Size) -> WideRow {
   rows.wide_row_at(@numbers, @sweep * layout.stride + atom)

@@ -66,8 +66,34 @@ pub fn Engine.new_copy(self, plan: Plan, number: Size) -> Specimen {
   }
 }
 
-// Runs the jobs that `group` lists.
-pub fn Engine.run(self, plan: Plan, edit desks: Desks, edit jobs: [Job], group: [Size]) {
+// Starts to load a copy that has come from another thread.
+pub fn Engine.prefetch(self, job: Job) {
+  if self is (:planes(driver, _) | :binary(driver, _)) and job.specimen is :packed(packed) {
+    driver.prefetch(packed)
+  }
+}
+
+// How many jobs are best run together. More hide more of each other's waits, but all of them take
+// as many steps as the hottest does.
+pub fn Engine.group_size(self) -> Size {
+  match self {
+    :plain(_) => 1
+    :planes(_, _) => 2
+    :binary(_, _) => 8
+  }
+}
+
+// Runs the jobs that `chosen` lists, in groups of even size.
+pub fn Engine.run(self, plan: Plan, edit desks: Desks, edit jobs: [Job], chosen: [Size]) {
+  if chosen.size <= @group_size() { return @run_group(plan, edit desks, edit jobs, chosen) }
+
+  groups = chosen.size.ceil_div(@group_size())
+  for group in chosen.chunks(chosen.size.ceil_div(groups)) {
+    @run_group(plan, edit desks, edit jobs, group)
+  }
+}
+
+fn Engine.run_group(self, plan: Plan, edit desks: Desks, edit jobs: [Job], group: [Size]) {
   match self {
     :plain(rules) => for member in group { jobs[member].run_plainly(plan, rules) }
     :planes(driver, kernel) => {

@@ -86,6 +86,11 @@ pub fn Driver.new_copy(self, kernel: any Kernel, alloy: Alloy, seed: u64, number
   }
 }
 
+pub fn Driver.prefetch(self, packed: Packed) {
+  for at in 0..packed.crystal.size by batch_size { packed.crystal.prefetch(at) }
+  packed.draws.prefetch(@layout)
+}
+
 // Runs the jobs that `group` lists, each at a desk of its own.
 pub simd fn Driver.run<K: Kernel>(
   self,

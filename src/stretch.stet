@@ -39,7 +39,7 @@ pub type Post {
 }
 
 // A thread that has been idle this much longer than its neighbor is given one of its rungs.
-const patience = 20us
+const patience = 10us
 
 pub fn Stretch.new(plan: Plan, engine: Engine, first: Size, end: Size) -> Stretch {
   require first < end
@@ -112,7 +112,7 @@ inline fn Stretch.advance(edit self, at: Size) {
   @jobs[at].is_measured = seat.round >= @warm_up
 }
 
-fn Stretch.end_at(self, side: Side) -> Size {
+pub fn Stretch.end_at(self, side: Side) -> Size {
   if side is :colder { 0 } else { @seats.size - 1 }
 }
 
@@ -193,6 +193,11 @@ fn Stretch.collect(edit self, side: Side, edit post: Post) {
   }
 }
 
+// Whether nothing more can happen here until another thread settles a meeting.
+pub fn Stretch.is_stuck(self) -> Bool {
+  not @seats.any(seat => seat.phase is :ready) and not @is_finished()
+}
+
 pub fn Stretch.is_finished(self) -> Bool { @seats.all(seat => seat.phase is :finished) }
 
 // Writes this stretch's part of a run's results.
@@ -203,4 +208,9 @@ pub fn Stretch.report(self, edit results: Results) {
     results.rows[job.rung] = @seats[at].row
     results.owners[job.rung] = @seats[at].owner
   }
+}
+
+pub fn Stretch.would_stagger(self, mode: Int) -> Bool {
+  ready = @seats.count(seat => seat.phase is :ready)
+  @seats.any(seat => seat.phase is :posted) and ready * 100 < mode * @seats.size
 }

@@ -1,4 +1,4 @@
-// Shares a run's jobs among threads.
+// Shares a run's jobs among threads, unless it's quicker to give each a stretch (relay.stet).
 //
 // A thread holds the lock only to hand in one job and take the next. It sleeps only if no copy
 // anywhere on the ladder is ready, and never for one particular partner.
@@ -6,6 +6,7 @@ import cores
 import tasks
 import ./engine { Desks, Engine, Job }
 import ./exchange { Exchange, Plan, Results }
+import ./relay
 
 pub type Threads = Int where 1 <= it <= 256  // The runtime can't start more.
 
@@ -21,6 +22,28 @@ pub fn Timing.idle_fraction(self) -> F64? {
 
 pub fn run(plan: Plan, threads: Threads) -> (Results, Timing) {
   engine = Engine.new(plan)
+  useful = min(threads, min(cores.count(), plan.kelvins.size))
+  if suits_stretches(plan, engine, useful) {
+    relay.run(plan, engine, useful)
+  } else {
+    share_jobs(plan, engine, threads)
+  }
+}
+
+// A round of fewer moves than this takes less time than passing it between cores does.
+const short_round = 1000
+
+// Stretches save on locks and let copies run in groups. But they share the work evenly only if each
+// has several copies, and there are enough rounds for the borders to find their places.
+fn suits_stretches(plan: Plan, engine: Engine, threads: Threads) -> Bool {
+  copies = plan.kelvins.size
+  can_even_out = copies >= 6 * threads and plan.rounds >= 8 * copies
+  threads == 1
+    or plan.alloy.atom_count() * plan.sweeps < short_round
+    or (engine.group_size() > 1 and can_even_out)
+}
+
+fn share_jobs(plan: Plan, engine: Engine, threads: Threads) -> (Results, Timing) {
   bells = List.filled_by(threads, _ => tasks.Notify.new())
   with Jobs = Board { exchange: Exchange.new(plan, engine), bells } {
     start = Clock.monotonic()

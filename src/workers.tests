@@ -5,7 +5,9 @@ test "racing threads give the results of a run in lockstep" {
   plan = small_plan(copies: 4, rounds: 4, seed: 3)
   threads = each(1, 2, 3, 5)
   expected = run_in_lockstep(plan)
-  simulate(only: [], () => { expect run(plan, threads).0 == expected })
+  simulate(only: [], () => {
+    expect share_jobs(plan, Engine.new(plan), threads).0 == expected
+  })
 }
 
 test "idle time is what's left of every thread's time" {

@@ -10,7 +10,7 @@ same_on_any_threads() {
   done
 }
 
-# The first has tiny jobs, so that threads compete for the lock, and the second keeps most asleep.
+# The first has tiny jobs, so that threads compete at their borders, and the second keeps most asleep.
 same_on_any_threads --cells 2 --sweeps 1 --rounds 2000
 same_on_any_threads --copies 3 --rounds 300 --seed 7
 same_on_any_threads --rounds 100 --atoms Pt=2 --atoms Co=1 --atoms Ni=1 --bond Pt-Co=-60 --bond Co-Ni=25
