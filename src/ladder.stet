@@ -13,7 +13,14 @@ pub data Rung {
   phase: Phase = :ready,
 }
 
-pub type Ladder { pub readonly rungs: List<Rung>, pub readonly rounds: Size }
+pub type Ladder {
+  pub readonly rungs: List<Rung>,
+  pub readonly rounds: Size,
+
+  // These save a search of a long ladder. No ready rung is behind `earliest`.
+  after_last_start: Size = 0,
+  earliest: Size = 0,
+}
   // Every temperature has exactly one owner: each rung has a copy, and no copy has two rungs.
   claim every rung in @rungs { rung.owner < @rungs.size }
   claim every i in 0..@rungs.size {
@@ -65,6 +72,13 @@ pub fn Ladder.start_next(edit self) -> Size? {
   claim every at, rung in @rungs { rung.owner == (old @rungs)[at].owner }
   claim every at, rung in @rungs { result == at or identical(rung, (old @rungs)[at]) }
 
+  guess = @after_last_start
+  if guess < @rungs.size and @rungs[guess].phase is :ready and @rungs[guess].round <= @earliest {
+    @rungs[guess].phase = :running
+    @after_last_start += 1
+    return guess
+  }
+
   var next: Size? = none, earliest = @rounds
   for at, rung in @rungs {
     invariant if next is none {
@@ -74,7 +88,9 @@ pub fn Ladder.start_next(edit self) -> Size? {
     if rung.phase is :ready and rung.round < earliest { (next, earliest) = (at, rung.round) }
   }
 
-  @rungs[try next].phase = :running
+  chosen = try next
+  @rungs[chosen].phase = :running
+  (@after_last_start, @earliest) = (chosen + 1, earliest)
   next
 }
 
@@ -105,6 +121,7 @@ pub fn Ladder.arrive(edit self, at: Size, offer: Offer) -> Meeting? {
     }
   }
 
+  @earliest = min(@earliest, @rungs[at].round + 1)
   partner = partner_of(at, @rungs[at].round)
   if not (0 <= partner < @rungs.size) {
     @rungs[at].advance(@rounds)

@@ -55,7 +55,13 @@ test "in any order, each temperature has one owner and each round is run" (seed:
   (count, rounds, threads) = (rng.between(2, 9), rng.between(1, 6), rng.between(1, 9))
   var ladder = Ladder.new(count, rounds), running = List<Size>()
   for _ in 0..count * rounds {
-    while running.size < threads and ladder.start_next() is some(at) { running.push(at) }
+    while running.size < threads and ladder.start_next() is some(at) {
+      expect ladder.rungs.all(
+        rung => rung.phase is not :ready or rung.round >= ladder.rungs[at].round
+      )
+      running.push(at)
+    }
+
     at = running.swap_remove(rng.below(running.size))
     _ = ladder.arrive(at, offer_at(at, rng.below(3)))
     expect ladder.owners().sorted() == List.filled_by(count, owner => owner)
