@@ -16,12 +16,12 @@ fn expect_plain_draws(alloy: Alloy, take rng: random.Rng, sweeps_per_round: Size
       }
     }
 
-    if sweep % sweeps_per_round == 0 { expect draws.offer() == rng.float() }
+    if sweep % sweeps_per_round == 0 { expect draws.offer(layout) == rng.float() }
   }
 }
 
 test "the numbers are the Rng's own, however rounds and blocks line up" (seed: u64, shape: u8) {
-  expect_plain_draws(ternary(2 + shape % 4), random.new(seed), 1 + shape % 11, sweeps: 26)
+  expect_plain_draws(ternary(2 + shape % 4), random.new(seed), 1 + shape % 11, sweeps: 50)
 }
 
 // The generator that reaches this state after one more draw.
@@ -39,5 +39,5 @@ test "a pick that the Rng rejects is drawn again, and all that follows moves up"
   var rng = random.Rng.from_stand_in((0x1234_5678_9abc_def1, 0, 0xfedc_ba98_7654_3211, 77))
     else panic("zero")
   for _ in 0..each(0, 100, 700) { rng = step_back(rng) }
-  expect_plain_draws(ternary(each(3, 5)), rng, sweeps_per_round: 5, sweeps: 20)
+  expect_plain_draws(ternary(each(3, 5)), rng, sweeps_per_round: 5, sweeps: 36)
 }

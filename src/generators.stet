@@ -1,10 +1,11 @@
-// Eight of `random.Rng`'s generators side by side, one in each lane of a vector.
+// Sixteen of `random.Rng`'s generators side by side. They fill two vectors, so that there's work to
+// do while one waits for its last step.
 //
 // The algorithm is xoshiro256**. A step only shifts and xors the state's bits, so the state after
 // any number of steps is the xor of some of the next 256 states. That lets a lane skip ahead.
 import random
 
-pub const lane_count = 8
+pub const lane_count = 16
 
 pub type Lanes = [u64; lane_count]
 

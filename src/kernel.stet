@@ -141,7 +141,7 @@ pub simd fn Driver.run<K: Kernel>(
     edit job = jobs[group[at]]
     edit packed = job.packed()
     kernel.store(desk, edit packed.crystal)
-    (job.offer.energy, job.offer.draw) = (packed.energy, packed.draws.offer())
+    (job.offer.energy, job.offer.draw) = (packed.energy, packed.draws.offer(@layout))
     if job.is_measured { job.order = kernel.measure(desk, alloy, packed.energy) }
   }
 }
