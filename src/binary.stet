@@ -165,12 +165,10 @@ pub Binary is Kernel {
 
   inline fn deal(self, edit desk: Desk, others: WideRow, allowed: Row) {
     atoms = row(k => u8.wrap(others[k]))
-    var low = [u8(0); 128], high = [u8(0); 128]
-    for k in 0..128 { (low[k], high[k]) = (desk.spots[k], desk.spots[128 + k]) }
-    (if_low, if_high) = (row(k => low[atoms[k] & 127]), row(k => high[atoms[k] & 127]))
+    there = rows.translate(desk.spots, atoms)
     for k in 0..batch_size {
       desk.others[k] = atoms[k]
-      desk.there[k] = if atoms[k] < 128 { if_low[k] } else { if_high[k] }
+      desk.there[k] = there[k]
       desk.allowed[k] = allowed[k] ^ u8.wrap(@reversed)
     }
   }

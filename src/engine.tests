@@ -48,11 +48,7 @@ test "a kernel gives the plain engine's offers and order, on any alloy" (seed: u
   var rng = random.new(seed)
   (cells, elements) = (rng.between(2, 5), rng.between(2, 8))
   alloy = any_alloy(edit rng, cells, elements)
-  quanta = Quanta.of(alloy) else panic("the bonds aren't round enough")
-
-  // With many elements, a kernel takes only temperatures at which large rises are rare.
-  hottest = if elements == 2 { 1e6 } else { 60.0 * F64(quanta.size) }
-  kelvins = [1.0, 1.0 + 20.0 * F64(quanta.size) * rng.float(), hottest]
+  kelvins = [1.0, F64(rng.between(2, 3000)), 1e6]
   expect_plain_history(plan_of(alloy, kelvins, u32(rng.between(1, 3)), seed))
 }
 

@@ -5,7 +5,7 @@
 // they are.
 import ./alloy { Alloy, max_elements }
 import ./lattice { neighbor_count }
-import ./rows { Moves, Row, WideRow, batch_size, moves_where, row, wide_row }
+import ./rows { Moves, Row, WideRow, batch_size, moves_where, row, translate }
 import ./thermal { Metropolis }
 
 // The most that a signed byte holds.
@@ -45,61 +45,76 @@ fn coupling_in_mev(alloy: Alloy, a: Size, b: Size, neighbor: Size) -> Int {
 
 // The Metropolis rule at one temperature, turned around: a coin's *allowance* is the largest rise
 // that it accepts. That's known before the move is, and then judging the move is one comparison.
+//
+// The tables go by a coin's top two bytes.
 pub type Allowances {
-  tops: [u16; 64],     // the top 16 bits of the chances
+  by_high: [u8; 256],  // It's one more if the low byte is below the edge.
+  edges: [u8; 256],    // 0 if the low byte doesn't matter
+  by_low: [u8; 256],   // if the high byte is 0, where most of the chances are
   chances: List<F64>,  // of a rise of 1, 2 and so on
-  first_step: u16,     // of a binary search among the tops that aren't 0
+  _to_whole_vectors: [u64; 5] = [0; 5],
 }
 
-// Returns none if too many rises are likely to search among, or if rounding has made a larger one
-// likelier.
+// In a table, where the byte isn't enough to tell.
+const unsure: u8 = 128
+
+// Returns none if rounding has made a larger rise likelier, as it can at absurd temperatures.
 pub fn Quanta.allowances(self, kelvin: F64) -> Allowances? {
   metropolis = Metropolis.new(kelvin)
   chances = List.filled_by(@largest_rise, below => metropolis.chance((below + 1) * @size))
-  var tops = [u16(0); 64], likely: u64 = 0
+  var by_high = [u8(0); 256], edges = [u8(0); 256], by_low = [u8(0); 256]
   for at, chance in chances {
     if at > 0 and chance > chances[at - 1] { return none }
 
     top = (65_536.0 * chance).floor().to_int_clamped(0, 65_535)
-    if top == 0 { continue }
-    if at >= tops.size - 1 { return none }
-
-    tops[at] = u16(top)
-    likely += 1
+    (high, low) = (top / 256, top % 256)
+    by_high[..high].fill(u8(at + 1))
+    by_low[..min(top, 256)].fill(u8(at + 1))
+    if high == 0 {
+      by_low[low] = unsure
+    } else if low == 0 or edges[high] != 0 {
+      by_high[high] = unsure
+    } else {
+      edges[high] = u8(low)
+    }
   }
 
-  Allowances { tops, chances, first_step: u16((1 << likely.bit_width()) / 2) }
+  Allowances { by_high, edges, by_low, chances }
 }
 
 // `coins` has the top 16 bits of each. If those tie with a chance's, the whole coin is asked for.
 pub inline fn Allowances.of(self, coins: WideRow, moves: Moves, exact_coin: fn(Int) -> F64) -> Row {
-  tops = wide_row(k => @tops[k])
-  var passed = wide_row(_ => 0), step = @first_step
-  while step > 0 {
-    edges = wide_row(k => tops[(passed[k] | (step - 1)) & 63])
+  (high, low) = (row(k => u8(coins[k] >> 8)), row(k => u8.wrap(coins[k])))
+  (usual, edges, small) =
+    (translate(@by_high, high), translate(@edges, high), translate(@by_low, low))
+  least = row(k => if high[k] == 0 { small[k] } else { usual[k] })
+  var allowed = row(k => least[k] +% min(edges[k].saturating_sub(low[k]), 1))
+  var doubts = moves
+    & (moves_where(k => least[k] >= unsure)
+      | moves_where(k => (edges[k] != 0) & (low[k] == edges[k])))
+  while doubts != 0 {
+    doubt = doubts & ~(doubts - 1)
+    top = 256 * rows.sum(high, doubt) + rows.sum(low, doubt)
+    exact = @of_top(top) else @of_coin(exact_coin(doubt.trailing_zeros()))
     for k in 0..batch_size {
-      passed[k] = if coins[k] < edges[k] { passed[k] +% step } else { passed[k] }
+      allowed[k] = if rows.has(doubt, k) { exact } else { allowed[k] }
     }
 
-    step /= 2
-  }
-
-  next = wide_row(k => tops[passed[k] & 63])
-  var allowed = row(k => u8.wrap(passed[k])), ties = moves & moves_where(k => coins[k] == next[k])
-  while ties != 0 {
-    exact = @exactly(exact_coin(ties.trailing_zeros()))
-    tie = ties & ~(ties - 1)
-    for k in 0..batch_size {
-      allowed[k] = if rows.has(tie, k) { exact } else { allowed[k] }
-    }
-
-    ties ^= tie
+    doubts ^= doubt
   }
 
   row(k => allowed[k])
 }
 
-fn Allowances.exactly(self, coin: F64) -> u8 { u8(@chances.count(chance => coin < chance)) }
+// Returns none if the rest of the coin matters.
+fn Allowances.of_top(self, top: Int) -> u8? {
+  most = @of_coin(F64(top) / 65_536.0)
+  if most == 0 or F64(top + 1) / 65_536.0 <= @chances[most - 1] { most } else { none }
+}
+
+fn Allowances.of_coin(self, coin: F64) -> u8 {
+  u8(@chances.partition_point(chance => coin < chance))
+}
 
 // The moves whose signed changes are within their allowances.
 pub inline fn accepted(changes: Row, allowed: Row) -> Moves {

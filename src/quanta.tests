@@ -12,11 +12,7 @@ test "round bonds have a large quantum, and uneven ones have none that's any use
 test "an allowance accepts the rises that Metropolis does" (seed: u64, kelvin: u16, size: u8) {
   quanta = Quanta { size: 1 + Int(size), largest_rise: 120 }
   metropolis = Metropolis.new(1.0 + F64(kelvin))
-  allowances = quanta.allowances(1.0 + F64(kelvin)) else {
-    expect metropolis.chance(64 * quanta.size) >= 1.0 / 65_536.0
-    return
-  }
-
+  allowances = quanta.allowances(1.0 + F64(kelvin)) else panic("the chances don't fall")
   var rng = random.new(seed)
   coins = List.filled_by(rows.batch_size, k => {
     chance = metropolis.chance(quanta.size * rng.between(1, 1 + k * 119 / 63))

@@ -38,6 +38,16 @@ pub inline fn wide_row_at(numbers: [u16], at: Size) -> WideRow {
   wide_row(k => window[k])
 }
 
+// Reads the table's first 256 bytes, which takes a shuffle for each half.
+pub inline fn translate(table: [u8], indexes: Row) -> Row {
+  require table.size >= 256
+
+  var low = [u8(0); 128], high = [u8(0); 128]
+  for k in 0..128 { (low[k], high[k]) = (table[k], table[128 + k]) }
+  (if_low, if_high) = (row(k => low[indexes[k] & 127]), row(k => high[indexes[k] & 127]))
+  row(k => if indexes[k] < 128 { if_low[k] } else { if_high[k] })
+}
+
 // Only the low six bits of each index count.
 pub inline fn shuffle(table: Row, indexes: Row) -> Row { row(k => table[indexes[k] & 63]) }
 
@@ -56,12 +66,16 @@ pub inline fn first_moves(count: Size) -> Moves {
 
 pub inline fn has(moves: Moves, lane: Lane) -> Bool { (moves >> lane) & 1 != 0 }
 
+pub inline fn sum(bytes: Row, moves: Moves) -> Int {
+  chosen = row(k => if has(moves, k) { bytes[k] } else { 0 })
+  var total = 0
+  for k in 0..batch_size { total += chosen[k] }
+  total
+}
+
 // Reads the bytes as signed.
 pub inline fn signed_sum(bytes: Row, moves: Moves) -> Int {
-  raised = row(k => (if has(moves, k) { bytes[k] } else { 0 }) ^ 128)
-  var sum = 0
-  for k in 0..batch_size { sum += raised[k] }
-  sum - 128 * batch_size
+  sum(row(k => bytes[k] ^ 128), moves) - 128 * moves.count_ones()
 }
 
 // The moves that come after the first of these, and none if there are none.
