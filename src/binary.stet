@@ -209,7 +209,8 @@ pub Binary is Kernel {
 
     // A site has two bits set in `votes` if it gains a neighbor, and none if it loses one.
     (entered, left) = (row(k => @surroundings[to][k]), row(k => @surroundings[from][k]))
-    votes = row(k => (entered[k] & low_half) | (~left[k] <<% 4))
+    raised = row(k => left[k] <<% 4)
+    votes = row(k => (entered[k] | high_half) ^ raised[k])
     there = row(k => desk.there[k])
     (for_here, for_there) = (shuffle(votes, row(k => desk.here[k])), shuffle(votes, there))
     corrections = row(

@@ -42,7 +42,16 @@ pub inline fn Job.packed(self) -> edit Packed {
   }
 }
 
-pub fn Engine.new(plan: Plan) -> Engine { Engine.batched(plan) else Engine.one_by_one(plan) }
+// With fewer atoms than this to pick among, so many of a batch's moves pick the same one that the
+// planes are slower than the plain way.
+const fewest_choices = 48
+
+pub fn Engine.new(plan: Plan) -> Engine {
+  engine = Engine.batched(plan) else return Engine.one_by_one(plan)
+  is_crowded =
+    plan.alloy.elements.any(element => plan.alloy.atom_count() - element.count < fewest_choices)
+  if engine is :planes(_, _) and is_crowded { Engine.one_by_one(plan) } else { engine }
+}
 
 pub fn Engine.one_by_one(plan: Plan) -> Engine {
   :plain(plan.kelvins.map(kelvin => Metropolis.new(kelvin)))

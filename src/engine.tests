@@ -1,6 +1,6 @@
 import random
 import ./alloy { Alloy }
-import ./models { pt2coni }
+import ./models { pt2coni, small_plan }
 import ./lattice
 
 fn plan_of(alloy: Alloy, kelvins: [F64], sweeps: exchange.Count, seed: u64) -> Plan {
@@ -62,4 +62,10 @@ test "so does the kernel for two elements" (seed: u64) {
 
 test "so does the kernel for more, on every lattice that it takes" {
   expect_plain_history(plan_of(pt2coni(each(2..=8)), [300.0, 1000.0], sweeps: 1, seed: 1))
+}
+
+test "the sample plans reach every engine" {
+  expect Engine.new(small_plan(2, 1, seed: 0)) is :binary(_, _)
+  expect Engine.new(small_plan(2, 1, seed: 1)) is :plain(_)
+  expect Engine.new(small_plan(2, 1, seed: 2)) is :planes(_, _)
 }

@@ -34,10 +34,15 @@ pub fn plain_energy(alloy: Alloy, occupants: [u8]) -> Int {
   twice / 2
 }
 
-// Even seeds get an alloy that suits a kernel, and odd ones get one that doesn't.
+// The seed also chooses among three alloys, one for each engine.
 pub fn small_plan(copies: Size, rounds: Count, seed: u64) -> Plan {
   kelvins = thermal.geometric(500.0, 2000.0, copies)
-  alloy = if seed % 2 == 0 { pt2coni(2) } else { ternary(2) }
+  alloy = match seed % 3 {
+    0 => pt3co(2)
+    1 => ternary(2)
+    else => pt2coni(3)
+  }
+
   Plan { alloy, kelvins, warm_up: rounds / 3, rounds, sweeps: 2, seed }
 }
 

@@ -51,9 +51,20 @@ pub inline fn translate(table: [u8], indexes: Row) -> Row {
 // Only the low six bits of each index count.
 pub inline fn shuffle(table: Row, indexes: Row) -> Row { row(k => table[indexes[k] & 63]) }
 
-// Only the low four bits of each index count.
+// Only the low four bits of each index count. AVX-512 is quickest with a table that fills a row,
+// and other processors with one that doesn't.
 pub inline fn look_up(table: [u8; 16], indexes: Row) -> Row {
-  shuffle(row(k => table[k % 16]), indexes)
+  claim same as look_up_in_sixteen
+
+  if has_avx512() {
+    shuffle(row(k => table[k % 16]), indexes)
+  } else {
+    look_up_in_sixteen(table, indexes)
+  }
+}
+
+inline fn look_up_in_sixteen(table: [u8; 16], indexes: Row) -> Row {
+  row(k => table[indexes[k] & 15])
 }
 
 pub inline fn moves_where(is_chosen: fn(Lane) -> Bool) -> Moves { masks.bitmask_x64(is_chosen) }
