@@ -68,8 +68,6 @@ pub type Desk {
   _to_whole_vectors: [u64; 7] = [0; 7],
 }
 
-pub fn Desk.new() -> Desk { Desk {} }
-
 // Returns none if this kernel doesn't suit the alloy.
 pub fn Binary.of(alloy: Alloy, quanta: Quanta) -> Binary? {
   cells = alloy.lattice.cells
@@ -135,7 +133,7 @@ fn spot_of(alloy: Alloy, site: Size) -> Spot {
 inline fn x_key(spot: Spot) -> u8 { ((spot >> 2) & high_half) | (spot & low_half) }
 
 pub Binary is Kernel {
-  Desk = Desk
+  fn new_desk(self) -> Desk { Desk {} }
 
   // A crystal is the second element's lines, and then the spots, in whole rows.
   fn pack(self, alloy: Alloy, sites: [Site]) -> List<u8> {

@@ -24,6 +24,7 @@ pub type Layout {
   atoms: Size,
   sweeps_per_round: Size,
   sweeps_per_block: Size,
+  rounds_are_whole_blocks: Bool,
   lanes_per_sweep: Size,
   stride: Stride,  // the room for one lane's picks
   jump: Jump,      // over a block's moves
@@ -50,7 +51,16 @@ pub fn Layout.new(alloy: Alloy, sweeps_per_round: Size) -> Layout {
   })
 
   jump = generators.jump_of(2 * atoms * sweeps_per_block)
-  Layout { choices, atoms, sweeps_per_round, sweeps_per_block, lanes_per_sweep, stride, jump }
+  Layout {
+    choices,
+    atoms,
+    sweeps_per_round,
+    sweeps_per_block,
+    rounds_are_whole_blocks: sweeps_per_round % sweeps_per_block == 0,
+    lanes_per_sweep,
+    stride,
+    jump,
+  }
 }
 
 pub type Draws {
@@ -70,12 +80,24 @@ type Block {
   may_reject: Bool = false,
 }
 
-// Call `start_sweep` before each sweep, including the first.
+// Room for blocks, which a thread lends to the copies that it runs.
+pub type Spares = List<List<u16>>
+
 pub fn Draws.new(layout: Layout, rng: random.Rng) -> Draws {
   var block = Block { start: Generators.zero(), next: Generators.zero() }
   block.spread(layout, rng, layout.sweeps_per_round)
-  numbers = List<u16>.filled(2 * lane_count * layout.stride + batch_size, 0)
-  Draws { numbers, block: Box.of(block), lane: lane_count }
+  Draws { numbers: [], block: Box.of(block), lane: lane_count }
+}
+
+pub inline fn Draws.start_round(edit self, layout: Layout, edit spares: Spares) {
+  if @numbers.is_empty() {
+    @numbers = spares.pop() else List.filled(2 * lane_count * layout.stride + batch_size, 0)
+  }
+}
+
+// If a round is whole blocks, a copy has no numbers to keep for the next.
+pub inline fn Draws.end_round(edit self, layout: Layout, edit spares: Spares) {
+  if layout.rounds_are_whole_blocks { spares.push(replace(edit @numbers, [])) }
 }
 
 pub inline fn Draws.start_sweep(edit self, layout: Layout) {

@@ -3,8 +3,9 @@ import ./models { ternary }
 fn expect_plain_draws(alloy: Alloy, take rng: random.Rng, sweeps_per_round: Size, sweeps: Size) {
   layout = Layout.new(alloy, sweeps_per_round)
   atoms = alloy.atom_count()
-  var draws = Draws.new(layout, rng)
+  var draws = Draws.new(layout, rng), spares: Spares = []
   for sweep in 1..=sweeps {
+    if (sweep - 1) % sweeps_per_round == 0 { draws.start_round(layout, edit spares) }
     draws.start_sweep(layout)
     for first in 0..atoms by batch_size {
       (picks, coins) = (draws.picks(layout, first), draws.coins(layout, first))
@@ -16,7 +17,10 @@ fn expect_plain_draws(alloy: Alloy, take rng: random.Rng, sweeps_per_round: Size
       }
     }
 
-    if sweep % sweeps_per_round == 0 { expect draws.offer(layout) == rng.float() }
+    if sweep % sweeps_per_round == 0 {
+      expect draws.offer(layout) == rng.float()
+      draws.end_round(layout, edit spares)
+    }
   }
 }
 

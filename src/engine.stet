@@ -1,7 +1,7 @@
 // Runs copies' rounds, in the fastest way that suits the alloy. Every way gives the same results.
 import ./binary { Binary }
 import ./exchange { Plan }
-import ./kernel { Driver, Packed }
+import ./kernel { Bench, Driver, Packed }
 import ./order { Order }
 import ./planes { Planes }
 import ./quanta { Quanta }
@@ -27,9 +27,7 @@ pub data Job {
 }
 
 // A thread's scratch space.
-pub type Desks { planes: List<planes.Desk> = [], binary: List<binary.Desk> = [] }
-
-pub fn Desks.new() -> Desks { Desks {} }
+pub data Scratch { planes: Bench<planes.Desk> = Bench {}, binary: Bench<binary.Desk> = Bench {} }
 
 pub fn Job.new(rung: Size, kelvin: F64, take specimen: Specimen, is_measured: Bool) -> Job {
   Job { rung, specimen, is_measured, offer: Offer { kelvin, energy: 0, draw: 0.0 } }
@@ -93,26 +91,20 @@ pub fn Engine.group_size(self) -> Size {
 }
 
 // Runs the jobs that `chosen` lists, in groups of even size.
-pub fn Engine.run(self, plan: Plan, edit desks: Desks, edit jobs: [Job], chosen: [Size]) {
-  if chosen.size <= @group_size() { return @run_group(plan, edit desks, edit jobs, chosen) }
+pub fn Engine.run(self, plan: Plan, edit scratch: Scratch, edit jobs: [Job], chosen: [Size]) {
+  if chosen.size <= @group_size() { return @run_group(plan, edit scratch, edit jobs, chosen) }
 
   groups = chosen.size.ceil_div(@group_size())
   for group in chosen.chunks(chosen.size.ceil_div(groups)) {
-    @run_group(plan, edit desks, edit jobs, group)
+    @run_group(plan, edit scratch, edit jobs, group)
   }
 }
 
-fn Engine.run_group(self, plan: Plan, edit desks: Desks, edit jobs: [Job], group: [Size]) {
+fn Engine.run_group(self, plan: Plan, edit scratch: Scratch, edit jobs: [Job], group: [Size]) {
   match self {
     :plain(rules) => for member in group { jobs[member].run_plainly(plan, rules) }
-    :planes(driver, kernel) => {
-      while desks.planes.size < group.size { desks.planes.push(planes.Desk.new()) }
-      driver.run(kernel, plan.alloy, edit desks.planes[..group.size], edit jobs, group)
-    }
-    :binary(driver, kernel) => {
-      while desks.binary.size < group.size { desks.binary.push(binary.Desk.new()) }
-      driver.run(kernel, plan.alloy, edit desks.binary[..group.size], edit jobs, group)
-    }
+    :planes(driver, kernel) => driver.run(kernel, plan.alloy, edit scratch.planes, edit jobs, group)
+    :binary(driver, kernel) => driver.run(kernel, plan.alloy, edit scratch.binary, edit jobs, group)
   }
 }
 

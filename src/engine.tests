@@ -11,9 +11,9 @@ fn plan_of(alloy: Alloy, kelvins: [F64], sweeps: exchange.Count, seed: u64) -> P
 fn history(engine: Engine, plan: Plan) -> List<(Offer, Order)> {
   group: List<Size> = List.filled_by(plan.kelvins.size, rung => rung)
   var jobs = group.map(rung => Job.new(rung, plan.kelvins[rung], engine.new_copy(plan, rung), true))
-  var desks = Desks.new(), given = List<(Offer, Order)>()
+  var scratch = Scratch {}, given = List<(Offer, Order)>()
   for _ in 0..plan.rounds {
-    engine.run(plan, edit desks, edit jobs, group)
+    engine.run(plan, edit scratch, edit jobs, group)
     for job in jobs { given.push((job.offer, job.order)) }
   }
 

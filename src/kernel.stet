@@ -6,7 +6,7 @@
 //
 // Each step has to wait for the one before, so several copies take their steps by turns.
 import ./alloy { Alloy }
-import ./draws { Draws, Layout }
+import ./draws { Draws, Layout, Spares }
 import ./engine { Job }
 import ./order { Order }
 import ./quanta { Allowances, Quanta }
@@ -20,6 +20,7 @@ pub data Batch { first_atom: u16, moves: Moves, element: u8, ends_element: Bool 
 pub trait Kernel {
   // Where a copy is worked on. It has the crystal, and the batch that's under way.
   type Desk: Owned
+  new_desk(self) -> Self.Desk
 
   // Returns a crystal, as it's kept between jobs, given each atom's site.
   pack(self, alloy: Alloy, sites: [lattice.Site]) -> List<u8>
@@ -42,6 +43,9 @@ pub trait Kernel {
 
 // A copy, in a kernel's form. It's unique, so only one thread at a time can hold it.
 pub unique type Packed { crystal: List<u8>, energy: Int, draws: Draws }
+
+// A thread's scratch space.
+pub data Bench<D> { desks: List<D> = [], spares: Spares = [] }
 
 // What every kernel needs to know about a run.
 pub type Driver {
@@ -96,13 +100,18 @@ pub simd fn Driver.run<K: Kernel>(
   self,
   kernel: K,
   alloy: Alloy,
-  edit desks: [K.Desk],
+  edit bench: Bench<K.Desk>,
   edit jobs: [Job],
   group: [Size],
 ) {
-  require desks.size == group.size
+  while bench.desks.size < group.size { bench.desks.push(kernel.new_desk()) }
 
-  for at, edit desk in desks { kernel.load(edit desk, jobs[group[at]].packed().crystal) }
+  edit desks = bench.desks[..group.size]
+  for at, edit desk in desks {
+    edit packed = jobs[group[at]].packed()
+    kernel.load(edit desk, packed.crystal)
+    packed.draws.start_round(@layout, edit bench.spares)
+  }
 
   for _ in 0..@sweeps {
     for member in group { jobs[member].packed().draws.start_sweep(@layout) }
@@ -142,6 +151,7 @@ pub simd fn Driver.run<K: Kernel>(
     edit packed = job.packed()
     kernel.store(desk, edit packed.crystal)
     (job.offer.energy, job.offer.draw) = (packed.energy, packed.draws.offer(@layout))
+    packed.draws.end_round(@layout, edit bench.spares)
     if job.is_measured { job.order = kernel.measure(desk, alloy, packed.energy) }
   }
 }

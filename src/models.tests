@@ -1,6 +1,6 @@
 // Sample alloys, and slow, obvious versions of the physics, for the other tests to compare with.
 import ./alloy { Alloy }
-import ./engine { Desks, Engine, Job }
+import ./engine { Scratch, Engine, Job }
 import ./exchange { Count, Plan, Results, Row }
 import ./order
 import ./replica { Replica }
@@ -47,8 +47,8 @@ pub fn small_plan(copies: Size, rounds: Count, seed: u64) -> Plan {
 }
 
 pub fn run_job(engine: Engine, plan: Plan, take job: Job) -> Job {
-  var desks = Desks.new(), jobs: List<Job> = [job]
-  engine.run(plan, edit desks, edit jobs, [0])
+  var scratch = Scratch {}, jobs: List<Job> = [job]
+  engine.run(plan, edit scratch, edit jobs, [0])
   jobs.remove(0)
 }
 

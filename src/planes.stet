@@ -78,8 +78,6 @@ pub type Desk {
   _to_whole_vectors: [u64; 3] = [0; 3],
 }
 
-pub fn Desk.new() -> Desk { Desk {} }
-
 pub fn Planes.new(alloy: Alloy, quanta: Quanta) -> Planes {
   require alloy.lattice.cells <= max_cells
 
@@ -161,7 +159,7 @@ fn spot_of(alloy: Alloy, site: Size, element: Size) -> Spot {
 inline fn moved(spot: Spot, other: Spot) -> Spot { spot ^ ((spot ^ other) & (plane_bits - 1)) }
 
 pub Planes is Kernel {
-  Desk = Desk
+  fn new_desk(self) -> Desk { Desk {} }
 
   // A crystal is its planes, and then its spots.
   fn pack(self, alloy: Alloy, sites: [Site]) -> List<u8> {

@@ -5,7 +5,7 @@
 // copies is ready. Borders move toward the busier thread.
 import cores
 import tasks
-import ./engine { Desks, Engine }
+import ./engine { Scratch, Engine }
 import ./exchange { Plan, Results, Row }
 import ./stretch { Post, Side, Stretch }
 import ./workers { Threads, Timing }
@@ -55,7 +55,7 @@ type Worker {
 
 // Runs whatever is ready, in passes, until the stretch is finished. Returns the time spent in jobs.
 fn Worker.work(edit self, plan: Plan, engine: Engine) -> Duration {
-  var desks = Desks.new(), ready = List<Size>(), passes = 0, in_passes = 0s, in_jobs = 0s
+  var scratch = Scratch {}, ready = List<Size>(), passes = 0, in_passes = 0s, in_jobs = 0s
   start = Clock.monotonic()
   while not @stretch.is_finished() {
     if @stretch.is_stuck() { @wait(engine) }
@@ -64,7 +64,7 @@ fn Worker.work(edit self, plan: Plan, engine: Engine) -> Duration {
     passes += 1
     in_passes += time_if(is_timed, () => {
       @stretch.list_ready(edit ready)
-      in_jobs += time_if(is_timed, () => engine.run(plan, edit desks, edit @stretch.jobs, ready))
+      in_jobs += time_if(is_timed, () => engine.run(plan, edit scratch, edit @stretch.jobs, ready))
       for at in ready { @stretch.arrive(at) }
       @visit_borders(engine, will_sleep: false)
     })

@@ -1,5 +1,5 @@
 import random
-import ./engine { Desks }
+import ./engine { Scratch }
 import ./models { run_in_lockstep, small_plan }
 
 fn blank_results(count: Size) -> Results {
@@ -16,7 +16,7 @@ fn run_shuffled(plan: Plan, threads: Size, schedule: u64) -> Results {
     n => Stretch.new(plan, engine, count * n / threads, count * (n + 1) / threads),
   )
   var posts = List.filled_by(threads + 1, _ => Post.new())
-  var desks = Desks.new(), ready = List<Size>(), rng = random.new(schedule)
+  var scratch = Scratch {}, ready = List<Size>(), rng = random.new(schedule)
   while not stretches.all(stretch => stretch.is_finished()) {
     thread = rng.below(threads)
     edit stretch = stretches[thread]
@@ -25,7 +25,7 @@ fn run_shuffled(plan: Plan, threads: Size, schedule: u64) -> Results {
     if rng.chance(0.5) and stretch.is_meeting(side) {
       _ = stretch.visit(side, edit posts[thread + Int(side is :hotter)], patience * rng.below(4))
     } else if rng.choice(ready) is some(at) {
-      engine.run(plan, edit desks, edit stretch.jobs, [at])
+      engine.run(plan, edit scratch, edit stretch.jobs, [at])
       stretch.arrive(at)
     }
   }

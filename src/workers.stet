@@ -4,7 +4,7 @@
 // anywhere on the ladder is ready, and never for one particular partner.
 import cores
 import tasks
-import ./engine { Desks, Engine, Job }
+import ./engine { Scratch, Engine, Job }
 import ./exchange { Exchange, Plan, Results }
 import ./relay
 
@@ -53,11 +53,11 @@ fn share_jobs(plan: Plan, engine: Engine, threads: Threads) -> (Results, Timing)
 }
 
 fn work(thread: Int, bell: tasks.Notify, plan: Plan, engine: Engine) {
-  var desks = Desks.new(), jobs = List<Job>(), next = wait_for_job(thread, bell)
+  var scratch = Scratch {}, jobs = List<Job>(), next = wait_for_job(thread, bell)
   while next.take() is some(job) {
     jobs.push(job)
     start = Clock.monotonic()
-    engine.run(plan, edit desks, edit jobs, [0])
+    engine.run(plan, edit scratch, edit jobs, [0])
     next = Jobs.trade(jobs.remove(0), Clock.monotonic() - start) else wait_for_job(thread, bell)
   }
 }
