@@ -67,3 +67,43 @@ test "the first at a border leaves its copy, and the second settles it and spare
   expect cold.seats.map(seat => Int(seat.owner)) == cold_owners
   expect (cold.seats + hot.seats).map(seat => seat.owner) == [0, 1, 3, 2, 4, 5]
 }
+
+test "there's no barrier: while a border's partner stalls, distant rungs run ahead" {
+  plan = small_plan(copies: 8, rounds: 100, seed: 1)
+  var stretch = Stretch.new(plan, Engine.new(plan), 1, 8), ready = List<Size>()
+  while not stretch.is_stuck() {
+    stretch.list_ready(edit ready)
+    for at in ready { stretch.arrive(at) }
+  }
+
+  expect stretch.seats.map(seat => seat.round) == [0, 1, 2, 3, 4, 5, 6]
+}
+
+// Time is simulated here, in ticks of a microsecond. The hottest jobs take three times as long as
+// the coldest, so with fixed borders the threads would be idle over a quarter of the time.
+test "borders move until four threads with 48 uneven copies are idle under 5% of the time" {
+  plan = small_plan(copies: 48, rounds: 400, seed: 1)
+  engine = Engine.new(plan)
+  var stretches = List.filled_by(4, n => Stretch.new(plan, engine, 12 * n, 12 * n + 12))
+  var posts = List.filled_by(5, _ => Post.new()), running = List.filled(4, List<Size>())
+  var free_at = [0; 4], idle = [0; 4], now = 0
+  while not stretches.all(stretch => stretch.is_finished()) {
+    for thread, edit stretch in stretches {
+      if free_at[thread] > now { continue }
+
+      for at in running[thread] { stretch.arrive(at) }
+      for side in Side.all {
+        edit post = posts[thread + Int(side is :hotter)]
+        if stretch.is_meeting(side) { _ = stretch.visit(side, edit post, 1us * idle[thread]) }
+      }
+
+      stretch.list_ready(edit running[thread])
+      free_at[thread] = now + running[thread].sum(at => 6 + stretch.jobs[at].rung / 4)
+      idle[thread] += Int(running[thread].is_empty())
+    }
+
+    now = max(now + 1, free_at.min() else 0)
+  }
+
+  expect 100 * idle.sum() < 5 * 4 * now
+}

@@ -34,13 +34,19 @@ pub fn run(plan: Plan, threads: Threads) -> (Results, Timing) {
 const short_round = 1000
 
 // Stretches save on locks and let copies run in groups. But they share the work evenly only if each
-// has several copies, and there are enough rounds for the borders to find their places.
+// has enough copies, and there are enough rounds for the borders to find their places.
 fn suits_stretches(plan: Plan, engine: Engine, threads: Threads) -> Bool {
+  if threads == 1 or plan.alloy.atom_count() * plan.sweeps < short_round { return true }
+
+  // These keep idle time to a few percent.
+  copies_per_thread = match engine {
+    :binary(_, _) => 6
+    :planes(_, _) => 12
+    :plain(_) => return false
+  }
+
   copies = plan.kelvins.size
-  can_even_out = copies >= 6 * threads and plan.rounds >= 8 * copies
-  threads == 1
-    or plan.alloy.atom_count() * plan.sweeps < short_round
-    or (engine.group_size() > 1 and can_even_out)
+  copies >= copies_per_thread * threads and plan.rounds >= 8 * copies
 }
 
 fn share_jobs(plan: Plan, engine: Engine, threads: Threads) -> (Results, Timing) {

@@ -32,3 +32,10 @@ test "a meeting wakes one sleeper, and an offer wakes none" {
   expect board.trade(run_job(engine, plan, second), 2s) is not none
   expect board.sleepers == [2] and board.busy == 3s
 }
+
+test "long rounds get stretches only if those can be evened out" {
+  (copies, rounds, suits) = each((48, 400, true), (47, 400, false), (48, 300, false))
+  plan = Plan { ..small_plan(copies, u32(rounds), seed: 2), sweeps: 20 }
+  expect suits_stretches(plan, Engine.new(plan), threads: 4) == suits
+  expect suits_stretches(Plan { ..plan, sweeps: 1 }, Engine.new(plan), threads: 4)
+}
