@@ -12,7 +12,8 @@ test "the output depends on the seed, and not on the threads" with scenarios {
     expect one.stdout.starts_with(
       "24 Pt, 8 Co on an fcc lattice, seed 1\n12 rounds of 2 sweeps, with 3 "
     )
-    expect run_command("{short_run} --threads 3").stdout == one.stdout
+    three = run_command("{short_run} --threads 3")
+    expect three.stdout == one.stdout and three.stderr.starts_with("3 threads, ")
     expect run_command("{short_run} --seed 2").stdout.lines()[1..] != one.stdout.lines()[1..]
   })
 }

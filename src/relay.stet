@@ -1,17 +1,18 @@
-// Gives each thread a stretch of the ladder. It's for rounds so short that passing every job
-// between cores would take longer than running it.
+// Gives each thread a stretch of the ladder. That saves passing every job between cores, which
+// takes longer than a short round does, and it lets a thread run several copies together.
 //
 // A thread takes a lock only for a meeting across one of its borders, and waits only if none of its
 // copies is ready. Borders move toward the busier thread.
 import cores
 import tasks
-import ./engine { Scratch, Engine }
+import ./engine { Engine, Scratch }
 import ./exchange { Plan, Results, Row }
 import ./stretch { Post, Side, Stretch }
 import ./workers { Threads, Timing }
 
-// Waking a thread takes longer than most waits do.
-const polls_before_sleep = 2000
+// Waking a thread takes longer than most waits do. But on a busy machine, a longer spin would keep
+// the core from the very thread that's being waited for.
+const polls_before_sleep = 100
 
 // Reading the clock in every pass would add a twentieth to the shortest. It's a prime, since passes
 // fall into short cycles.
