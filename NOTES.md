@@ -4,7 +4,9 @@
 - The spec names no lattice and no units. This program uses platinum's own, face-centered cubic,
   with bonds between nearest neighbors only, in meV, and temperatures in kelvin. Is another needed?
 - The spec gives no figure for "low" idle time. It's taken to mean a few percent, when there are
-  several copies for each thread and a core for each thread.
+  several copies for each thread, a core for each thread and a few thousand moves in a round. A
+  round of one sweep on 3 or 4 cells is as short as a message between cores, and leaves 20 to 30%.
+  Is that low enough?
 
 ## Rules that must always hold
 1. A seed gives identical results on any number of threads.
@@ -13,6 +15,7 @@
 4. A swap that would give the colder temperature the lower energy is always accepted.
 5. A copy waits only for its partner, and never holds a thread while it waits.
 6. The averages at each temperature are those of the Boltzmann distribution.
+7. The way that moves are made, or that copies are shared, never changes a seed's results.
 
 ## Other rules
 - Temperatures are spaced by a fixed ratio from `--coldest` to `--hottest`, which are whole kelvins.
@@ -26,4 +29,5 @@
   no `--bond` is refused.
 - Warm-up rounds count toward neither the averages nor the swap rates. A pair that never met in a
   measured round shows `-`.
+- `--threads` is an upper limit. The timing line says how many threads were used.
 - A bad option exits with 2, and results that can't be written exit with 1.

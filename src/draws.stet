@@ -77,7 +77,7 @@ type Block {
   offers: [Lanes; 2] = [[0; lane_count]; 2],
 
   sweeps_left: [Size; lane_count] = [0; lane_count],  // in the round that each lane of `next` is in
-  may_reject: Bool = false,
+  may_reject: Bool = false,  // whether a pick in this block may have taken more than one draw
 }
 
 // Room for blocks, which a thread lends to the copies that it runs.

@@ -38,12 +38,13 @@ pub type Planes {
   // that this axis allows.
   relations: [[u8; 16]; 256],
 
-  // By the made move's two elements, and then 16 times the later one's other element plus its bits.
+  // A pair of tables for each two elements: for making a move, and for taking it back. A table goes
+  // by 16 times a later move's other element, plus its bits.
   corrections: List<[u8; 128]>,
 
   // By a move's own element, a neighbor's element, and the move's other element.
   couplings: [[[u8; 16]; max_elements]; max_elements],
-  shared_bonds: [[u8; 16]; max_elements],  // the same, where the neighbor is the other atom
+  shared_bonds: [[u8; 16]; max_elements],  // negated, where the neighbor is the other atom
 
   // By coordinate: the bits around an x in each half of a plane, and what the y or z before it, at
   // it and after it adds to a line's offset.

@@ -3,6 +3,8 @@
 // A move picks two atoms of different elements, anywhere in the crystal, and has them trade sites.
 // Atoms never change element, so no move can change a count, and the chance of picking a pair
 // doesn't depend on where they are, as detailed balance needs.
+//
+// This is the plain way, which takes any alloy. The kernels have to give its results exactly.
 import random
 import ./alloy { Alloy, max_elements }
 import ./lattice { Site }

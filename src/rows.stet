@@ -1,4 +1,7 @@
 // A row has a byte for each move of a batch, and is one vector where there's AVX-512.
+//
+// Changes in energy are signed, and are added up modulo 256. A partial sum may wrap, but
+// `Quanta.of` sees to it that a move's whole change fits.
 import masks
 
 pub const batch_size = 64
