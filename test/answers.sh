@@ -3,6 +3,8 @@
 # tuned, and a run is chaotic, so one different move would show.
 set -eu
 
+# The cases run side by side, since a development build has no vectors, and is slow.
+cases=
 prints() {
   expected=$1
   shift
@@ -11,7 +13,8 @@ prints() {
       echo "different results on $threads threads: $*"
       exit 1
     }
-  done
+  done &
+  cases="$cases $!"
 }
 
 # Two elements.
@@ -32,3 +35,7 @@ prints "3122708411 1436" --cells 3 --sweeps 1 --rounds 2000 \
   --atoms Pt=2 --atoms Co=1 --atoms Ni=1 --bond Pt-Co=-61 --bond Pt-Ni=-40 --bond Co-Ni=23
 prints "1305250605 1339" --cells 6 --sweeps 1 --rounds 300 --bond A-B=-50 --bond C-H=25 --bond D-D=50 \
   --atoms A=1 --atoms B=1 --atoms C=1 --atoms D=1 --atoms E=1 --atoms F=1 --atoms G=1 --atoms H=1
+
+status=0
+for case in $cases; do wait "$case" || status=1; done
+exit $status
