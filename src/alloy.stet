@@ -20,6 +20,37 @@ pub type Alloy {
   pub readonly bonds: [[BondEnergy; max_elements]; max_elements],
   pub readonly unlike_by_chance: F64,  // the share of unlike pairs in a random mix
 } where 2 <= elements.size <= max_elements
+  // There's an atom for each site, and each atom is of exactly one element.
+  claim @element_of.size == @lattice.neighbors.size
+  claim are_end_to_end(@elements, @element_of.size) and are_numbered(@element_of, @elements)
+  claim is_symmetric(@bonds)
+
+// Each element has some atoms, which follow those of the one before.
+spec fn are_end_to_end(elements: [Element], atoms: Int) -> Bool {
+  first_atom_of(elements, elements.size) == atoms and every number, element in elements {
+    element.count >= 1
+      and element.first_atom == first_atom_of(elements, number)
+      and element.first_atom + element.count <= atoms
+  }
+}
+
+spec fn first_atom_of(elements: [Element], number: Int) -> Int {
+  if elements.get(number - 1) is some(before) { before.first_atom + before.count } else { 0 }
+}
+
+spec fn are_numbered(element_of: [u8], elements: [Element]) -> Bool {
+  every atom, own in element_of {
+    own < elements.size and every number, element in elements {
+      (own == number) == (element.first_atom <= atom < element.first_atom + element.count)
+    }
+  }
+}
+
+spec fn is_symmetric(bonds: [[BondEnergy; max_elements]; max_elements]) -> Bool {
+  every a in 0..max_elements {
+    every b in 0..max_elements { bonds[a][b] == bonds[b][a] }
+  }
+}
 
 pub type Problem =
   | element_count
@@ -42,9 +73,31 @@ pub fn Problem.message(self) -> LogLine {
 
 // A bond is named as in "Pt-Co", in either order. One that isn't listed has no energy.
 pub fn Alloy.new(cells: Cells, shares: [(Text, Share)], bonds: [(Text, BondEnergy)]) -> Alloy {
+  // Each element gets exactly its share of the sites, and that many atoms are of it.
+  claim if succeeds {
+    result.lattice.cells == cells
+      and are_shares_of(result.elements, lattice.site_count(cells), shares)
+  }
+
+  claim if succeeds {
+    every number, element in result.elements {
+      result.element_of.count(own => own == number) == element.count
+    }
+  }
+
   elements = divide_sites(lattice.site_count(cells), shares)
   var element_of = List<u8>()
-  for number, element in elements { element_of.grow_by(element.count, u8(number)) }
+  for number, element in elements {
+    invariant element_of.size == first_atom_of(elements, number)
+    invariant are_numbered(element_of, elements[..number])
+    invariant every done in 0..number {
+      elements[done].first_atom + elements[done].count <= element_of.size
+        and element_of.count(own => own == done) == elements[done].count
+    }
+
+    element_of.grow_by(element.count, u8(number))
+  }
+
   like_by_chance = elements.sum(element => (F64(element.count) / F64(element_of.size)).powi(2))
   Alloy {
     lattice: Lattice.new(cells),
@@ -64,12 +117,36 @@ pub fn Alloy.energy(self, occupants: [u8]) -> Int {
   energy
 }
 
+spec fn total_of(shares: [(Text, Share)]) -> Int { shares.sum(((_, share)) => Int(share)) }
+
+spec fn are_shares_of(elements: [Element], sites: Int, shares: [(Text, Share)]) -> Bool {
+  elements.size == shares.size and every number, (name, share) in shares {
+    elements[number].name == name and elements[number].count * total_of(shares) == sites * share
+  }
+}
+
 fn divide_sites(sites: Size, shares: [(Text, Share)]) -> List<Element> {
+  require sites >= 1
+  claim if succeeds {
+    are_shares_of(result, sites, shares) and are_end_to_end(result, sites)
+  }
+
+  // Shares are called uneven only if they are.
+  claim if fails :uneven_shares(_) {
+    any (_, share) in shares { sites * share % total_of(shares) != 0 }
+  }
+
   if not (2 <= shares.size <= max_elements) { fail Problem.element_count }
 
   whole = shares.sum(((_, share)) => Int(share))
   var elements = List<Element>(), first_atom = 0
-  for (name, share) in shares {
+  for at, (name, share) in shares {
+    invariant elements.size == at and are_end_to_end(elements, first_atom)
+    invariant first_atom * whole == sites * total_of(shares[..at])
+    invariant every number, element in elements {
+      element.name == shares[number].0 and element.count * whole == sites * shares[number].1
+    }
+
     if name.is_empty() or not name.bytes.all(c => c.is_letter()) { fail Problem.bad_name(name) }
     if elements.any(element => element.name == name) { fail Problem.repeated_element(name) }
     if sites * share % whole != 0 { fail Problem.uneven_shares(sites) }
@@ -86,6 +163,8 @@ fn bond_table(
   elements: [Element],
   bonds: [(Text, BondEnergy)],
 ) -> [[BondEnergy; max_elements]; max_elements] {
+  claim if succeeds { is_symmetric(result) }
+
   var energies: [[BondEnergy; max_elements]; max_elements] = [[0; max_elements]; max_elements]
   var seen = Set<(Int, Int)>()
   for (pair, energy) in bonds {

@@ -14,6 +14,14 @@ test "a bond is the same in both directions, and 0 if it isn't listed" {
   expect [bonds[0][0], bonds[0][1], bonds[1][0], bonds[1][1]] == [0, -60, -60, 5]
 }
 
+test "any multiple of the counts gives those counts" (cells: Cells, cut: u16, factor: u16) {
+  sites = lattice.site_count(cells)
+  counts = [1 + cut % (sites - 1), sites - 1 - cut % (sites - 1)]
+  shares = counts.map(count => u32(count * (Int(factor) + 1)))
+  alloy = Alloy.new(cells, [("Pt", shares[0]), ("Co", shares[1])], [])
+  expect alloy.element_of == List.filled(counts[0], u8(0)) + List.filled(counts[1], u8(1))
+}
+
 test "counts are never rounded" {
   expect Alloy.new(2, [("Pt", 2), ("Co", 1)], []) fails :uneven_shares(32)
 }

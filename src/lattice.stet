@@ -12,6 +12,7 @@ pub type Cells = Int where 2 <= it <= 25
 pub type Site = u16
 
 pub type Lattice { pub readonly cells: Cells, pub readonly neighbors: List<[Site; neighbor_count]> }
+  claim @neighbors.size == site_count(@cells)
 
 // A position or a step, in halves of a cell's edge.
 pub type Point = (Int, Int, Int)
