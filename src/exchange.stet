@@ -34,6 +34,9 @@ pub type Exchange {
   warm_up: Size,
   rows: List<Row>,
 }
+  // A copy is parked unless its rung is running, so none is lost, or handed out twice.
+  claim @parked.size == @ladder.rungs.size
+  claim every rung in @ladder.rungs { (@parked[rung.owner] is none) == (rung.phase is :running) }
 
 pub fn Exchange.new(plan: Plan, engine: Engine) -> Exchange {
   count = plan.kelvins.size
@@ -48,6 +51,18 @@ pub fn Exchange.new(plan: Plan, engine: Engine) -> Exchange {
 
 // Returns none if every copy is running, waiting for its partner or finished.
 pub fn Exchange.next_job(edit self) -> Job? {
+  // A job has the copy that owns its rung, and that rung's temperature. No other copy is touched.
+  claim (result is not none) == (old self).has_job()
+  claim if result is some(job) {
+    owner = @ladder.rungs[job.rung].owner
+    (old @parked)[owner] is some(specimen)
+      and identical(job.specimen, specimen)
+      and identical(@parked, (old @parked).with_item_at(owner, none))
+      and identical(job.offer.kelvin, @kelvins[job.rung])
+  } else {
+    identical(@parked, old @parked)
+  }
+
   rung = try @ladder.start_next()
   ladder.Rung { owner, round, .. } = @ladder.rungs[rung]
   specimen = @parked[owner].take() else panic("a ready copy isn't parked")
@@ -56,6 +71,12 @@ pub fn Exchange.next_job(edit self) -> Job? {
 
 // Takes back a job that has been run.
 pub fn Exchange.hand_in(edit self, take job: Job) {
+  // The copy is parked as the one that owned the rung while it ran, even if it's then traded.
+  claim identical(
+    @parked,
+    (old @parked).with_item_at((old @ladder).rungs[job.rung].owner, some(job.specimen)),
+  )
+
   @parked[@ladder.rungs[job.rung].owner] = take job.specimen
   meeting = @ladder.arrive(job.rung, job.offer)
   if not job.is_measured { return }
