@@ -33,6 +33,16 @@ pub fn Job.new(rung: Size, kelvin: F64, take specimen: Specimen, is_measured: Bo
   Job { rung, specimen, is_measured, offer: Offer { kelvin, energy: 0, draw: 0.0 } }
 }
 
+// Only the chosen jobs have been touched, and each is still for the same round at the same rung.
+pub spec fn are_same_rounds(before: [Job], after: [Job], chosen: [Size]) -> Bool {
+  before.size == after.size and every at, job in after {
+    job.rung == before[at].rung
+      and job.is_measured == before[at].is_measured
+      and identical(job.offer.kelvin, before[at].offer.kelvin)
+      and (identical(job, before[at]) or any member in chosen { member == at })
+  }
+}
+
 pub inline fn Job.packed(self) -> edit Packed {
   match edit @specimen {
     :packed(packed) => packed
@@ -92,6 +102,8 @@ pub fn Engine.group_size(self) -> Size {
 
 // Runs the jobs that `chosen` lists, in groups of even size.
 pub fn Engine.run(self, plan: Plan, edit scratch: Scratch, edit jobs: [Job], chosen: [Size]) {
+  claim are_same_rounds(old jobs, jobs, chosen)
+
   if chosen.size <= @group_size() { return @run_group(plan, edit scratch, edit jobs, chosen) }
 
   groups = chosen.size.ceil_div(@group_size())
@@ -101,6 +113,8 @@ pub fn Engine.run(self, plan: Plan, edit scratch: Scratch, edit jobs: [Job], cho
 }
 
 fn Engine.run_group(self, plan: Plan, edit scratch: Scratch, edit jobs: [Job], group: [Size]) {
+  claim are_same_rounds(old jobs, jobs, group)
+
   match self {
     :plain(rules) => for member in group { jobs[member].run_plainly(plan, rules) }
     :planes(driver, kernel) => driver.run(kernel, plan.alloy, edit scratch.planes, edit jobs, group)

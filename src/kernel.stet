@@ -104,6 +104,8 @@ pub simd fn Driver.run<K: Kernel>(
   edit jobs: [Job],
   group: [Size],
 ) {
+  claim engine.are_same_rounds(old jobs, jobs, group)
+
   while bench.desks.size < group.size { bench.desks.push(kernel.new_desk()) }
 
   edit desks = bench.desks[..group.size]

@@ -43,7 +43,8 @@ spec fn are_in_step(at: Int, colder: Rung, hotter: Rung) -> Bool {
     and not (waits_in(colder, meeting) and waits_in(hotter, meeting))
 }
 
-spec fn next_meeting(colder: Int, round: Int) -> Int {
+// The first round, from this one on, in which this rung meets the next hotter.
+pub spec fn next_meeting(colder: Int, round: Int) -> Int {
   if colder % 2 == round % 2 { round } else { round + 1 }
 }
 

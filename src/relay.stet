@@ -65,7 +65,7 @@ fn Worker.work(edit self, plan: Plan, engine: Engine) -> Duration {
     passes += 1
     in_passes += time_if(is_timed, () => {
       @stretch.list_ready(edit ready)
-      in_jobs += time_if(is_timed, () => engine.run(plan, edit scratch, edit @stretch.jobs, ready))
+      in_jobs += time_if(is_timed, () => @stretch.run(plan, engine, edit scratch, ready))
       for at in ready { @stretch.arrive(at) }
       @visit_borders(engine, will_sleep: false)
     })

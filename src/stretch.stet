@@ -3,9 +3,9 @@
 // The rules are the Ladder's: each rung counts its own rounds, the first to reach a meeting leaves
 // its offer, and the second settles it. But most meetings are inside a stretch, and need no lock.
 // Only one across its border goes through a Post, which the two threads share.
-import ./engine { Engine, Job, Specimen }
+import ./engine { Engine, Job, Scratch, Specimen }
 import ./exchange { Plan, Results, Row }
-import ./ladder { partner_of }
+import ./ladder { next_meeting, partner_of }
 import ./thermal { Offer, accepts_swap }
 
 pub type Side = colder | hotter
@@ -18,12 +18,64 @@ type Phase =
 
 data Seat { owner: Size, round: Size = 0, phase: Phase = :ready, row: Row = Row {} }
 
+data Schedule { warm_up: Size, rounds: Size }
+
 pub type Stretch {
-  pub jobs: List<Job>,  // by rung, from the coldest. Each is run again in every round.
-  seats: List<Seat>,    // in the same order
-  rung_count: Size,     // of the whole ladder
-  warm_up: Size,
-  rounds: Size,
+  pub readonly jobs: List<Job>,  // by rung, from the coldest. Each is run again in every round.
+  seats: List<Seat>,             // in the same order
+  rung_count: Size,              // of the whole ladder
+  schedule: Schedule,
+}
+  claim @jobs.size == @seats.size >= 1
+  claim every at, job in @jobs { job.rung == @jobs[0].rung + at and job.rung < @rung_count }
+  claim every at, seat in @seats { agree(@jobs[at], seat, @schedule) }
+  claim every at in 1..@seats.size { are_in_step(@jobs[at - 1].rung, @seats[at - 1], @seats[at]) }
+
+  // A copy waits only if it has a partner, and at a Post only if that's across the border.
+  claim every at, seat in @seats {
+    partner = partner_of(@jobs[at].rung, seat.round)
+    (if seat.is_waiting() { 0 <= partner < @rung_count })
+      and if seat.phase is :posted { not (0 <= partner - @jobs[0].rung < @jobs.size) }
+  }
+
+fn agree(job: Job, seat: Seat, schedule: Schedule) -> Bool {
+  seat.round <= schedule.rounds
+    and (seat.phase is :finished) == (seat.round == schedule.rounds)
+    and job.is_measured == (seat.round >= schedule.warm_up)
+}
+
+// Two neighbors agree on the round of their next meeting, and haven't both left an offer for it.
+spec fn are_in_step(rung: Int, colder: Seat, hotter: Seat) -> Bool {
+  meeting = next_meeting(rung, colder.round)
+  meeting == next_meeting(rung, hotter.round)
+    and not (colder.round == hotter.round == meeting
+      and colder.is_waiting()
+      and hotter.is_waiting())
+}
+
+spec fn Seat.is_waiting(self) -> Bool { @phase is (:offered | :posted) }
+
+// Whether the rung has this copy, both by number and in fact.
+spec fn holds(job: Job, seat: Seat, owner: Int, specimen: Specimen) -> Bool {
+  seat.phase is not :posted and seat.owner == owner and identical(job.specimen, specimen)
+}
+
+spec fn Stretch.holds(self, rung: Int, owner: Int, specimen: Specimen) -> Bool {
+  at = rung - @jobs[0].rung
+  0 <= at < @jobs.size and holds(@jobs[at], @seats[at], owner, specimen)
+}
+
+spec fn Visitor.is_copy(self, side: Side, owner: Int, specimen: Specimen) -> Bool {
+  @side == side and @owner == owner and identical(@specimen, specimen)
+}
+
+spec fn Stretch.has_offer_in(self, at: Int, round: Int) -> Bool {
+  0 <= at < @seats.size and @seats[at].round == round and @seats[at].is_waiting()
+}
+
+// Whether a swap would give the colder temperature the lower energy, or an equal one.
+spec fn is_downhill(own: Offer, partner: Offer, partner_is: Side) -> Bool {
+  if partner_is is :hotter { partner.energy <= own.energy } else { own.energy <= partner.energy }
 }
 
 // A copy at a Post. `idle` is how long its thread has had nothing to do, in the whole run.
@@ -50,7 +102,8 @@ pub fn Stretch.new(plan: Plan, engine: Engine, first: Size, end: Size) -> Stretc
     seats.push(Seat { owner: rung })
   }
 
-  Stretch { jobs, seats, rung_count: plan.kelvins.size, warm_up: plan.warm_up, rounds: plan.rounds }
+  schedule = Schedule { warm_up: plan.warm_up, rounds: plan.rounds }
+  Stretch { jobs, seats, rung_count: plan.kelvins.size, schedule }
 }
 
 pub fn Post.new() -> Post { Post {} }
@@ -63,9 +116,31 @@ pub fn Stretch.list_ready(self, edit ready: List<Size>) {
   }
 }
 
+pub fn Stretch.run(edit self, plan: Plan, engine: Engine, edit scratch: Scratch, ready: [Size]) {
+  engine.run(plan, edit scratch, edit @jobs, ready)
+}
+
 // The job at this place has been run.
 pub inline fn Stretch.arrive(edit self, at: Size) {
   require @seats[at].phase is :ready
+
+  // If a neighbor in the stretch is waiting for this copy, and a swap gives the colder rung the
+  // lower energy, then the two trade places, whichever of them arrived first.
+  spec before = old self
+  spec own = before.jobs[at]
+  spec beside = at + partner_of(own.rung, before.seats[at].round) - own.rung
+  claim if before.has_offer_in(beside, before.seats[at].round)
+      and is_downhill(
+        own.offer,
+        before.jobs[beside].offer,
+        if beside > at { :hotter } else { :colder },
+      ) {
+    @holds(own.rung, before.seats[beside].owner, before.jobs[beside].specimen)
+      and @holds(before.jobs[beside].rung, before.seats[at].owner, own.specimen)
+  }
+
+  claim @jobs.size == before.jobs.size
+  claim every place, job in @jobs { identical(job.offer, before.jobs[place].offer) }
 
   (rung, round) = (@jobs[at].rung, @seats[at].round)
   if @jobs[at].is_measured {
@@ -73,7 +148,7 @@ pub inline fn Stretch.arrive(edit self, at: Size) {
   }
 
   partner = partner_of(rung, round)
-  if not (0 <= partner < @rung_count) { return @advance(at) }
+  if not (0 <= partner < @rung_count) { return @seats[at].advance(edit @jobs[at], @schedule) }
 
   other = at + partner - rung
   if 0 <= other < @seats.size and @seats[other].round == round and @seats[other].phase is :offered {
@@ -84,6 +159,10 @@ pub inline fn Stretch.arrive(edit self, at: Size) {
 }
 
 inline fn Stretch.meet(edit self, colder: Size) {
+  proved require colder + 1 < @seats.size and @seats[colder].round == @seats[colder + 1].round
+  proved require @seats[colder].round < @schedule.rounds
+  proved require partner_of(@jobs[colder].rung, @seats[colder].round) == @jobs[colder].rung + 1
+
   hotter = colder + 1
   swapped = accepts_swap(@jobs[colder].offer, @jobs[hotter].offer)
   if swapped {
@@ -91,25 +170,30 @@ inline fn Stretch.meet(edit self, colder: Size) {
     (@seats[colder].owner, @seats[hotter].owner) = (@seats[hotter].owner, @seats[colder].owner)
   }
 
-  @leave_meeting(colder, :hotter, swapped)
-  @leave_meeting(hotter, :colder, swapped)
+  @seats[colder].leave_meeting(edit @jobs[colder], @schedule, :hotter, swapped)
+  @seats[hotter].leave_meeting(edit @jobs[hotter], @schedule, :colder, swapped)
 }
 
 // `partner` is the side that the other rung is on.
-inline fn Stretch.leave_meeting(edit self, at: Size, partner: Side, swapped: Bool) {
-  if partner is :hotter and @jobs[at].is_measured {
-    @seats[at].row.meetings += 1
-    @seats[at].row.swaps += Int(swapped)
+inline fn Seat.leave_meeting(
+  edit self,
+  edit job: Job,
+  schedule: Schedule,
+  partner: Side,
+  swapped: Bool,
+) {
+  if partner is :hotter and job.is_measured {
+    @row.meetings += 1
+    @row.swaps += Int(swapped)
   }
 
-  @advance(at)
+  @advance(edit job, schedule)
 }
 
-inline fn Stretch.advance(edit self, at: Size) {
-  edit seat = @seats[at]
-  seat.round += 1
-  seat.phase = if seat.round == @rounds { :finished } else { :ready }
-  @jobs[at].is_measured = seat.round >= @warm_up
+inline fn Seat.advance(edit self, edit job: Job, schedule: Schedule) {
+  @round += 1
+  @phase = if @round == schedule.rounds { :finished } else { :ready }
+  job.is_measured = @round >= schedule.warm_up
 }
 
 pub fn Stretch.end_at(self, side: Side) -> Size {
@@ -128,6 +212,41 @@ pub fn Stretch.is_meeting(self, side: Side) -> Bool {
 // other thread.
 pub fn Stretch.visit(edit self, side: Side, edit post: Post, idle: Duration) -> Bool {
   require @is_meeting(side)
+
+  spec job = (old self).jobs[(old self).end_at(side)]
+  spec seat = (old self).seats[(old self).end_at(side)]
+
+  // The first to arrive leaves its copy and its offer at the Post.
+  claim if seat.phase is :offered and old post.waiting is none {
+    post.waiting is some(left)
+      and left.is_copy(side, seat.owner, job.specimen)
+      and identical(left.offer, job.offer)
+  }
+
+  // If a swap gives the colder rung the lower energy, the second takes that copy and leaves its
+  // own.
+  claim if seat.phase is :offered
+      and old post.waiting is some(first)
+      and is_downhill(job.offer, first.offer, side) {
+    post.settled is some((left, true, gift))
+      and left.is_copy(first.side, seat.owner, job.specimen)
+      and if gift is some(given) {
+        given.value.0.rung == job.rung
+          and holds(given.value.0, given.value.1, first.owner, first.specimen)
+      } else {
+        @holds(job.rung, first.owner, first.specimen)
+      }
+  }
+
+  // The first rung then gets the copy that was left for it, and a rung that's given keeps its own.
+  claim if seat.phase is :posted
+      and old post.settled is some((left, _, gift))
+      and left.side == side {
+    @holds(job.rung, left.owner, left.specimen)
+      and if gift is some(given) {
+        @holds(given.value.0.rung, given.value.1.owner, given.value.0.specimen)
+      }
+  }
 
   at = @end_at(side)
   if @seats[at].phase is :posted {
@@ -152,7 +271,7 @@ pub fn Stretch.visit(edit self, side: Side, edit post: Post, idle: Duration) -> 
     swap(edit @seats[at].owner, edit visitor.owner)
   }
 
-  @leave_meeting(at, side, swapped)
+  @seats[at].leave_meeting(edit @jobs[at], @schedule, side, swapped)
 
   var gift: Gift? = none
   balance = if side is :hotter { idle - visitor.idle } else { visitor.idle - idle }
@@ -170,6 +289,8 @@ pub fn Stretch.visit(edit self, side: Side, edit post: Post, idle: Duration) -> 
 }
 
 fn Stretch.leave_offer(edit self, side: Side, edit post: Post, idle: Duration) {
+  proved require @is_meeting(side)
+
   at = @end_at(side)
   specimen = replace(edit @jobs[at].specimen, :away)
   post.waiting = Visitor { side, offer: @jobs[at].offer, owner: @seats[at].owner, specimen, idle }
@@ -177,6 +298,8 @@ fn Stretch.leave_offer(edit self, side: Side, edit post: Post, idle: Duration) {
 }
 
 fn Stretch.collect(edit self, side: Side, edit post: Post) {
+  proved require @is_meeting(side)
+
   // What's settled may still be the meeting before, which the other thread has yet to collect.
   if post.settled?.0.side != side { return }
 
@@ -184,13 +307,27 @@ fn Stretch.collect(edit self, side: Side, edit post: Post) {
   at = @end_at(side)
   @seats[at].owner = visitor.owner
   @jobs[at].specimen = take visitor.specimen
-  @leave_meeting(at, side, swapped)
+  @seats[at].leave_meeting(edit @jobs[at], @schedule, side, swapped)
   if take gift is some(rung) {
     (job, seat) = take rung.value
-    beyond = at + Int(side is :hotter)
-    @jobs.insert(beyond, job)
-    @seats.insert(beyond, seat)
+    @adopt(side, job, seat)
   }
+}
+
+// Adds the rung that this end has just met.
+fn Stretch.adopt(edit self, side: Side, take job: Job, seat: Seat) {
+  require job.rung == beyond(@jobs[@end_at(side)].rung, side) and job.rung < @rung_count
+  require seat.round == @seats[@end_at(side)].round and seat.phase is (:ready | :finished)
+  require agree(job, seat, @schedule)
+  proved require not @seats[@end_at(side)].is_waiting()
+
+  place = if side is :colder { 0 } else { @seats.size }
+  @jobs.insert(place, job)
+  @seats.insert(place, seat)
+}
+
+fn beyond(rung: Size, side: Side) -> Int {
+  if side is :colder { rung - 1 } else { rung + 1 }
 }
 
 // Whether nothing more can happen here until another thread settles a meeting.
@@ -208,9 +345,4 @@ pub fn Stretch.report(self, edit results: Results) {
     results.rows[job.rung] = @seats[at].row
     results.owners[job.rung] = @seats[at].owner
   }
-}
-
-pub fn Stretch.would_stagger(self, mode: Int) -> Bool {
-  ready = @seats.count(seat => seat.phase is :ready)
-  @seats.any(seat => seat.phase is :posted) and ready * 100 < mode * @seats.size
 }

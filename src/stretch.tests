@@ -25,7 +25,7 @@ fn run_shuffled(plan: Plan, threads: Size, schedule: u64) -> Results {
     if rng.chance(0.5) and stretch.is_meeting(side) {
       _ = stretch.visit(side, edit posts[thread + Int(side is :hotter)], patience * rng.below(4))
     } else if rng.choice(ready) is some(at) {
-      engine.run(plan, edit scratch, edit stretch.jobs, [at])
+      stretch.run(plan, engine, edit scratch, [at])
       stretch.arrive(at)
     }
   }
