@@ -7,7 +7,7 @@ import cores
 import tasks
 import ./engine { Engine, Scratch }
 import ./exchange { Plan, Results, Row }
-import ./stretch { Post, Side, Stretch }
+import ./stretch { Post, Side, Stretch, border_of }
 import ./workers { Threads, Timing }
 
 // Waking a thread takes longer than most waits do. But on a busy machine, a longer spin would keep
@@ -33,7 +33,7 @@ pub fn run(
   with Borders = edit borders, Reports = Totals { results } {
     start = Clock.monotonic()
     cores.each(threads, thread => {
-      stretch = Stretch.new(plan, engine, count * thread / threads, count * (thread + 1) / threads)
+      stretch = Stretch.of_thread(plan, engine, thread, threads)
       var worker = Worker { thread, bell: bells[thread], polls, stretch }
       busy = worker.work(plan, engine)
       Reports.add(worker.stretch, busy)
@@ -85,7 +85,7 @@ fn Worker.visit_borders(edit self, engine: Engine, will_sleep: Bool) {
   for side in Side.all {
     if @stretch.is_meeting(side) {
       bell: tasks.Notify? = if will_sleep { @bell } else { none }
-      Borders.visit(@thread - Int(side is :colder), side, edit @stretch, @waited, bell)
+      Borders.visit(border_of(@thread, side), side, edit @stretch, @waited, bell)
       engine.prefetch(@stretch.jobs[@stretch.end_at(side)])
     }
   }
@@ -109,7 +109,7 @@ fn Worker.wait(edit self, engine: Engine) {
   @waited += Clock.monotonic() - start
 }
 
-// A border has the number of the thread on its colder side, which picks its lock.
+// A border's number picks its lock.
 port Borders {
   visit(border: Int, side: Side, edit stretch: Stretch, waited: Duration, bell: tasks.Notify?)
 }

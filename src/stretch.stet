@@ -8,6 +8,8 @@ import ./exchange { Plan, Results, Row }
 import ./ladder { next_meeting, partner_of }
 import ./thermal { Offer, accepts_swap }
 
+part interleaving
+
 pub type Side = colder | hotter
 
 type Phase =
@@ -19,6 +21,8 @@ type Phase =
 data Seat { owner: Size, round: Size = 0, phase: Phase = :ready, row: Row = Row {} }
 
 data Schedule { warm_up: Size, rounds: Size }
+
+fn Schedule.of(plan: Plan) -> Schedule { Schedule { warm_up: plan.warm_up, rounds: plan.rounds } }
 
 pub type Stretch {
   pub readonly jobs: List<Job>,  // by rung, from the coldest. Each is run again in every round.
@@ -95,6 +99,12 @@ const patience = 10us
 
 pub fn Stretch.new(plan: Plan, engine: Engine, first: Size, end: Size) -> Stretch {
   require first < end
+  claim result.jobs.size == end - first and result.jobs[0].rung == first
+  claim every at, seat in result.seats {
+    seat.owner == first + at and seat.round == 0 and seat.phase is :ready
+  }
+
+  claim every owner: Size { result.count_of(owner) == Int(first <= owner < end) }
 
   var jobs = List<Job>(), seats = List<Seat>()
   for rung in first..end {
@@ -102,14 +112,31 @@ pub fn Stretch.new(plan: Plan, engine: Engine, first: Size, end: Size) -> Stretc
     seats.push(Seat { owner: rung })
   }
 
-  schedule = Schedule { warm_up: plan.warm_up, rounds: plan.rounds }
-  Stretch { jobs, seats, rung_count: plan.kelvins.size, schedule }
+  Stretch { jobs, seats, rung_count: plan.kelvins.size, schedule: Schedule.of(plan) }
 }
+
+// The stretch that a thread starts with.
+pub fn Stretch.of_thread(plan: Plan, engine: Engine, thread: Size, threads: Size) -> Stretch {
+  claim result.is_new(plan, thread, threads)
+
+  count = plan.kelvins.size
+  Stretch.new(plan, engine, count * thread / threads, count * (thread + 1) / threads)
+}
+
+// A border has the number of the thread on its colder side.
+pub fn border_of(thread: Size, side: Side) -> Int { thread - Int(side is :colder) }
 
 pub fn Post.new() -> Post { Post {} }
 
 // Lists the jobs that can be run now, by their places in `jobs`.
 pub fn Stretch.list_ready(self, edit ready: List<Size>) {
+  claim every at in ready { at < @seats.size and @seats[at].phase is :ready }
+  claim every at, seat in @seats {
+    if seat.phase is :ready { ready.has(at) }
+  }
+
+  claim ready.all_distinct(at => at)
+
   ready.clear()
   for at, seat in @seats {
     if seat.phase is :ready { ready.push(at) }
@@ -139,7 +166,11 @@ pub inline fn Stretch.arrive(edit self, at: Size) {
       and @holds(before.jobs[beside].rung, before.seats[at].owner, own.specimen)
   }
 
+  // The copy either waits or moves on, and nothing changes that another thread relies on.
+  claim @seats[at].round == before.seats[at].round + Int(not @seats[at].is_waiting())
   claim @jobs.size == before.jobs.size
+  claim every side: Side { @edge(side) == before.edge(side) or @is_ladders_end(side) }
+  claim every owner: Size { @count_of(owner) == before.count_of(owner) }
   claim every place, job in @jobs { identical(job.offer, before.jobs[place].offer) }
 
   (rung, round) = (@jobs[at].rung, @seats[at].round)
@@ -215,6 +246,27 @@ pub fn Stretch.visit(edit self, side: Side, edit post: Post, idle: Duration) -> 
 
   spec job = (old self).jobs[(old self).end_at(side)]
   spec seat = (old self).seats[(old self).end_at(side)]
+
+  // No copy is lost or doubled, and the Post still joins this stretch to its neighbor.
+  claim if (old post).visitors_from(side) == Int(seat.phase is :posted)
+      and every from: Side { (old post).visitors_from(from) <= 1 } {
+    every owner: Size {
+      @count_of(owner) + post.count_of(owner)
+        == (old self).count_of(owner) + (old post).count_of(owner)
+    }
+  }
+
+  claim every other: Side { other == side or @edge(other) == (old self).edge(other) }
+  claim every far: Edge {
+    if (old self).is_joined(side, old post, far) { @is_joined(side, post, far) }
+  }
+
+  // Whenever there's something to do here, the copy is posted or its rung moves on a round.
+  claim result == (seat.phase is :offered and old post.waiting is not none)
+  claim if (old self).has_business(side, old post)
+      and @seats.get(job.rung - @jobs[0].rung) is some(now) {
+    now.round == seat.round + 1 or (seat.phase is :offered and now.phase is :posted)
+  }
 
   // The first to arrive leaves its copy and its offer at the Post.
   claim if seat.phase is :offered and old post.waiting is none {

@@ -1,5 +1,4 @@
 import random
-import ./engine { Scratch }
 import ./models { run_in_lockstep, small_plan }
 
 fn blank_results(count: Size) -> Results {
@@ -10,28 +9,22 @@ fn blank_results(count: Size) -> Results {
 // made up, so that the borders move often.
 fn run_shuffled(plan: Plan, threads: Size, schedule: u64) -> Results {
   engine = Engine.new(plan)
-  count = plan.kelvins.size
-  var stretches = List.filled_by(
-    threads,
-    n => Stretch.new(plan, engine, count * n / threads, count * (n + 1) / threads),
-  )
-  var posts = List.filled_by(threads + 1, _ => Post.new())
+  var all = Interleaving.new(plan, engine, threads)
   var scratch = Scratch {}, ready = List<Size>(), rng = random.new(schedule)
-  while not stretches.all(stretch => stretch.is_finished()) {
+  while not all.stretches.all(stretch => stretch.is_finished()) {
     thread = rng.below(threads)
-    edit stretch = stretches[thread]
     side = Side.all[rng.below(2)]
-    stretch.list_ready(edit ready)
-    if rng.chance(0.5) and stretch.is_meeting(side) {
-      _ = stretch.visit(side, edit posts[thread + Int(side is :hotter)], patience * rng.below(4))
+    all.stretches[thread].list_ready(edit ready)
+    if rng.chance(0.5) and all.stretches[thread].is_meeting(side) {
+      all.visit(thread, side, patience * rng.below(4))
     } else if rng.choice(ready) is some(at) {
-      stretch.run(plan, engine, edit scratch, [at])
-      stretch.arrive(at)
+      all.run(thread, plan, engine, edit scratch, [at])
+      all.arrive(thread, at)
     }
   }
 
-  var results = blank_results(count)
-  for stretch in stretches { stretch.report(edit results) }
+  var results = blank_results(plan.kelvins.size)
+  for stretch in all.stretches { stretch.report(edit results) }
   results
 }
 

@@ -1,0 +1,188 @@
+// All the threads' stretches and posts as one value, so that rules can be proved of the whole
+// ladder.
+//
+// A thread only touches its own stretch, and a post under its lock. So whatever the threads do at
+// once, it's as if they had called these methods in some order. Only proofs and tests use this.
+part of stretch
+
+pub type Interleaving {
+  stretches: List<Stretch>,  // by thread
+  posts: List<Post>,         // by border
+  rung_count: Size,
+  schedule: Schedule,
+}
+  claim @stretches.size == @posts.size + 1
+  claim every stretch in @stretches {
+    stretch.rung_count == @rung_count and stretch.schedule == @schedule
+  }
+
+  // The stretches cover the ladder with no gap and no overlap, apart from rungs changing threads.
+  claim @stretches[0].edge(:colder).rung == 0
+  claim @stretches[@posts.size].edge(:hotter).rung == @rung_count - 1
+  claim every border, post in @posts {
+    post.joins(@stretches[border].edge(:hotter), @stretches[border + 1].edge(:colder), @schedule)
+  }
+
+  // Each copy is in exactly one place: at a rung, or at a Post in the place of one.
+  claim every owner: Size {
+    @stretches.sum(stretch => stretch.count_of(owner)) + @posts.sum(post => post.count_of(owner))
+      == Int(owner < @rung_count)
+  }
+
+// What a Post needs to know of the rung at one end of a stretch.
+spec data Edge {
+  rung: Int,
+  meeting: Int,  // the round of its next meeting across the border
+  is_posted: Bool,
+}
+
+spec fn Stretch.edge(self, side: Side) -> Edge {
+  (rung, seat) = (@jobs[@end_at(side)].rung, @seats[@end_at(side)])
+  meeting = next_meeting(if side is :colder { rung + 1 } else { rung }, seat.round)
+  Edge { rung, meeting, is_posted: seat.phase is :posted and seat.round == meeting }
+}
+
+// A rung has one copy at the Post if it's posted, and otherwise none. Once each side has collected
+// what's settled for it, the two ends are neighbors, and agree on their next meeting.
+spec fn Post.joins(self, colder: Edge, hotter: Edge, schedule: Schedule) -> Bool {
+  (below, above) = (@collected(:hotter, colder), @collected(:colder, hotter))
+  @visitors_from(:hotter) == Int(colder.is_posted)
+    and @visitors_from(:colder) == Int(hotter.is_posted)
+    and below.rung + 1 == above.rung
+    and below.meeting == above.meeting
+    and if @settled is some((visitor, _, some(gift))) {
+      end = if visitor.side is :hotter { colder } else { hotter }
+      (job, seat) = gift.value
+      job.rung == @collected(visitor.side, end).rung
+        and seat.round == end.meeting + 1
+        and not seat.is_waiting()
+        and agree(job, seat, schedule)
+    }
+}
+
+spec fn Stretch.is_joined(self, side: Side, post: Post, far: Edge) -> Bool {
+  match side {
+    :colder => post.joins(far, @edge(side), @schedule)
+    :hotter => post.joins(@edge(side), far, @schedule)
+  }
+}
+
+spec fn Stretch.is_ladders_end(self, side: Side) -> Bool {
+  @edge(side).rung == if side is :colder { 0 } else { @rung_count - 1 }
+}
+
+spec fn Post.visitors_from(self, side: Side) -> Int {
+  Int(@waiting?.side == side) + Int(@settled?.0.side == side)
+}
+
+spec fn Post.collected(self, side: Side, end: Edge) -> Edge {
+  (visitor, _, gift) = @settled else return end
+  if visitor.side != side { return end }
+  if gift is none {
+    return Edge { rung: end.rung, meeting: end.meeting + 2, is_posted: false }
+  }
+
+  rung = if side is :colder { end.rung - 1 } else { end.rung + 1 }
+  Edge { rung, meeting: end.meeting + 1, is_posted: false }
+}
+
+// How many times a copy is here.
+spec fn Stretch.count_of(self, owner: Int) -> Int {
+  @seats.count(seat => seat.phase is not :posted and seat.owner == owner)
+}
+
+spec fn Post.count_of(self, owner: Int) -> Int {
+  Int(@waiting is some(visitor) and visitor.owner == owner)
+    + Int(@settled is some((visitor, _, _)) and visitor.owner == owner)
+    + Int(@settled is some((_, _, some(gift))) and gift.value.1.owner == owner)
+}
+
+pub fn Interleaving.new(plan: Plan, engine: Engine, threads: Size) -> Interleaving {
+  require 1 <= threads <= plan.kelvins.size
+
+  var stretches = List<Stretch>()
+  for thread in 0..threads {
+    invariant stretches.size == thread
+    invariant every done, stretch in stretches { stretch.is_new(plan, done, threads) }
+    invariant every owner: Size {
+      stretches.sum(stretch => stretch.count_of(owner))
+        == Int(owner < first_rung(plan, thread, threads))
+    }
+
+    stretches.push(Stretch.of_thread(plan, engine, thread, threads))
+  }
+
+  Interleaving {
+    stretches,
+    posts: List.filled_by(threads - 1, _ => Post.new()),
+    rung_count: plan.kelvins.size,
+    schedule: Schedule.of(plan),
+  }
+}
+
+spec fn first_rung(plan: Plan, thread: Int, threads: Int) -> Int {
+  plan.kelvins.size * thread / max(threads, 1)
+}
+
+spec fn Stretch.is_new(self, plan: Plan, thread: Int, threads: Int) -> Bool {
+  (first, end) = (first_rung(plan, thread, threads), first_rung(plan, thread + 1, threads))
+  @rung_count == plan.kelvins.size
+    and @schedule == Schedule.of(plan)
+    and @edge(:colder) == Edge { rung: first, meeting: (first + 1) % 2, is_posted: false }
+    and @edge(:hotter) == Edge { rung: end - 1, meeting: (end + 1) % 2, is_posted: false }
+}
+
+pub fn Interleaving.run(
+  edit self,
+  thread: Size,
+  plan: Plan,
+  engine: Engine,
+  edit scratch: Scratch,
+  ready: [Size],
+) {
+  @stretches[thread].run(plan, engine, edit scratch, ready)
+}
+
+pub fn Interleaving.arrive(edit self, thread: Size, at: Size) { @stretches[thread].arrive(at) }
+
+pub fn Interleaving.visit(edit self, thread: Size, side: Side, idle: Duration) {
+  _ = @stretches[thread].visit(side, edit @posts[border_of(thread, side)], idle)
+}
+
+// Whether a thread has a job to run, a copy to take to a Post, or one to collect from it.
+spec fn Interleaving.can_go_on(self, thread: Int) -> Bool {
+  stretch = @stretches.get(thread) else return false
+  (any seat in stretch.seats { seat.phase is :ready })
+    or (@posts.get(thread - 1) is some(post) and stretch.has_business(:colder, post))
+    or (@posts.get(thread) is some(post) and stretch.has_business(:hotter, post))
+}
+
+spec fn Stretch.has_business(self, side: Side, post: Post) -> Bool {
+  @is_meeting(side) and (@seats[@end_at(side)].phase is :offered or post.settled?.0.side == side)
+}
+
+// Stretches can't deadlock: while any rung is unfinished, some thread can go on.
+pub proof fn never_deadlocks(all: Interleaving, thread: Int, at: Int) {
+  require 0 <= thread < all.stretches.size and 0 <= at < all.stretches[thread].seats.size
+  require all.stretches[thread].seats[at].phase is not :finished
+  claim any able in 0..all.stretches.size { all.can_go_on(able) }
+  decreases (
+    all.stretches[thread].seats[at].round,
+    Int(all.stretches[thread].seats[at].is_waiting()),
+  )
+
+  // A waiting copy's partner is further behind, or else isn't waiting, so the chain has an end.
+  stretch = all.stretches[thread]
+  rung = stretch.jobs[at].rung
+  partner = at + partner_of(rung, stretch.seats[at].round) - rung
+  if all.can_go_on(thread) { return }
+  if partner < 0 {
+    if not all.can_go_on(thread - 1) {
+      never_deadlocks(all, thread - 1, all.stretches[thread - 1].seats.size - 1)
+    }
+  } else if partner == stretch.seats.size {
+    if not all.can_go_on(thread + 1) { never_deadlocks(all, thread + 1, 0) }
+  } else {
+    never_deadlocks(all, thread, partner)
+  }
+}
