@@ -6,6 +6,7 @@
 import ./alloy { Alloy }
 import ./engine { Engine, Job, Specimen }
 import ./ladder { Ladder }
+import ./lockstep { Lockstep }
 import ./tally { Tally }
 
 pub type Count = u32 where it >= 1
@@ -38,7 +39,31 @@ pub type Exchange {
   claim @parked.size == @ladder.rungs.size
   claim every rung in @ladder.rungs { (@parked[rung.owner] is none) == (rung.phase is :running) }
 
+// Each rung is as it would be at the same point of its own round in lockstep.
+spec fn Exchange.follows(self, run: Lockstep) -> Bool {
+  run.copies.size == @ladder.rungs.size == @rows.size
+    and run.warm_up == @warm_up
+    and identical(run.kelvins, @kelvins)
+    and every at, rung in @ladder.rungs {
+      rung.owner == run.owner(rung.round, at)
+        and run.has_row(rung.round, at, rung.phase is :offered(_), @rows[at])
+        and if @parked[rung.owner] is some(specimen) {
+          if rung.phase is :offered(offer) {
+            run.gives(rung.round, at, specimen, offer)
+          } else {
+            identical(run.specimen(rung.round, at), some(specimen))
+          }
+        }
+    }
+}
+
 pub fn Exchange.new(plan: Plan, engine: Engine) -> Exchange {
+  claim every run: Lockstep {
+    if run.starts(plan, engine) { result.follows(run) }
+  }
+
+  claim result.ladder.rounds == plan.rounds
+
   count = plan.kelvins.size
   Exchange {
     ladder: Ladder.new(count, plan.rounds),
@@ -63,6 +88,13 @@ pub fn Exchange.next_job(edit self) -> Job? {
     identical(@parked, old @parked)
   }
 
+  // The job is the one that a run in lockstep has at that rung, in that round.
+  claim every run: Lockstep {
+    if (old self).follows(run) {
+      @follows(run) and if result is some(job) { run.hands_out(@ladder.rungs[job.rung].round, job) }
+    }
+  }
+
   rung = try @ladder.start_next()
   ladder.Rung { owner, round, .. } = @ladder.rungs[rung]
   specimen = @parked[owner].take() else panic("a ready copy isn't parked")
@@ -76,6 +108,12 @@ pub fn Exchange.hand_in(edit self, take job: Job) {
     @parked,
     (old @parked).with_item_at((old @ladder).rungs[job.rung].owner, some(job.specimen)),
   )
+
+  claim every run: Lockstep {
+    if (old self).follows(run) and run.has_run((old @ladder).rungs[job.rung].round, job) {
+      @follows(run)
+    }
+  }
 
   @parked[@ladder.rungs[job.rung].owner] = take job.specimen
   meeting = @ladder.arrive(job.rung, job.offer)
@@ -94,6 +132,11 @@ pub fn Exchange.is_finished(self) -> Bool { @ladder.is_finished() }
 
 pub fn Exchange.results(self) -> Results {
   require @is_finished()
+  claim every run: Lockstep {
+    if @follows(run) {
+      every rung in 0..run.copies.size { run.ends_with(@ladder.rounds, rung, result) }
+    }
+  }
 
   Results { rows: @rows, owners: @ladder.rungs.map(rung => rung.owner) }
 }
