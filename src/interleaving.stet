@@ -67,8 +67,10 @@ spec fn Stretch.is_joined(self, side: Side, post: Post, far: Edge) -> Bool {
   }
 }
 
-spec fn Stretch.is_ladders_end(self, side: Side) -> Bool {
-  @edge(side).rung == if side is :colder { 0 } else { @rung_count - 1 }
+// The ends of the whole ladder have no Post, so only their rungs matter.
+spec fn Stretch.keeps_edge(self, before: Stretch, side: Side) -> Bool {
+  last = if side is :colder { 0 } else { @rung_count - 1 }
+  @edge(side) == before.edge(side) or @edge(side).rung == before.edge(side).rung == last
 }
 
 spec fn Post.visitors_from(self, side: Side) -> Int {
@@ -97,8 +99,77 @@ spec fn Post.count_of(self, owner: Int) -> Int {
     + Int(@settled is some((_, _, some(gift))) and gift.value.1.owner == owner)
 }
 
+// Each rung is as it would be at the same point of its own round in lockstep. `done` lists the jobs
+// that have been run, and are still to be handed in.
+spec fn Stretch.follows(self, run: Lockstep, done: [Size]) -> Bool {
+  @fits(run) and every at, job in @jobs { follows(run, job, @seats[at], is_done: done.has(at)) }
+}
+
+spec fn Stretch.fits(self, run: Lockstep) -> Bool {
+  run.copies.size == @rung_count and run.warm_up == @schedule.warm_up
+}
+
+spec fn follows(run: Lockstep, job: Job, seat: Seat, is_done: Bool) -> Bool {
+  run.has_kelvin(job)
+    and run.has_row(seat.round, job.rung, seat.is_waiting(), seat.row)
+    and if seat.phase is not :posted {
+      seat.owner == run.owner(seat.round, job.rung)
+        and if is_done or seat.phase is :offered {
+          run.has_run(seat.round, job)
+        } else {
+          run.hands_out(seat.round, job)
+        }
+    }
+}
+
+spec fn has_arrived(run: Lockstep, job: Job, seat: Seat) -> Bool {
+  follows(run, job, Seat { ..seat, phase: :offered }, is_done: true)
+}
+
+// The same, for what a Post has from the rung on one side.
+spec fn Post.follows(self, run: Lockstep, side: Side, end: Edge) -> Bool {
+  (if @waiting is some(visitor) and visitor.side == side {
+    visitor.arrives(run, end.meeting, end.rung)
+  })
+    and if @settled is some((visitor, swapped, gift)) and visitor.side == side {
+      visitor.leaves(run, end.meeting, end.rung)
+        and (side is :colder or swapped == run.swaps(end.meeting, end.rung))
+        and if gift is some(given) { follows(run, given.value.0, given.value.1, is_done: false) }
+    }
+}
+
+spec fn Visitor.arrives(self, run: Lockstep, round: Int, rung: Int) -> Bool {
+  @owner == run.owner(round, rung) and run.gives(round, rung, @specimen, @offer)
+}
+
+spec fn Visitor.leaves(self, run: Lockstep, round: Int, rung: Int) -> Bool {
+  @owner == run.owner(round + 1, rung) and identical(run.specimen(round + 1, rung), some(@specimen))
+}
+
+spec fn Stretch.follows_with(self, run: Lockstep, side: Side, post: Post, far: Edge) -> Bool {
+  @follows(run, [])
+    and post.follows(run, side, @edge(side))
+    and post.follows(run, if side is :colder { :hotter } else { :colder }, far)
+}
+
+spec fn Interleaving.follows(self, run: Lockstep) -> Bool { @follows_in_pass(run, 0, []) }
+
+// `done` is for one thread's jobs. No other thread can tell while those are run or handed in.
+spec fn Interleaving.follows_in_pass(self, run: Lockstep, thread: Int, done: [Size]) -> Bool {
+  (every number, stretch in @stretches {
+    stretch.follows(run, if number == thread { done } else { [] })
+  })
+    and every border, post in @posts {
+      post.follows(run, :hotter, @stretches[border].edge(:hotter))
+        and post.follows(run, :colder, @stretches[border + 1].edge(:colder))
+    }
+}
+
 pub fn Interleaving.new(plan: Plan, engine: Engine, threads: Size) -> Interleaving {
   require 1 <= threads <= plan.kelvins.size
+  claim every run: Lockstep {
+    if run.starts(plan, engine) { result.follows(run) }
+  }
 
   var stretches = List<Stretch>()
   for thread in 0..threads {
@@ -140,12 +211,49 @@ pub fn Interleaving.run(
   edit scratch: Scratch,
   ready: [Size],
 ) {
+  claim every run: Lockstep {
+    stretch = @stretches[thread]
+    if (old self).follows(run)
+        and stretch.are_ready(ready)
+        and every at in ready { run.has_run(stretch.seats[at].round, stretch.jobs[at]) } {
+      @follows_in_pass(run, thread, ready)
+    }
+  }
+
   @stretches[thread].run(plan, engine, edit scratch, ready)
 }
 
-pub fn Interleaving.arrive(edit self, thread: Size, at: Size) { @stretches[thread].arrive(at) }
+pub fn Interleaving.hand_in(edit self, thread: Size, done: [Size]) {
+  claim every run: Lockstep {
+    if (old self).follows_in_pass(run, thread, done)
+        and (old @stretches)[thread].are_ready(done)
+        and done.all_distinct(at => at) {
+      @follows(run)
+    }
+  }
+
+  @stretches[thread].hand_in(done)
+}
 
 pub fn Interleaving.visit(edit self, thread: Size, side: Side, idle: Duration) {
+  claim every run: Lockstep {
+    if (old self).follows(run) { @follows(run) }
+  }
+
+  spec border = border_of(thread, side)
+  prove every run: Lockstep {
+    if @follows(run) and 0 <= border < @posts.size {
+      far = if side is :colder {
+        @stretches[border].edge(:hotter)
+      } else {
+        @stretches[border + 1].edge(:colder)
+      }
+
+      @stretches[thread].is_joined(side, @posts[border], far)
+        and @stretches[thread].follows_with(run, side, @posts[border], far)
+    }
+  }
+
   _ = @stretches[thread].visit(side, edit @posts[border_of(thread, side)], idle)
 }
 

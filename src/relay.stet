@@ -66,7 +66,7 @@ fn Worker.work(edit self, plan: Plan, engine: Engine) -> Duration {
     in_passes += time_if(is_timed, () => {
       @stretch.list_ready(edit ready)
       in_jobs += time_if(is_timed, () => @stretch.run(plan, engine, edit scratch, ready))
-      for at in ready { @stretch.arrive(at) }
+      @stretch.hand_in(ready)
       @visit_borders(engine, will_sleep: false)
     })
   }

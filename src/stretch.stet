@@ -6,6 +6,7 @@
 import ./engine { Engine, Job, Scratch, Specimen }
 import ./exchange { Plan, Results, Row }
 import ./ladder { next_meeting, partner_of }
+import ./lockstep { Lockstep }
 import ./thermal { Offer, accepts_swap }
 
 part interleaving
@@ -73,6 +74,10 @@ spec fn Visitor.is_copy(self, side: Side, owner: Int, specimen: Specimen) -> Boo
   @side == side and @owner == owner and identical(@specimen, specimen)
 }
 
+spec fn Stretch.are_ready(self, places: [Size]) -> Bool {
+  every at in places { at < @seats.size and @seats[at].phase is :ready }
+}
+
 spec fn Stretch.has_offer_in(self, at: Int, round: Int) -> Bool {
   0 <= at < @seats.size and @seats[at].round == round and @seats[at].is_waiting()
 }
@@ -105,6 +110,9 @@ pub fn Stretch.new(plan: Plan, engine: Engine, first: Size, end: Size) -> Stretc
   }
 
   claim every owner: Size { result.count_of(owner) == Int(first <= owner < end) }
+  claim every run: Lockstep {
+    if run.starts(plan, engine) { result.follows(run, []) }
+  }
 
   var jobs = List<Job>(), seats = List<Seat>()
   for rung in first..end {
@@ -118,6 +126,9 @@ pub fn Stretch.new(plan: Plan, engine: Engine, first: Size, end: Size) -> Stretc
 // The stretch that a thread starts with.
 pub fn Stretch.of_thread(plan: Plan, engine: Engine, thread: Size, threads: Size) -> Stretch {
   claim result.is_new(plan, thread, threads)
+  claim every run: Lockstep {
+    if run.starts(plan, engine) { result.follows(run, []) }
+  }
 
   count = plan.kelvins.size
   Stretch.new(plan, engine, count * thread / threads, count * (thread + 1) / threads)
@@ -130,7 +141,7 @@ pub fn Post.new() -> Post { Post {} }
 
 // Lists the jobs that can be run now, by their places in `jobs`.
 pub fn Stretch.list_ready(self, edit ready: List<Size>) {
-  claim every at in ready { at < @seats.size and @seats[at].phase is :ready }
+  claim @are_ready(ready)
   claim every at, seat in @seats {
     if seat.phase is :ready { ready.has(at) }
   }
@@ -144,11 +155,49 @@ pub fn Stretch.list_ready(self, edit ready: List<Size>) {
 }
 
 pub fn Stretch.run(edit self, plan: Plan, engine: Engine, edit scratch: Scratch, ready: [Size]) {
+  // Each job is the one that a run in lockstep has at that rung, in that round.
+  claim every run: Lockstep {
+    if (old self).follows(run, []) and (old self).are_ready(ready) {
+      (every at in ready { run.hands_out(@seats[at].round, (old @jobs)[at]) })
+        and if every at in ready { run.has_run(@seats[at].round, @jobs[at]) } {
+          @follows(run, ready)
+        }
+    }
+  }
+
   engine.run(plan, edit scratch, edit @jobs, ready)
 }
 
-// The job at this place has been run.
-pub inline fn Stretch.arrive(edit self, at: Size) {
+// The jobs at these places have been run.
+pub inline fn Stretch.hand_in(edit self, done: [Size]) {
+  claim @rung_count == old @rung_count and @schedule == old @schedule
+  claim every side: Side { @keeps_edge(old self, side) }
+  claim every owner: Size { @count_of(owner) == (old self).count_of(owner) }
+  claim every run: Lockstep {
+    if (old self).follows(run, done)
+        and (old self).are_ready(done)
+        and done.all_distinct(at => at) {
+      @follows(run, [])
+    }
+  }
+
+  for count, at in done {
+    invariant every side: Side { @keeps_edge(old self, side) }
+    invariant every owner: Size { @count_of(owner) == (old self).count_of(owner) }
+    invariant every run: Lockstep {
+      if (old self).follows(run, done)
+          and (old self).are_ready(done)
+          and done.all_distinct(place => place) {
+        @follows(run, done[count..]) and @are_ready(done[count..])
+      }
+    }
+
+    prove done[count..] == [at] + done[count + 1..]
+    @arrive(at)
+  }
+}
+
+inline fn Stretch.arrive(edit self, at: Size) {
   require @seats[at].phase is :ready
 
   // If a neighbor in the stretch is waiting for this copy, and a swap gives the colder rung the
@@ -169,13 +218,26 @@ pub inline fn Stretch.arrive(edit self, at: Size) {
   // The copy either waits or moves on, and nothing changes that another thread relies on.
   claim @seats[at].round == before.seats[at].round + Int(not @seats[at].is_waiting())
   claim @jobs.size == before.jobs.size
-  claim every side: Side { @edge(side) == before.edge(side) or @is_ladders_end(side) }
+  claim every side: Side { @keeps_edge(before, side) }
   claim every owner: Size { @count_of(owner) == before.count_of(owner) }
   claim every place, job in @jobs { identical(job.offer, before.jobs[place].offer) }
+  claim every run: Lockstep {
+    every rest: List<Size> {
+      if before.follows(run, [at] + rest) and before.are_ready(rest) and not rest.has(at) {
+        @follows(run, rest) and @are_ready(rest)
+      }
+    }
+  }
 
   (rung, round) = (@jobs[at].rung, @seats[at].round)
   if @jobs[at].is_measured {
     @seats[at].row.tally.add(@jobs[at].offer.energy, @jobs[at].order)
+  }
+
+  prove every run: Lockstep {
+    every rest: List<Size> {
+      if before.follows(run, [at] + rest) { has_arrived(run, @jobs[at], @seats[at]) }
+    }
   }
 
   partner = partner_of(rung, round)
@@ -193,6 +255,22 @@ inline fn Stretch.meet(edit self, colder: Size) {
   proved require colder + 1 < @seats.size and @seats[colder].round == @seats[colder + 1].round
   proved require @seats[colder].round < @schedule.rounds
   proved require partner_of(@jobs[colder].rung, @seats[colder].round) == @jobs[colder].rung + 1
+  spec before = old self
+  claim every run: Lockstep {
+    if before.fits(run)
+        and has_arrived(run, before.jobs[colder], before.seats[colder])
+        and has_arrived(run, before.jobs[colder + 1], before.seats[colder + 1]) {
+      follows(run, @jobs[colder], @seats[colder], is_done: false)
+        and follows(run, @jobs[colder + 1], @seats[colder + 1], is_done: false)
+    }
+  }
+
+  claim @jobs.size == before.jobs.size
+  claim every at in 0..@jobs.size {
+    at == colder
+      or at == colder + 1
+      or (identical(@jobs[at], before.jobs[at]) and identical(@seats[at], before.seats[at]))
+  }
 
   hotter = colder + 1
   swapped = accepts_swap(@jobs[colder].offer, @jobs[hotter].offer)
@@ -261,6 +339,15 @@ pub fn Stretch.visit(edit self, side: Side, edit post: Post, idle: Duration) -> 
     if (old self).is_joined(side, old post, far) { @is_joined(side, post, far) }
   }
 
+  claim every run: Lockstep {
+    every far: Edge {
+      if (old self).is_joined(side, old post, far)
+          and (old self).follows_with(run, side, old post, far) {
+        @follows_with(run, side, post, far)
+      }
+    }
+  }
+
   // Whenever there's something to do here, the copy is posted or its rung moves on a round.
   claim result == (seat.phase is :offered and old post.waiting is not none)
   claim if (old self).has_business(side, old post)
@@ -300,8 +387,7 @@ pub fn Stretch.visit(edit self, side: Side, edit post: Post, idle: Duration) -> 
       }
   }
 
-  at = @end_at(side)
-  if @seats[at].phase is :posted {
+  if @seats[@end_at(side)].phase is :posted {
     @collect(side, edit post)
     return false
   }
@@ -311,6 +397,37 @@ pub fn Stretch.visit(edit self, side: Side, edit post: Post, idle: Duration) -> 
     return false
   }
 
+  swapped = @settle(side, edit visitor)
+
+  var gift: Gift? = none
+  balance = if side is :hotter { idle - visitor.idle } else { visitor.idle - idle }
+  hunger = if side is :hotter { post.balance - balance } else { balance - post.balance }
+  if hunger > patience and @seats.size > 1 {
+    gift = @give_up(side)
+    post.balance = balance
+
+    // The next rung may have left its offer for the one that has just gone.
+    if @is_meeting(side) { @leave_offer(side, edit post, idle) }
+  }
+
+  post.settled = (visitor, swapped, gift)
+  true
+}
+
+// Returns whether the rung at this end has swapped copies with the visitor.
+inline fn Stretch.settle(edit self, side: Side, edit visitor: Visitor) -> Bool {
+  proved require @is_meeting(side) and @seats[@end_at(side)].phase is :offered
+  spec end = (old self).edge(side)
+  spec far = beyond(end.rung, side)
+  claim every run: Lockstep {
+    if (old self).follows(run, []) and (old visitor).arrives(run, end.meeting, far) {
+      @follows(run, [])
+        and visitor.leaves(run, end.meeting, far)
+        and result == run.swaps(end.meeting, min(end.rung, far))
+    }
+  }
+
+  at = @end_at(side)
   own = @jobs[at].offer
   swapped = if side is :hotter {
     accepts_swap(own, visitor.offer)
@@ -324,24 +441,30 @@ pub fn Stretch.visit(edit self, side: Side, edit post: Post, idle: Duration) -> 
   }
 
   @seats[at].leave_meeting(edit @jobs[at], @schedule, side, swapped)
+  swapped
+}
 
-  var gift: Gift? = none
-  balance = if side is :hotter { idle - visitor.idle } else { visitor.idle - idle }
-  hunger = if side is :hotter { post.balance - balance } else { balance - post.balance }
-  if hunger > patience and @seats.size > 1 {
-    gift = Box.of((@jobs.remove(at), @seats.remove(at)))
-    post.balance = balance
-
-    // The next rung may have left its offer for the one that has just gone.
-    if @is_meeting(side) { @leave_offer(side, edit post, idle) }
+fn Stretch.give_up(edit self, side: Side) -> Gift {
+  proved require @seats.size > 1
+  claim every run: Lockstep {
+    if (old self).follows(run, []) {
+      @follows(run, []) and follows(run, result.value.0, result.value.1, is_done: false)
+    }
   }
 
-  post.settled = (visitor, swapped, gift)
-  true
+  at = @end_at(side)
+  Box.of((@jobs.remove(at), @seats.remove(at)))
 }
 
 fn Stretch.leave_offer(edit self, side: Side, edit post: Post, idle: Duration) {
   proved require @is_meeting(side)
+  proved require @seats[@end_at(side)].phase is :offered
+  spec end = (old self).edge(side)
+  claim every run: Lockstep {
+    if (old self).follows(run, []) {
+      @follows(run, []) and post.waiting is some(left) and left.arrives(run, end.meeting, end.rung)
+    }
+  }
 
   at = @end_at(side)
   specimen = replace(edit @jobs[at].specimen, :away)
@@ -351,6 +474,12 @@ fn Stretch.leave_offer(edit self, side: Side, edit post: Post, idle: Duration) {
 
 fn Stretch.collect(edit self, side: Side, edit post: Post) {
   proved require @is_meeting(side)
+  proved require @seats[@end_at(side)].phase is :posted
+  claim every run: Lockstep {
+    if (old self).follows(run, []) and (old post).follows(run, side, (old self).edge(side)) {
+      @follows(run, [])
+    }
+  }
 
   // What's settled may still be the meeting before, which the other thread has yet to collect.
   if post.settled?.0.side != side { return }
@@ -372,6 +501,9 @@ fn Stretch.adopt(edit self, side: Side, take job: Job, seat: Seat) {
   require seat.round == @seats[@end_at(side)].round and seat.phase is (:ready | :finished)
   require agree(job, seat, @schedule)
   proved require not @seats[@end_at(side)].is_waiting()
+  claim every run: Lockstep {
+    if (old self).follows(run, []) and follows(run, job, seat, is_done: false) { @follows(run, []) }
+  }
 
   place = if side is :colder { 0 } else { @seats.size }
   @jobs.insert(place, job)
@@ -392,6 +524,18 @@ pub fn Stretch.is_finished(self) -> Bool { @seats.all(seat => seat.phase is :fin
 // Writes this stretch's part of a run's results.
 pub fn Stretch.report(self, edit results: Results) {
   require @is_finished()
+  claim every run: Lockstep {
+    every rung in 0..@rung_count {
+      is_own = 0 <= rung - @jobs[0].rung < @jobs.size
+      if (if is_own {
+        @follows(run, [])
+      } else {
+        run.ends_with(@schedule.rounds, rung, old results)
+      }) {
+        run.ends_with(@schedule.rounds, rung, results)
+      }
+    }
+  }
 
   for at, job in @jobs {
     results.rows[job.rung] = @seats[at].row

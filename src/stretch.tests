@@ -19,7 +19,7 @@ fn run_shuffled(plan: Plan, threads: Size, schedule: u64) -> Results {
       all.visit(thread, side, patience * rng.below(4))
     } else if rng.choice(ready) is some(at) {
       all.run(thread, plan, engine, edit scratch, [at])
-      all.arrive(thread, at)
+      all.hand_in(thread, [at])
     }
   }
 

@@ -40,5 +40,5 @@ pub fn accepts_swap(colder: Offer, hotter: Offer) -> Bool {
 
   if hotter.energy <= colder.energy { return true }
   gap = (1.0 / colder.kelvin - 1.0 / hotter.kelvin) / boltzmann
-  colder.draw < (gap * F64(colder.energy - hotter.energy)).exp()
+  colder.draw < (gap * (F64(colder.energy) - F64(hotter.energy))).exp()
 }
