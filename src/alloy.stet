@@ -110,13 +110,6 @@ pub fn Alloy.new(cells: Cells, shares: [(Text, Share)], bonds: [(Text, BondEnerg
 
 pub fn Alloy.atom_count(self) -> Size { @lattice.neighbors.size }
 
-// In meV. `occupants` has the number of the element at each site.
-pub fn Alloy.energy(self, occupants: [u8]) -> Int {
-  var energy = 0
-  @lattice.each_bond((a, b) => { energy += @bonds[occupants[a]][occupants[b]] })
-  energy
-}
-
 spec fn total_of(shares: [(Text, Share)]) -> Int { shares.sum(((_, share)) => Int(share)) }
 
 spec fn are_shares_of(elements: [Element], sites: Int, shares: [(Text, Share)]) -> Bool {

@@ -12,7 +12,7 @@ import ./order { Order }
 import ./quanta { Allowances, Quanta }
 import ./rows { Moves, Row, WideRow, batch_size }
 import ./lattice
-import ./replica
+import ./replica { Replica }
 
 // The moves of some consecutive atoms, which are all of one element.
 pub data Batch { first_atom: u16, moves: Moves, element: u8, ends_element: Bool }
@@ -82,11 +82,11 @@ pub fn batches_of(alloy: Alloy) -> List<Batch> {
 
 // The copy that `Replica.new` makes.
 pub fn Driver.new_copy(self, kernel: any Kernel, alloy: Alloy, seed: u64, number: Size) -> Packed {
-  (sites, rng) = replica.scatter(alloy, seed, number)
+  plain = Replica.new(alloy, seed, number)
   Packed {
-    crystal: kernel.pack(alloy, sites),
-    energy: alloy.energy(replica.elements_by_site(alloy, sites)),
-    draws: Draws.new(@layout, rng),
+    crystal: kernel.pack(alloy, plain.sites),
+    energy: plain.energy,
+    draws: Draws.new(@layout, plain.rng),
   }
 }
 

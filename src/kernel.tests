@@ -1,7 +1,6 @@
 import ./binary { Binary }
 import ./models { pt2coni, pt3co }
 import ./planes { Planes }
-import ./replica { Replica }
 import ./thermal { Metropolis }
 
 // A Replica is proved to keep one atom on every site, and so its count of each element.

@@ -7,8 +7,11 @@
 // This is the plain way, which takes any alloy. The kernels have to give its results exactly.
 import random
 import ./alloy { Alloy, max_elements }
-import ./lattice { Site }
+import ./crystal { Atom, is_crystal }
+import ./lattice { Site, place_of }
 import ./thermal { Metropolis, Offer }
+
+part proofs/replica
 
 // For each element, the energy of the twelve bonds that an atom of it would have at one site.
 type Field = [i16; max_elements]
@@ -18,7 +21,7 @@ pub unique type Replica {
   pub readonly sites: List<Site>,  // by atom
   pub readonly energy: Int,        // in meV
   fields: List<Field>,             // by site, so that judging a move doesn't visit its neighbors
-  rng: random.Rng,
+  pub readonly rng: random.Rng,
 }
   claim fills_every_site(@sites)
 
@@ -27,8 +30,44 @@ pub spec fn fills_every_site(sites: [Site]) -> Bool {
   is_permutation(sites.map(site => Int(site)), range_list(0, sites.size))
 }
 
+pub spec fn atoms_at(alloy: Alloy, sites: [Site]) -> [Atom] {
+  opaque
+
+  claim result.size == sites.size
+  claim every number, atom in result {
+    atom.element == (alloy.element_of.get(number) else 0)
+      and atom.place == place_of(sites[number], alloy.lattice.cells)
+  }
+
+  range_list(0, sites.size).map(number => Atom {
+    element: alloy.element_of.get(number) else 0,
+    place: place_of(sites.get(number) else 0, alloy.lattice.cells),
+  })
+}
+
+// It's a crystal of this alloy, and its energy and its fields are that crystal's.
+pub spec fn Replica.is_sound(self, alloy: Alloy) -> Bool {
+  are_sound(alloy, @sites, @fields, @energy)
+}
+
+spec fn are_sound(alloy: Alloy, sites: [Site], fields: [Field], energy: Int) -> Bool {
+  opaque
+  atoms = atoms_at(alloy, sites)
+  is_crystal(alloy, atoms)
+    and energy == crystal.energy(alloy, atoms)
+    and are_fields_of(alloy, atoms, fields)
+}
+
+spec fn are_fields_of(alloy: Alloy, atoms: [Atom], fields: [Field]) -> Bool {
+  fields.size == alloy.atom_count() and every site, field in fields {
+    every element in 0..max_elements {
+      field[element] == crystal.field(alloy, atoms, place_of(site, alloy.lattice.cells), element)
+    }
+  }
+}
+
 // Scatters the atoms at random. Each `number` of a seed has random numbers of its own.
-pub fn scatter(alloy: Alloy, seed: u64, number: Size) -> (List<Site>, random.Rng) {
+fn scatter(alloy: Alloy, seed: u64, number: Size) -> (List<Site>, random.Rng) {
   claim result.0.size == alloy.atom_count() and fills_every_site(result.0)
 
   var rng = random.stream(seed, number)
@@ -38,18 +77,25 @@ pub fn scatter(alloy: Alloy, seed: u64, number: Size) -> (List<Site>, random.Rng
 }
 
 pub fn Replica.new(alloy: Alloy, seed: u64, number: Size) -> Replica {
-  claim result.sites.size == alloy.atom_count()
+  claim result.sites.size == alloy.atom_count() and result.is_sound(alloy)
 
   (sites, rng) = scatter(alloy, seed, number)
-  occupants = elements_by_site(alloy, sites)
-  var fields = List<Field>.filled(sites.size, [0; max_elements])
-  for site, element in occupants {
-    var bonds: Field = [0; max_elements]
-    for k, bond in alloy.bonds[element] { bonds[k] = bond }
-    add_to_neighbors(edit fields, alloy.lattice.neighbors[site], bonds)
+  spec atoms = atoms_at(alloy, sites)
+  proof full_sites_are_a_crystal(alloy, sites)
+
+  var fields = List<Field>.filled(sites.size, [0; max_elements]), energy = 0
+  for atom, site in sites {
+    invariant are_fields_of(alloy, atoms[..atom], fields)
+    invariant energy == crystal.energy(alloy, atoms[..atom])
+
+    element = alloy.element_of[atom]
+    energy += fields[site][element]
+    spec before = fields
+    add_to_neighbors(edit fields, alloy.lattice.neighbors[site], bonds_of(alloy, element))
+    proof one_more_atom(alloy, atoms, atom, site, before, bonds_of(alloy, element), fields)
   }
 
-  Replica { sites, energy: alloy.energy(occupants), fields, rng }
+  Replica { sites, energy, fields, rng }
 }
 
 // Returns the number of the element at each site, given each atom's site.
@@ -69,10 +115,16 @@ pub fn elements_by_site(alloy: Alloy, sites: [Site]) -> List<u8> {
 // Each atom in turn tries to trade sites with a random atom of another element.
 pub simd fn Replica.sweep(edit self, alloy: Alloy, metropolis: Metropolis) {
   claim is_permutation(@sites, old @sites)
+  claim if (old self).is_sound(alloy) { @is_sound(alloy) }
 
   var rng = @rng, energy = @energy
+  spec was_sound = (old self).is_sound(alloy)
   for a, element in alloy.elements {
+    invariant if was_sound { are_sound(alloy, @sites, @fields, energy) }
+
     for atom in element.first_atom..element.first_atom + element.count {
+      invariant if was_sound { are_sound(alloy, @sites, @fields, energy) }
+
       pick = rng.below(@sites.size - element.count)
       other = pick + element.count * Int(pick >= element.first_atom)
       b = alloy.element_of[other]
@@ -80,10 +132,14 @@ pub simd fn Replica.sweep(edit self, alloy: Alloy, metropolis: Metropolis) {
 
       change = change_in_energy(alloy, @fields, a, here, b, there)
       if rng.float() < metropolis.chance(change) {
+        spec (sites, fields) = (@sites, @fields)
         @sites.swap(atom, other)
+        trade_fields(alloy, edit @fields, a, here, b, there)
+        proof if was_sound {
+          trade_is_sound(alloy, sites, fields, energy, atom, other, change, @fields)
+        }
+
         energy += change
-        add_to_neighbors(edit @fields, alloy.lattice.neighbors[here], replacing(alloy, a, b))
-        add_to_neighbors(edit @fields, alloy.lattice.neighbors[there], replacing(alloy, b, a))
       }
     }
   }
@@ -114,8 +170,32 @@ inline fn change_in_energy(
   apart + shared_bond * Int(alloy.lattice.are_neighbors(here, there))
 }
 
+inline fn trade_fields(
+  alloy: Alloy,
+  edit fields: [Field],
+  a: Int,
+  here: Site,
+  b: Int,
+  there: Site,
+) {
+  claim are_traded(alloy, old fields, a, here, b, there, fields)
+
+  add_to_neighbors(edit fields, alloy.lattice.neighbors[here], replacing(alloy, a, b))
+  add_to_neighbors(edit fields, alloy.lattice.neighbors[there], replacing(alloy, b, a))
+}
+
+fn bonds_of(alloy: Alloy, element: Int) -> Field {
+  claim every k in 0..max_elements { result[k] == crystal.bond(alloy, element, k) }
+
+  var bonds: Field = [0; max_elements]
+  for k, bond in alloy.bonds[element] { bonds[k] = bond }
+  bonds
+}
+
 // How the field at a site changes when one of its neighbors changes element.
 inline fn replacing(alloy: Alloy, from: Int, to: Int) -> Field {
+  claim every k in 0..max_elements { result[k] == gain(alloy, from, to, k) }
+
   var change: Field = [0; max_elements]
   for k in 0..max_elements { change[k] = alloy.bonds[to][k] - alloy.bonds[from][k] }
   change
@@ -128,22 +208,12 @@ inline fn add_to_neighbors(
   neighbors: [Site; lattice.neighbor_count],
   change: Field,
 ) {
-  for neighbor in neighbors {
+  claim are_added(old fields, neighbors, change, fields)
+
+  for done, neighbor in neighbors {
+    invariant are_added(old fields, neighbors[..done], change, fields)
+
     edit field = fields[neighbor]
     for k in 0..max_elements { field[k] = field[k] +% change[k] }
   }
 }
-
-// Reading the crystal in the order of the atoms' sites lists the atoms, and visits each site once.
-proof fn counts_match(sites: [Site], element_of: [u8], occupants: [u8]) {
-  require sites.size == element_of.size == occupants.size
-  claim if fills_every_site(sites)
-      and every atom, site in sites { occupants.get(site) == element_of[atom] } {
-    is_permutation(occupants, element_of)
-  } by {
-    prove sites.map(site => Int(site)).map(site => occupant_at(occupants, site)) == element_of
-    prove range_list(0, sites.size).map(site => occupant_at(occupants, site)) == occupants
-  }
-}
-
-spec fn occupant_at(occupants: [u8], site: Int) -> u8 { occupants.get(site) else 0 }
