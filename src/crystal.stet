@@ -41,6 +41,18 @@ pub spec fn bond(alloy: Alloy, a: Int, b: Int) -> Int {
   if 0 <= a < max_elements and 0 <= b < max_elements { alloy.bonds[a][b] } else { 0 }
 }
 
+// It's -1 where there's no atom.
+pub spec fn element_at(atoms: [Atom], place: Place) -> Int {
+  opaque
+  last = atoms.last() else return -1
+  if last.place == place { last.element } else { element_at(atoms[..atoms.size - 1], place) }
+}
+
+pub spec fn count_around(atoms: [Atom], element: Int, place: Place, cells: Int) -> Int {
+  opaque
+  atoms.count(atom => atom.element == element and place.touches(atom.place, cells))
+}
+
 // The arrangement after two atoms have traded places.
 pub spec fn traded(atoms: [Atom], i: Int, j: Int) -> [Atom] {
   a = atoms.get(i) else return atoms

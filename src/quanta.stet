@@ -14,10 +14,12 @@ const max_rise = 127
 pub type Quanta {
   pub readonly size: Int,  // in meV
   largest_rise: Size,      // that any move can make, in quanta
-}
+} where size >= 1
 
 // Returns none if a move's change might not fit in a byte.
 pub fn Quanta.of(alloy: Alloy) -> Quanta? {
+  claim if result is some(quanta) { quanta.suit(alloy) }
+
   count = alloy.elements.size
   var divisor = 0, widest = 0
   for a in 0..count {
@@ -30,7 +32,23 @@ pub fn Quanta.of(alloy: Alloy) -> Quanta? {
 
   size = max(divisor, 1)
   largest_rise = neighbor_count * widest / size
-  if largest_rise <= max_rise { Quanta { size, largest_rise } } else { none }
+  quanta = Quanta { size, largest_rise }
+  if quanta.suit(alloy) { quanta } else { none }
+}
+
+// Whether each coupling is a whole number of quanta, and no move's change can overflow a byte.
+pub fn Quanta.suit(self, alloy: Alloy) -> Bool {
+  count = alloy.elements.size
+  every a in 0..count {
+    every b in 0..count {
+      every neighbor in 0..count {
+        coupling = @coupling(alloy, a, b, neighbor)
+        coupling_in_mev(alloy, a, b, neighbor) % @size == 0 and every other in 0..count {
+          neighbor_count * (coupling - @coupling(alloy, a, b, other)) <= max_rise
+        }
+      }
+    }
+  }
 }
 
 // How much more it costs to replace an atom of `a` with one of `b`, if a neighbor of element

@@ -8,6 +8,14 @@ test "round bonds have a large quantum, and uneven ones have none that's any use
   expect Quanta.of(ternary(2)) is none
 }
 
+// Trading an A for a B, two neighbors' couplings differ by up to 10 or 11 quanta.
+test "a kernel takes an alloy only if twelve neighbors can't overflow a byte" {
+  (bond, is_taken) = each((-4, true), (-5, false))
+  shares: List<(Text, alloy.Share)> = [("A", 1), ("B", 1), ("C", 1), ("D", 1)]
+  widest = Alloy.new(2, shares, [("A-B", 1), ("B-C", 5), ("A-C", i16(bond)), ("D-D", 1)])
+  expect (Quanta.of(widest) is not none) == is_taken
+}
+
 // Most of the coins are at or very near a chance, so that they tie.
 test "an allowance accepts the rises that Metropolis does" (seed: u64, kelvin: u16, size: u8) {
   quanta = Quanta { size: 1 + Int(size), largest_rise: 120 }

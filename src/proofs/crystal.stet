@@ -198,3 +198,85 @@ proof fn field_by_count(alloy: Alloy, atoms: [Atom], place: Place, element: Int)
     field_of_one_more(alloy, atoms, atoms.size - 1, place, element)
   }
 }
+
+proof fn element_at_is_found(atoms: [Atom], place: Place) {
+  require atoms.all_distinct(atom => atom.place)
+  claim every atom in atoms {
+    if atom.place == place { element_at(atoms, place) == atom.element }
+  }
+
+  claim element_at(atoms, place) == -1 or any atom in atoms { atom.place == place }
+
+  unfold element_at(atoms, place)
+  if atoms.size > 0 { element_at_is_found(atoms[..atoms.size - 1], place) }
+}
+
+pub proof fn sites_have_elements(alloy: Alloy, atoms: [Atom], place: Place) {
+  require is_crystal(alloy, atoms)
+
+  element = element_at(atoms, place)
+  claim if place.is_site(alloy.lattice.cells) {
+    0 <= element < alloy.elements.size
+  } else {
+    element == -1
+  }
+
+  element_at_is_found(atoms, place)
+  if place.is_site(alloy.lattice.cells) { site_is_filled(alloy, atoms, place) }
+}
+
+pub proof fn element_after_trade(atoms: [Atom], i: Int, j: Int, place: Place) {
+  require atoms.all_distinct(atom => atom.place) and 0 <= i < atoms.size and 0 <= j < atoms.size
+
+  (before, after) = (element_at(atoms, place), element_at(traded(atoms, i, j), place))
+  claim if place == atoms[i].place {
+    before == atoms[i].element and after == atoms[j].element
+  } else if place == atoms[j].place {
+    before == atoms[j].element and after == atoms[i].element
+  } else {
+    after == before
+  }
+
+  element_at_is_found(atoms, place)
+  element_at_is_found(traded(atoms, i, j), place)
+}
+
+pub proof fn count_by_steps(atoms: [Atom], element: Int, place: Place, cells: Cells) {
+  require place.is_site(cells) and every atom in atoms { atom.place.is_site(cells) }
+  require atoms.all_distinct(atom => atom.place) and element >= 0
+  claim count_around(atoms, element, place, cells)
+    == place.sum_around(cells, near => Int(element_at(atoms, near) == element))
+
+  alike = atoms.filter(atom => atom.element == element)
+  touching_by_steps(alike, place, cells)
+  touching_alike(atoms, element, place, cells)
+  prove every near: Place {
+    count_at(alike, near) == Int(element_at(atoms, near) == element)
+  } by {
+    alike_at(atoms, element, near)
+  }
+
+  lattice.same_sum_around(
+    place,
+    cells,
+    near => count_at(alike, near),
+    near => Int(element_at(atoms, near) == element),
+  )
+}
+
+proof fn touching_alike(atoms: [Atom], element: Int, place: Place, cells: Int) {
+  claim count_around(atoms, element, place, cells)
+    == atoms.filter(atom => atom.element == element).count(atom => place.touches(atom.place, cells))
+}
+
+proof fn alike_at(atoms: [Atom], element: Int, place: Place) {
+  require atoms.all_distinct(atom => atom.place) and element >= 0
+  claim count_at(atoms.filter(atom => atom.element == element), place)
+    == Int(element_at(atoms, place) == element)
+
+  unfold element_at(atoms, place)
+  if atoms.size > 0 {
+    alike_at(atoms[..atoms.size - 1], element, place)
+    element_at_is_found(atoms[..atoms.size - 1], place)
+  }
+}

@@ -45,6 +45,11 @@ pub spec fn Place.sum_around(self, cells: Int, term: fn(Place) -> Int) -> Int {
     + term(@moved(0, -1, 1, cells))
 }
 
+pub proof fn same_sum_around(place: Place, cells: Int, f: fn(Place) -> Int, g: fn(Place) -> Int) {
+  require every near: Place { f(near) == g(near) }
+  claim place.sum_around(cells, f) == place.sum_around(cells, g)
+}
+
 pub proof fn one_step_if_touching(from: Place, to: Place, cells: Cells) {
   require from.is_site(cells) and to.is_site(cells)
   claim from.sum_around(cells, place => Int(place == to)) == Int(from.touches(to, cells))
