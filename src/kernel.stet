@@ -7,6 +7,7 @@
 // Each step has to wait for the one before, so several copies take their steps by turns.
 import ./alloy { Alloy }
 import ./bonding { Bonding }
+import ./deal { Deal }
 import ./draws { Draws, Layout, Spares }
 import ./engine { Job }
 import ./order { Order }

@@ -81,15 +81,62 @@ pub inline fn first_moves(count: Size) -> Moves {
 pub inline fn has(moves: Moves, lane: Lane) -> Bool { (moves >> lane) & 1 != 0 }
 
 pub inline fn sum(bytes: Row, moves: Moves) -> Int {
+  claim result == total_of(bytes, moves, batch_size)
+
   chosen = row(k => if has(moves, k) { bytes[k] } else { 0 })
   var total = 0
-  for k in 0..batch_size { total += chosen[k] }
+  for k in 0..batch_size {
+    invariant total == total_of(bytes, moves, k)
+
+    total += chosen[k]
+  }
+
   total
 }
 
 // Reads the bytes as signed.
 pub inline fn signed_sum(bytes: Row, moves: Moves) -> Int {
-  sum(row(k => bytes[k] ^ 128), moves) - 128 * moves.count_ones()
+  claim result == signed_total(bytes, moves, batch_size)
+
+  raised = row(k => bytes[k] ^ 128)
+  proof raised_by_128(bytes, raised, moves, batch_size)
+  sum(raised, moves) - 128 * moves.count_ones()
+}
+
+pub spec fn is_byte_of(byte: u8, number: Int) -> Bool { byte == number.floor_mod(256) }
+
+pub spec fn signed(byte: u8) -> Int {
+  if byte < 128 { byte } else { Int(byte) - 256 }
+}
+
+// These are sums over the moves before `end`.
+spec fn total_of(bytes: Row, moves: Moves, end: Int) -> Int {
+  opaque
+  if not (0 < end <= batch_size) { return 0 }
+  total_of(bytes, moves, end - 1) + if has(moves, end - 1) { bytes[end - 1] } else { 0 }
+}
+
+pub spec fn signed_total(bytes: Row, moves: Moves, end: Int) -> Int {
+  opaque
+  if not (0 < end <= batch_size) { return 0 }
+  signed_total(bytes, moves, end - 1) + if has(moves, end - 1) { signed(bytes[end - 1]) } else { 0 }
+}
+
+proof fn raised_by_128(bytes: Row, raised: Row, moves: Moves, end: Int) {
+  require 0 <= end <= batch_size and every k in 0..batch_size { raised[k] == bytes[k] ^ 128 }
+
+  later = if end == batch_size { 0 } else { (moves >> end).count_ones() }
+  claim total_of(raised, moves, end)
+    == signed_total(bytes, moves, end) + 128 * (moves.count_ones() - later)
+
+  decreases end
+
+  unfold total_of(raised, moves, end)
+  unfold signed_total(bytes, moves, end)
+  if end > 0 {
+    raised_by_128(bytes, raised, moves, end - 1)
+    prove (moves >> (end - 1)).count_ones() == later + Int(has(moves, end - 1)) by { cases end }
+  }
 }
 
 // The moves that come after the first of these, and none if there are none.
