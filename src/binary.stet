@@ -4,14 +4,21 @@
 // with a byte for each *line* of sites along x. On so small a lattice most moves affect each other,
 // so a step makes just one.
 import ./alloy { Alloy, max_elements }
+import ./bonding { Bonding }
+import ./crystal { Atom, element_at, is_crystal }
+import ./deal as deals { Deal }
 import ./kernel { Batch, Kernel }
-import ./lattice { Site, neighbor_count }
+import ./lattice { Cells, Place, Site, neighbor_count }
 import ./order { Order }
 import ./quanta { Quanta }
-import ./rows { Moves, Row, WideRow, batch_size, has, moves_where, row, shuffle }
+import ./rows { Moves, Row, WideRow, batch_size, has, is_byte_of, moves_where, row, shuffle }
+
+part proofs/binary_tables
 
 const max_cells = 4
 const max_atoms = 256
+
+type FewCells = Cells where it <= max_cells
 
 // From the top, it has 2 bits of x / 2, and then its line: 3 bits of y and 3 of z. Positions are in
 // halves of a cell's edge. The sum of x, y and z is even, which gives x % 2.
@@ -21,7 +28,8 @@ type Spot = u8
 const low_half: u8 = 0x0f
 const high_half: u8 = 0xf0
 
-pub type Binary {
+// These depend only on the lattice.
+type Tables {
   // By spot and line: its neighbors in the low half, and the spot itself in the high one.
   surroundings: Box<[Row; max_atoms]>,
 
@@ -38,6 +46,12 @@ pub type Binary {
   near: [Row; 3],
 
   all_sites: Row,
+  cells: FewCells,
+}
+  claim are_right(self)
+
+pub type Binary {
+  tables: Tables,
   atoms: Size,
 
   // A change is counted in bonds between like atoms. This is all ones if more of those is downhill.
@@ -46,7 +60,13 @@ pub type Binary {
   // Twice the energy is `twice_unmixed`, less `coupling` for each bond between unlike atoms.
   twice_unmixed: Int,
   coupling: Int,
+
+  bonding: ProofOnly<Bonding>,
 } where atoms <= max_atoms and coupling != 0
+  claim @bonding.is_exact() and @bonding.alloy.elements.size == 2 and @bonding.cells() <= max_cells
+  claim @atoms == @bonding.alloy.atom_count()
+  claim @bonding.coupling(0, 1, 1) == @coupling.sign() == @bonding.coupling(1, 0, 0)
+  claim @tables.cells == @bonding.cells()
 
 // A step with no move to make reads lane 64, which is there to do nothing.
 type Padded = [u8; 2 * batch_size]
@@ -70,59 +90,123 @@ pub type Desk {
 
 // Returns none if this kernel doesn't suit the alloy.
 pub fn Binary.of(alloy: Alloy, quanta: Quanta) -> Binary? {
-  cells = alloy.lattice.cells
-  coupling = quanta.size * quanta.coupling(alloy, 0, 1, 1)
-  if alloy.elements.size != 2 or cells > max_cells or coupling == 0 { return none }
+  proved require quanta.suit(alloy)
+  claim if result is some(binary) { identical(binary.bonding, Bonding { alloy, quanta }) }
 
-  blank = row(_ => 0)
-  var binary = Binary {
-    surroundings: Box.of([blank; max_atoms]),
-    sides: [blank; 4],
-    corners: [blank; 4],
-    own_bits: blank,
-    neighbor_bits: blank,
-    at: [blank; 3],
-    near: [blank; 3],
-    all_sites: blank,
+  cells = try FewCells.of(alloy.lattice.cells)
+  sign = quanta.coupling(alloy, 0, 1, 1)
+  if alloy.elements.size != 2 or sign.abs() != 1 { return none }
+
+  Binary {
+    tables: Tables.new(cells),
     atoms: alloy.atom_count(),
-    reversed: if coupling < 0 { u64.max_value() } else { 0 },
+    reversed: if sign < 0 { u64.max_value() } else { 0 },
     twice_unmixed: neighbor_count
       * (alloy.elements[0].count * alloy.bonds[0][0] + alloy.elements[1].count * alloy.bonds[1][1]),
-    coupling,
-  }
-
-  for site in 0..alloy.atom_count() { binary.add_site(alloy, site) }
-  binary
-}
-
-fn Binary.add_site(edit self, alloy: Alloy, site: Size) {
-  spot = spot_of(alloy, site)
-  (line, bit) = (spot % 64, u8(1) << (spot / 64))
-  @all_sites[line] |= bit << 4
-  @surroundings[spot][line] = bit << 4
-  for neighbor in alloy.lattice.neighbors[site] {
-    beside = spot_of(alloy, neighbor)
-    @surroundings[spot][beside % 64] |= 1 << (beside / 64)
-  }
-
-  (x, y, z) = lattice.position_of(site, alloy.lattice.cells)
-  edge = 2 * alloy.lattice.cells
-  (xs, ys, zs) = (around(x, edge), around(y, edge), around(z, edge))
-  @own_bits[x_key(spot)] = bit | (bit << 4)
-  @neighbor_bits[x_key(spot)] = (1 << (xs[0] / 2)) | (1 << (xs[2] / 2)) | (bit << 4)
-  for k in 0..4 {
-    @sides[k][line] = u8(8 * ys[(2 * k + 1) / 3] + zs[(2 * k + 1) % 3])
-    @corners[k][line] = u8(8 * ys[k / 2 * 2] + zs[k % 2 * 2])
-  }
-
-  for axis, three in [xs, ys, zs] {
-    key = if axis == 0 { x_key(spot) } else { line }
-    @at[axis][key] = 1 << three[1]
-    for coordinate in three { @near[axis][key] |= 1 << coordinate }
+    coupling: sign * quanta.size,
+    bonding: proof_only(Bonding { alloy, quanta }),
   }
 }
 
-fn around(at: Int, edge: Int) -> [Int; 3] { [(at + edge - 1) % edge, at, (at + 1) % edge] }
+fn Tables.new(cells: FewCells) -> Tables {
+  claim result.cells == cells
+
+  var surroundings = Box.of([row(_ => 0); max_atoms])
+  for spot in 0..max_atoms {
+    invariant every done in 0..spot {
+      every line in 0..batch_size {
+        surroundings[done][line] == surroundings_of(u8(done), line, cells)
+      }
+    }
+
+    surroundings[spot] = row(line => surroundings_of(u8(spot), line, cells))
+  }
+
+  Tables {
+    surroundings,
+    sides: [
+      lines_at(-1, 0, cells),
+      lines_at(0, -1, cells),
+      lines_at(0, 1, cells),
+      lines_at(1, 0, cells),
+    ],
+    corners: [
+      lines_at(-1, -1, cells),
+      lines_at(-1, 1, cells),
+      lines_at(1, -1, cells),
+      lines_at(1, 1, cells),
+    ],
+    own_bits: row(key => 0x11 << (key / 16)),
+    neighbor_bits: row(key => neighbor_bits_of(coordinate(0, key), cells)),
+    at: [
+      row(key => 1 << coordinate(0, key)),
+      row(key => 1 << coordinate(1, key)),
+      row(key => 1 << coordinate(2, key)),
+    ],
+    near: [
+      row(key => bits_near(coordinate(0, key), cells)),
+      row(key => bits_near(coordinate(1, key), cells)),
+      row(key => bits_near(coordinate(2, key), cells)),
+    ],
+    all_sites: row(line => sites_on(line, cells)),
+    cells,
+  }
+}
+
+type Coordinate = Int where 0 <= it < 2 * max_cells
+type Step = Int where -1 <= it <= 1
+
+// The x of a key, or the y or z of a line.
+fn coordinate(axis: Size, key: rows.Lane) -> Coordinate {
+  match axis {
+    0 => 2 * (key / 16) + (key / 8 + key) % 2
+    1 => key / 8
+    else => key % 8
+  }
+}
+
+// One step along an axis, or none. It means nothing if `at` is outside the crystal.
+fn beside(at: Coordinate, step: Step, cells: FewCells) -> Coordinate {
+  if at + step < 0 { 2 * cells - 1 } else if at + step >= 2 * cells { 0 } else { at + step }
+}
+
+fn line_at(line: rows.Lane, dy: Step, dz: Step, cells: FewCells) -> u8 {
+  u8(8 * beside(line / 8, dy, cells) + beside(line % 8, dz, cells))
+}
+
+fn lines_at(dy: Step, dz: Step, cells: FewCells) -> Row {
+  claim every line in 0..batch_size { result[line] == line_at(line, dy, dz, cells) }
+
+  row(line => line_at(line, dy, dz, cells))
+}
+
+fn neighbor_bits_of(x: Coordinate, cells: FewCells) -> u8 {
+  (1 << (beside(x, -1, cells) / 2)) | (1 << (beside(x, 1, cells) / 2)) | (16 << (x / 2))
+}
+
+fn bits_near(at: Coordinate, cells: FewCells) -> u8 {
+  (1 << beside(at, -1, cells)) | (1 << at) | (1 << beside(at, 1, cells))
+}
+
+fn sites_on(line: rows.Lane, cells: FewCells) -> u8 {
+  if line / 8 < 2 * cells and line % 8 < 2 * cells { ((1 << cells) - 1) << 4 } else { 0 }
+}
+
+fn surroundings_of(spot: Spot, line: rows.Lane, cells: FewCells) -> u8 {
+  own = spot % 64
+  bits = neighbor_bits_of(coordinate(0, x_key(spot)), cells)
+  match (gap(own / 8, line / 8, cells), gap(own % 8, line % 8, cells)) {
+    (0, 0) => bits & high_half
+    (0, 1) | (1, 0) => bits & low_half
+    (1, 1) => bits >> 4
+    else => 0
+  }
+}
+
+// It's 2 for any that's more than 1.
+fn gap(a: Coordinate, b: Coordinate, cells: FewCells) -> Int {
+  if a == b { 0 } else if b == beside(a, -1, cells) or b == beside(a, 1, cells) { 1 } else { 2 }
+}
 
 fn spot_of(alloy: Alloy, site: Size) -> Spot {
   (x, y, z) = lattice.position_of(site, alloy.lattice.cells)
@@ -174,18 +258,9 @@ pub Binary is Kernel {
   inline fn begin(self, edit desk: Desk, batch: Batch) -> Moves {
     (here, there) = (rows.row_at(desk.spots, batch.first_atom), row(k => desk.there[k]))
     (here_key, there_key) = (row(k => x_key(here[k])), row(k => x_key(there[k])))
-    (here_bits, there_bits) = (shuffle(@own_bits, here_key), shuffle(@own_bits, there_key))
-
-    sums = @line_sums(desk.lines)
-    gained = count(sums, here, shuffle(@neighbor_bits, here_key))
-    lost = count(sums, there, shuffle(@neighbor_bits, there_key))
-
-    // If the two are neighbors, the other atom has been counted among those that it would gain.
-    (x, y, z) =
-      (@overlap(0, here_key, there_key), @overlap(1, here, there), @overlap(2, here, there))
-    touching = row(k => min(min(x[k], 1), min(y[k], z[k])))
-
-    changes = row(k => gained[k] -% touching[k] -% lost[k])
+    here_bits = shuffle(@tables.own_bits, here_key)
+    there_bits = shuffle(@tables.own_bits, there_key)
+    changes = @tables.first_changes(desk.lines, here, there, here_key, there_key)
     for k in 0..batch_size {
       desk.here[k] = here[k]
       desk.here_bits[k] = here_bits[k]
@@ -205,16 +280,10 @@ pub Binary is Kernel {
     (to, from) = (desk.here[lane], desk.there[lane])
     desk.spots[desk.others[lane]] = to
 
-    // A site has two bits set in `votes` if it gains a neighbor, and none if it loses one.
-    (entered, left) = (row(k => @surroundings[to][k]), row(k => @surroundings[from][k]))
-    raised = row(k => left[k] <<% 4)
-    votes = row(k => (entered[k] | high_half) ^ raised[k])
+    entered = row(k => @tables.surroundings[to][k])
+    left = row(k => @tables.surroundings[from][k])
     there = row(k => desk.there[k])
-    (for_here, for_there) = (shuffle(votes, row(k => desk.here[k])), shuffle(votes, there))
-    corrections = row(
-      k => u8((for_here[k] & desk.here_bits[k]).count_ones())
-        -% u8((for_there[k] & desk.there_bits[k]).count_ones())
-    )
+    corrections = desk.corrections(there, entered, left)
 
     // Later moves that picked the same atom have to follow it. Making this move and then one of
     // those has the outcome that the later one alone would have had.
@@ -245,7 +314,7 @@ pub Binary is Kernel {
     }))
 
     if batch.ends_element {
-      for k in 0..batch_size { desk.lines[k] ^= @all_sites[k] }
+      for k in 0..batch_size { desk.lines[k] ^= @tables.all_sites[k] }
     }
 
     @coupling.sign() * rows.signed_sum(desk.changes, made)
@@ -272,15 +341,76 @@ inline fn Binary.accepted(self, changes: Row, allowed: Row) -> Moves {
   quanta.accepted(changes, allowed) ^ @reversed
 }
 
+// Each move's change, as if no other were made.
+inline fn Tables.first_changes(
+  self,
+  lines: Row,
+  here: Row,
+  there: Row,
+  here_key: Row,
+  there_key: Row,
+) -> Row {
+  proved require every k in 0..batch_size {
+    here_key[k] == x_key(here[k]) and there_key[k] == x_key(there[k])
+  }
+
+  claim every k in 0..batch_size {
+    is_first_change(result[k], lines, place_at(here[k]), place_at(there[k]), @cells)
+  }
+
+  sums = @line_sums(lines)
+  gained = count(sums, here, shuffle(@neighbor_bits, here_key))
+  lost = count(sums, there, shuffle(@neighbor_bits, there_key))
+
+  // If the two are neighbors, the other atom has been counted among those that it would gain.
+  (x, y, z) = (@overlap(0, here_key, there_key), @overlap(1, here, there), @overlap(2, here, there))
+  touching = row(k => min(min(x[k], 1), min(y[k], z[k])))
+
+  changes = row(k => gained[k] -% touching[k] -% lost[k])
+  prove every k in 0..batch_size {
+    is_first_change(changes[k], lines, place_at(here[k]), place_at(there[k]), @cells)
+  } by {
+    count_is_right(self, lines, sums, here[k])
+    count_is_right(self, lines, sums, there[k])
+    overlap_is_touching(self, here[k], there[k])
+  }
+
+  changes
+}
+
+// What each move's change gains when an atom moves, given the surroundings of its two spots.
+inline fn Desk.corrections(self, there: Row, entered: Row, left: Row) -> Row {
+  claim every k in 0..batch_size {
+    is_byte_of(
+      result[k],
+      votes_for(entered, left, @here[k], @here_bits[k])
+        - votes_for(entered, left, there[k], @there_bits[k]),
+    )
+  }
+
+  // A site has two bits set in `votes` if it gains a neighbor, and none if it loses one.
+  raised = row(k => left[k] <<% 4)
+  votes = row(k => (entered[k] | high_half) ^ raised[k])
+  (for_here, for_there) = (shuffle(votes, row(k => @here[k])), shuffle(votes, there))
+  row(
+    k => u8((for_here[k] & @here_bits[k]).count_ones())
+      -% u8((for_there[k] & @there_bits[k]).count_ones())
+  )
+}
+
 // It's 0 where two spots are more than 1 apart along the axis.
-inline fn Binary.overlap(self, axis: Size, a: Row, b: Row) -> Row {
+inline fn Tables.overlap(self, axis: Size, a: Row, b: Row) -> Row {
+  claim every k in 0..batch_size { result[k] == @near[axis][a[k] % 64] & @at[axis][b[k] % 64] }
+
   (near, at) = (shuffle(@near[axis], a), shuffle(@at[axis], b))
   row(k => near[k] & at[k])
 }
 
 // For each bit of each line, how many of its four sides have it in the low half, and how many of
 // its corners in the high one. That's the first two rows' bits plus twice the third's.
-inline fn Binary.line_sums(self, lines: Row) -> [Row; 3] {
+inline fn Tables.line_sums(self, lines: Row) -> [Row; 3] {
+  claim every line in 0..batch_size { @sums_line(lines, result, line) }
+
   lowered = row(k => lines[k] >> 4)
   var terms = [[u8(0); batch_size]; 4]
   for term in 0..4 {
@@ -294,8 +424,16 @@ inline fn Binary.line_sums(self, lines: Row) -> [Row; 3] {
 
 // How many of each spot's neighbors are in the lines that were summed.
 inline fn count(sums: [Row; 3], spots: Row, neighbor_bits: Row) -> Row {
+  claim every k in 0..batch_size { result[k] == weight(sums, spots[k] % 64, neighbor_bits[k]) }
+
   var found = [[u8(0); batch_size]; 3]
   for term in 0..3 {
+    invariant every done in 0..term {
+      every k in 0..batch_size {
+        found[done][k] == ones(sums[done][spots[k] % 64], neighbor_bits[k])
+      }
+    }
+
     line = shuffle(sums[term], spots)
     for k in 0..batch_size {
       found[term][k] = u8((line[k] & neighbor_bits[k]).count_ones())
