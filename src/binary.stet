@@ -11,9 +11,10 @@ import ./kernel { Batch, Kernel }
 import ./lattice { Cells, Place, Site, neighbor_count }
 import ./order { Order }
 import ./quanta { Quanta }
+import ./replica { atoms_at }
 import ./rows { Moves, Row, WideRow, batch_size, has, is_byte_of, moves_where, row, shuffle }
 
-part proofs/binary_tables
+part proofs/binary_tables, proofs/binary_desk
 
 const max_cells = 4
 const max_atoms = 256
@@ -87,6 +88,7 @@ pub type Desk {
   pending: Moves = 0,
   _to_whole_vectors: [u64; 7] = [0; 7],
 }
+  claim @here[batch_size] == @there[batch_size]
 
 // Returns none if this kernel doesn't suit the alloy.
 pub fn Binary.of(alloy: Alloy, quanta: Quanta) -> Binary? {
@@ -209,6 +211,11 @@ fn gap(a: Coordinate, b: Coordinate, cells: FewCells) -> Int {
 }
 
 fn spot_of(alloy: Alloy, site: Size) -> Spot {
+  spec place = lattice.place_of(site, alloy.lattice.cells)
+  claim if place.is_site(alloy.lattice.cells) and alloy.lattice.cells <= max_cells {
+    place_at(result) == place
+  }
+
   (x, y, z) = lattice.position_of(site, alloy.lattice.cells)
   u8(64 * (x / 2) + 8 * y + z)
 }
@@ -221,31 +228,72 @@ pub Binary is Kernel {
 
   // A crystal is the second element's lines, and then the spots, in whole rows.
   fn pack(self, alloy: Alloy, sites: [Site]) -> List<u8> {
+    spec atoms = atoms_at(alloy, sites)
+    claim if identical(alloy, @bonding.alloy) and is_crystal(alloy, atoms) {
+      @is_packed(result, atoms)
+    }
+
     var crystal = List<u8>.filled(batch_size + @atoms.round_up(batch_size), 0)
     for atom, site in sites {
+      invariant crystal.size == batch_size + @atoms.round_up(batch_size)
+      invariant if identical(alloy, @bonding.alloy) and is_crystal(alloy, atoms) {
+        has_atoms(crystal, atoms[..atom])
+      }
+
+      spec before = crystal
       spot = spot_of(alloy, site)
       crystal[spot % 64] |= alloy.element_of[atom] << (4 + spot / 64)
       crystal[batch_size + atom] = spot
+      proof if identical(alloy, @bonding.alloy) and is_crystal(alloy, atoms) {
+        one_more_packed(before, crystal, atoms, atom, spot, alloy.element_of[atom])
+      }
     }
 
     crystal
   }
 
   inline fn load(self, edit desk: Desk, crystal: [u8]) {
+    claim every atoms: List<Atom> {
+      if @is_packed(crystal, atoms) { @holds(desk, atoms, 0) }
+    }
+
     rows.put(edit desk.lines, 0, rows.row_at(crystal, 0))
     for atom in 0..@atoms by batch_size {
+      invariant crystal.size >= batch_size + atom
+      invariant every done in 0..min(atom, @atoms) {
+        desk.spots[done] == crystal[batch_size + done]
+      }
+
       rows.put(edit desk.spots, atom, rows.row_at(crystal, batch_size + atom))
     }
   }
 
   inline fn store(self, desk: Desk, edit crystal: [u8]) {
+    claim every atoms: List<Atom> {
+      if @holds(desk, atoms, 0) { @is_packed(crystal, atoms) }
+    }
+
     rows.put(edit crystal, 0, desk.lines)
     for atom in 0..@atoms by batch_size {
+      invariant crystal.size >= batch_size + atom
+        and every k in 0..batch_size { crystal[k] == desk.lines[k] }
+      invariant every done in 0..min(atom, @atoms) {
+        desk.spots[done] == crystal[batch_size + done]
+      }
+
       rows.put(edit crystal, batch_size + atom, rows.row_at(desk.spots, atom))
     }
   }
 
   inline fn deal(self, edit desk: Desk, others: WideRow, allowed: Row) {
+    claim every deal: Deal {
+      if deal.is_fair(@bonding)
+          and deal.others == others
+          and @holds(old desk, deal.atoms, deal.batch.element) {
+        @is_dealt(desk, deal)
+      }
+    }
+
     atoms = row(k => u8.wrap(others[k]))
     there = rows.translate(desk.spots, atoms)
     for k in 0..batch_size {
@@ -256,6 +304,11 @@ pub Binary is Kernel {
   }
 
   inline fn begin(self, edit desk: Desk, batch: Batch) -> Moves {
+    claim result == desk.pending
+    claim every deal: Deal {
+      if deal.batch == batch and @is_dealt(old desk, deal) { @is_under_way(desk, deal) }
+    }
+
     (here, there) = (rows.row_at(desk.spots, batch.first_atom), row(k => desk.there[k]))
     (here_key, there_key) = (row(k => x_key(here[k])), row(k => x_key(there[k])))
     here_bits = shuffle(@tables.own_bits, here_key)
@@ -270,11 +323,23 @@ pub Binary is Kernel {
 
     desk.others[batch_size] = u8(batch.first_atom)  // `finish` writes that spot again.
     desk.pending = batch.moves & @accepted(changes, desk.allowed)
+    prove @is_beginning(old desk, desk, batch)
+    prove every deal: Deal {
+      if deal.batch == batch and @is_dealt(old desk, deal) { @is_under_way(desk, deal) }
+    } by {
+      beginning_is_sound(self, old desk, desk, deal)
+    }
+
     desk.pending
   }
 
   // Makes the first move that's accepted, and corrects the changes of those after it.
   inline fn step(self, edit desk: Desk, batch: Batch) -> Moves {
+    claim result == desk.pending
+    claim every deal: Deal {
+      if deal.batch == batch and @is_under_way(old desk, deal) { @is_under_way(desk, deal) }
+    }
+
     lane = desk.pending.trailing_zeros()
     later = batch.moves & rows.after_first(desk.pending)
     (to, from) = (desk.here[lane], desk.there[lane])
@@ -300,10 +365,23 @@ pub Binary is Kernel {
     }
 
     desk.pending = later & @accepted(changes, desk.allowed)
+    prove @is_step(old desk, desk, lane, later)
+    prove every deal: Deal {
+      if deal.batch == batch and @is_under_way(old desk, deal) { @is_under_way(desk, deal) }
+    } by {
+      step_is_sound(self, old desk, desk, deal, lane, later)
+    }
+
     desk.pending
   }
 
   inline fn finish(self, edit desk: Desk, batch: Batch) -> Int {
+    claim every deal: Deal {
+      if deal.batch == batch and @is_under_way(old desk, deal) and old desk.pending == 0 {
+        @has_finished(desk, deal, @made(old desk, batch), result)
+      }
+    }
+
     made = batch.moves & @accepted(desk.changes, desk.allowed)
     own = row(k => if has(made, k) { desk.there[k] } else { desk.here[k] })
     beyond = rows.row_at(desk.spots, batch.first_atom)
@@ -317,7 +395,17 @@ pub Binary is Kernel {
       for k in 0..batch_size { desk.lines[k] ^= @tables.all_sites[k] }
     }
 
-    @coupling.sign() * rows.signed_sum(desk.changes, made)
+    change = @coupling.sign() * rows.signed_sum(desk.changes, made)
+    prove @is_finishing(old desk, desk, batch)
+    prove every deal: Deal {
+      if deal.batch == batch and @is_under_way(old desk, deal) and old desk.pending == 0 {
+        @has_finished(desk, deal, made, change)
+      }
+    } by {
+      finishing_is_sound(self, old desk, desk, deal)
+    }
+
+    change
   }
 
   inline fn measure(self, desk: Desk, alloy: Alloy, energy: Int) -> Order {
@@ -338,6 +426,8 @@ pub Binary is Kernel {
 }
 
 inline fn Binary.accepted(self, changes: Row, allowed: Row) -> Moves {
+  claim every k in 0..batch_size { has(result, k) == @accepts(changes[k], allowed[k], k) }
+
   quanta.accepted(changes, allowed) ^ @reversed
 }
 

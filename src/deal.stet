@@ -69,6 +69,11 @@ pub spec fn Deal.change(self, bonding: Bonding, made: Moves, lane: Lane) -> Int 
   )
 }
 
+pub spec fn Deal.adds_energy(self, bonding: Bonding, made: Moves, quanta: Int) -> Bool {
+  crystal.energy(bonding.alloy, @after(made))
+    == crystal.energy(bonding.alloy, @atoms) + bonding.quanta.size * quanta
+}
+
 pub spec fn is_within(part: Moves, whole: Moves) -> Bool {
   every lane in 0..batch_size {
     if has(part, lane) { has(whole, lane) }

@@ -19,6 +19,17 @@ import ./replica { Replica }
 // The moves of some consecutive atoms, which are all of one element.
 pub data Batch { first_atom: u16, moves: Moves, element: u8, ends_element: Bool }
 
+// The element whose atoms take their turns after this batch.
+pub spec fn Batch.next_element(self, alloy: Alloy) -> Int {
+  if not @ends_element {
+    @element
+  } else if @element + 1 < alloy.elements.size {
+    Int(@element) + 1
+  } else {
+    0
+  }
+}
+
 pub trait Kernel {
   // Where a copy is worked on. It has the crystal, and the batch that's under way.
   type Desk: Owned

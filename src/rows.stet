@@ -32,6 +32,11 @@ pub inline fn row_at(bytes: [u8], at: Size) -> Row {
 }
 
 pub inline fn put(edit bytes: [u8], at: Size, values: Row) {
+  claim bytes.size == (old bytes).size >= at + batch_size
+  claim every i, byte in bytes {
+    byte == if at <= i < at + batch_size { values[i - at] } else { (old bytes)[i] }
+  }
+
   edit window = bytes[at..at + batch_size]
   for k in 0..batch_size { window[k] = values[k] }
 }
@@ -44,6 +49,7 @@ pub inline fn wide_row_at(numbers: [u16], at: Size) -> WideRow {
 // Reads the table's first 256 bytes, which takes a shuffle for each half.
 pub inline fn translate(table: [u8], indexes: Row) -> Row {
   require table.size >= 256
+  claim every k in 0..batch_size { result[k] == table[indexes[k]] }
 
   var low = [u8(0); 128], high = [u8(0); 128]
   for k in 0..128 { (low[k], high[k]) = (table[k], table[128 + k]) }
@@ -141,3 +147,17 @@ proof fn raised_by_128(bytes: Row, raised: Row, moves: Moves, end: Int) {
 
 // The moves that come after the first of these, and none if there are none.
 pub inline fn after_first(moves: Moves) -> Moves { ~(moves ^ (moves -% 1)) }
+
+pub proof fn first_move(moves: Moves) {
+  first = moves.trailing_zeros()
+  claim (first == batch_size) == (moves == 0) and (first == batch_size or has(moves, first))
+  claim every k in 0..batch_size { has(after_first(moves), k) == (k > first) }
+  claim every k in 0..batch_size {
+    if k < first { not has(moves, k) }
+  }
+}
+
+pub proof fn same_moves(a: Moves, b: Moves) {
+  require every k in 0..batch_size { has(a, k) == has(b, k) }
+  claim a == b
+}

@@ -194,3 +194,67 @@ proof fn count_is_right(tables: Tables, lines: Row, sums: [Row; 3], spot: Spot) 
 spec fn votes_for(entered: Row, left: Row, spot: Spot, bits: u8) -> Int {
   ones((entered[spot % 64] | high_half) ^ (left[spot % 64] <<% 4), bits)
 }
+
+spec fn own_bits_of(spot: Spot) -> u8 { u8(0x11) <<% (spot / 64) }
+
+proof fn own_bits_are_right(tables: Tables, spot: Spot) {
+  claim tables.own_bits[x_key(spot) & 63] == own_bits_of(spot)
+
+  keys_give_place(spot)
+  prove are_right_at(tables, x_key(spot))
+}
+
+proof fn surroundings_are_right(tables: Tables, spot: Spot, other: Spot) {
+  (place, near, cells) = (place_at(spot), place_at(other), tables.cells)
+  byte = tables.surroundings[spot][other % 64]
+
+  require place.is_site(cells)
+
+  claim bit(byte, 4 + other / 64) == Int(spot == other)
+  claim if near.is_site(cells) { bit(byte, other / 64) == Int(place.touches(near, cells)) }
+
+  prove byte == surroundings_of(spot, other % 64, cells) by {
+    prove are_right_at(tables, other % 64)
+  }
+
+  keys_give_place(spot)
+  halves_of_neighbor_bits(place.x, other / 64, cells)
+  unfold place.touches(near, cells)
+}
+
+proof fn halves_of_neighbor_bits(x: Coordinate, at: Int, cells: FewCells) {
+  require x < 2 * cells and 0 <= at < 4
+
+  bits = neighbor_bits_of(x, cells)
+  claim bit(bits & high_half, at) == 0
+    and bit(bits & high_half, 4 + at) == Int(at == x / 2)
+    and bit(bits >> 4, 4 + at) == 0
+    and bit(bits >> 4, at) == Int(at == x / 2)
+    and bit(bits & low_half, 4 + at) == 0
+    and bit(bits & low_half, at)
+      == Int(at < cells and lattice.is_near(x, 2 * at + 1 - x % 2, cells))
+
+  cases cells, x, at
+}
+
+proof fn votes_are_right(tables: Tables, from: Spot, to: Spot, spot: Spot) {
+  (place, cells) = (place_at(spot), tables.cells)
+  (entered, left) = (tables.surroundings[to], tables.surroundings[from])
+
+  require place_at(from).is_site(cells) and place_at(to).is_site(cells) and place.is_site(cells)
+
+  claim votes_for(entered, left, spot, own_bits_of(spot))
+    == 1 + Int(place_at(to).touches(place, cells)) - Int(place_at(from).touches(place, cells))
+
+  two_votes(entered[spot % 64], left[spot % 64], spot / 64)
+  surroundings_are_right(tables, to, spot)
+  surroundings_are_right(tables, from, spot)
+}
+
+proof fn two_votes(entered: u8, left: u8, at: u8) {
+  require at < 4
+  claim ones((entered | high_half) ^ (left <<% 4), u8(0x11) <<% at)
+    == 1 + bit(entered, at) - bit(left, at)
+
+  cases at
+}

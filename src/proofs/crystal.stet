@@ -159,15 +159,10 @@ pub proof fn twelve_touch(alloy: Alloy, atoms: [Atom], place: Place) {
     site_is_filled(alloy, atoms, near)
   }
 
-  steps_stay_on_sites(place, cells)
+  lattice.steps_stay_on_sites(place, cells)
 }
 
 spec fn count_at(atoms: [Atom], place: Place) -> Int { atoms.count(atom => atom.place == place) }
-
-proof fn steps_stay_on_sites(place: Place, cells: Cells) {
-  require place.is_site(cells)
-  claim place.sum_around(cells, near => Int(near.is_site(cells))) == 12
-}
 
 proof fn touching_by_steps(atoms: [Atom], place: Place, cells: Cells) {
   require place.is_site(cells) and every atom in atoms { atom.place.is_site(cells) }
@@ -199,7 +194,7 @@ proof fn field_by_count(alloy: Alloy, atoms: [Atom], place: Place, element: Int)
   }
 }
 
-proof fn element_at_is_found(atoms: [Atom], place: Place) {
+pub proof fn element_at_is_found(atoms: [Atom], place: Place) {
   require atoms.all_distinct(atom => atom.place)
   claim every atom in atoms {
     if atom.place == place { element_at(atoms, place) == atom.element }

@@ -75,6 +75,7 @@ pub proof fn total_is_true(
   bonding: Bonding,
   made: Moves,
   changes: rows.Row,
+  sign: Int,
   lane: Int,
 ) {
   require bonding.is_exact()
@@ -82,30 +83,34 @@ pub proof fn total_is_true(
     and is_within(made, deal.batch.moves)
     and 0 <= lane <= batch_size
   require every k in 0..batch_size {
-    if has(made, k) { rows.is_byte_of(changes[k], deal.change(bonding, made, k)) }
+    if has(made, k) {
+      rows.is_byte_of(changes[k], sign * deal.change(bonding, made, k))
+    }
   }
 
+  require sign == 1 or sign == -1
   claim crystal.energy(bonding.alloy, deal.before(made, lane))
     == crystal.energy(bonding.alloy, deal.atoms)
-      + bonding.quanta.size * rows.signed_total(changes, made, lane)
+      + bonding.quanta.size * (sign * rows.signed_total(changes, made, lane))
   decreases lane
 
   unfold deal.before(made, lane)
   unfold rows.signed_total(changes, made, lane)
   if lane > 0 {
-    total_is_true(deal, bonding, made, changes, lane - 1)
+    total_is_true(deal, bonding, made, changes, sign, lane - 1)
     if has(made, lane - 1) {
       change_fits(deal, bonding, made, lane - 1)
-      prove rows.signed(changes[lane - 1]) == deal.change(bonding, made, lane - 1)
+      prove sign * rows.signed(changes[lane - 1]) == deal.change(bonding, made, lane - 1)
     }
   }
 }
 
-pub proof fn none_made(deal: Deal, lane: Int) {
-  claim deal.before(0, lane) == deal.atoms
+pub proof fn none_made(deal: Deal, made: Moves, lane: Int) {
+  require every k in 0..batch_size { not has(made, k) }
+  claim deal.before(made, lane) == deal.atoms
 
-  unfold deal.before(0, lane)
-  if lane > 0 { none_made(deal, lane - 1) }
+  unfold deal.before(made, lane)
+  if lane > 0 { none_made(deal, made, lane - 1) }
 }
 
 // Making one more move is one more trade, even after the moves that follow it.

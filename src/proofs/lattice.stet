@@ -45,9 +45,19 @@ pub spec fn Place.sum_around(self, cells: Int, term: fn(Place) -> Int) -> Int {
     + term(@moved(0, -1, 1, cells))
 }
 
-pub proof fn same_sum_around(place: Place, cells: Int, f: fn(Place) -> Int, g: fn(Place) -> Int) {
-  require every near: Place { f(near) == g(near) }
+pub proof fn same_sum_around(place: Place, cells: Cells, f: fn(Place) -> Int, g: fn(Place) -> Int) {
+  require place.is_site(cells) and every near: Place {
+    if near.is_site(cells) { f(near) == g(near) }
+  }
+
   claim place.sum_around(cells, f) == place.sum_around(cells, g)
+
+  steps_stay_on_sites(place, cells)
+}
+
+pub proof fn steps_stay_on_sites(place: Place, cells: Cells) {
+  require place.is_site(cells)
+  claim place.sum_around(cells, near => Int(near.is_site(cells))) == 12
 }
 
 pub proof fn one_step_if_touching(from: Place, to: Place, cells: Cells) {
