@@ -12,7 +12,9 @@ import ./lattice { Cells, Place, Site, neighbor_count }
 import ./order { Order }
 import ./quanta { Quanta }
 import ./replica { atoms_at }
-import ./rows { Moves, Row, WideRow, batch_size, has, is_byte_of, moves_where, row, shuffle }
+import ./rows {
+  Moves, Row, WideRow, batch_size, bit, has, is_byte_of, moves_where, ones, row, shuffle,
+}
 
 part proofs/binary_tables, proofs/binary_desk
 

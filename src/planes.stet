@@ -5,13 +5,20 @@
 // Positions are in halves of a cell's edge, and two sites are neighbors if they differ by at most 1
 // along every axis.
 import ./alloy { Alloy, max_elements }
+import ./bonding { Bonding }
 import ./kernel { Batch, Kernel }
-import ./lattice { Site, neighbor_count }
+import ./lattice { Cells, Place, Site, neighbor_count }
 import ./order { Order }
 import ./quanta { Quanta }
-import ./rows { Lane, Moves, Row, WideRow, batch_size, has, look_up, moves_where, row, wide_row }
+import ./rows {
+  Lane, Moves, Row, WideRow, batch_size, has, is_byte_of, look_up, moves_where, ones, row, wide_row,
+}
+
+part proofs/planes_tables
 
 pub const max_cells = 8
+
+type FewCells = Cells where it <= max_cells
 
 const plane_bits = 2048
 const plane_words = plane_bits / 64
@@ -33,18 +40,11 @@ const there_at_here = 64  // With either of these last two, both moves have pick
 const there_at_there = 128
 const here_bits: u8 = here_near_here | here_near_there
 
-pub type Planes {
+// The tables that depend only on the lattice.
+type Geometry {
   // By the made move's two coordinates along an axis, and then one of the later move's: the bits
   // that this axis allows.
   relations: [[u8; 16]; 256],
-
-  // A pair of tables for each two elements: for making a move, and for taking it back. A table goes
-  // by 16 times a later move's other element, plus its bits.
-  corrections: List<[u8; 128]>,
-
-  // By a move's own element, a neighbor's element, and the move's other element.
-  couplings: [[[u8; 16]; max_elements]; max_elements],
-  shared_bonds: [[u8; 16]; max_elements],  // negated, where the neighbor is the other atom
 
   // By coordinate: the bits around an x in each half of a plane, and what the y or z before it, at
   // it and after it adds to a line's offset.
@@ -54,10 +54,31 @@ pub type Planes {
 
   is_near: Row,  // 255 or 0, by the difference of two coordinates
   all_sites: [u64; plane_words],
+  cells: FewCells,
+}
+  claim are_relations(@relations, @cells) and are_offsets(self)
+  claim is_nearness(@is_near, @cells) and are_all_sites(@all_sites, @cells)
+
+pub type Planes {
+  geometry: Geometry,
+
+  // A pair of tables for each two elements: for making a move, and for taking it back. A table goes
+  // by 16 times a later move's other element, plus its bits.
+  corrections: List<[u8; 128]>,
+
+  // By a move's own element, a neighbor's element, and the move's other element.
+  couplings: [[[u8; 16]; max_elements]; max_elements],
+  shared_bonds: [[u8; 16]; max_elements],  // negated, where the neighbor is the other atom
+
   batches: List<Batch>,
   elements: Size,
   atoms: Size,
+  bonding: ProofOnly<Bonding>,
 } where elements <= max_elements and atoms <= plane_bits
+  claim @bonding.is_exact() and @geometry.cells == @bonding.cells()
+  claim @elements == @bonding.alloy.elements.size and @atoms == @bonding.alloy.atom_count()
+  claim are_couplings(@couplings, @shared_bonds, @bonding, @elements)
+  claim are_corrections(@corrections, @bonding)
 
 pub type Desk {
   // While an element's atoms take their turns, its own plane isn't needed, and is left stale.
@@ -81,72 +102,161 @@ pub type Desk {
 
 pub fn Planes.new(alloy: Alloy, quanta: Quanta) -> Planes {
   require alloy.lattice.cells <= max_cells
+  proved require quanta.suit(alloy)
+  claim identical(result.bonding, Bonding { alloy, quanta })
 
-  edge = 2 * alloy.lattice.cells
+  cells = alloy.lattice.cells
   elements = alloy.elements.size
-  var planes = Planes {
-    relations: [[0; 16]; 256],
-    corrections: List.filled(2 * elements * elements, [0; 128]),
-    couplings: [[[0; 16]; max_elements]; max_elements],
-    shared_bonds: [[0; 16]; max_elements],
-    x_bits: [[0; 16]; 2],
-    y_offsets: [[0; 16]; 3],
-    z_offsets: [[0; 16]; 3],
-    is_near: [0; batch_size],
-    all_sites: [0; plane_words],
+  spec model = Bonding { alloy, quanta }
+  var couplings = [[[u8(0); 16]; max_elements]; max_elements]
+  var shared_bonds = [[u8(0); 16]; max_elements]
+  for a in 0..elements {
+    invariant are_couplings(couplings, shared_bonds, model, a)
+
+    shared_bonds[a] = sixteen(b => u8.wrap(-coupling(alloy, quanta, a, b, b)))
+    couplings[a] = couplings_of(alloy, quanta, a)
+  }
+
+  Planes {
+    geometry: Geometry.new(cells),
+    corrections: List.filled_by(
+      2 * elements * elements,
+      table => corrections_of(alloy, quanta, table),
+    ),
+    couplings,
+    shared_bonds,
     batches: kernel.batches_of(alloy),
     elements,
     atoms: alloy.atom_count(),
+    bonding: proof_only(model),
   }
-
-  for at in 0..edge {
-    for side in 0..3 {
-      beside = (at + side - 1).floor_mod(edge)
-      planes.x_bits[beside % 2][at] |= 1 << (beside / 2)
-      planes.y_offsets[side][at] = u8(beside / 2)
-      planes.z_offsets[side][at] = u8(8 * beside)
-      planes.is_near[(beside - at).floor_mod(batch_size)] = 255
-    }
-
-    for pair in 0..256 {
-      planes.relations[pair][at] = relation(pair / 16, pair % 16, at, edge)
-    }
-  }
-
-  for site in 0..planes.atoms {
-    spot = spot_of(alloy, site, 0)
-    planes.all_sites[spot / 64] |= 1 << (spot % 64)
-  }
-
-  for a in 0..elements {
-    for b in 0..elements {
-      planes.shared_bonds[a][b] = u8.wrap(-quanta.coupling(alloy, a, b, b))
-      for neighbor in 0..elements {
-        coupling = quanta.coupling(alloy, a, b, neighbor)
-        planes.couplings[a][neighbor][b] = u8.wrap(coupling)
-        for bits in 0..16 {
-          table = 2 * (a * elements + neighbor)
-          planes.corrections[table][16 * b + bits] = u8.wrap(coupling * neighbors_gained(bits))
-          planes.corrections[table + 1][16 * b + bits] = u8.wrap(-coupling * neighbors_gained(bits))
-        }
-      }
-    }
-  }
-
-  planes
 }
 
-fn relation(here: Int, there: Int, later: Int, edge: Int) -> u8 {
+inline fn sixteen(byte_at: fn(Size) -> u8) -> [u8; 16] {
+  var bytes = [u8(0); 16]
+  for k in 0..16 { bytes[k] = byte_at(k) }
+  bytes
+}
+
+// It's 0 for the places in a table that no element uses.
+fn coupling(alloy: Alloy, quanta: Quanta, a: Size, b: Size, neighbor: Size) -> Int {
+  claim result == Bonding { alloy, quanta }.coupling(a, b, neighbor)
+
+  if max(a, max(b, neighbor)) < alloy.elements.size {
+    quanta.coupling(alloy, a, b, neighbor)
+  } else {
+    0
+  }
+}
+
+fn couplings_of(alloy: Alloy, quanta: Quanta, a: Size) -> [[u8; 16]; max_elements] {
+  claim are_couplings_of(result, Bonding { alloy, quanta }, a, max_elements)
+
+  var tables = [[u8(0); 16]; max_elements]
+  for neighbor in 0..max_elements {
+    invariant are_couplings_of(tables, Bonding { alloy, quanta }, a, neighbor)
+
+    tables[neighbor] = sixteen(b => u8.wrap(coupling(alloy, quanta, a, b, neighbor)))
+  }
+
+  tables
+}
+
+fn corrections_of(alloy: Alloy, quanta: Quanta, table: Size) -> [u8; 128] {
+  claim every key, byte in result {
+    is_byte_of(byte, correction(Bonding { alloy, quanta }, table, key))
+  }
+
+  (a, neighbor) = (table / 2 / alloy.elements.size, table / 2 % alloy.elements.size)
+  var bytes = [u8(0); 128]
+  for key in 0..128 {
+    invariant every done in 0..key {
+      is_byte_of(bytes[done], correction(Bonding { alloy, quanta }, table, done))
+    }
+
+    gain = coupling(alloy, quanta, a, key / 16, neighbor) * neighbors_gained(u8(key % 16))
+    bytes[key] = u8.wrap(if table % 2 == 0 { gain } else { -gain })
+  }
+
+  bytes
+}
+
+fn Geometry.new(cells: FewCells) -> Geometry {
+  claim result.cells == cells
+
+  var relations = [[u8(0); 16]; 256], all_sites = [u64(0); plane_words]
+  for pair in 0..256 {
+    invariant every done in 0..pair {
+      every at in 0..16 {
+        relations[done][at] == relation(done / 16, done % 16, at, cells)
+      }
+    }
+
+    relations[pair] = sixteen(at => relation(pair / 16, pair % 16, at, cells))
+  }
+
+  for word in 0..plane_words { all_sites[word] = sites_in(word, cells) }
+  Geometry {
+    relations,
+    x_bits: [sixteen(x => bits_around(x, 0, cells)), sixteen(x => bits_around(x, 1, cells))],
+    y_offsets: [
+      sixteen(y => back(y, cells) / 2),
+      sixteen(y => u8(y / 2)),
+      sixteen(y => ahead(y, cells) / 2),
+    ],
+    z_offsets: [
+      sixteen(z => 8 * back(z, cells)),
+      sixteen(z => u8(8 * z)),
+      sixteen(z => 8 * ahead(z, cells)),
+    ],
+    is_near: row(gap => if is_near(min(gap, batch_size - gap), 0, cells) { 255 } else { 0 }),
+    all_sites,
+    cells,
+  }
+}
+
+type Coordinate = Int where 0 <= it < 2 * max_cells
+
+fn back(at: Coordinate, cells: FewCells) -> u8 {
+  u8(if at == 0 { 2 * cells - 1 } else { at - 1 })
+}
+
+fn ahead(at: Coordinate, cells: FewCells) -> u8 {
+  u8(if at + 1 < 2 * cells { at + 1 } else { 0 })
+}
+
+fn is_near(a: Size, b: Size, cells: FewCells) -> Bool {
+  claim result == lattice.is_near(a, b, cells)
+
+  gap = (a - b).abs()
+  gap <= 1 or gap == 2 * cells - 1
+}
+
+fn bits_around(x: Coordinate, half: Size, cells: FewCells) -> u8 {
+  if x % 2 == half {
+    1 << (x / 2)
+  } else {
+    (1 << (back(x, cells) / 2)) | (1 << (ahead(x, cells) / 2))
+  }
+}
+
+// A word has one z, with a byte for each y / 2 and a bit for each x / 2.
+fn sites_in(word: Size, cells: FewCells) -> u64 {
+  lines = u64(0x0101_0101_0101_0101) >> (8 * (max_cells - cells))
+  if word % 16 < 2 * cells { lines * ((u64(1) << cells) - 1) } else { 0 }
+}
+
+fn relation(here: Size, there: Size, later: Size, cells: FewCells) -> u8 {
   var bits: u8 = 0
   if later == here { bits |= there_at_here }
   if later == there { bits |= there_at_there }
-  if (later - here + 1).floor_mod(edge) <= 2 { bits |= here_near_here | there_near_here }
-  if (later - there + 1).floor_mod(edge) <= 2 { bits |= here_near_there | there_near_there }
+  if is_near(here, later, cells) { bits |= here_near_here | there_near_here }
+  if is_near(there, later, cells) { bits |= here_near_there | there_near_there }
   bits
 }
 
 // When an atom goes from there to here: what a later move's here gains, less what its there does.
-fn neighbors_gained(bits: Int) -> Int {
+fn neighbors_gained(bits: u8) -> Int {
   (bits & (here_near_here | there_near_there)).count_ones()
     - (bits & (here_near_there | there_near_here)).count_ones()
 }
@@ -199,25 +309,7 @@ pub Planes is Kernel {
 
     (here, there) = (positions_of(own), positions_of(from))
     kinds = row(k => (u8(from[k] >> 8) >> 3) & 7)
-    (around_here, around_there) = (@lines_around(here), @lines_around(there))
-
-    // If the two are neighbors, each count supposes that the other atom stays put.
-    var changes = look_up(@shared_bonds[batch.element], kinds)
-    for axis in 0..3 {
-      near = rows.shuffle(@is_near, row(k => here[axis][k] -% there[axis][k]))
-      for k in 0..batch_size { changes[k] &= near[k] }
-    }
-
-    for neighbor in 0..@elements {
-      if neighbor == batch.element { continue }
-
-      couplings = look_up(@couplings[batch.element][neighbor], kinds)
-      (gained, lost) = (desk.count(neighbor, around_here), desk.count(neighbor, around_there))
-      for k in 0..batch_size {
-        changes[k] = changes[k] +% couplings[k] *% (gained[k] -% lost[k])
-      }
-    }
-
+    changes = @first_changes(desk, batch.element, kinds, here, there)
     for axis in 0..3 {
       for k in 0..batch_size {
         desk.here[axis][k] = here[axis][k]
@@ -282,7 +374,10 @@ pub Planes is Kernel {
     var like_ends = 0, census: order.Census = [[0; 4]; max_elements]
     for batch in @batches {
       here = positions_of(rows.wide_row_at(desk.spots, batch.first_atom))
-      like_ends += rows.signed_sum(desk.count(batch.element, @lines_around(here)), batch.moves)
+      like_ends += rows.signed_sum(
+        desk.count(batch.element, @geometry.lines_around(here)),
+        batch.moves,
+      )
     }
 
     for element in 0..@elements {
@@ -300,6 +395,51 @@ pub Planes is Kernel {
   }
 }
 
+// Each move's change, as if no other were made.
+inline fn Planes.first_changes(
+  self,
+  desk: Desk,
+  own: u8,
+  kinds: Row,
+  here: Positions,
+  there: Positions,
+) -> Row {
+  spec moves = Untried { planes: desk.planes, own, kinds, here, there }
+  claim every k in 0..batch_size { is_byte_of(result[k], @first_change(moves, k, @elements)) }
+
+  (around_here, around_there) = (@geometry.lines_around(here), @geometry.lines_around(there))
+
+  // If the two are neighbors, each count supposes that the other atom stays put.
+  var changes = look_up(@shared_bonds[own], kinds)
+  for axis in 0..3 {
+    invariant every k in 0..batch_size { changes[k] == @shared_bond(moves, k, axis) }
+
+    near = rows.shuffle(@geometry.is_near, row(k => here[axis][k] -% there[axis][k]))
+    for k in 0..batch_size { changes[k] &= near[k] }
+  }
+
+  for neighbor in 0..@elements {
+    invariant every k in 0..batch_size { is_byte_of(changes[k], @first_change(moves, k, neighbor)) }
+
+    if neighbor == own { continue }
+
+    couplings = look_up(@couplings[own][neighbor], kinds)
+    (gained, lost) = (desk.count(neighbor, around_here), desk.count(neighbor, around_there))
+    spec before = changes
+    for k in 0..batch_size {
+      changes[k] = changes[k] +% couplings[k] *% (gained[k] -% lost[k])
+    }
+
+    prove every k in 0..batch_size {
+      is_byte_of(changes[k], @first_change(moves, k, neighbor + 1))
+    } by {
+      one_more_element(self, moves, k, neighbor, before[k], couplings[k], gained[k], lost[k])
+    }
+  }
+
+  changes
+}
+
 inline fn in_registers(at: Positions) -> Positions {
   [row(k => at[0][k]), row(k => at[1][k]), row(k => at[2][k])]
 }
@@ -314,7 +454,7 @@ inline fn Planes.relate(
 ) -> Row {
   var of_here = row(_ => 255), of_there = row(_ => 255)
   for axis in 0..3 {
-    relations = @relations[both[axis][lane]]
+    relations = @geometry.relations[both[axis][lane]]
     (by_here, by_there) = (look_up(relations, here[axis]), look_up(relations, there[axis]))
     for k in 0..batch_size {
       of_here[k] &= by_here[k]
@@ -383,7 +523,7 @@ inline fn Desk.follow(edit self, lane: Lane, sharers: Moves) {
 
 // An element holds the sites that no other does.
 inline fn Planes.refresh_plane(self, edit desk: Desk, element: Size) {
-  var left = copy @all_sites
+  var left = copy @geometry.all_sites
   for other in 0..@elements {
     plane = desk.planes[plane_words * other..][..plane_words]
     if other != element {
@@ -413,10 +553,18 @@ type Lines {
 }
 
 // The lines that differ in both y and z have a neighbor at the same x. The others have two.
-inline fn Planes.lines_around(self, at: Positions) -> Lines {
+inline fn Geometry.lines_around(self, at: Positions) -> Lines {
+  claim every k in 0..batch_size { result.lane(k) == @around(place_in(at, k)) }
+
   (x, y, z) = (at[0], at[1], at[2])
   ys = [look_up(@y_offsets[0], y), look_up(@y_offsets[1], y), look_up(@y_offsets[2], y)]
   zs = [look_up(@z_offsets[0], z), look_up(@z_offsets[1], z), look_up(@z_offsets[2], z)]
+  prove every side in 0..3 {
+    every k in 0..batch_size {
+      ys[side][k] == @y_offsets[side][y[k] & 15] and zs[side][k] == @z_offsets[side][z[k] & 15]
+    }
+  }
+
   is_odd = moves_where(k => x[k] & 1 != 0)
   var lines = Lines {
     offsets: [[[0; batch_size]; 4]; 2],
@@ -424,12 +572,30 @@ inline fn Planes.lines_around(self, at: Positions) -> Lines {
   }
 
   for line in 0..4 {
+    invariant every done in 0..line {
+      every k in 0..batch_size {
+        lines.offsets[0][done][k] == @offset(place_in(at, k), 0, done)
+          and lines.offsets[1][done][k] == @offset(place_in(at, k), 1, done)
+      }
+    }
+
     corner = row(k => ys[line / 2 * 2][k] | zs[line % 2 * 2][k])
     side = row(k => ys[(2 * line + 1) / 3][k] | zs[(2 * line + 1) % 3][k])
+    prove every k in 0..batch_size {
+      @offset(place_in(at, k), 0, line) == (if has(is_odd, k) { side[k] } else { corner[k] })
+        and @offset(place_in(at, k), 1, line) == (if has(is_odd, k) { corner[k] } else { side[k] })
+    } by {
+      cases line
+    }
+
     for k in 0..batch_size {
       lines.offsets[0][line][k] = if has(is_odd, k) { side[k] } else { corner[k] }
       lines.offsets[1][line][k] = if has(is_odd, k) { corner[k] } else { side[k] }
     }
+  }
+
+  prove every k in 0..batch_size { lines.lane(k) == @around(place_in(at, k)) } by {
+    lane_is_around(self, lines, k, place_in(at, k))
   }
 
   lines
@@ -437,16 +603,44 @@ inline fn Planes.lines_around(self, at: Positions) -> Lines {
 
 // How many of each site's neighbors are of this element.
 inline fn Desk.count(self, element: Size, lines: Lines) -> Row {
+  claim every k in 0..batch_size { result[k] == lines.lane(k).count(@planes, element, 8) }
+
   plane = @planes[plane_words * element..][..plane_words]
   var counts = row(_ => 0)
   for half in 0..2 {
-    var bytes = [u8(0); 128]
-    for k in 0..16 { bytes.store_le64(8 * k, plane[16 * half + k]) }
+    invariant every k in 0..batch_size {
+      counts[k] == lines.lane(k).count(@planes, element, 4 * half)
+    }
+
+    bytes = half_as_bytes(plane, half)
+    prove every at, byte in bytes { byte == byte_in(@planes, 256 * element + 128 * half + at) }
     for line in 0..4 {
+      invariant every k in 0..batch_size {
+        counts[k] == lines.lane(k).count(@planes, element, 4 * half + line)
+      }
+
       found = row(k => bytes[lines.offsets[half][line][k] & 127] & lines.bits[half][k])
       for k in 0..batch_size { counts[k] = counts[k] +% u8(found[k].count_ones()) }
+      prove every k in 0..batch_size {
+        counts[k] == lines.lane(k).count(@planes, element, 4 * half + line + 1)
+      } by {
+        one_more_line(lines, k, @planes, element, half, line)
+      }
     }
   }
 
   counts
+}
+
+inline fn half_as_bytes(plane: [u64], half: Size) -> [u8; 128] {
+  claim every at, byte in result { byte == byte_in(plane, 128 * half + at) }
+
+  var bytes = [u8(0); 128]
+  for k in 0..16 {
+    invariant every at in 0..8 * k { bytes[at] == byte_in(plane, 128 * half + at) }
+
+    bytes.store_le64(8 * k, plane[16 * half + k])
+  }
+
+  bytes
 }

@@ -64,6 +64,7 @@ pub inline fn shuffle(table: Row, indexes: Row) -> Row { row(k => table[indexes[
 // and other processors with one that doesn't.
 pub inline fn look_up(table: [u8; 16], indexes: Row) -> Row {
   claim same as look_up_in_sixteen
+  claim every k in 0..batch_size { result[k] == table[indexes[k] & 15] }
 
   if has_avx512() {
     shuffle(row(k => table[k % 16]), indexes)
@@ -108,6 +109,10 @@ pub inline fn signed_sum(bytes: Row, moves: Moves) -> Int {
   proof raised_by_128(bytes, raised, moves, batch_size)
   sum(raised, moves) - 128 * moves.count_ones()
 }
+
+pub spec fn bit(byte: u8, at: Int) -> Int { Int(0 <= at < 8 and (byte >> at) & 1 != 0) }
+
+pub spec fn ones(byte: u8, mask: u8) -> Int { (byte & mask).count_ones() }
 
 pub spec fn is_byte_of(byte: u8, number: Int) -> Bool { byte == number.floor_mod(256) }
 

@@ -6,8 +6,6 @@ spec fn place_at(spot: Spot) -> Place {
   Place { x: 2 * (Int(spot) / 64) + (y + z) % 2, y, z }
 }
 
-spec fn bit(byte: u8, at: Int) -> Int { Int(0 <= at < 8 and (byte >> at) & 1 != 0) }
-
 // It's 1 if the lines have this place.
 spec fn mark(lines: Row, place: Place) -> Int {
   bit(lines.get(8 * place.y + place.z) else 0, 4 + place.x / 2)
@@ -111,8 +109,6 @@ spec fn Tables.sums_line(self, lines: Row, sums: [Row; 3], line: rows.Lane) -> B
     and sums[1][line] == a ^ b ^ c
     and sums[2][line] == (a & b) | (c & (a | b))
 }
-
-spec fn ones(byte: u8, mask: u8) -> Int { (byte & mask).count_ones() }
 
 spec fn weight(sums: [Row; 3], line: rows.Lane, mask: u8) -> Int {
   ones(sums[0][line], mask) + ones(sums[1][line], mask) + 2 * ones(sums[2][line], mask)
