@@ -6,6 +6,8 @@
 // along every axis.
 import ./alloy { Alloy, max_elements }
 import ./bonding { Bonding }
+import ./crystal { Atom, element_at, is_crystal }
+import ./deal as deals { Deal }
 import ./kernel { Batch, Kernel }
 import ./lattice { Cells, Place, Site, neighbor_count }
 import ./order { Order }
@@ -14,7 +16,7 @@ import ./rows {
   Lane, Moves, Row, WideRow, batch_size, has, is_byte_of, look_up, moves_where, ones, row, wide_row,
 }
 
-part proofs/planes_tables
+part proofs/planes_tables, proofs/planes_desk
 
 pub const max_cells = 8
 
@@ -267,7 +269,11 @@ fn spot_of(alloy: Alloy, site: Size, element: Size) -> Spot {
 }
 
 // An atom's spot once it has taken another's site.
-inline fn moved(spot: Spot, other: Spot) -> Spot { spot ^ ((spot ^ other) & (plane_bits - 1)) }
+inline fn moved(spot: Spot, other: Spot) -> Spot {
+  claim atom_at(result) == Atom { ..atom_at(spot), place: atom_at(other).place }
+
+  spot ^ ((spot ^ other) & (plane_bits - 1))
+}
 
 pub Planes is Kernel {
   fn new_desk(self) -> Desk { Desk {} }
@@ -297,12 +303,25 @@ pub Planes is Kernel {
   }
 
   inline fn deal(self, edit desk: Desk, others: WideRow, allowed: Row) {
+    claim every deal: Deal {
+      if deal.is_fair(@bonding)
+          and deal.others == others
+          and @holds(old desk, deal.atoms, deal.batch.element) {
+        @is_dealt(desk, deal)
+      }
+    }
+
     for k in 0..batch_size { desk.allowed[k] = allowed[k] }
     for k in 0..batch_size { desk.others[k] = others[k] % plane_bits }
     for k in 0..batch_size { desk.from[k] = desk.spots[desk.others[k]] }
   }
 
   inline fn begin(self, edit desk: Desk, batch: Batch) -> Moves {
+    claim result == desk.pending
+    claim every deal: Deal {
+      if deal.batch == batch and @is_dealt(old desk, deal) { @is_under_way(desk, deal) }
+    }
+
     own = rows.wide_row_at(desk.spots, batch.first_atom)
     from = wide_row(k => desk.from[k])
     for k in 0..batch_size { desk.to[k] = moved(from[k], own[k]) }
@@ -311,6 +330,14 @@ pub Planes is Kernel {
     kinds = row(k => (u8(from[k] >> 8) >> 3) & 7)
     changes = @first_changes(desk, batch.element, kinds, here, there)
     for axis in 0..3 {
+      invariant every done in 0..axis {
+        every k in 0..batch_size {
+          desk.here[done][k] == here[done][k]
+            and desk.there[done][k] == there[done][k]
+            and desk.both[done][k] == pair(here[done][k], there[done][k])
+        }
+      }
+
       for k in 0..batch_size {
         desk.here[axis][k] = here[axis][k]
         desk.there[axis][k] = there[axis][k]
@@ -327,6 +354,14 @@ pub Planes is Kernel {
 
     desk.made = 0
     desk.pending = batch.moves & quanta.accepted(changes, desk.allowed)
+    spec moves = Untried { planes: desk.planes, own: batch.element, kinds, here, there }
+    prove @is_beginning(old desk, desk, batch, moves)
+    prove every deal: Deal {
+      if deal.batch == batch and @is_dealt(old desk, deal) { @has_made(desk, deal) }
+    } by {
+      beginning_is_sound(self, old desk, desk, deal, moves)
+    }
+
     desk.pending
   }
 
@@ -535,6 +570,8 @@ inline fn Planes.refresh_plane(self, edit desk: Desk, element: Size) {
 }
 
 inline fn positions_of(spots: WideRow) -> Positions {
+  claim every k in 0..batch_size { place_in(result, k) == atom_at(spots[k]).place }
+
   (high, low) = (row(k => u8(spots[k] >> 8)), row(k => u8.wrap(spots[k])))
   var at: Positions = [[0; batch_size]; 3]
   for k in 0..batch_size {
