@@ -88,6 +88,11 @@ pub spec fn Deal.adds(self, made: Moves, lane: Lane, more: Moves) -> Bool {
   }
 }
 
+pub spec fn Deal.toggles(self, made: Moves, lane: Lane, now: Moves) -> Bool {
+  opaque
+  if has(made, lane) { @adds(now, lane, made) } else { @adds(made, lane, now) }
+}
+
 // When an atom goes from one place to another: what `here` gains by it, less what `there` does.
 pub spec fn neighbors_gained(from: Place, to: Place, here: Place, there: Place, cells: Int) -> Int {
   Int(to.touches(here, cells))

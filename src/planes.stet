@@ -16,7 +16,7 @@ import ./rows {
   Lane, Moves, Row, WideRow, batch_size, has, is_byte_of, look_up, moves_where, ones, row, wide_row,
 }
 
-part proofs/planes_tables, proofs/planes_desk
+part proofs/planes_tables, proofs/planes_desk, proofs/planes_steps
 
 pub const max_cells = 8
 
@@ -80,7 +80,7 @@ pub type Planes {
   claim @bonding.is_exact() and @geometry.cells == @bonding.cells()
   claim @elements == @bonding.alloy.elements.size and @atoms == @bonding.alloy.atom_count()
   claim are_couplings(@couplings, @shared_bonds, @bonding, @elements)
-  claim are_corrections(@corrections, @bonding)
+  claim @corrections.size == 2 * @elements * @elements and are_corrections(@corrections, @bonding)
 
 pub type Desk {
   // While an element's atoms take their turns, its own plane isn't needed, and is left stale.
@@ -101,6 +101,7 @@ pub type Desk {
   spots: List<Spot> = List.filled(plane_bits + batch_size, 0),  // by atom
   _to_whole_vectors: [u64; 3] = [0; 3],
 }
+  claim are_paired(@here, @there, @both)
 
 pub fn Planes.new(alloy: Alloy, quanta: Quanta) -> Planes {
   require alloy.lattice.cells <= max_cells
@@ -368,30 +369,21 @@ pub Planes is Kernel {
   // Few of a batch's moves affect each other, so this makes all that are accepted as things stand,
   // and takes back any that no longer are. The first of those is certain, so the steps do end.
   inline fn step(self, edit desk: Desk, batch: Batch) -> Moves {
-    if desk.pending == 0 { return 0 }
-
-    (here, there) = (in_registers(desk.here), in_registers(desk.there))
-    kinds = row(k => desk.kinds[k])
-    var changes = row(k => desk.changes[k]), left = desk.pending
-    while left != 0 {
-      lane = left.trailing_zeros() % batch_size
-      later = batch.moves & rows.after_first(left)
-      bits = @relate(desk.both, lane, here, there)
-      if moves_where(k => has(later, k) & (bits[k] >= there_at_here)) != 0 { break }
-
-      corrections = @toggle(edit desk, lane, row(k => kinds[k] | bits[k]))
-      for k in 0..batch_size {
-        changes[k] = if has(later, k) { changes[k] +% corrections[k] } else { changes[k] }
-      }
-
-      left &= left - 1
+    claim result == desk.pending
+    claim every deal: Deal {
+      if deal.batch == batch and @is_under_way(old desk, deal) { @is_under_way(desk, deal) }
     }
 
-    for k in 0..batch_size { desk.changes[k] = changes[k] }
-    desk.made ^= desk.pending ^ left
+    if desk.pending == 0 { return 0 }
+
+    left = @toggle_unshared(edit desk, batch)
+    proof rows.first_move(left)
     if left != 0 { @toggle_shared(edit desk, batch, left.trailing_zeros()) }
 
+    spec toggled = desk
     desk.pending = desk.made ^ (batch.moves & quanta.accepted(desk.changes, desk.allowed))
+    proof pending_is_apart(self, old desk, old desk, batch)
+    proof pending_is_apart(self, toggled, desk, batch)
     desk.pending
   }
 
@@ -476,6 +468,8 @@ inline fn Planes.first_changes(
 }
 
 inline fn in_registers(at: Positions) -> Positions {
+  claim result == at
+
   [row(k => at[0][k]), row(k => at[1][k]), row(k => at[2][k])]
 }
 
@@ -487,8 +481,17 @@ inline fn Planes.relate(
   here: Positions,
   there: Positions,
 ) -> Row {
+  claim every k in 0..batch_size {
+    result[k] == @related(place_in(both, lane), place_in(here, k), place_in(there, k))
+  }
+
   var of_here = row(_ => 255), of_there = row(_ => 255)
   for axis in 0..3 {
+    invariant every k in 0..batch_size {
+      of_here[k] == @relations_to(place_in(both, lane), place_in(here, k), axis)
+        and of_there[k] == @relations_to(place_in(both, lane), place_in(there, k), axis)
+    }
+
     relations = @geometry.relations[both[axis][lane]]
     (by_here, by_there) = (look_up(relations, here[axis]), look_up(relations, there[axis]))
     for k in 0..batch_size {
@@ -502,6 +505,12 @@ inline fn Planes.relate(
 
 // Makes a move or takes it back, and returns what that adds to later moves' changes.
 inline fn Planes.toggle(self, edit desk: Desk, lane: Lane, kinds_and_bits: Row) -> Row {
+  spec number = (old desk).tables[lane]
+  claim has_toggled_atom(old desk, desk.planes, desk.spots, lane)
+  claim desk.tables == (old desk).tables.with_item_at(lane, number ^ 1)
+  claim number < @corrections.size
+    and every k in 0..batch_size { result[k] == @corrections[number][kinds_and_bits[k] & 127] }
+
   (from, to) = (Int(desk.from[lane]), Int(desk.to[lane]))
   other = desk.others[lane]
   desk.spots[other] ^= u16(from ^ to)
@@ -514,12 +523,68 @@ inline fn Planes.toggle(self, edit desk: Desk, lane: Lane, kinds_and_bits: Row) 
   row(k => corrections[kinds_and_bits[k] & 127])
 }
 
+// Toggles pending moves until one has the same other atom as a later move. Returns those left.
+inline fn Planes.toggle_unshared(self, edit desk: Desk, batch: Batch) -> Moves {
+  claim deals.is_within(result, old desk.pending)
+  claim if deals.is_within(old desk.pending, batch.moves) { @stays_true(old desk, desk, batch) }
+
+  (here, there) = (in_registers(desk.here), in_registers(desk.there))
+  kinds = row(k => desk.kinds[k])
+  var changes = row(k => desk.changes[k]), left = desk.pending
+  prove identical(desk.midway(changes, left), desk)
+  while left != 0 {
+    invariant deals.is_within(left, old desk.pending)
+    invariant here == desk.here and there == desk.there and kinds == desk.kinds
+    invariant if deals.is_within(old desk.pending, batch.moves) {
+      @stays_true(old desk, desk.midway(changes, left), batch)
+    }
+
+    lane = left.trailing_zeros() % batch_size
+    later = batch.moves & rows.after_first(left)
+    proof rows.first_move(left)
+    bits = @relate(desk.both, lane, here, there)
+    if moves_where(k => has(later, k) & (bits[k] >= there_at_here)) != 0 { break }
+
+    spec before = desk.midway(changes, left)
+    prove @sees_no_sharer(before, batch.moves, lane)
+    corrections = @toggle(edit desk, lane, row(k => kinds[k] | bits[k]))
+    for k in 0..batch_size {
+      changes[k] = if has(later, k) { changes[k] +% corrections[k] } else { changes[k] }
+    }
+
+    proof rows.dropping_first(desk.made, desk.pending, left)
+    left &= left - 1
+    spec after = desk.midway(changes, left)
+    prove @is_toggled(before, after, batch.moves, lane)
+    proof if has(batch.moves, lane) { toggle_stays_true(self, before, after, batch, lane) }
+  }
+
+  spec last = desk.midway(changes, left)
+  for k in 0..batch_size { desk.changes[k] = changes[k] }
+  desk.made ^= desk.pending ^ left
+  prove identical(desk, last)
+  left
+}
+
 // Toggles a move whose other atom has been picked by later moves too, so that they have to follow
 // it. That's simple only while no later move is made, so those are taken back first, in reverse.
 inline fn Planes.toggle_shared(self, edit desk: Desk, batch: Batch, first: Lane) {
+  spec is_in_batch = has(batch.moves, first) and deals.is_within(old desk.made, batch.moves)
+  claim if is_in_batch { @stays_true(old desk, desk, batch) }
+
   var left = (desk.made | (1 << first)) >> first << first
   while left != 0 {
+    invariant every k in 0..batch_size {
+      k == first or has(left, k) == (k > first and has(desk.made, k))
+    }
+
+    invariant if is_in_batch {
+      deals.is_within(left, batch.moves) and @stays_true(old desk, desk, batch)
+    }
+
     lane = left.bit_width() - 1
+    spec before = desk
+    proof rows.last_move(left)
     later = batch.moves & rows.after_first(1 << lane)
     bits = @relate(desk.both, lane, desk.here, desk.there)
     sharers = later & moves_where(k => bits[k] >= there_at_here)
@@ -535,11 +600,20 @@ inline fn Planes.toggle_shared(self, edit desk: Desk, batch: Batch, first: Lane)
     }
 
     desk.follow(lane, sharers)
+    prove @is_toggled(before, desk, batch.moves, lane)
+    proof if is_in_batch { toggle_stays_true(self, before, desk, batch, lane) }
   }
 }
 
 // Points the `sharers` at where the other atom of the move in `lane` now is.
 inline fn Desk.follow(edit self, lane: Lane, sharers: Moves) {
+  spec leader = (old self).move(lane)
+  claim every k in 0..batch_size {
+    move = (old self).move(k)
+    @move(k) == if has(sharers, k) { move.following(leader, has(@made, lane)) } else { move }
+  }
+
+  proof unfold are_paired(@here, @there, @both)
   is_made = has(@made, lane)
   spot = if is_made { @to[lane] } else { @from[lane] }
   for k in 0..batch_size {
@@ -547,6 +621,17 @@ inline fn Desk.follow(edit self, lane: Lane, sharers: Moves) {
   }
 
   for axis in 0..3 {
+    invariant every other in 0..3 {
+      every k in 0..batch_size {
+        if other < axis and has(sharers, k) {
+          @there[other][k] == (if is_made { @here[other][lane] } else { (old @there)[other][lane] })
+            and @both[other][k] == pair(@here[other][k], @there[other][k])
+        } else {
+          @there[other][k] == (old @there)[other][k] and @both[other][k] == (old @both)[other][k]
+        }
+      }
+    }
+
     at = if is_made { @here[axis][lane] } else { @there[axis][lane] }
     there = row(k => if has(sharers, k) { at } else { @there[axis][k] })
     for k in 0..batch_size {

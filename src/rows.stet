@@ -166,3 +166,21 @@ pub proof fn same_moves(a: Moves, b: Moves) {
   require every k in 0..batch_size { has(a, k) == has(b, k) }
   claim a == b
 }
+
+pub proof fn last_move(moves: Moves) {
+  require moves != 0
+
+  last = moves.bit_width() - 1
+  claim has(moves, last) and every k in last + 1..batch_size { not has(moves, k) }
+  claim every k in 0..batch_size { has(after_first(u64(1) <<% last), k) == (k > last) }
+}
+
+pub proof fn dropping_first(a: Moves, b: Moves, moves: Moves) {
+  require moves != 0
+
+  first = moves.trailing_zeros() % batch_size
+  claim a ^ (b ^ (moves & (moves -% 1))) == (a ^ (b ^ moves)) ^ (u64(1) <<% first)
+  claim every k in 0..batch_size {
+    has(moves & (moves -% 1), k) == (has(moves, k) and k != first)
+  }
+}

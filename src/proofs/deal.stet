@@ -230,3 +230,75 @@ pub proof fn has_no_sharer(deal: Deal, bonding: Bonding, made: Moves, lane: Lane
     one_move(deal, bonding, made, lane)
   }
 }
+
+// `correction`, for a move that's either made or taken back.
+pub proof fn toggling(deal: Deal, model: Bonding, made: Moves, lane: Lane, now: Moves, k: Lane) {
+  require deal.is_fair(model) and deal.toggles(made, lane, now) and has(deal.batch.moves, k)
+
+  (from, to, here, there) =
+    (deal.there(made, lane), deal.here(lane), deal.here(k), deal.there(made, k))
+  (rise, cells) = (deal.change(model, now, k) - deal.change(model, made, k), model.cells())
+  by_making = if has(now, lane) { rise } else { -rise }
+  claim has(now, lane) != has(made, lane) and (k == lane or has(now, k) == has(made, k))
+  claim from.is_site(cells) and to.is_site(cells) and here.is_site(cells) and there.is_site(cells)
+  claim model.is_element(deal.batch.element)
+    and model.is_element(deal.kind(k))
+    and model.is_element(deal.kind(lane))
+  claim if k <= lane {
+    deal.there(now, k) == there and rise == 0
+  } else {
+    here != from and here != to
+  }
+
+  claim if k > lane and deal.others[k] == deal.others[lane] and is_last(made, lane) {
+    (there, deal.there(now, k)) == (if has(now, lane) { (from, to) } else { (to, from) })
+      and by_making == -deal.change(model, made, lane)
+  }
+
+  claim if k > lane and deal.others[k] != deal.others[lane] {
+    there != from
+      and there != to
+      and deal.there(now, k) == there
+      and by_making
+        == model.coupling(deal.batch.element, deal.kind(k), deal.kind(lane))
+          * neighbors_gained(from, to, here, there, cells)
+  }
+
+  (fewer, more) = if has(made, lane) { (now, made) } else { (made, now) }
+  unfold deal.toggles(made, lane, now)
+  prove deal.adds(fewer, lane, more)
+    and has(deal.batch.moves, lane)
+    and is_within(made, deal.batch.moves)
+    and is_within(fewer, deal.batch.moves)
+  correction(deal, model, fewer, lane, more, lane)
+  correction(deal, model, fewer, lane, more, k)
+  one_move(deal, model, made, lane)
+  one_move(deal, model, made, k)
+  prove if k > lane { here != from and here != to } by {
+    one_more_trade(deal, model, fewer, lane, more, k)
+    one_move(deal, model, fewer, k)
+    stays_a_crystal(deal, model, fewer, k)
+  }
+}
+
+pub proof fn toggling_is_a_trade(deal: Deal, model: Bonding, made: Moves, lane: Lane, now: Moves) {
+  require deal.is_fair(model) and deal.toggles(made, lane, now)
+
+  (own, other, atoms) = (deal.batch.first_atom + lane, deal.others[lane], deal.after(made))
+  (here, there) = (deal.here(lane), deal.there(made, lane))
+  claim has(deal.batch.moves, lane)
+    and has(now, lane) != has(made, lane)
+    and is_crystal(model.alloy, atoms)
+  claim deal.after(now) == traded(atoms, own, other)
+  claim (place_in(atoms, own), place_in(atoms, other))
+    == if has(made, lane) { (there, here) } else { (here, there) }
+
+  (fewer, more) = if has(made, lane) { (now, made) } else { (made, now) }
+  unfold deal.toggles(made, lane, now)
+  prove deal.adds(fewer, lane, more) and has(deal.batch.moves, lane)
+  stays_a_crystal(deal, model, made, batch_size)
+  one_more_trade(deal, model, fewer, lane, more, batch_size)
+  prove deal.there(more, lane) == deal.there(fewer, lane) by {
+    correction(deal, model, fewer, lane, more, lane)
+  }
+}

@@ -103,6 +103,13 @@ spec fn Desk.move(self, k: Lane) -> Move {
   }
 }
 
+spec fn are_paired(here: Positions, there: Positions, both: [Row; 3]) -> Bool {
+  opaque
+  every axis in 0..3 {
+    every k in 0..batch_size { both[axis][k] == pair(here[axis][k], there[axis][k]) }
+  }
+}
+
 spec fn paired(here: Place, there: Place) -> Place {
   Place { x: pair(here.x, there.x), y: pair(here.y, there.y), z: pair(here.z, there.z) }
 }
