@@ -12,11 +12,12 @@ import ./kernel { Batch, Kernel }
 import ./lattice { Cells, Place, Site, neighbor_count }
 import ./order { Order }
 import ./quanta { Quanta }
+import ./replica { atoms_at }
 import ./rows {
   Lane, Moves, Row, WideRow, batch_size, has, is_byte_of, look_up, moves_where, ones, row, wide_row,
 }
 
-part proofs/planes_tables, proofs/planes_desk, proofs/planes_steps
+part proofs/planes_tables, proofs/planes_desk, proofs/planes_steps, proofs/planes_ends
 
 pub const max_cells = 8
 
@@ -265,6 +266,11 @@ fn neighbors_gained(bits: u8) -> Int {
 }
 
 fn spot_of(alloy: Alloy, site: Size, element: Size) -> Spot {
+  spec place = lattice.place_of(site, alloy.lattice.cells)
+  claim if place.is_site(alloy.lattice.cells) and alloy.lattice.cells <= max_cells {
+    atom_at(result) == Atom { element, place }
+  }
+
   (x, y, z) = lattice.position_of(site, alloy.lattice.cells)
   u16(plane_bits * element + 1024 * (x % 2) + 64 * z + 8 * (y / 2) + x / 2)
 }
@@ -281,26 +287,68 @@ pub Planes is Kernel {
 
   // A crystal is its planes, and then its spots.
   fn pack(self, alloy: Alloy, sites: [Site]) -> List<u8> {
+    spec atoms = atoms_at(alloy, sites)
+    spec is_sound = identical(alloy, @bonding.alloy) and is_crystal(alloy, atoms)
+    claim if is_sound { @is_packed(result, atoms) }
+
     var crystal = List<u8>.filled(plane_bits / 8 * @elements + 2 * @atoms, 0)
     for atom, site in sites {
+      invariant if is_sound { @lists(crystal, atoms[..atom], 0) }
+
+      spec before = crystal
       spot = spot_of(alloy, site, alloy.element_of[atom])
       crystal[spot / 8] |= 1 << (spot % 8)
       crystal.store_le16(plane_bits / 8 * @elements + 2 * atom, spot)
+      proof if is_sound { one_more_packed(self, before, crystal, atoms, atom, spot) }
     }
 
     crystal
   }
 
   inline fn load(self, edit desk: Desk, crystal: [u8]) {
-    for word in 0..plane_words * @elements { desk.planes[word] = crystal.load_le64(8 * word) }
+    claim every atoms: List<Atom> {
+      if @is_packed(crystal, atoms) { @holds(desk, atoms, 0) }
+    }
+
+    for word in 0..plane_words * @elements {
+      invariant crystal.size >= 8 * word
+        and every at in 0..8 * word { byte_in(desk.planes, at) == crystal[at] }
+
+      desk.planes[word] = crystal.load_le64(8 * word)
+    }
+
     spots = crystal[plane_bits / 8 * @elements..][..2 * @atoms]
-    for atom in 0..@atoms { desk.spots[atom] = spots.load_le16(2 * atom) }
+    for atom in 0..@atoms {
+      invariant atom <= desk.spots.size
+        and every done in 0..atom { desk.spots[done] == spot_in(spots, 2 * done) }
+
+      desk.spots[atom] = spots.load_le16(2 * atom)
+    }
+
+    proof alike_hold_the_same(self, desk, crystal)
   }
 
   inline fn store(self, desk: Desk, edit crystal: [u8]) {
-    for word in 0..plane_words * @elements { crystal.store_le64(8 * word, desk.planes[word]) }
+    claim every atoms: List<Atom> {
+      if @holds(desk, atoms, 0) { @is_packed(crystal, atoms) }
+    }
+
+    for word in 0..plane_words * @elements {
+      invariant crystal.size >= 8 * word
+        and every at in 0..8 * word { byte_in(desk.planes, at) == crystal[at] }
+
+      crystal.store_le64(8 * word, desk.planes[word])
+    }
+
     edit spots = crystal[plane_bits / 8 * @elements..][..2 * @atoms]
-    for atom in 0..@atoms { spots.store_le16(2 * atom, desk.spots[atom]) }
+    for atom in 0..@atoms {
+      invariant atom <= desk.spots.size
+        and every done in 0..atom { desk.spots[done] == spot_in(spots, 2 * done) }
+
+      spots.store_le16(2 * atom, desk.spots[atom])
+    }
+
+    proof alike_hold_the_same(self, desk, crystal)
   }
 
   inline fn deal(self, edit desk: Desk, others: WideRow, allowed: Row) {
@@ -388,12 +436,21 @@ pub Planes is Kernel {
   }
 
   inline fn finish(self, edit desk: Desk, batch: Batch) -> Int {
+    claim every deal: Deal {
+      if deal.batch == batch and @has_made(old desk, deal) {
+        @has_finished(desk, deal, desk.made, result)
+      }
+    } by {
+      finishing_is_sound(self, old desk, desk, deal)
+    }
+
     stayed = rows.wide_row_at(desk.spots, batch.first_atom)
     made = desk.made
     spots = wide_row(k => if has(made, k) { moved(stayed[k], desk.from[k]) } else { stayed[k] })
     edit own = desk.spots[batch.first_atom..][..batch_size]
     for k in 0..batch_size { own[k] = spots[k] }
     if batch.ends_element { @refresh_plane(edit desk, batch.element) }
+    prove @is_finishing(old desk, desk, batch)
     rows.signed_sum(desk.changes, made)
   }
 
@@ -643,8 +700,14 @@ inline fn Desk.follow(edit self, lane: Lane, sharers: Moves) {
 
 // An element holds the sites that no other does.
 inline fn Planes.refresh_plane(self, edit desk: Desk, element: Size) {
+  claim @is_refreshed(old desk.planes, desk.planes, element)
+
   var left = copy @geometry.all_sites
   for other in 0..@elements {
+    invariant every word in 0..plane_words {
+      left[word] == @left_over(desk.planes, element, word, other)
+    }
+
     plane = desk.planes[plane_words * other..][..plane_words]
     if other != element {
       for word in 0..plane_words { left[word] ^= plane[word] }
