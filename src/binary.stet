@@ -231,10 +231,6 @@ pub Binary is Kernel {
   // A crystal is the second element's lines, and then the spots, in whole rows.
   fn pack(self, alloy: Alloy, sites: [Site]) -> List<u8> {
     spec atoms = atoms_at(alloy, sites)
-    claim if identical(alloy, @bonding.alloy) and is_crystal(alloy, atoms) {
-      @is_packed(result, atoms)
-    }
-
     var crystal = List<u8>.filled(batch_size + @atoms.round_up(batch_size), 0)
     for atom, site in sites {
       invariant crystal.size == batch_size + @atoms.round_up(batch_size)
@@ -255,10 +251,6 @@ pub Binary is Kernel {
   }
 
   inline fn load(self, edit desk: Desk, crystal: [u8]) {
-    claim every atoms: List<Atom> {
-      if @is_packed(crystal, atoms) { @holds(desk, atoms, 0) }
-    }
-
     rows.put(edit desk.lines, 0, rows.row_at(crystal, 0))
     for atom in 0..@atoms by batch_size {
       invariant crystal.size >= batch_size + atom
@@ -271,10 +263,6 @@ pub Binary is Kernel {
   }
 
   inline fn store(self, desk: Desk, edit crystal: [u8]) {
-    claim every atoms: List<Atom> {
-      if @holds(desk, atoms, 0) { @is_packed(crystal, atoms) }
-    }
-
     rows.put(edit crystal, 0, desk.lines)
     for atom in 0..@atoms by batch_size {
       invariant crystal.size >= batch_size + atom
@@ -288,14 +276,6 @@ pub Binary is Kernel {
   }
 
   inline fn deal(self, edit desk: Desk, others: WideRow, allowed: Row) {
-    claim every deal: Deal {
-      if deal.is_fair(@bonding)
-          and deal.others == others
-          and @holds(old desk, deal.atoms, deal.batch.element) {
-        @is_dealt(desk, deal)
-      }
-    }
-
     atoms = row(k => u8.wrap(others[k]))
     there = rows.translate(desk.spots, atoms)
     for k in 0..batch_size {
@@ -306,11 +286,6 @@ pub Binary is Kernel {
   }
 
   inline fn begin(self, edit desk: Desk, batch: Batch) -> Moves {
-    claim result == desk.pending
-    claim every deal: Deal {
-      if deal.batch == batch and @is_dealt(old desk, deal) { @is_under_way(desk, deal) }
-    }
-
     (here, there) = (rows.row_at(desk.spots, batch.first_atom), row(k => desk.there[k]))
     (here_key, there_key) = (row(k => x_key(here[k])), row(k => x_key(there[k])))
     here_bits = shuffle(@tables.own_bits, here_key)
@@ -337,11 +312,6 @@ pub Binary is Kernel {
 
   // Makes the first move that's accepted, and corrects the changes of those after it.
   inline fn step(self, edit desk: Desk, batch: Batch) -> Moves {
-    claim result == desk.pending
-    claim every deal: Deal {
-      if deal.batch == batch and @is_under_way(old desk, deal) { @is_under_way(desk, deal) }
-    }
-
     lane = desk.pending.trailing_zeros()
     later = batch.moves & rows.after_first(desk.pending)
     (to, from) = (desk.here[lane], desk.there[lane])
@@ -378,12 +348,6 @@ pub Binary is Kernel {
   }
 
   inline fn finish(self, edit desk: Desk, batch: Batch) -> Int {
-    claim every deal: Deal {
-      if deal.batch == batch and @is_under_way(old desk, deal) and old desk.pending == 0 {
-        @has_finished(desk, deal, @made(old desk, batch), result)
-      }
-    }
-
     made = batch.moves & @accepted(desk.changes, desk.allowed)
     own = row(k => if has(made, k) { desk.there[k] } else { desk.here[k] })
     beyond = rows.row_at(desk.spots, batch.first_atom)
@@ -424,6 +388,57 @@ pub Binary is Kernel {
     }
 
     order.from_counts(alloy, (@twice_unmixed - 2 * energy) / @coupling, census)
+  }
+
+  spec fn model(self) -> Bonding { @bonding }
+
+  spec fn is_packed(self, crystal: [u8], atoms: [Atom]) -> Bool {
+    is_crystal(@bonding.alloy, atoms) and has_atoms(crystal, atoms)
+  }
+
+  spec fn holds(self, desk: Desk, atoms: [Atom], turn: Int) -> Bool {
+    is_crystal(@bonding.alloy, atoms)
+      and marks(desk.lines, atoms, 1 - turn)
+      and every number, atom in atoms { place_at(desk.spots[number]) == atom.place }
+  }
+
+  spec fn is_dealt(self, desk: Desk, deal: Deal) -> Bool {
+    deal.is_fair(@bonding)
+      and @holds(desk, deal.atoms, deal.batch.element)
+      and every k in 0..batch_size {
+        if has(deal.batch.moves, k) {
+          desk.others[k] == deal.others[k] and desk.there[k] == desk.spots[desk.others[k]]
+        }
+      }
+  }
+
+  spec fn is_under_way(self, desk: Desk, deal: Deal) -> Bool {
+    opaque
+    made = @made(desk, deal.batch)
+    deal.is_fair(@bonding)
+      and desk.others[batch_size] == deal.batch.first_atom
+      and @is_in_order(desk, deal.batch, made)
+      and desk.has_spots(deal, made)
+      and marks(desk.lines, deal.after(made), 1 - Int(deal.batch.element))
+      and every k in 0..batch_size {
+        if has(deal.batch.moves, k) { @has_move(desk, deal, made, k) }
+      }
+  }
+
+  spec fn is_settled(self, desk: Desk) -> Bool { desk.pending == 0 }
+
+  // A move that's accepted has been made, unless it's pending.
+  spec fn made(self, desk: Desk, batch: Batch) -> Moves {
+    opaque
+
+    claim every k in 0..batch_size {
+      has(result, k)
+        == (has(batch.moves, k)
+          and @accepts(desk.changes[k], desk.allowed[k], k)
+          and not has(desk.pending, k))
+    }
+
+    batch.moves & @accepted(desk.changes, desk.allowed) & ~desk.pending
   }
 }
 

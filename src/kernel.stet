@@ -7,6 +7,7 @@
 // Each step has to wait for the one before, so several copies take their steps by turns.
 import ./alloy { Alloy }
 import ./bonding { Bonding }
+import ./crystal { Atom, is_crystal }
 import ./deal { Deal }
 import ./draws { Draws, Layout, Spares }
 import ./engine { Job }
@@ -14,7 +15,7 @@ import ./order { Order }
 import ./quanta { Allowances, Quanta }
 import ./rows { Moves, Row, WideRow, batch_size }
 import ./lattice
-import ./replica { Replica }
+import ./replica { Replica, atoms_at }
 
 // The moves of some consecutive atoms, which are all of one element.
 pub data Batch { first_atom: u16, moves: Moves, element: u8, ends_element: Bool }
@@ -35,21 +36,65 @@ pub trait Kernel {
   type Desk: Owned
   new_desk(self) -> Self.Desk
 
+  // The stages that a copy goes through. At each, the kernel has a true picture of its atoms.
+  spec model(self) -> Bonding
+  spec is_packed(self, crystal: [u8], atoms: [Atom]) -> Bool
+
+  spec holds(self, desk: Self.Desk, atoms: [Atom], turn: Int) -> Bool
+    claim if result { is_crystal(@model().alloy, atoms) }
+
+  spec is_dealt(self, desk: Self.Desk, deal: Deal) -> Bool
+  spec is_under_way(self, desk: Self.Desk, deal: Deal) -> Bool
+  spec is_settled(self, desk: Self.Desk) -> Bool
+  spec made(self, desk: Self.Desk, batch: Batch) -> Moves
+
   // Returns a crystal, as it's kept between jobs, given each atom's site.
   pack(self, alloy: Alloy, sites: [lattice.Site]) -> List<u8>
+    claim if identical(alloy, @model().alloy) and is_crystal(alloy, atoms_at(alloy, sites)) {
+      @is_packed(result, atoms_at(alloy, sites))
+    }
 
   load(self, edit desk: Self.Desk, crystal: [u8])
+    claim every atoms: List<Atom> {
+      if @is_packed(crystal, atoms) { @holds(desk, atoms, 0) }
+    }
+
   store(self, desk: Self.Desk, edit crystal: [u8])
+    claim every atoms: List<Atom> {
+      if @holds(desk, atoms, 0) { @is_packed(crystal, atoms) }
+    }
 
   // `others` has the atom that each of the next batch's moves would trade sites with.
   deal(self, edit desk: Self.Desk, others: WideRow, allowed: Row)
+    claim every deal: Deal {
+      if deal.is_fair(@model())
+          and deal.others == others
+          and @holds(old desk, deal.atoms, deal.batch.element) {
+        @is_dealt(desk, deal)
+      }
+    }
 
   // These return the moves that aren't settled yet. A step changes nothing once there are none.
   begin(self, edit desk: Self.Desk, batch: Batch) -> Moves
+    claim (result == 0) == @is_settled(desk)
+    claim every deal: Deal {
+      if deal.batch == batch and @is_dealt(old desk, deal) { @is_under_way(desk, deal) }
+    }
+
   step(self, edit desk: Self.Desk, batch: Batch) -> Moves
+    claim (result == 0) == @is_settled(desk)
+    claim every deal: Deal {
+      if deal.batch == batch and @is_under_way(old desk, deal) { @is_under_way(desk, deal) }
+    }
 
   // Returns the batch's change in energy, in quanta.
   finish(self, edit desk: Self.Desk, batch: Batch) -> Int
+    claim every deal: Deal {
+      if deal.batch == batch and @is_under_way(old desk, deal) and @is_settled(old desk) {
+        @holds(desk, deal.after(@made(old desk, batch)), batch.next_element(@model().alloy))
+          and deal.adds_energy(@model(), @made(old desk, batch), result)
+      }
+    }
 
   measure(self, desk: Self.Desk, alloy: Alloy, energy: Int) -> Order
 }

@@ -289,8 +289,6 @@ pub Planes is Kernel {
   fn pack(self, alloy: Alloy, sites: [Site]) -> List<u8> {
     spec atoms = atoms_at(alloy, sites)
     spec is_sound = identical(alloy, @bonding.alloy) and is_crystal(alloy, atoms)
-    claim if is_sound { @is_packed(result, atoms) }
-
     var crystal = List<u8>.filled(plane_bits / 8 * @elements + 2 * @atoms, 0)
     for atom, site in sites {
       invariant if is_sound { @lists(crystal, atoms[..atom], 0) }
@@ -306,10 +304,6 @@ pub Planes is Kernel {
   }
 
   inline fn load(self, edit desk: Desk, crystal: [u8]) {
-    claim every atoms: List<Atom> {
-      if @is_packed(crystal, atoms) { @holds(desk, atoms, 0) }
-    }
-
     for word in 0..plane_words * @elements {
       invariant crystal.size >= 8 * word
         and every at in 0..8 * word { byte_in(desk.planes, at) == crystal[at] }
@@ -329,10 +323,6 @@ pub Planes is Kernel {
   }
 
   inline fn store(self, desk: Desk, edit crystal: [u8]) {
-    claim every atoms: List<Atom> {
-      if @holds(desk, atoms, 0) { @is_packed(crystal, atoms) }
-    }
-
     for word in 0..plane_words * @elements {
       invariant crystal.size >= 8 * word
         and every at in 0..8 * word { byte_in(desk.planes, at) == crystal[at] }
@@ -352,25 +342,12 @@ pub Planes is Kernel {
   }
 
   inline fn deal(self, edit desk: Desk, others: WideRow, allowed: Row) {
-    claim every deal: Deal {
-      if deal.is_fair(@bonding)
-          and deal.others == others
-          and @holds(old desk, deal.atoms, deal.batch.element) {
-        @is_dealt(desk, deal)
-      }
-    }
-
     for k in 0..batch_size { desk.allowed[k] = allowed[k] }
     for k in 0..batch_size { desk.others[k] = others[k] % plane_bits }
     for k in 0..batch_size { desk.from[k] = desk.spots[desk.others[k]] }
   }
 
   inline fn begin(self, edit desk: Desk, batch: Batch) -> Moves {
-    claim result == desk.pending
-    claim every deal: Deal {
-      if deal.batch == batch and @is_dealt(old desk, deal) { @is_under_way(desk, deal) }
-    }
-
     own = rows.wide_row_at(desk.spots, batch.first_atom)
     from = wide_row(k => desk.from[k])
     for k in 0..batch_size { desk.to[k] = moved(from[k], own[k]) }
@@ -417,11 +394,6 @@ pub Planes is Kernel {
   // Few of a batch's moves affect each other, so this makes all that are accepted as things stand,
   // and takes back any that no longer are. The first of those is certain, so the steps do end.
   inline fn step(self, edit desk: Desk, batch: Batch) -> Moves {
-    claim result == desk.pending
-    claim every deal: Deal {
-      if deal.batch == batch and @is_under_way(old desk, deal) { @is_under_way(desk, deal) }
-    }
-
     if desk.pending == 0 { return 0 }
 
     left = @toggle_unshared(edit desk, batch)
@@ -436,14 +408,6 @@ pub Planes is Kernel {
   }
 
   inline fn finish(self, edit desk: Desk, batch: Batch) -> Int {
-    claim every deal: Deal {
-      if deal.batch == batch and @has_made(old desk, deal) {
-        @has_finished(desk, deal, desk.made, result)
-      }
-    } by {
-      finishing_is_sound(self, old desk, desk, deal)
-    }
-
     stayed = rows.wide_row_at(desk.spots, batch.first_atom)
     made = desk.made
     spots = wide_row(k => if has(made, k) { moved(stayed[k], desk.from[k]) } else { stayed[k] })
@@ -451,6 +415,14 @@ pub Planes is Kernel {
     for k in 0..batch_size { own[k] = spots[k] }
     if batch.ends_element { @refresh_plane(edit desk, batch.element) }
     prove @is_finishing(old desk, desk, batch)
+    prove every deal: Deal {
+      if deal.batch == batch and @has_made(old desk, deal) {
+        @has_finished(desk, deal, made, rows.signed_total(desk.changes, made, batch_size))
+      }
+    } by {
+      finishing_is_sound(self, old desk, desk, deal)
+    }
+
     rows.signed_sum(desk.changes, made)
   }
 
@@ -477,6 +449,38 @@ pub Planes is Kernel {
 
     order.from_counts(alloy, (neighbor_count * @atoms - like_ends) / 2, census)
   }
+
+  spec fn model(self) -> Bonding { @bonding }
+
+  // The first element's plane is left out, since only `measure` reads it.
+  spec fn is_packed(self, crystal: [u8], atoms: [Atom]) -> Bool {
+    is_crystal(@bonding.alloy, atoms) and @lists(crystal, atoms, 0)
+  }
+
+  spec fn holds(self, desk: Desk, atoms: [Atom], turn: Int) -> Bool {
+    is_crystal(@bonding.alloy, atoms)
+      and @marks(desk.planes, atoms, turn)
+      and atoms.size <= desk.spots.size
+      and every number, atom in atoms { atom_at(desk.spots[number]) == atom }
+  }
+
+  spec fn is_dealt(self, desk: Desk, deal: Deal) -> Bool {
+    deal.is_fair(@bonding)
+      and @holds(desk, deal.atoms, deal.batch.element)
+      and every k in 0..batch_size {
+        if has(deal.batch.moves, k) {
+          desk.others[k] == deal.others[k] and desk.spots.get(desk.others[k]) == desk.from[k]
+        }
+      }
+  }
+
+  spec fn is_under_way(self, desk: Desk, deal: Deal) -> Bool {
+    deals.is_within(desk.pending, deal.batch.moves) and @has_made(desk, deal)
+  }
+
+  spec fn is_settled(self, desk: Desk) -> Bool { desk.pending == 0 }
+
+  spec fn made(self, desk: Desk, _batch: Batch) -> Moves { desk.made }
 }
 
 // Each move's change, as if no other were made.

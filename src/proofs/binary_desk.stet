@@ -18,16 +18,6 @@ spec fn has_atoms(crystal: [u8], atoms: [Atom]) -> Bool {
     and every number, atom in atoms { place_at(crystal[batch_size + number]) == atom.place }
 }
 
-spec fn Binary.is_packed(self, crystal: [u8], atoms: [Atom]) -> Bool {
-  is_crystal(@bonding.alloy, atoms) and has_atoms(crystal, atoms)
-}
-
-spec fn Binary.holds(self, desk: Desk, atoms: [Atom], turn: Int) -> Bool {
-  is_crystal(@bonding.alloy, atoms)
-    and marks(desk.lines, atoms, 1 - turn)
-    and every number, atom in atoms { place_at(desk.spots[number]) == atom.place }
-}
-
 proof fn one_more_packed(
   before: [u8],
   after: [u8],
@@ -56,46 +46,9 @@ proof fn one_more_packed(
   }
 }
 
-spec fn Binary.is_dealt(self, desk: Desk, deal: Deal) -> Bool {
-  deal.is_fair(@bonding)
-    and @holds(desk, deal.atoms, deal.batch.element)
-    and every k in 0..batch_size {
-      if has(deal.batch.moves, k) {
-        desk.others[k] == deal.others[k] and desk.there[k] == desk.spots[desk.others[k]]
-      }
-    }
-}
-
 spec fn Binary.accepts(self, change: u8, allowed: u8, lane: rows.Lane) -> Bool {
   opaque
   (i8.wrap(change) <= i8.wrap(allowed)) != has(@reversed, lane)
-}
-
-// A move that's accepted has been made, unless it's pending.
-spec fn Binary.made(self, desk: Desk, batch: Batch) -> Moves {
-  opaque
-
-  claim every k in 0..batch_size {
-    has(result, k)
-      == (has(batch.moves, k)
-        and @accepts(desk.changes[k], desk.allowed[k], k)
-        and not has(desk.pending, k))
-  }
-
-  batch.moves & @accepted(desk.changes, desk.allowed) & ~desk.pending
-}
-
-spec fn Binary.is_under_way(self, desk: Desk, deal: Deal) -> Bool {
-  opaque
-  made = @made(desk, deal.batch)
-  deal.is_fair(@bonding)
-    and desk.others[batch_size] == deal.batch.first_atom
-    and @is_in_order(desk, deal.batch, made)
-    and desk.has_spots(deal, made)
-    and marks(desk.lines, deal.after(made), 1 - Int(deal.batch.element))
-    and every k in 0..batch_size {
-      if has(deal.batch.moves, k) { @has_move(desk, deal, made, k) }
-    }
 }
 
 spec fn Binary.is_in_order(self, desk: Desk, batch: Batch, made: Moves) -> Bool {

@@ -34,27 +34,6 @@ spec fn Planes.marks(self, planes: [u64], atoms: [Atom], stale: Int) -> Bool {
   }
 }
 
-spec fn Planes.holds(self, desk: Desk, atoms: [Atom], turn: Int) -> Bool {
-  is_crystal(@bonding.alloy, atoms)
-    and @marks(desk.planes, atoms, turn)
-    and atoms.size <= desk.spots.size
-    and every number, atom in atoms { atom_at(desk.spots[number]) == atom }
-}
-
-spec fn Planes.is_dealt(self, desk: Desk, deal: Deal) -> Bool {
-  deal.is_fair(@bonding)
-    and @holds(desk, deal.atoms, deal.batch.element)
-    and every k in 0..batch_size {
-      if has(deal.batch.moves, k) {
-        desk.others[k] == deal.others[k] and desk.spots.get(desk.others[k]) == desk.from[k]
-      }
-    }
-}
-
-spec fn Planes.is_under_way(self, desk: Desk, deal: Deal) -> Bool {
-  deals.is_within(desk.pending, deal.batch.moves) and @has_made(desk, deal)
-}
-
 spec fn Planes.has_made(self, desk: Desk, deal: Deal) -> Bool {
   opaque
   deal.is_fair(@bonding)

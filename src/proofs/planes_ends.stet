@@ -20,11 +20,6 @@ spec fn Planes.lists(self, crystal: [u8], atoms: [Atom], stale: Int) -> Bool {
     }
 }
 
-// The first element's plane is left out, since only `measure` reads it.
-spec fn Planes.is_packed(self, crystal: [u8], atoms: [Atom]) -> Bool {
-  is_crystal(@bonding.alloy, atoms) and @lists(crystal, atoms, 0)
-}
-
 proof fn one_more_packed(
   tables: Planes,
   before: [u8],
