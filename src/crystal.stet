@@ -23,6 +23,10 @@ pub spec fn energy(alloy: Alloy, atoms: [Atom]) -> Int {
   energy(alloy, earlier) + field(alloy, earlier, last.place, last.element)
 }
 
+pub spec fn has_energy(alloy: Alloy, atoms: [Atom], total: Int) -> Bool {
+  is_crystal(alloy, atoms) and total == energy(alloy, atoms)
+}
+
 // The energy of the bonds that an atom of this element would have at this place.
 pub spec fn field(alloy: Alloy, atoms: [Atom], place: Place, element: Int) -> Int {
   opaque

@@ -1,5 +1,7 @@
 // Runs copies' rounds, in the fastest way that suits the alloy. Every way gives the same results.
 import ./binary { Binary }
+import ./alloy { Alloy }
+import ./crystal { Atom }
 import ./exchange { Plan }
 import ./kernel { Bench, Driver, Packed }
 import ./order { Order }
@@ -50,11 +52,52 @@ pub inline fn Job.packed(self) -> edit Packed {
   }
 }
 
+pub spec fn Specimen.atoms(self, alloy: Alloy) -> [Atom] {
+  match self {
+    :plain(plain) => replica.atoms_at(alloy, plain.sites)
+    :packed(packed) => packed.atoms
+    :away => []
+  }
+}
+
+pub spec fn Engine.suits(self, alloy: Alloy) -> Bool {
+  match self {
+    :plain(_) => true
+    :planes(driver, kernel) =>
+      driver.suits(kernel.model()) and identical(alloy, kernel.model().alloy)
+    :binary(driver, kernel) =>
+      driver.suits(kernel.model()) and identical(alloy, kernel.model().alloy)
+  }
+}
+
+// The copy is in this engine's form, and all that it stores agrees with where its atoms are.
+pub spec fn Engine.is_sound(self, alloy: Alloy, specimen: Specimen) -> Bool {
+  match self {
+    :plain(_) => specimen is :plain(plain) and plain.is_sound(alloy)
+    :planes(_, kernel) => specimen is :packed(packed) and packed.is_sound(kernel)
+    :binary(_, kernel) => specimen is :packed(packed) and packed.is_sound(kernel)
+  }
+}
+
+pub spec fn Engine.can_run(self, alloy: Alloy, jobs: [Job], chosen: [Size]) -> Bool {
+  @suits(alloy)
+    and chosen.all_distinct(at => at)
+    and every at in chosen { at < jobs.size and @is_sound(alloy, jobs[at].specimen) }
+}
+
+// The copy still has each of its atoms, on a site of its own, and offers their true energy.
+pub spec fn Engine.has_run(self, alloy: Alloy, job: Job) -> Bool {
+  @is_sound(alloy, job.specimen)
+    and crystal.has_energy(alloy, job.specimen.atoms(alloy), job.offer.energy)
+}
+
 // With fewer atoms than this to pick among, so many of a batch's moves pick the same one that the
 // planes are slower than the plain way.
 const fewest_choices = 48
 
 pub fn Engine.new(plan: Plan) -> Engine {
+  claim result.suits(plan.alloy)
+
   engine = Engine.batched(plan) else return Engine.one_by_one(plan)
   is_crowded =
     plan.alloy.elements.any(element => plan.alloy.atom_count() - element.count < fewest_choices)
@@ -66,6 +109,8 @@ pub fn Engine.one_by_one(plan: Plan) -> Engine {
 }
 
 fn Engine.batched(plan: Plan) -> Engine? {
+  claim if result is some(engine) { engine.suits(plan.alloy) }
+
   if plan.alloy.lattice.cells > planes.max_cells { return none }
 
   quanta = try Quanta.of(plan.alloy)
@@ -76,6 +121,8 @@ fn Engine.batched(plan: Plan) -> Engine? {
 }
 
 pub fn Engine.new_copy(self, plan: Plan, number: Size) -> Specimen {
+  claim if @suits(plan.alloy) { @is_sound(plan.alloy, result) }
+
   match self {
     :plain(_) => :plain(Box.of(Replica.new(plan.alloy, plan.seed, number)))
     :planes(driver, kernel) => :packed(driver.new_copy(kernel, plan.alloy, plan.seed, number))
@@ -103,26 +150,54 @@ pub fn Engine.group_size(self) -> Size {
 // Runs the jobs that `chosen` lists, in groups of even size.
 pub fn Engine.run(self, plan: Plan, edit scratch: Scratch, edit jobs: [Job], chosen: [Size]) {
   claim are_same_rounds(old jobs, jobs, chosen)
+  claim if @can_run(plan.alloy, old jobs, chosen) {
+    every at in chosen { @has_run(plan.alloy, jobs[at]) }
+  }
 
   if chosen.size <= @group_size() { return @run_group(plan, edit scratch, edit jobs, chosen) }
 
   groups = chosen.size.ceil_div(@group_size())
-  for group in chosen.chunks(chosen.size.ceil_div(groups)) {
-    @run_group(plan, edit scratch, edit jobs, group)
+  size = chosen.size.ceil_div(groups)
+  var first = 0
+  while first < chosen.size {
+    invariant 0 <= first <= chosen.size and are_same_rounds(old jobs, jobs, chosen[..first])
+    invariant if @can_run(plan.alloy, old jobs, chosen) {
+      every done in 0..first { @has_run(plan.alloy, jobs[chosen[done]]) }
+    }
+
+    end = min(first + size, chosen.size)
+    @run_group(plan, edit scratch, edit jobs, chosen[first..end])
+    first = end
   }
 }
 
 fn Engine.run_group(self, plan: Plan, edit scratch: Scratch, edit jobs: [Job], group: [Size]) {
   claim are_same_rounds(old jobs, jobs, group)
+  claim if @can_run(plan.alloy, old jobs, group) {
+    every at in group { @has_run(plan.alloy, jobs[at]) }
+  }
 
   match self {
-    :plain(rules) => for member in group { jobs[member].run_plainly(plan, rules) }
+    :plain(rules) => for count, member in group {
+      invariant are_same_rounds(old jobs, jobs, group[..count])
+      invariant if @can_run(plan.alloy, old jobs, group) {
+        every done in 0..count { @has_run(plan.alloy, jobs[group[done]]) }
+      }
+
+      jobs[member].run_plainly(plan, rules)
+    }
     :planes(driver, kernel) => driver.run(kernel, plan.alloy, edit scratch.planes, edit jobs, group)
     :binary(driver, kernel) => driver.run(kernel, plan.alloy, edit scratch.binary, edit jobs, group)
   }
 }
 
 fn Job.run_plainly(edit self, plan: Plan, rules: [Metropolis]) {
+  claim identical(@offer.kelvin, old @offer.kelvin)
+  spec was_sound = (old @specimen) is :plain(before) and before.is_sound(plan.alloy)
+  claim if was_sound {
+    @specimen is :plain(after) and after.is_sound(plan.alloy) and @offer.energy == after.energy
+  }
+
   :plain(plain) = edit @specimen else panic("the job has no plain copy")
   for _ in 0..plan.sweeps { plain.sweep(plan.alloy, rules[@rung]) }
   @offer = plain.offer(@offer.kelvin)

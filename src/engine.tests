@@ -1,5 +1,4 @@
 import random
-import ./alloy { Alloy }
 import ./models { pt2coni, small_plan }
 import ./lattice
 

@@ -13,9 +13,11 @@ import ./draws { Draws, Layout, Spares }
 import ./engine { Job }
 import ./order { Order }
 import ./quanta { Allowances, Quanta }
-import ./rows { Moves, Row, WideRow, batch_size }
+import ./rows { Moves, Row, WideRow, batch_size, has }
 import ./lattice
 import ./replica { Replica, atoms_at }
+
+part proofs/kernel
 
 // The moves of some consecutive atoms, which are all of one element.
 pub data Batch { first_atom: u16, moves: Moves, element: u8, ends_element: Bool }
@@ -100,7 +102,17 @@ pub trait Kernel {
 }
 
 // A copy, in a kernel's form. It's unique, so only one thread at a time can hold it.
-pub unique type Packed { crystal: List<u8>, energy: Int, draws: Draws }
+pub unique type Packed {
+  crystal: List<u8>,
+  energy: Int,
+  draws: Draws,
+  pub readonly atoms: ProofOnly<List<Atom>>,  // what the crystal's bytes stand for
+}
+
+// Its bytes are a crystal of the kernel's alloy, and its energy is that crystal's.
+pub spec fn Packed.is_sound<K: Kernel>(self, kernel: K) -> Bool {
+  kernel.is_packed(@crystal, @atoms) and crystal.has_energy(kernel.model().alloy, @atoms, @energy)
+}
 
 // A thread's scratch space.
 pub data Bench<D> { desks: List<D> = [], spares: Spares = [] }
@@ -115,6 +127,8 @@ pub type Driver {
 }
 
 pub fn Driver.new(alloy: Alloy, quanta: Quanta, kelvins: [F64], sweeps: Size) -> Driver? {
+  claim if result is some(driver) { driver.suits(Bonding { alloy, quanta }) }
+
   var allowances = List<Allowances>()
   for kelvin in kelvins { allowances.push(try quanta.allowances(kelvin)) }
   layout = Layout.new(alloy, sweeps)
@@ -122,9 +136,26 @@ pub fn Driver.new(alloy: Alloy, quanta: Quanta, kelvins: [F64], sweeps: Size) ->
 }
 
 pub fn batches_of(alloy: Alloy) -> List<Batch> {
+  claim take_turns(result, alloy, 0)
+
   var batches = List<Batch>()
   for number, element in alloy.elements {
-    for done in 0..element.count by batch_size {
+    invariant take_turns(batches, alloy, if number < alloy.elements.size { number } else { 0 })
+
+    var done = 0
+    while done < element.count {
+      invariant take_turns(
+        batches,
+        alloy,
+        if done < element.count {
+          number
+        } else if number + 1 < alloy.elements.size {
+          number + 1
+        } else {
+          0
+        },
+      )
+
       left = element.count - done
       batches.push(Batch {
         first_atom: u16(element.first_atom + done),
@@ -132,6 +163,8 @@ pub fn batches_of(alloy: Alloy) -> List<Batch> {
         element: u8(number),
         ends_element: left <= batch_size,
       })
+
+      done += batch_size
     }
   }
 
@@ -140,11 +173,14 @@ pub fn batches_of(alloy: Alloy) -> List<Batch> {
 
 // The copy that `Replica.new` makes.
 pub fn Driver.new_copy(self, kernel: any Kernel, alloy: Alloy, seed: u64, number: Size) -> Packed {
+  claim if identical(alloy, kernel.model().alloy) { result.is_sound(kernel) }
+
   plain = Replica.new(alloy, seed, number)
   Packed {
     crystal: kernel.pack(alloy, plain.sites),
     energy: plain.energy,
     draws: Draws.new(@layout, plain.rng),
+    atoms: proof_only(atoms_at(alloy, plain.sites)),
   }
 }
 
@@ -162,56 +198,265 @@ pub simd fn Driver.run<K: Kernel>(
   edit jobs: [Job],
   group: [Size],
 ) {
+  spec was_sound = @suits(kernel.model())
+    and identical(alloy, kernel.model().alloy)
+    and group.all_distinct(member => member)
+    and every member in group { is_sound_at(kernel, old jobs, member) }
   claim engine.are_same_rounds(old jobs, jobs, group)
+  claim if was_sound {
+    every member in group { has_true_offer(kernel, jobs, member) }
+  }
 
   while bench.desks.size < group.size { bench.desks.push(kernel.new_desk()) }
 
   edit desks = bench.desks[..group.size]
-  for at, edit desk in desks {
-    edit packed = jobs[group[at]].packed()
-    kernel.load(edit desk, packed.crystal)
-    packed.draws.start_round(@layout, edit bench.spares)
+  @load_all(kernel, edit desks, edit bench.spares, edit jobs, group)
+  for _ in 0..@sweeps {
+    invariant engine.are_same_rounds(old jobs, jobs, group)
+    invariant if was_sound { are_at_desks(kernel, desks, jobs, group, 0) }
+
+    @start_sweep(edit jobs, group)
+    for number, batch in @batches {
+      invariant engine.are_same_rounds(old jobs, jobs, group)
+      invariant if was_sound {
+        are_at_desks(kernel, desks, jobs, group, turn_at(@batches, number, alloy))
+      }
+
+      deals = @deal_all(kernel, alloy, edit desks, jobs, group, batch)
+      settle_all(kernel, edit desks, batch, deals)
+      prove if was_sound {
+        are_settled(kernel, desks, deals) and are_deals_of(deals, jobs, group, batch)
+      }
+
+      @finish_all(kernel, edit desks, edit jobs, group, batch, deals)
+    }
   }
 
-  for _ in 0..@sweeps {
-    for member in group { jobs[member].packed().draws.start_sweep(@layout) }
+  @store_all(kernel, alloy, desks, edit bench.spares, edit jobs, group)
+}
 
-    for batch in @batches {
-      element = alloy.elements[batch.element]
-      (first_alike, alike) = (u16(element.first_atom), u16(element.count))
-      for at, edit desk in desks {
-        job = jobs[group[at]]
-        draws = job.packed().draws
-        picks = draws.picks(@layout, batch.first_atom)
-        others =
-          rows.wide_row(k => if picks[k] >= first_alike { picks[k] +% alike } else { picks[k] })
-        allowed = @allowances[job.rung].of(
-          draws.coins(@layout, batch.first_atom),
-          batch.moves,
-          lane => draws.exact_coin(@layout, Int(batch.first_atom) + lane),
-        )
-        kernel.deal(edit desk, others, allowed)
+inline fn Driver.load_all<K: Kernel>(
+  self,
+  kernel: K,
+  edit desks: [K.Desk],
+  edit spares: Spares,
+  edit jobs: [Job],
+  group: [Size],
+) {
+  claim have_only_drawn(old jobs, jobs, group)
+  claim every at, desk in desks {
+    if is_sound_at(kernel, old jobs, group.get(at) else -1) {
+      is_at_desk(kernel, desk, old jobs, group[at], 0)
+    }
+  }
+
+  for at, edit desk in desks {
+    invariant have_only_drawn(old jobs, jobs, group)
+    invariant every done in 0..at {
+      if is_sound_at(kernel, old jobs, group.get(done) else -1) {
+        is_at_desk(kernel, desks[done], old jobs, group[done], 0)
       }
+    }
 
-      var pending: Moves = 0
-      for edit desk in desks { pending |= kernel.begin(edit desk, batch) }
-      while pending != 0 {
-        pending = 0
-        for edit desk in desks { pending |= kernel.step(edit desk, batch) }
-      }
+    edit packed = jobs[group[at]].packed()
+    kernel.load(edit desk, packed.crystal)
+    packed.draws.start_round(@layout, edit spares)
+  }
+}
 
-      for at, edit desk in desks {
-        jobs[group[at]].packed().energy += @quantum * kernel.finish(edit desk, batch)
+inline fn Driver.start_sweep(self, edit jobs: [Job], group: [Size]) {
+  claim have_only_drawn(old jobs, jobs, group)
+
+  for member in group {
+    invariant have_only_drawn(old jobs, jobs, group)
+
+    jobs[member].packed().draws.start_sweep(@layout)
+  }
+}
+
+inline fn Driver.deal_all<K: Kernel>(
+  self,
+  kernel: K,
+  alloy: Alloy,
+  edit desks: [K.Desk],
+  jobs: [Job],
+  group: [Size],
+  batch: Batch,
+) -> ProofOnly<List<Deal>> {
+  spec was_sound = identical(alloy, kernel.model().alloy)
+    and batch.suits(alloy)
+    and are_at_desks(kernel, old desks, jobs, group, batch.element)
+  claim result.size == desks.size
+  claim if was_sound {
+    are_deals_of(result, jobs, group, batch)
+      and every at, desk in desks { kernel.is_dealt(desk, result[at]) }
+  }
+
+  element = alloy.elements[batch.element]
+  (first_alike, alike) = (u16(element.first_atom), u16(element.count))
+  unlike = u16(alloy.atom_count() - element.count)
+  spec var deals: List<Deal> = []
+  for at, edit desk in desks {
+    invariant deals.size == at
+      and every later in at..desks.size { identical(desks[later], (old desks)[later]) }
+    invariant if was_sound {
+      are_deals_of(deals, jobs, group, batch)
+        and every done in 0..at { kernel.is_dealt(desks[done], deals[done]) }
+    }
+
+    job = jobs[group[at]]
+    packed = job.packed()
+    draws = packed.draws
+    others =
+      others_of(draws.picks(@layout, batch.first_atom), batch.moves, first_alike, alike, unlike)
+    allowed = @allowances[job.rung].of(
+      draws.coins(@layout, batch.first_atom),
+      batch.moves,
+      lane => draws.exact_coin(@layout, Int(batch.first_atom) + lane),
+    )
+
+    spec dealt = Deal { atoms: packed.atoms, batch, others }
+    prove if was_sound {
+      dealt.is_fair(kernel.model()) and kernel.holds(desk, dealt.atoms, dealt.batch.element)
+    }
+
+    kernel.deal(edit desk, others, allowed)
+    spec deals += [dealt]
+  }
+
+  proof_only(deals)
+}
+
+// A pick counts through the `unlike` atoms, which are all but a run of `alike` ones.
+inline fn others_of(
+  picks: WideRow,
+  moves: Moves,
+  first_alike: u16,
+  alike: u16,
+  unlike: u16,
+) -> WideRow {
+  claim if alike + unlike <= u16.max_value() {
+    every k in 0..batch_size {
+      if has(moves, k) {
+        result[k] < alike + unlike and not (first_alike <= result[k] < first_alike + alike)
       }
     }
   }
 
+  // The draws are only tested, and a wrong pick could lose an atom.
+  if moves & rows.moves_where(k => picks[k] >= unlike) != 0 { panic("a pick is out of range") }
+  rows.wide_row(k => if picks[k] >= first_alike { picks[k] +% alike } else { picks[k] })
+}
+
+inline fn settle_all<K: Kernel>(
+  kernel: K,
+  edit desks: [K.Desk],
+  batch: Batch,
+  deals: ProofOnly<List<Deal>>,
+) {
+  spec were_dealt = deals.size == (old desks).size and every at, dealt in deals {
+    dealt.batch == batch and kernel.is_dealt((old desks)[at], dealt)
+  }
+
+  claim if were_dealt { are_settled(kernel, desks, deals) }
+
+  var pending: Moves = 0
+  for at, edit desk in desks {
+    invariant every later in at..desks.size { identical(desks[later], (old desks)[later]) }
+    invariant if were_dealt {
+      every done in 0..at { kernel.is_under_way(desks[done], deals[done]) }
+    }
+
+    invariant if pending == 0 {
+      every done in 0..at { kernel.is_settled(desks[done]) }
+    }
+
+    pending |= kernel.begin(edit desk, batch)
+  }
+
+  while pending != 0 {
+    invariant if were_dealt { are_under_way(kernel, desks, deals) }
+    invariant if pending == 0 {
+      every desk in desks { kernel.is_settled(desk) }
+    }
+
+    pending = 0
+    for at, edit desk in desks {
+      invariant if were_dealt { are_under_way(kernel, desks, deals) }
+      invariant if pending == 0 {
+        every done in 0..at { kernel.is_settled(desks[done]) }
+      }
+
+      pending |= kernel.step(edit desk, batch)
+    }
+  }
+}
+
+inline fn Driver.finish_all<K: Kernel>(
+  self,
+  kernel: K,
+  edit desks: [K.Desk],
+  edit jobs: [Job],
+  group: [Size],
+  batch: Batch,
+  deals: ProofOnly<List<Deal>>,
+) {
+  spec turn = batch.next_element(kernel.model().alloy)
+  spec was_sound = @quantum == kernel.model().quanta.size
+    and group.all_distinct(member => member)
+    and deals.size == group.size
+    and are_settled(kernel, old desks, deals)
+    and are_deals_of(deals, old jobs, group, batch)
+    and every member in group { has_true_energy(kernel.model().alloy, old jobs, member) }
+  claim engine.are_same_rounds(old jobs, jobs, group)
+  claim if was_sound { are_at_desks(kernel, desks, jobs, group, turn) }
+
+  for at, edit desk in desks {
+    invariant at <= group.size and engine.are_same_rounds(old jobs, jobs, group[..at])
+    invariant every later in at..desks.size { identical(desks[later], (old desks)[later]) }
+    invariant if was_sound {
+      every done in 0..at { is_at_desk(kernel, desks[done], jobs, group[done], turn) }
+    }
+
+    spec atoms = if deals.get(at) is some(dealt) {
+      dealt.after(kernel.made(desk, batch))
+    } else {
+      []
+    }
+
+    edit packed = jobs[group[at]].packed()
+    packed.energy += @quantum * kernel.finish(edit desk, batch)
+    packed.atoms = proof_only(atoms)
+  }
+}
+
+inline fn Driver.store_all<K: Kernel>(
+  self,
+  kernel: K,
+  alloy: Alloy,
+  desks: [K.Desk],
+  edit spares: Spares,
+  edit jobs: [Job],
+  group: [Size],
+) {
+  spec was_sound =
+    group.all_distinct(member => member) and are_at_desks(kernel, desks, old jobs, group, 0)
+  claim engine.are_same_rounds(old jobs, jobs, group)
+  claim if was_sound {
+    every member in group { has_true_offer(kernel, jobs, member) }
+  }
+
   for at, desk in desks {
+    invariant at <= group.size and engine.are_same_rounds(old jobs, jobs, group[..at])
+    invariant if was_sound {
+      every done in 0..at { has_true_offer(kernel, jobs, group[done]) }
+    }
+
     edit job = jobs[group[at]]
     edit packed = job.packed()
     kernel.store(desk, edit packed.crystal)
     (job.offer.energy, job.offer.draw) = (packed.energy, packed.draws.offer(@layout))
-    packed.draws.end_round(@layout, edit bench.spares)
+    packed.draws.end_round(@layout, edit spares)
     if job.is_measured { job.order = kernel.measure(desk, alloy, packed.energy) }
   }
 }

@@ -120,3 +120,15 @@ pub spec fn Lockstep.ends_with(self, rounds: Int, rung: Int, results: Results) -
     and results.owners.get(rung) is some(owner)
     and owner == @owner(rounds, rung)
 }
+
+// Meetings only pass copies on. So each job starts with a sound copy, as `Engine.run` needs.
+pub proof fn copies_stay_sound(run: Lockstep, plan: Plan, engine: Engine, round: Int, job: Job) {
+  require run.kelvins.size == run.copies.size
+  require run.hands_out(round, job)
+    and every first in run.copies { engine.is_sound(plan.alloy, first) }
+  require every rung in 0..run.copies.size {
+    if run.outcome(round - 1, rung) is some(last) { engine.is_sound(plan.alloy, last.specimen) }
+  }
+
+  claim engine.is_sound(plan.alloy, job.specimen)
+}
