@@ -286,6 +286,11 @@ pub Binary is Kernel {
   }
 
   inline fn begin(self, edit desk: Desk, batch: Batch) -> Moves {
+    claim (result == 0) == @is_settled(desk)
+    claim every deal: Deal {
+      if deal.batch == batch and @is_dealt(old desk, deal) { @is_under_way(desk, deal) }
+    }
+
     (here, there) = (rows.row_at(desk.spots, batch.first_atom), row(k => desk.there[k]))
     (here_key, there_key) = (row(k => x_key(here[k])), row(k => x_key(there[k])))
     here_bits = shuffle(@tables.own_bits, here_key)
@@ -312,6 +317,11 @@ pub Binary is Kernel {
 
   // Makes the first move that's accepted, and corrects the changes of those after it.
   inline fn step(self, edit desk: Desk, batch: Batch) -> Moves {
+    claim (result == 0) == @is_settled(desk)
+    claim every deal: Deal {
+      if deal.batch == batch and @is_under_way(old desk, deal) { @is_under_way(desk, deal) }
+    }
+
     lane = desk.pending.trailing_zeros()
     later = batch.moves & rows.after_first(desk.pending)
     (to, from) = (desk.here[lane], desk.there[lane])

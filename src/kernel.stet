@@ -77,17 +77,11 @@ pub trait Kernel {
     }
 
   // These return the moves that aren't settled yet. A step changes nothing once there are none.
+  // Each kernel has its own claims for them, that the batch is then under way. With those here,
+  // `look_up` would ask for the processor's kind at every call, and the planes would take 60%
+  // longer.
   begin(self, edit desk: Self.Desk, batch: Batch) -> Moves
-    claim (result == 0) == @is_settled(desk)
-    claim every deal: Deal {
-      if deal.batch == batch and @is_dealt(old desk, deal) { @is_under_way(desk, deal) }
-    }
-
   step(self, edit desk: Self.Desk, batch: Batch) -> Moves
-    claim (result == 0) == @is_settled(desk)
-    claim every deal: Deal {
-      if deal.batch == batch and @is_under_way(old desk, deal) { @is_under_way(desk, deal) }
-    }
 
   // Returns the batch's change in energy, in quanta.
   finish(self, edit desk: Self.Desk, batch: Batch) -> Int

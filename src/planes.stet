@@ -348,6 +348,11 @@ pub Planes is Kernel {
   }
 
   inline fn begin(self, edit desk: Desk, batch: Batch) -> Moves {
+    claim (result == 0) == @is_settled(desk)
+    claim every deal: Deal {
+      if deal.batch == batch and @is_dealt(old desk, deal) { @is_under_way(desk, deal) }
+    }
+
     own = rows.wide_row_at(desk.spots, batch.first_atom)
     from = wide_row(k => desk.from[k])
     for k in 0..batch_size { desk.to[k] = moved(from[k], own[k]) }
@@ -394,6 +399,11 @@ pub Planes is Kernel {
   // Few of a batch's moves affect each other, so this makes all that are accepted as things stand,
   // and takes back any that no longer are. The first of those is certain, so the steps do end.
   inline fn step(self, edit desk: Desk, batch: Batch) -> Moves {
+    claim (result == 0) == @is_settled(desk)
+    claim every deal: Deal {
+      if deal.batch == batch and @is_under_way(old desk, deal) { @is_under_way(desk, deal) }
+    }
+
     if desk.pending == 0 { return 0 }
 
     left = @toggle_unshared(edit desk, batch)
