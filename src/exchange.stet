@@ -28,6 +28,10 @@ pub data Results {
   owners: List<Size>,  // the copy that ended at each temperature
 }
 
+pub fn Results.blank(count: Size) -> Results {
+  Results { rows: List.filled(count, Row {}), owners: List.filled(count, 0) }
+}
+
 pub type Exchange {
   ladder: Ladder,
   parked: List<Specimen?>,  // by copy, and none while a job has it

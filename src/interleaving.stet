@@ -257,6 +257,34 @@ pub fn Interleaving.visit(edit self, thread: Size, side: Side, idle: Duration) {
   _ = @stretches[thread].visit(side, edit @posts[border_of(thread, side)], idle)
 }
 
+pub fn Interleaving.results(self) -> Results {
+  claim every run: Lockstep {
+    if @follows(run) {
+      every rung in 0..@rung_count { run.ends_with(@schedule.rounds, rung, result) }
+    }
+  }
+
+  var results = Results.blank(@rung_count)
+  for thread, stretch in @stretches {
+    invariant thread == 0 or @stretches[thread - 1].is_finished()
+    invariant every run: Lockstep {
+      if @follows(run) and thread > 0 {
+        every rung in 0..@stretches[thread - 1].edge(:hotter).rung + 1 {
+          run.ends_with(@schedule.rounds, rung, results)
+        }
+      }
+    }
+
+    stretch.report(edit results)
+    prove thread == 0 or stretch.jobs[0].rung == @stretches[thread - 1].edge(:hotter).rung + 1
+    prove every run: Lockstep {
+      if @follows(run) { stretch.follows(run, []) }
+    }
+  }
+
+  results
+}
+
 // Whether a thread has a job to run, a copy to take to a Post, or one to collect from it.
 spec fn Interleaving.can_go_on(self, thread: Int) -> Bool {
   stretch = @stretches.get(thread) else return false

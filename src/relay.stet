@@ -6,7 +6,7 @@
 import cores
 import tasks
 import ./engine { Engine, Scratch }
-import ./exchange { Plan, Results, Row }
+import ./exchange { Plan, Results }
 import ./stretch { Post, Side, Stretch, border_of }
 import ./workers { Threads, Timing }
 
@@ -26,10 +26,9 @@ pub fn run(
 ) -> (Results, Timing) {
   require threads <= plan.kelvins.size
 
-  count = plan.kelvins.size
   bells = List.filled_by(threads, _ => tasks.Notify.new())
   var borders = List.filled_by(threads, _ => Border { post: Post.new() })
-  results = Results { rows: List.filled(count, Row {}), owners: List.filled(count, 0) }
+  results = Results.blank(plan.kelvins.size)
   with Borders = edit borders, Reports = Totals { results } {
     start = Clock.monotonic()
     cores.each(threads, thread => {

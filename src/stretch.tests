@@ -1,10 +1,6 @@
 import random
 import ./models { run_in_lockstep, small_plan }
 
-fn blank_results(count: Size) -> Results {
-  Results { rows: List.filled(count, Row {}), owners: List.filled(count, 0) }
-}
-
 // Acts as several threads would, with `schedule` choosing what happens next. Their idle times are
 // made up, so that the borders move often.
 fn run_shuffled(plan: Plan, threads: Size, schedule: u64) -> Results {
@@ -23,9 +19,7 @@ fn run_shuffled(plan: Plan, threads: Size, schedule: u64) -> Results {
     }
   }
 
-  var results = blank_results(plan.kelvins.size)
-  for stretch in all.stretches { stretch.report(edit results) }
-  results
+  all.results()
 }
 
 type Few = u8 where 1 <= it <= 6
