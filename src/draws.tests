@@ -28,6 +28,10 @@ test "the numbers are the Rng's own, however rounds and blocks line up" (seed: u
   expect_plain_draws(ternary(2 + shape % 4), random.new(seed), 1 + shape % 11, sweeps: 50)
 }
 
+test "so they are where a sweep takes eight or sixteen lanes, and doesn't fill the last" {
+  expect_plain_draws(ternary(each(6..=8)), random.new(1), sweeps_per_round: each(1, 2), sweeps: 6)
+}
+
 // The generator that reaches this state after one more draw.
 fn step_back(rng: random.Rng) -> random.Rng {
   (a, b, c, d) = rng.stand_in()

@@ -63,6 +63,42 @@ test "so does the kernel for more, on every lattice that it takes" {
   expect_plain_history(plan_of(pt2coni(each(2..=8)), [300.0, 1000.0], sweeps: 1, seed: 1))
 }
 
+test "so it does with the widest couplings that fit in a byte" {
+  bonds: List<(Text, alloy.BondEnergy)> = [("A-B", 100), ("B-C", 500), ("A-C", -400), ("D-D", 100)]
+  widest = Alloy.new(3, [("A", 1), ("B", 1), ("C", 1), ("D", 1)], bonds)
+  expect_plain_history(plan_of(widest, [1.0, 20_000.0, 1e6], sweeps: 10, seed: 1))
+}
+
+// The same as `history`, but each round is cut into random groups, on either of two threads'
+// scratch.
+fn scattered_history(engine: Engine, plan: Plan, edit rng: random.Rng) -> List<(Offer, Order)> {
+  var order: List<Size> = List.filled_by(plan.kelvins.size, rung => rung)
+  var jobs = order.map(rung => Job.new(rung, plan.kelvins[rung], engine.new_copy(plan, rung), true))
+  var scratches = [Scratch {}, Scratch {}], given = List<(Offer, Order)>()
+  for _ in 0..plan.rounds {
+    rng.shuffle(edit order)
+    for group in order.chunks(rng.between(1, order.size)) {
+      engine.run(plan, edit scratches[rng.below(2)], edit jobs, group)
+    }
+
+    for job in jobs { given.push((job.offer, job.order)) }
+  }
+
+  given
+}
+
+// The proofs about threads take this for granted. With 16 sweeps, copies also borrow the room for
+// their draws from each other.
+test "a job's outcome doesn't depend on its group, or on what its thread ran before" (seed: u64) {
+  var rng = random.new(seed)
+  (cells, elements) = (rng.between(2, 3), rng.between(2, 3))
+  alloy = any_alloy(edit rng, cells, elements)
+  kelvins = thermal.geometric(10.0, 1e5, rng.between(2, 10))
+  plan = plan_of(alloy, kelvins, sweeps: if rng.chance(0.25) { 16 } else { 1 }, seed: seed)
+  batched = Engine.batched(plan) else panic("no kernel suits the plan")
+  expect scattered_history(batched, plan, edit rng) == history(Engine.one_by_one(plan), plan)
+}
+
 test "the sample plans reach every engine" {
   expect Engine.new(small_plan(2, 1, seed: 0)) is :binary(_, _)
   expect Engine.new(small_plan(2, 1, seed: 1)) is :plain(_)
