@@ -136,9 +136,6 @@ fn divide_sites(sites: Size, shares: [(Text, Share)]) -> List<Element> {
   for at, (name, share) in shares {
     invariant elements.size == at and are_end_to_end(elements, first_atom)
     invariant first_atom * whole == sites * total_of(shares[..at])
-    invariant every number, element in elements {
-      element.name == shares[number].0 and element.count * whole == sites * shares[number].1
-    }
 
     if name.is_empty() or not name.bytes.all(c => c.is_letter()) { fail Problem.bad_name(name) }
     if elements.any(element => element.name == name) { fail Problem.repeated_element(name) }

@@ -233,7 +233,6 @@ pub Binary is Kernel {
     spec atoms = atoms_at(alloy, sites)
     var crystal = List<u8>.filled(batch_size + @atoms.round_up(batch_size), 0)
     for atom, site in sites {
-      invariant crystal.size == batch_size + @atoms.round_up(batch_size)
       invariant if identical(alloy, @bonding.alloy) and is_crystal(alloy, atoms) {
         has_atoms(crystal, atoms[..atom])
       }

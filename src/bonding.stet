@@ -181,10 +181,6 @@ pub proof fn pull_by_element(
     earlier = atoms[..atoms.size - 1]
     pull_by_element(bonding, earlier, place, a, b, element)
     pull_of_last(bonding, atoms, place, a, b, element)
-    pull_of_last(bonding, atoms, place, a, b, element + 1)
-    prove crystal.count_around(atoms, element, place, bonding.cells())
-      == crystal.count_around(earlier, element, place, bonding.cells())
-        + Int(last.element == element and place.touches(last.place, bonding.cells()))
   }
 }
 

@@ -161,9 +161,6 @@ pub fn Engine.run(self, plan: Plan, edit scratch: Scratch, edit jobs: [Job], cho
   var first = 0
   while first < chosen.size {
     invariant 0 <= first <= chosen.size and are_same_rounds(old jobs, jobs, chosen[..first])
-    invariant if @can_run(plan.alloy, old jobs, chosen) {
-      every done in 0..first { @has_run(plan.alloy, jobs[chosen[done]]) }
-    }
 
     end = min(first + size, chosen.size)
     @run_group(plan, edit scratch, edit jobs, chosen[first..end])

@@ -276,10 +276,6 @@ pub fn Interleaving.results(self) -> Results {
     }
 
     stretch.report(edit results)
-    prove thread == 0 or stretch.jobs[0].rung == @stretches[thread - 1].edge(:hotter).rung + 1
-    prove every run: Lockstep {
-      if @follows(run) { stretch.follows(run, []) }
-    }
   }
 
   results

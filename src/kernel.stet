@@ -206,21 +206,16 @@ pub simd fn Driver.run<K: Kernel>(
   edit desks = bench.desks[..group.size]
   @load_all(kernel, edit desks, edit bench.spares, edit jobs, group)
   for _ in 0..@sweeps {
-    invariant engine.are_same_rounds(old jobs, jobs, group)
     invariant if was_sound { are_at_desks(kernel, desks, jobs, group, 0) }
 
     @start_sweep(edit jobs, group)
     for number, batch in @batches {
-      invariant engine.are_same_rounds(old jobs, jobs, group)
       invariant if was_sound {
         are_at_desks(kernel, desks, jobs, group, turn_at(@batches, number, alloy))
       }
 
       deals = @deal_all(kernel, alloy, edit desks, jobs, group, batch)
       settle_all(kernel, edit desks, batch, deals)
-      prove if was_sound {
-        are_settled(kernel, desks, deals) and are_deals_of(deals, jobs, group, batch)
-      }
 
       @finish_all(kernel, edit desks, edit jobs, group, batch, deals)
     }
@@ -261,11 +256,7 @@ inline fn Driver.load_all<K: Kernel>(
 inline fn Driver.start_sweep(self, edit jobs: [Job], group: [Size]) {
   claim have_only_drawn(old jobs, jobs, group)
 
-  for member in group {
-    invariant have_only_drawn(old jobs, jobs, group)
-
-    jobs[member].packed().draws.start_sweep(@layout)
-  }
+  for member in group { jobs[member].packed().draws.start_sweep(@layout) }
 }
 
 inline fn Driver.deal_all<K: Kernel>(
@@ -356,7 +347,6 @@ inline fn settle_all<K: Kernel>(
 
   var pending: Moves = 0
   for at, edit desk in desks {
-    invariant every later in at..desks.size { identical(desks[later], (old desks)[later]) }
     invariant if were_dealt {
       every done in 0..at { kernel.is_under_way(desks[done], deals[done]) }
     }
@@ -407,7 +397,6 @@ inline fn Driver.finish_all<K: Kernel>(
 
   for at, edit desk in desks {
     invariant at <= group.size and engine.are_same_rounds(old jobs, jobs, group[..at])
-    invariant every later in at..desks.size { identical(desks[later], (old desks)[later]) }
     invariant if was_sound {
       every done in 0..at { is_at_desk(kernel, desks[done], jobs, group[done], turn) }
     }

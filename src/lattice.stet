@@ -144,9 +144,7 @@ pub inline fn Lattice.each_bond(self, visit: fn(Int, Int)) {
 
 pub fn position_of(site: Size, cells: Cells) -> Point {
   claim as_place(result) == place_of(site, cells)
-  claim if site < site_count(cells) { as_place(result).is_site(cells) } by {
-    site_has_place(site, cells)
-  }
+  claim if site < site_count(cells) { as_place(result).is_site(cells) }
 
   cell = site / sublattice_count
   (x, y, z) = basis[sublattice_of(site)]

@@ -115,8 +115,6 @@ pub fn Planes.new(alloy: Alloy, quanta: Quanta) -> Planes {
   var couplings = [[[u8(0); 16]; max_elements]; max_elements]
   var shared_bonds = [[u8(0); 16]; max_elements]
   for a in 0..elements {
-    invariant are_couplings(couplings, shared_bonds, model, a)
-
     shared_bonds[a] = sixteen(b => u8.wrap(-coupling(alloy, quanta, a, b, b)))
     couplings[a] = couplings_of(alloy, quanta, a)
   }
@@ -158,8 +156,6 @@ fn couplings_of(alloy: Alloy, quanta: Quanta, a: Size) -> [[u8; 16]; max_element
 
   var tables = [[u8(0); 16]; max_elements]
   for neighbor in 0..max_elements {
-    invariant are_couplings_of(tables, Bonding { alloy, quanta }, a, neighbor)
-
     tables[neighbor] = sixteen(b => u8.wrap(coupling(alloy, quanta, a, b, neighbor)))
   }
 
@@ -174,10 +170,6 @@ fn corrections_of(alloy: Alloy, quanta: Quanta, table: Size) -> [u8; 128] {
   (a, neighbor) = (table / 2 / alloy.elements.size, table / 2 % alloy.elements.size)
   var bytes = [u8(0); 128]
   for key in 0..128 {
-    invariant every done in 0..key {
-      is_byte_of(bytes[done], correction(Bonding { alloy, quanta }, table, done))
-    }
-
     gain = coupling(alloy, quanta, a, key / 16, neighbor) * neighbors_gained(u8(key % 16))
     bytes[key] = u8.wrap(if table % 2 == 0 { gain } else { -gain })
   }
@@ -407,13 +399,9 @@ pub Planes is Kernel {
     if desk.pending == 0 { return 0 }
 
     left = @toggle_unshared(edit desk, batch)
-    proof rows.first_move(left)
     if left != 0 { @toggle_shared(edit desk, batch, left.trailing_zeros()) }
 
-    spec toggled = desk
     desk.pending = desk.made ^ (batch.moves & quanta.accepted(desk.changes, desk.allowed))
-    proof pending_is_apart(self, old desk, old desk, batch)
-    proof pending_is_apart(self, toggled, desk, batch)
     desk.pending
   }
 
@@ -684,7 +672,6 @@ inline fn Desk.follow(edit self, lane: Lane, sharers: Moves) {
     @move(k) == if has(sharers, k) { move.following(leader, has(@made, lane)) } else { move }
   }
 
-  proof unfold are_paired(@here, @there, @both)
   is_made = has(@made, lane)
   spot = if is_made { @to[lane] } else { @from[lane] }
   for k in 0..batch_size {
@@ -718,10 +705,6 @@ inline fn Planes.refresh_plane(self, edit desk: Desk, element: Size) {
 
   var left = copy @geometry.all_sites
   for other in 0..@elements {
-    invariant every word in 0..plane_words {
-      left[word] == @left_over(desk.planes, element, word, other)
-    }
-
     plane = desk.planes[plane_words * other..][..plane_words]
     if other != element {
       for word in 0..plane_words { left[word] ^= plane[word] }
@@ -783,8 +766,6 @@ inline fn Geometry.lines_around(self, at: Positions) -> Lines {
     prove every k in 0..batch_size {
       @offset(place_in(at, k), 0, line) == (if has(is_odd, k) { side[k] } else { corner[k] })
         and @offset(place_in(at, k), 1, line) == (if has(is_odd, k) { corner[k] } else { side[k] })
-    } by {
-      cases line
     }
 
     for k in 0..batch_size {
@@ -807,10 +788,6 @@ inline fn Desk.count(self, element: Size, lines: Lines) -> Row {
   plane = @planes[plane_words * element..][..plane_words]
   var counts = row(_ => 0)
   for half in 0..2 {
-    invariant every k in 0..batch_size {
-      counts[k] == lines.lane(k).count(@planes, element, 4 * half)
-    }
-
     bytes = half_as_bytes(plane, half)
     prove every at, byte in bytes { byte == byte_in(@planes, 256 * element + 128 * half + at) }
     for line in 0..4 {
@@ -835,11 +812,7 @@ inline fn half_as_bytes(plane: [u64], half: Size) -> [u8; 128] {
   claim every at, byte in result { byte == byte_in(plane, 128 * half + at) }
 
   var bytes = [u8(0); 128]
-  for k in 0..16 {
-    invariant every at in 0..8 * k { bytes[at] == byte_in(plane, 128 * half + at) }
-
-    bytes.store_le64(8 * k, plane[16 * half + k])
-  }
+  for k in 0..16 { bytes.store_le64(8 * k, plane[16 * half + k]) }
 
   bytes
 }

@@ -85,6 +85,7 @@ pub fn Replica.new(alloy: Alloy, seed: u64, number: Size) -> Replica {
 
   var fields = List<Field>.filled(sites.size, [0; max_elements]), energy = 0
   for atom, site in sites {
+    // The fields are those of the atoms so far, so each bond is counted once.
     invariant are_fields_of(alloy, atoms[..atom], fields)
     invariant energy == crystal.energy(alloy, atoms[..atom])
 

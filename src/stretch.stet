@@ -182,8 +182,6 @@ pub inline fn Stretch.hand_in(edit self, done: [Size]) {
   }
 
   for count, at in done {
-    invariant every side: Side { @keeps_edge(old self, side) }
-    invariant every owner: Size { @count_of(owner) == (old self).count_of(owner) }
     invariant every run: Lockstep {
       if (old self).follows(run, done)
           and (old self).are_ready(done)
@@ -192,7 +190,6 @@ pub inline fn Stretch.hand_in(edit self, done: [Size]) {
       }
     }
 
-    prove done[count..] == [at] + done[count + 1..]
     @arrive(at)
   }
 }

@@ -35,15 +35,6 @@ proof fn one_more_packed(
       .with_item_at(spot % 64, before[spot % 64] | (element <<% (4 + spot / 64)))
       .with_item_at(batch_size + count, spot)
   claim has_atoms(after, atoms[..count + 1])
-
-  prove every other: Spot {
-    is_marked(after, other) == (element_at(atoms[..count + 1], place_at(other)) == 1)
-  } by {
-    unfold element_at(atoms[..count + 1], place_at(other))
-    crystal.element_at_is_found(atoms[..count], place_at(spot))
-    prove is_marked(after, other) == (is_marked(before, other) or (other == spot and element == 1))
-    prove (place_at(other) == place_at(spot)) == (other == spot)
-  }
 }
 
 spec fn Binary.accepts(self, change: u8, allowed: u8, lane: rows.Lane) -> Bool {
@@ -141,8 +132,6 @@ proof fn change_by_marks(binary: Binary, lines: Row, deal: Deal, made: Moves, k:
 
   deals.none_made(deal, made, k)
   deals.one_move(deal, binary.bonding, made, k)
-  prove deal.kind(k) == 1 - own
-  unfold deal.change(binary.bonding, made, k)
   pull_by_marks(binary, lines, deal.atoms, own, here)
   pull_by_marks(binary, lines, deal.atoms, own, there)
 }
@@ -173,13 +162,11 @@ proof fn pull_by_marks(binary: Binary, lines: Row, atoms: [Atom], own: Int, plac
       near => Int(element_at(atoms, near) == 1 - own),
     )
     crystal.count_by_steps(atoms, 1 - own, place, cells)
-    unfold marks_around(lines, place, cells)
   }
 
   bonding.pull_of_no_element(model, atoms, place, own, 1 - own)
   bonding.pull_by_element(model, atoms, place, own, 1 - own, 0)
   bonding.pull_by_element(model, atoms, place, own, 1 - own, 1)
-  cases own
 }
 
 spec fn Binary.is_step(self, before: Desk, after: Desk, lane: Int, later: Moves) -> Bool {
@@ -292,8 +279,6 @@ proof fn correction_is_sound(
     and after.here_bits == before.here_bits
   claim binary.has_move(after, deal, more, k)
 
-  prove has(deal.batch.moves, lane) and deals.is_within(made, deal.batch.moves)
-
   deals.correction(deal, binary.bonding, made, lane, more, k)
   deals.one_move(deal, binary.bonding, made, lane)
   deals.one_move(deal, binary.bonding, made, k)
@@ -350,8 +335,6 @@ proof fn lines_after_trade(
       surroundings_are_right(binary.tables, from, spot)
     }
 
-    prove (place_at(spot) == place_at(to)) == (spot == to)
-      and (place_at(spot) == place_at(from)) == (spot == from)
     crystal.element_after_trade(atoms, own, other, place_at(spot))
   }
 }
@@ -384,9 +367,7 @@ proof fn finishing_is_sound(binary: Binary, before: Desk, after: Desk, deal: Dea
     and binary.is_finishing(before, after, deal.batch)
 
   (made, model, sign) = (binary.made(before, deal.batch), binary.bonding, binary.coupling.sign())
-  claim made == deal.batch.moves & binary.accepted(before.changes, before.allowed) by {
-    unfold binary.made(before, deal.batch)
-  }
+  claim made == deal.batch.moves & binary.accepted(before.changes, before.allowed)
 
   claim binary.has_finished(
     after,
@@ -432,8 +413,6 @@ proof fn other_elements_lines(
     is_marked(after, spot) == (element_at(atoms, place_at(spot)) == element)
   } by {
     all_sites_are_right(binary.tables, spot)
-    prove is_marked(after, spot)
-      == (is_marked(before, spot) != is_marked(binary.tables.all_sites, spot))
     crystal.sites_have_elements(binary.bonding.alloy, atoms, place_at(spot))
   }
 }
@@ -441,9 +420,5 @@ proof fn other_elements_lines(
 proof fn all_sites_are_right(tables: Tables, spot: Spot) {
   claim is_marked(tables.all_sites, spot) == place_at(spot).is_site(tables.cells)
 
-  prove tables.all_sites[spot % 64] == sites_on(spot % 64, tables.cells) by {
-    prove are_right_at(tables, spot % 64)
-  }
-
-  cases tables.cells, spot / 64
+  prove tables.all_sites[spot % 64] == sites_on(spot % 64, tables.cells)
 }

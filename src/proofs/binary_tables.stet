@@ -61,13 +61,6 @@ spec fn is_first_change(change: u8, lines: Row, here: Place, there: Place, cells
   }
 }
 
-proof fn near_bits_are_near(a: Coordinate, b: Coordinate, cells: FewCells) {
-  require a < 2 * cells and b < 2 * cells
-  claim (bits_near(a, cells) & (u8(1) << b) != 0) == lattice.is_near(a, b, cells)
-
-  cases cells, a, b
-}
-
 proof fn overlap_is_touching(tables: Tables, a: Spot, b: Spot) {
   (here, there, cells) = (place_at(a), place_at(b), tables.cells)
   claim if here.is_site(cells) and there.is_site(cells) and here != there {
@@ -76,12 +69,9 @@ proof fn overlap_is_touching(tables: Tables, a: Spot, b: Spot) {
         and tables.near[1][a % 64] & tables.at[1][b % 64] != 0
         and tables.near[2][a % 64] & tables.at[2][b % 64] != 0)
   } by {
-    keys_give_place(a)
-    keys_give_place(b)
     overlap_on_axis(tables, 0, x_key(a), x_key(b))
     overlap_on_axis(tables, 1, a % 64, b % 64)
     overlap_on_axis(tables, 2, a % 64, b % 64)
-    unfold here.touches(there, cells)
   }
 }
 
@@ -91,9 +81,6 @@ proof fn overlap_on_axis(tables: Tables, axis: Size, a: rows.Lane, b: rows.Lane)
   require axis < 3 and from < 2 * cells and to < 2 * cells
 
   claim (tables.near[axis][a] & tables.at[axis][b] != 0) == lattice.is_near(from, to, cells)
-
-  prove are_right_at(tables, a) and are_right_at(tables, b)
-  near_bits_are_near(from, to, cells)
 }
 
 // One of a line's sides in the low half, and one of its corners in the high one.
@@ -125,8 +112,6 @@ proof fn ones_of_term(side: u8, corner: u8, x: Coordinate, cells: FewCells) {
     == bit(side, 4 + lattice.wrapped(x - 1, cells) / 2)
       + bit(side, 4 + lattice.wrapped(x + 1, cells) / 2)
       + bit(corner, 4 + x / 2)
-
-  cases cells, x
 }
 
 // A term has two neighbors on the side at (sy, sz), and one on the corner at (cy, cz).
@@ -167,10 +152,7 @@ proof fn count_is_right(tables: Tables, lines: Row, sums: [Row; 3], spot: Spot) 
   claim if place.is_site(cells) {
     weight(sums, line, mask) == marks_around(lines, place, cells)
   } by {
-    prove mask == neighbor_bits_of(place.x, cells) by {
-      keys_give_place(spot)
-      prove are_right_at(tables, x_key(spot))
-    }
+    prove mask == neighbor_bits_of(place.x, cells) by { keys_give_place(spot) }
 
     prove are_right_at(tables, line)
     full_adder(
@@ -183,7 +165,6 @@ proof fn count_is_right(tables: Tables, lines: Row, sums: [Row; 3], spot: Spot) 
     term_is_right(tables, lines, spot, 1, 0, -1, -1, 1)
     term_is_right(tables, lines, spot, 2, 0, 1, 1, -1)
     term_is_right(tables, lines, spot, 3, 1, 0, 1, 1)
-    unfold marks_around(lines, place, cells)
   }
 }
 
@@ -195,9 +176,6 @@ spec fn own_bits_of(spot: Spot) -> u8 { u8(0x11) <<% (spot / 64) }
 
 proof fn own_bits_are_right(tables: Tables, spot: Spot) {
   claim tables.own_bits[x_key(spot) & 63] == own_bits_of(spot)
-
-  keys_give_place(spot)
-  prove are_right_at(tables, x_key(spot))
 }
 
 proof fn surroundings_are_right(tables: Tables, spot: Spot, other: Spot) {
@@ -215,7 +193,6 @@ proof fn surroundings_are_right(tables: Tables, spot: Spot, other: Spot) {
 
   keys_give_place(spot)
   halves_of_neighbor_bits(place.x, other / 64, cells)
-  unfold place.touches(near, cells)
 }
 
 proof fn halves_of_neighbor_bits(x: Coordinate, at: Int, cells: FewCells) {
@@ -229,8 +206,6 @@ proof fn halves_of_neighbor_bits(x: Coordinate, at: Int, cells: FewCells) {
     and bit(bits & low_half, 4 + at) == 0
     and bit(bits & low_half, at)
       == Int(at < cells and lattice.is_near(x, 2 * at + 1 - x % 2, cells))
-
-  cases cells, x, at
 }
 
 proof fn votes_are_right(tables: Tables, from: Spot, to: Spot, spot: Spot) {
@@ -251,6 +226,4 @@ proof fn two_votes(entered: u8, left: u8, at: u8) {
   require at < 4
   claim ones((entered | high_half) ^ (left <<% 4), u8(0x11) <<% at)
     == 1 + bit(entered, at) - bit(left, at)
-
-  cases at
 }

@@ -25,10 +25,7 @@ pub proof fn site_is_filled(alloy: Alloy, atoms: [Atom], place: Place) {
     lattice.place_has_site(atoms[i].place, cells)
   }
 
-  lattice.place_has_site(place, cells)
   has_every_number(sites, lattice.site_of(place, cells))
-  prove any i in 0..atoms.size { atoms[i].place == place }
-  at_most_one_at(atoms, place)
 }
 
 proof fn has_every_number(numbers: [Int], wanted: Int) {
@@ -39,11 +36,6 @@ proof fn has_every_number(numbers: [Int], wanted: Int) {
   if every n in numbers { n != wanted } {
     pigeonhole_in_range(numbers + [wanted], n => n, 0, numbers.size)
   }
-}
-
-proof fn at_most_one_at(atoms: [Atom], place: Place) {
-  require atoms.all_distinct(atom => atom.place)
-  claim atoms.count(atom => atom.place == place) <= 1
 }
 
 pub proof fn trade_keeps_crystal(alloy: Alloy, atoms: [Atom], i: Int, j: Int) {
@@ -87,16 +79,6 @@ pub proof fn field_after_trade(
     == field(alloy, atoms, place, element)
       + (if place.touches(a.place, cells) { gain } else { 0 })
       - (if place.touches(b.place, cells) { gain } else { 0 })
-
-  field_with(alloy, atoms, i, Atom { ..a, place: b.place }, place, element)
-  field_with(
-    alloy,
-    atoms.with_item_at(i, Atom { ..a, place: b.place }),
-    j,
-    Atom { ..b, place: a.place },
-    place,
-    element,
-  )
 }
 
 // Replacing one atom takes away its bonds, and adds the new atom's.
@@ -110,16 +92,11 @@ proof fn energy_with(alloy: Alloy, atoms: [Atom], i: Int, new: Atom) {
   decreases atoms.size
 
   last = atoms.size - 1
-  unfold energy(alloy, atoms)
-  unfold energy(alloy, after)
   field_of_one_more(alloy, atoms, last, atoms[i].place, atoms[i].element)
   field_of_one_more(alloy, after, last, new.place, new.element)
   if i < last {
-    prove after[..last] == atoms[..last].with_item_at(i, new)
     energy_with(alloy, atoms[..last], i, new)
     field_with(alloy, atoms[..last], i, new, atoms[last].place, atoms[last].element)
-  } else {
-    prove after[..last] == atoms[..last]
   }
 }
 
@@ -139,8 +116,6 @@ pub proof fn energy_after_trade(alloy: Alloy, atoms: [Atom], i: Int, j: Int) {
   (first, second) = (Atom { element: a, place: there }, Atom { element: b, place: here })
   energy_with(alloy, atoms, i, first)
   energy_with(alloy, atoms.with_item_at(i, first), j, second)
-  field_with(alloy, atoms, i, first, there, a)
-  field_with(alloy, atoms, i, first, there, b)
   field_after_trade(alloy, atoms, i, j, here, b)
 }
 
@@ -190,7 +165,6 @@ proof fn field_by_count(alloy: Alloy, atoms: [Atom], place: Place, element: Int)
 
   if atoms.size > 0 {
     field_by_count(alloy, atoms[..atoms.size - 1], place, element)
-    field_of_one_more(alloy, atoms, atoms.size - 1, place, element)
   }
 }
 
@@ -202,7 +176,6 @@ pub proof fn element_at_is_found(atoms: [Atom], place: Place) {
 
   claim element_at(atoms, place) == -1 or any atom in atoms { atom.place == place }
 
-  unfold element_at(atoms, place)
   if atoms.size > 0 { element_at_is_found(atoms[..atoms.size - 1], place) }
 }
 
@@ -269,9 +242,5 @@ proof fn alike_at(atoms: [Atom], element: Int, place: Place) {
   claim count_at(atoms.filter(atom => atom.element == element), place)
     == Int(element_at(atoms, place) == element)
 
-  unfold element_at(atoms, place)
-  if atoms.size > 0 {
-    alike_at(atoms[..atoms.size - 1], element, place)
-    element_at_is_found(atoms[..atoms.size - 1], place)
-  }
+  if atoms.size > 0 { alike_at(atoms[..atoms.size - 1], element, place) }
 }

@@ -4,16 +4,7 @@ pub proof fn stays_a_crystal(deal: Deal, bonding: Bonding, made: Moves, lane: In
   require is_crystal(bonding.alloy, deal.atoms)
   claim is_crystal(bonding.alloy, deal.before(made, lane))
 
-  unfold deal.before(made, lane)
-  if 0 < lane <= batch_size {
-    stays_a_crystal(deal, bonding, made, lane - 1)
-    crystal.trade_keeps_crystal(
-      bonding.alloy,
-      deal.before(made, lane - 1),
-      deal.batch.first_atom + lane - 1,
-      deal.others[lane - 1],
-    )
-  }
+  if 0 < lane <= batch_size { stays_a_crystal(deal, bonding, made, lane - 1) }
 }
 
 // An atom of the batch's element moves only in its own turn.
@@ -31,11 +22,7 @@ pub proof fn own_atom(deal: Deal, bonding: Bonding, made: Moves, lane: Int, atom
 
   decreases lane
 
-  unfold deal.before(made, lane)
-  if lane > 0 {
-    own_atom(deal, bonding, made, lane - 1, atom)
-    unfold deal.there(made, lane - 1)
-  }
+  if lane > 0 { own_atom(deal, bonding, made, lane - 1, atom) }
 }
 
 pub proof fn one_move(deal: Deal, bonding: Bonding, made: Moves, lane: Lane) {
@@ -49,7 +36,6 @@ pub proof fn one_move(deal: Deal, bonding: Bonding, made: Moves, lane: Lane) {
   claim here.is_site(bonding.cells()) and there.is_site(bonding.cells()) and here != there
   claim bonding.is_element(deal.kind(lane)) and bonding.is_element(deal.batch.element)
 
-  unfold deal.there(made, lane)
   stays_a_crystal(deal, bonding, made, lane)
   own_atom(deal, bonding, made, lane, deal.batch.first_atom + lane)
 }
@@ -65,7 +51,6 @@ pub proof fn change_fits(deal: Deal, model: Bonding, made: Moves, lane: Lane) {
   claim crystal.energy(model.alloy, traded(atoms, deal.batch.first_atom + lane, deal.others[lane]))
     == crystal.energy(model.alloy, atoms) + model.quanta.size * change
 
-  unfold deal.change(model, made, lane)
   one_move(deal, model, made, lane)
   bonding.change_is_true(model, atoms, deal.batch.first_atom + lane, deal.others[lane])
 }
@@ -94,8 +79,6 @@ pub proof fn total_is_true(
       + bonding.quanta.size * (sign * rows.signed_total(changes, made, lane))
   decreases lane
 
-  unfold deal.before(made, lane)
-  unfold rows.signed_total(changes, made, lane)
   if lane > 0 {
     total_is_true(deal, bonding, made, changes, sign, lane - 1)
     if has(made, lane - 1) {
@@ -109,7 +92,6 @@ pub proof fn none_made(deal: Deal, made: Moves, lane: Int) {
   require every k in 0..batch_size { not has(made, k) }
   claim deal.before(made, lane) == deal.atoms
 
-  unfold deal.before(made, lane)
   if lane > 0 { none_made(deal, made, lane - 1) }
 }
 
@@ -133,9 +115,6 @@ pub proof fn one_more_trade(
 
   decreases k
 
-  prove has(deal.batch.moves, lane) and is_within(made, deal.batch.moves)
-  unfold deal.before(made, k)
-  unfold deal.before(more, k)
   if k > 0 { one_more_trade(deal, bonding, made, lane, more, k - 1) }
   if k == lane { one_move(deal, bonding, made, lane) }
   if k - 1 > lane and has(made, k - 1) {
@@ -175,7 +154,6 @@ pub proof fn correction(deal: Deal, model: Bonding, made: Moves, lane: Lane, mor
   }
 
   (own, other, atoms) = (deal.batch.first_atom + lane, deal.others[lane], deal.before(made, k))
-  prove has(deal.batch.moves, lane) and is_within(made, deal.batch.moves)
   one_more_trade(deal, model, made, lane, more, k)
   one_move(deal, model, made, lane)
   stays_a_crystal(deal, model, made, k)
@@ -186,10 +164,7 @@ pub proof fn correction(deal: Deal, model: Bonding, made: Moves, lane: Lane, mor
   if k > lane {
     bonding.pull_after_trade(model, atoms, own, other, deal.here(k), deal.kind(k))
     bonding.pull_after_trade(model, atoms, own, other, deal.there(more, k), deal.kind(k))
-    if deal.others[k] == other and is_last(made, lane) {
-      none_made_since(deal, made, lane, k)
-      unfold deal.change(model, made, lane)
-    }
+    if deal.others[k] == other and is_last(made, lane) { none_made_since(deal, made, lane, k) }
   }
 }
 
@@ -198,7 +173,6 @@ proof fn none_made_since(deal: Deal, made: Moves, lane: Lane, k: Lane) {
   claim deal.before(made, k) == deal.before(made, lane)
   decreases k
 
-  unfold deal.before(made, k)
   if k > lane { none_made_since(deal, made, lane, k - 1) }
 }
 
@@ -222,7 +196,6 @@ pub proof fn has_no_sharer(deal: Deal, bonding: Bonding, made: Moves, lane: Lane
 
   decreases end
 
-  unfold deal.before(made, end)
   unfold deal.there(made, end - 1)
   if end - 1 > lane {
     has_no_sharer(deal, bonding, made, lane, end - 1)
@@ -265,11 +238,6 @@ pub proof fn toggling(deal: Deal, model: Bonding, made: Moves, lane: Lane, now: 
   }
 
   (fewer, more) = if has(made, lane) { (now, made) } else { (made, now) }
-  unfold deal.toggles(made, lane, now)
-  prove deal.adds(fewer, lane, more)
-    and has(deal.batch.moves, lane)
-    and is_within(made, deal.batch.moves)
-    and is_within(fewer, deal.batch.moves)
   correction(deal, model, fewer, lane, more, lane)
   correction(deal, model, fewer, lane, more, k)
   one_move(deal, model, made, lane)
@@ -294,8 +262,6 @@ pub proof fn toggling_is_a_trade(deal: Deal, model: Bonding, made: Moves, lane: 
     == if has(made, lane) { (there, here) } else { (here, there) }
 
   (fewer, more) = if has(made, lane) { (now, made) } else { (made, now) }
-  unfold deal.toggles(made, lane, now)
-  prove deal.adds(fewer, lane, more) and has(deal.batch.moves, lane)
   stays_a_crystal(deal, model, made, batch_size)
   one_more_trade(deal, model, fewer, lane, more, batch_size)
   prove deal.there(more, lane) == deal.there(fewer, lane) by {

@@ -10,18 +10,12 @@ pub spec fn site_of(place: Place, cells: Cells) -> Int {
 pub proof fn site_has_place(site: Int, cells: Cells) {
   require 0 <= site < site_count(cells)
   claim place_of(site, cells).is_site(cells) and site_of(place_of(site, cells), cells) == site
-
-  unfold place_of(site, cells)
-  cases cells
 }
 
 pub proof fn place_has_site(place: Place, cells: Cells) {
   require place.is_site(cells)
   claim 0 <= site_of(place, cells) < site_count(cells)
     and place_of(site_of(place, cells), cells) == place
-
-  unfold place_of(site_of(place, cells), cells)
-  cases cells
 }
 
 pub proof fn touching_is_mutual(a: Place, b: Place, cells: Int) {
@@ -87,7 +81,6 @@ pub proof fn listed_once_if_touching(lattice: Lattice, from: Int, to: Int) {
 
   around = lattice.neighbors[from]
   unfold lists_neighbors(lattice.neighbors, cells)
-  site_has_place(from, cells)
   site_has_place(to, cells)
   prove every k in 0..12 {
     (around[k] == to)
@@ -97,20 +90,5 @@ pub proof fn listed_once_if_touching(lattice: Lattice, from: Int, to: Int) {
     site_has_place(around[k], cells)
   }
 
-  count_of_steps(around, to, place_of(from, cells), place_of(to, cells), cells)
   one_step_if_touching(place_of(from, cells), place_of(to, cells), cells)
-}
-
-proof fn count_of_steps(
-  around: [Site; neighbor_count],
-  site: Int,
-  from: Place,
-  to: Place,
-  cells: Int,
-) {
-  require every k in 0..12 {
-    (around[k] == site) == (from.moved(steps[k].0, steps[k].1, steps[k].2, cells) == to)
-  }
-
-  claim around.count(each => each == site) == from.sum_around(cells, place => Int(place == to))
 }

@@ -131,9 +131,6 @@ proof fn mark_is_right(
   atom_has_spot(Atom { element, place }, tables.geometry.cells)
   spot = u16(spot_at(Atom { element, place }))
   marked_in_byte(planes, spot)
-  prove spot / 8 == 256 * element + 128 * (place.x % 2) + 8 * place.z + place.y / 2
-    and spot % 8 == place.x / 2
-  prove is_marked(planes, spot) == is_there(atoms, spot)
 }
 
 proof fn marked_in_byte(planes: [u64], spot: Spot) {
@@ -149,8 +146,6 @@ proof fn ones_around(byte: u8, x: Coordinate, half: Size, cells: FewCells) {
       rows.bit(byte, lattice.wrapped(x - 1, cells) / 2)
         + rows.bit(byte, lattice.wrapped(x + 1, cells) / 2)
     }
-
-  cases cells, x
 }
 
 // A line at a corner has one neighbor, and one at a side has two.
@@ -186,16 +181,12 @@ proof fn line_is_right(geometry: Geometry, planes: [u64], element: Int, place: P
     == around.count(planes, element, number) + marks_on_line(planes, element, place, number, cells)
 
   prove around.offsets[number] == geometry.offset(place, half, line)
-      and around.bits[half] == geometry.x_bits[half][place.x] by {
-    unfold geometry.around(place)
-    cases number
-  }
+    and around.bits[half] == geometry.x_bits[half][place.x]
 
   prove around.bits[half] == bits_around(place.x, half, cells) by {
     prove are_offsets_at(geometry, place.x)
   }
 
-  unfold around.count(planes, element, number + 1)
   ones_around(
     byte_in(planes, 256 * element + 128 * half + (around.offsets[number] & 127)),
     place.x,
@@ -250,7 +241,6 @@ proof fn count_is_of_marks(geometry: Geometry, planes: [u64], element: Int, plac
   claim geometry.count_at(planes, element, place)
     == place.sum_around(geometry.cells, near => mark(planes, element, near))
 
-  unfold geometry.around(place).count(planes, element, 0)
   line_is_right(geometry, planes, element, place, 0)
   line_is_right(geometry, planes, element, place, 1)
   line_is_right(geometry, planes, element, place, 2)
@@ -259,23 +249,18 @@ proof fn count_is_of_marks(geometry: Geometry, planes: [u64], element: Int, plac
   line_is_right(geometry, planes, element, place, 5)
   line_is_right(geometry, planes, element, place, 6)
   line_is_right(geometry, planes, element, place, 7)
-  cases place.x % 2
 }
 
 proof fn nearness_is_right(geometry: Geometry, a: u8, b: u8) {
   require a < 16 and b < 16
   claim geometry.is_near[(a -% b) & 63]
     == if lattice.is_near(a, b, geometry.cells) { 255 } else { 0 }
-
-  unfold is_nearness(geometry.is_near, geometry.cells)
 }
 
 proof fn couplings_are_right(tables: Planes, a: Int, b: Int, neighbor: Int) {
   require 0 <= a < tables.elements and 0 <= b < max_elements and 0 <= neighbor < max_elements
   claim is_byte_of(tables.couplings[a][neighbor][b], tables.bonding.coupling(a, b, neighbor))
   claim is_byte_of(tables.shared_bonds[a][b], -tables.bonding.coupling(a, b, b))
-
-  unfold are_couplings(tables.couplings, tables.shared_bonds, tables.bonding, tables.elements)
 }
 
 proof fn shared_bond_is_right(tables: Planes, moves: Untried, k: Lane) {
@@ -293,8 +278,6 @@ proof fn shared_bond_is_right(tables: Planes, moves: Untried, k: Lane) {
     -tables.bonding.pull_of(Atom { element: kind, place: there }, here, moves.own, kind),
   )
 
-  unfold tables.shared_bond(moves, k, 3) 4
-  unfold here.touches(there, cells)
   couplings_are_right(tables, moves.own, kind, 0)
   nearness_is_right(tables.geometry, moves.here[0][k], moves.there[0][k])
   nearness_is_right(tables.geometry, moves.here[1][k], moves.there[1][k])
@@ -317,7 +300,6 @@ proof fn first_change_is_right(tables: Planes, moves: Untried, atoms: [Atom], k:
 
   decreases end
 
-  unfold tables.first_change(moves, k, end)
   if end == 0 {
     shared_bond_is_right(tables, moves, k)
     bonding.pull_of_no_element(model, atoms, here, a, b)
@@ -353,13 +335,7 @@ proof fn element_is_right(
 
   bonding.pull_by_element(model, atoms, place, a, b, element)
   couplings_are_right(tables, a, b, element)
-  multiple_of_byte(factor, model.coupling(a, b, element), count)
   if element != a { count_is_right(tables, planes, atoms, a, element, place) }
-}
-
-proof fn multiple_of_byte(byte: u8, number: Int, factor: Int) {
-  require is_byte_of(byte, number)
-  claim (byte * factor - number * factor).floor_mod(256) == 0
 }
 
 spec fn Planes.is_beginning(self, before: Desk, after: Desk, batch: Batch, moves: Untried) -> Bool {
@@ -397,7 +373,6 @@ proof fn beginning_is_sound(tables: Planes, before: Desk, after: Desk, deal: Dea
   claim tables.has_made(after, deal)
 
   deals.none_made(deal, 0, batch_size)
-  prove tables.has_atoms(after.planes, after.spots, deal, 0)
   prove every k in 0..batch_size {
     if has(deal.batch.moves, k) { tables.is_true(after.move(k), deal, 0, k) }
   } by {
@@ -426,9 +401,7 @@ proof fn begun_move_is_true(
   prove moves.kinds[k] == deal.kind(k)
   prove is_byte_of(move.change, deal.change(tables.bonding, 0, k)) by {
     first_change_is_right(tables, moves, deal.atoms, k, tables.elements)
-    unfold deal.change(tables.bonding, 0, k)
   }
 
   prove tables.elements * deal.batch.element <= 56
-  unfold tables.is_true(move, deal, 0, k)
 }

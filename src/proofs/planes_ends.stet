@@ -48,15 +48,7 @@ proof fn one_more_packed(
       is_in_bytes(after, other) == is_there(atoms[..count + 1], other)
     }
   } by {
-    unfold element_at(atoms[..count + 1], atom_at(other).place)
     crystal.element_at_is_found(atoms[..count], atom_at(spot).place)
-    prove is_in_bytes(after, other) == (is_in_bytes(before, other) or other == spot)
-    spots_differ(other, spot)
-  }
-
-  prove every number in 0..count {
-    spot_in(after, 256 * tables.elements + 2 * number)
-      == spot_in(before, 256 * tables.elements + 2 * number)
   }
 }
 
@@ -79,8 +71,6 @@ proof fn alike_hold_the_same(tables: Planes, desk: Desk, crystal: [u8]) {
     if spot / plane_bits < tables.elements {
       is_marked(desk.planes, spot) == is_in_bytes(crystal, spot)
     }
-  } by {
-    marked_in_byte(desk.planes, spot)
   }
 }
 
@@ -110,11 +100,7 @@ proof fn all_sites_are_right(geometry: Geometry, spot: Spot) {
   require spot < plane_bits
   claim is_marked(geometry.all_sites, spot) == atom_at(spot).place.is_site(geometry.cells)
 
-  prove geometry.all_sites[spot / 64] == sites_in(spot / 64, geometry.cells) by {
-    unfold are_all_sites(geometry.all_sites, geometry.cells)
-  }
-
-  cases geometry.cells
+  prove geometry.all_sites[spot / 64] == sites_in(spot / 64, geometry.cells)
 }
 
 proof fn left_over_is_right(
@@ -134,7 +120,6 @@ proof fn left_over_is_right(
 
   decreases end
 
-  unfold tables.left_over(planes, own, spot / 64, end)
   if end == 0 {
     all_sites_are_right(tables.geometry, spot)
     crystal.sites_have_elements(tables.bonding.alloy, atoms, atom_at(spot).place)
@@ -158,10 +143,6 @@ proof fn refresh_is_sound(tables: Planes, before: [u64], after: [u64], atoms: [A
     if spot / plane_bits == own {
       left_over_is_right(tables, before, atoms, own, spot % plane_bits, tables.elements)
       prove atom_at(spot % plane_bits).place == atom_at(spot).place
-      prove spot / 64 % plane_words == spot % plane_bits / 64
-        and spot % plane_bits % 64 == spot % 64
-    } else {
-      prove is_marked(after, spot) == is_marked(before, spot)
     }
   }
 }
@@ -196,14 +177,11 @@ proof fn finishing_is_sound(tables: Planes, before: Desk, after: Desk, deal: Dea
   claim tables.has_finished(after, deal, made, rows.signed_total(before.changes, made, batch_size))
 
   unfold tables.has_made(before, deal)
-  unfold tables.has_atoms(before.planes, before.spots, deal, made)
   prove every k in 0..batch_size {
     if has(made, k) {
       is_byte_of(before.changes[k], deal.change(model, made, k))
         and atom_at(before.from[k]).place == deal.there(made, k)
     }
-  } by {
-    unfold tables.is_true(before.move(k), deal, made, k)
   }
 
   deals.stays_a_crystal(deal, model, made, batch_size)

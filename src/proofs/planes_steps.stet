@@ -35,10 +35,6 @@ proof fn relation_on_axis(tables: Planes, here: Coordinate, there: Coordinate, l
     lattice.is_near(here, later, cells),
     lattice.is_near(there, later, cells),
   )
-
-  prove pair(here, there) == 16 * here + there
-  unfold are_relations(tables.geometry.relations, cells)
-  prove tables.geometry.relations[pair(here, there)][later] == relation(here, there, later, cells)
 }
 
 proof fn relations_are_right(tables: Planes, to: Place, from: Place, place: Place) {
@@ -53,9 +49,6 @@ proof fn relations_are_right(tables: Planes, to: Place, from: Place, place: Plac
     place == from or from.touches(place, cells),
   )
 
-  unfold tables.relations_to(paired(to, from), place, 3) 4
-  unfold to.touches(place, cells)
-  unfold from.touches(place, cells)
   relation_on_axis(tables, to.x, from.x, place.x)
   relation_on_axis(tables, to.y, from.y, place.y)
   relation_on_axis(tables, to.z, from.z, place.z)
@@ -116,14 +109,11 @@ proof fn correction_is_right(
     )
 
   prove number < 2 * elements * elements
-      and number / 2 / elements == a
-      and number / 2 % elements == neighbor by {
-    cases elements
-  }
+    and number / 2 / elements == a
+    and number / 2 % elements == neighbor
 
   prove (kind | bits) & 127 == 16 * b + bits
   unfold are_corrections(tables.corrections, tables.bonding)
-  unfold correction(tables.bonding, number, 16 * b + bits)
 }
 
 proof fn corrected_is_true(
@@ -149,10 +139,7 @@ proof fn corrected_is_true(
   (model, bits) = (tables.bonding, tables.related(toggled.both, later.here, later.there))
   rise = deal.change(model, now, k) - deal.change(model, made, k)
   deals.toggling(deal, model, made, lane, now, k)
-  unfold tables.is_true(toggled, deal, made, lane)
-  unfold tables.is_true(later, deal, made, k)
   related_is_right(tables, toggled.here, toggled.there, later.here, later.there)
-  prove (bits >= there_at_here) == (deal.others[k] == deal.others[lane])
   prove is_byte_of(after.change, later.change + rise) by {
     if bits < there_at_here {
       correction_is_right(
@@ -167,8 +154,6 @@ proof fn corrected_is_true(
       )
     }
   }
-
-  unfold tables.is_true(after, deal, now, k)
 }
 
 proof fn earlier_is_true(
@@ -193,7 +178,6 @@ proof fn earlier_is_true(
   )
 
   deals.toggling(deal, tables.bonding, made, lane, now, k)
-  unfold tables.is_true(move, deal, made, k)
   prove move.table ^ 1 == move.table + 1 - 2 * (move.table % 2)
 }
 
@@ -248,7 +232,6 @@ proof fn marks_after_trade(
     prove is_marked(after, spot)
         == (is_marked(planes, spot) != ((spot == to) != (spot == from))) by {
       one_flip(planes, from, spot)
-      one_flip(flipped(planes, from), to, spot)
     }
 
     spots_differ(spot, from)
@@ -265,8 +248,6 @@ proof fn atom_is_toggled(tables: Planes, before: Desk, after: Desk, deal: Deal, 
   claim tables.has_atoms(after.planes, after.spots, deal, after.made)
 
   (other, from, to) = (deal.others[lane], before.from[lane], before.to[lane])
-  unfold tables.has_atoms(before.planes, before.spots, deal, before.made)
-  unfold tables.is_true(before.move(lane), deal, before.made, lane)
   deals.toggling_is_a_trade(deal, tables.bonding, before.made, lane, after.made)
   marks_after_trade(
     tables,
@@ -281,12 +262,8 @@ proof fn atom_is_toggled(tables: Planes, before: Desk, after: Desk, deal: Deal, 
     spots_differ(before.spots[other], from)
     spots_differ(before.spots[other], to)
     prove atom_at(before.spots[other]) == deal.after(before.made)[other]
-    prove before.spots[other] == if has(before.made, lane) { to } else { from }
     prove from ^ (from ^ to) == to and to ^ (from ^ to) == from
-    prove after.spots[other] == if has(after.made, lane) { to } else { from }
   }
-
-  unfold tables.has_atoms(after.planes, after.spots, deal, after.made)
 }
 
 spec fn Planes.is_toggled(self, before: Desk, after: Desk, moves: Moves, lane: Lane) -> Bool {
@@ -322,14 +299,10 @@ proof fn there_is_no_sharer(tables: Planes, desk: Desk, deal: Deal, lane: Lane) 
   }
 
   (made, to, from) = (desk.made, deal.here(lane), deal.there(desk.made, lane))
-  unfold tables.has_made(desk, deal)
-  unfold tables.is_true(desk.move(lane), deal, made, lane)
   deals.one_move(deal, tables.bonding, made, lane)
   prove every k in lane + 1..batch_size {
     if has(deal.batch.moves, k) { deal.there(made, k) != to and deal.there(made, k) != from }
   } by {
-    unfold tables.is_true(desk.move(k), deal, made, k)
-    deals.one_move(deal, tables.bonding, made, k)
     related_is_right(tables, to, from, deal.here(k), deal.there(made, k))
   }
 
@@ -346,10 +319,7 @@ proof fn toggle_is_sound(tables: Planes, before: Desk, after: Desk, deal: Deal, 
 
   claim tables.has_made(after, deal)
 
-  unfold tables.has_made(before, deal)
   if not deals.is_last(before.made, lane) { there_is_no_sharer(tables, before, deal, lane) }
-  prove every k in 0..batch_size { has(after.made, k) == (has(before.made, k) != (k == lane)) }
-  prove deal.toggles(before.made, lane, after.made)
   atom_is_toggled(tables, before, after, deal, lane)
   prove every k in 0..batch_size {
     if has(moves, k) { tables.is_true(after.move(k), deal, after.made, k) }
@@ -369,8 +339,6 @@ proof fn toggle_is_sound(tables: Planes, before: Desk, after: Desk, deal: Deal, 
       earlier_is_true(tables, deal, before.made, lane, after.made, k, before.move(k))
     }
   }
-
-  unfold tables.has_made(after, deal)
 }
 
 // Whether `after` has a true picture of any batch that `before` had one of.
@@ -395,12 +363,4 @@ proof fn toggle_stays_true(tables: Planes, before: Desk, after: Desk, batch: Bat
 // The desk as it would be if a step that has these moves left wrote back what it has done.
 spec fn Desk.midway(self, changes: Row, left: Moves) -> Desk {
   Desk { ..self, changes, made: @made ^ (@pending ^ left) }
-}
-
-proof fn pending_is_apart(tables: Planes, before: Desk, after: Desk, batch: Batch) {
-  require identical(after, Desk { ..before, pending: after.pending })
-  claim tables.stays_true(before, after, batch)
-  claim every deal: Deal {
-    if tables.has_made(after, deal) { deals.is_within(after.made, deal.batch.moves) }
-  }
 }

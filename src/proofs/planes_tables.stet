@@ -150,9 +150,6 @@ proof fn lane_is_around(geometry: Geometry, lines: Lines, k: Lane, place: Place)
   }
 
   claim lines.lane(k) == geometry.around(place)
-
-  unfold lines.lane(k)
-  unfold geometry.around(place)
 }
 
 // An element's atoms on the lines before `end`.
@@ -173,10 +170,6 @@ proof fn one_more_line(lines: Lines, k: Lane, planes: [u64], element: Int, half:
   byte = byte_in(planes, 256 * element + 128 * half + (lines.offsets[half][line][k] & 127))
   claim lines.lane(k).count(planes, element, 4 * half + line + 1)
     == lines.lane(k).count(planes, element, 4 * half + line) + ones(byte, lines.bits[half][k])
-
-  prove lines.lane(k).offsets[4 * half + line] == lines.offsets[half][line][k]
-    and lines.lane(k).bits[half] == lines.bits[half][k]
-  unfold lines.lane(k).count(planes, element, 4 * half + line + 1)
 }
 
 spec fn Geometry.count_at(self, planes: [u64], element: Int, place: Place) -> Int {
@@ -227,11 +220,4 @@ proof fn one_more_element(
   require gained == planes.geometry.count_at(moves.planes, element, place_in(moves.here, k))
   require lost == planes.geometry.count_at(moves.planes, element, place_in(moves.there, k))
   claim is_byte_of(byte +% factor *% (gained -% lost), planes.first_change(moves, k, element + 1))
-
-  wrapping_product(byte, planes.first_change(moves, k, element), factor, gained, lost)
-}
-
-proof fn wrapping_product(byte: u8, sum: Int, factor: u8, gained: u8, lost: u8) {
-  require is_byte_of(byte, sum)
-  claim is_byte_of(byte +% factor *% (gained -% lost), sum + factor * (gained - lost))
 }

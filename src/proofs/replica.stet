@@ -20,7 +20,6 @@ proof fn full_sites_are_a_crystal(alloy: Alloy, sites: [Site]) {
 
   (numbers, cells) = (sites.map(site => Int(site)), alloy.lattice.cells)
   permutation_distinct(numbers, range_list(0, sites.size), site => site)
-  permutation_all(numbers, range_list(0, sites.size), site => site < sites.size)
   prove every i in 0..sites.size {
     place_of(numbers[i], cells).is_site(cells)
       and lattice.site_of(place_of(sites[i], cells), cells) == numbers[i]
@@ -73,10 +72,6 @@ spec fn are_traded(
     }
 }
 
-proof fn listed_by_count(neighbors: [Site], site: Int, amount: Int) {
-  claim if_listed(neighbors, site, amount) == amount * neighbors.count(each => each == site)
-}
-
 proof fn listed_if_touching(alloy: Alloy, from: Int, to: Int, amount: Int) {
   require 0 <= from < alloy.atom_count() and 0 <= to < alloy.atom_count()
 
@@ -84,7 +79,6 @@ proof fn listed_if_touching(alloy: Alloy, from: Int, to: Int, amount: Int) {
   claim if_listed(alloy.lattice.neighbors[from], to, amount)
     == if place_of(to, cells).touches(place_of(from, cells), cells) { amount } else { 0 }
 
-  listed_by_count(alloy.lattice.neighbors[from], to, amount)
   lattice.listed_once_if_touching(alloy.lattice, from, to)
 }
 
@@ -109,7 +103,6 @@ proof fn one_more_atom(
   claim crystal.energy(alloy, atoms[..count + 1])
     == crystal.energy(alloy, atoms[..count]) + before[added][atoms[count].element]
 
-  unfold crystal.energy(alloy, atoms[..count + 1])
   prove every site in 0..after.size {
     every k in 0..max_elements {
       after[site][k] == crystal.field(alloy, atoms[..count + 1], place_of(site, cells), k)
@@ -154,7 +147,6 @@ proof fn trade_is_sound(
   (atoms, cells) = (atoms_at(alloy, sites), alloy.lattice.cells)
   traded = crystal.traded(atoms, i, j)
   unfold are_sound(alloy, sites, before, energy)
-  prove atoms_at(alloy, sites.swapped(i, j)) == traded
   crystal.trade_keeps_crystal(alloy, atoms, i, j)
   prove crystal.energy(alloy, traded) == energy + change by {
     crystal.energy_after_trade(alloy, atoms, i, j)
