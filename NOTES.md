@@ -16,6 +16,7 @@
 5. A copy waits only for its partner, and never holds a thread while it waits.
 6. The averages at each temperature are those of the Boltzmann distribution.
 7. The way that moves are made, or that copies are shared, never changes a seed's results.
+8. The energy that a copy offers at a meeting is that of its arrangement.
 
 ## Other rules
 - Temperatures are spaced by a fixed ratio from `--coldest` to `--hottest`, which are whole kelvins.

@@ -98,33 +98,45 @@ cores gain nothing, and dozens for each core can be much slower.
 
 ## What's proved
 
-- The rule that settles every meeting accepts a swap that would give the colder temperature the
-  lower energy. That the energies offered are right is only tested.
+**Atoms and energy,** whichever way the moves are made:
 
-Where moves are made one by one:
+- Each element gets exactly its share of the sites (src/alloy.stet).
+- Each copy starts with exactly those atoms, one on every site, and has them after every round.
+- The energy that it offers is that of its arrangement: the sum of the bonds between every two atoms
+  that touch. So nothing is lost where the inner loops' sums wrap. src/crystal.stet defines this, and
+  `Engine.run` claims it.
 
-- Each copy keeps its exact count of each element, with one atom on every site. Turning shares into
-  those counts is only tested.
+**Meetings,** whether threads share one ladder or keep stretches:
 
-Where threads share one ladder:
-
-- Every temperature has exactly one owner, and no copy owns two.
+- Every temperature has exactly one owner, and no copy owns two. That holds while a copy waits at a
+  border, and while a temperature changes threads.
+- The copy that's run at a temperature is the one that owns it.
 - When two copies meet, and a swap would give the colder temperature the lower energy, they trade
   places, whichever arrived first.
-- The ladder turns a thread away only if no copy is ready, and until the run ends, some copy is
-  always ready or running. Waking a sleeping thread is only tested.
+- There's no deadlock. Until the run ends, some copy is ready or running, or some thread has a
+  meeting at a border that it can take further. The shared ladder turns a thread away only if no copy
+  is ready.
+- On any number of threads, and in any order, the results are those of a run in lockstep
+  (src/lockstep.stet), provided that each copy's round comes out as it does there.
 
-## What's only tested
+## Where the proofs stop
 
-- Those same rules, where moves are made 64 at a time or threads keep stretches, as they do in the
-  default run. The moves are compared with those made one by one, on generated alloys, and stretches
-  with a plain run in lockstep.
-- A seed gives identical results on any number of threads. Shuffled jobs and simulated races are
-  compared with a plain run in lockstep, and the built program is compared on 1 to 9 threads, and
-  with what it printed before it was tuned.
-- The physics. Moves are compared with a version that adds up every bond, mean energies with exact
-  Boltzmann averages, and order with textbook structures and Pt3Co's known ground state.
-- Idle time is low. That's tested in simulated time, and the tables above were measured by hand.
+These are only tested.
 
-Indexes and sums that aren't proved safe are checked at run time, except that the inner loops' sums
-wrap, and only tests show that their totals fit.
+- **A round comes out the same** whichever thread runs it, beside whichever other copies, and however
+  its moves are made. That's the rest of the rule that a seed gives identical results. Generated
+  alloys are run in random groups and compared with moves made one by one. The built program is
+  compared on 1 to 9 threads, and with what it printed before it was tuned.
+- **The threads themselves.** The proofs cover the steps that threads take, in every order
+  (src/exchange.stet and src/interleaving.stet). src/workers.stet and src/relay.stet have to take
+  those steps, lock the right border, and wake a thread that's asleep. Simulated races test that.
+- **Which moves and uphill swaps are accepted.** Moves are compared with a version that adds up every
+  bond, and mean energies with exact Boltzmann averages.
+- **Order,** which is compared with textbook structures and Pt3Co's known ground state.
+- **Reading the options,** including the bonds, and working out and printing the averages.
+- **Idle time is low.** That's tested in simulated time, and the tables above were measured by hand.
+
+The proofs don't rule out a crash. These are checked at run time, and stop the program if they fail:
+that each atom picked for a batch of 64 moves is in range, that a temperature which changes threads
+fits its new stretch, and any index or sum that isn't proved safe. Whether an alloy's bonds are round
+enough is checked at the start, and if they aren't, its moves are made one by one.

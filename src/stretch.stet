@@ -155,6 +155,10 @@ pub fn Stretch.list_ready(self, edit ready: List<Size>) {
 }
 
 pub fn Stretch.run(edit self, plan: Plan, engine: Engine, edit scratch: Scratch, ready: [Size]) {
+  claim if engine.can_run(plan.alloy, old @jobs, ready) {
+    every at in ready { engine.has_run(plan.alloy, @jobs[at]) }
+  }
+
   // Each job is the one that a run in lockstep has at that rung, in that round.
   claim every run: Lockstep {
     if (old self).follows(run, []) and (old self).are_ready(ready) {
