@@ -672,6 +672,9 @@ inline fn Desk.follow(edit self, lane: Lane, sharers: Moves) {
     @move(k) == if has(sharers, k) { move.following(leader, has(@made, lane)) } else { move }
   }
 
+  // `both` is written again in every lane, which leaves it as it was where nothing has moved.
+  proof unfold are_paired(@here, @there, @both)
+
   is_made = has(@made, lane)
   spot = if is_made { @to[lane] } else { @from[lane] }
   for k in 0..batch_size {
