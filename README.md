@@ -63,9 +63,9 @@ slow/study.sh times the study that the program is tuned on. On four cores:
 
 | Run | Seconds | Idle | Memory |
 |-|-:|-:|-:|
-| Pt3Co on 3 cells, 200,000 rounds of 1 sweep | 0.56 | 30% | 2.4 MB |
-| Pt3Co on 4 cells, 150,000 rounds of 1 sweep | 0.67 | 19% | 2.4 MB |
-| Pt2CoNi on 8 cells, 48 copies, 1,000 rounds of 10 sweeps | 0.69 | 3% | 2.7 MB |
+| Pt3Co on 3 cells, 200,000 rounds of 1 sweep | 0.56 | 30% | 2.5 MB |
+| Pt3Co on 4 cells, 150,000 rounds of 1 sweep | 0.67 | 19% | 2.5 MB |
+| Pt2CoNi on 8 cells, 48 copies, 1,000 rounds of 10 sweeps | 0.69 | 3% | 2.9 MB |
 
 ## Idle time
 
