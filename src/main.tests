@@ -28,6 +28,13 @@ test "nor does it depend on how the copies are shared" with scenarios {
   })
 }
 
+test "a shared ladder starts no more threads than there are copies" with scenarios {
+  with_tool(() => {
+    result = run_command("--cells 2 --copies 2 --rounds 2 --sweeps 32 --threads 256")
+    expect result.stderr.starts_with("2 threads, ")
+  })
+}
+
 // If all bonds are alike, each atom has six bonds' worth of energy however they're arranged.
 test "it simulates the alloy that it's given, and equal energies always swap" with scenarios {
   with_tool(() => {

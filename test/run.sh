@@ -28,3 +28,8 @@ cat out
 awk '$1 == "200.0" && $2 == "-180.00" && $5 == "-0.333"' out | grep -q .
 awk '$1 == "1500.0" && $2 > -155 && $6 < 0.2' out | grep -q .
 grep -Eq '^[0-9]+ threads?, [0-9.]+ s, idle [0-9.]+%$' err
+
+# Threads beyond the cores would only queue for the shared ladder's lock.
+STET_CORES=3 "$PROGRAM" --copies 300 --rounds 2 --sweeps 4 --threads 256 > out 2> err
+cat err
+grep -q '^3 threads, ' err
