@@ -55,7 +55,9 @@ fn main() -> u8 {
     return cli.report(cli.invalid("tempering", problem.message()))
   }
 
-  (results, timing) = workers.run(plan, options.threads else min(cores.count(), options.copies))
+  core_count = cores.count()
+  threads = options.threads else min(core_count, options.copies)
+  (results, timing) = workers.run(plan, threads, core_count)
   io.write_stdout(report.results_text(plan, results)) catch e {
     return io.report(1, "tempering: the results were lost: {e}")
   }

@@ -25,6 +25,7 @@ pub fn run(
   polls: Size = polls_before_sleep,
 ) -> (Results, Timing) {
   require threads <= plan.kelvins.size
+  claim result.1.threads == threads
 
   bells = List.filled_by(threads, _ => tasks.Notify.new())
   var borders = List.filled_by(threads, _ => Border { post: Post.new() })

@@ -20,9 +20,15 @@ pub fn Timing.idle_fraction(self) -> F64? {
   if available > 0.0 { 1.0 - @busy.float_seconds() / available } else { none }
 }
 
-pub fn run(plan: Plan, threads: Threads) -> (Results, Timing) {
+pub fn run(plan: Plan, threads: Threads, core_count: Threads) -> (Results, Timing) {
+  // Every thread was asked for, and there's a copy and a core for each. One without a core could be
+  // paused while it holds a lock, and hold up all the rest.
+  claim result.1.threads <= threads
+  claim result.1.threads <= plan.kelvins.size
+  claim result.1.threads <= core_count
+
   engine = Engine.new(plan)
-  useful = min(threads, min(cores.count(), plan.kelvins.size))
+  useful = min(threads, min(core_count, plan.kelvins.size))
   if suits_stretches(plan, engine, useful) {
     relay.run(plan, engine, useful)
   } else {
@@ -50,6 +56,8 @@ fn suits_stretches(plan: Plan, engine: Engine, threads: Threads) -> Bool {
 }
 
 fn share_jobs(plan: Plan, engine: Engine, threads: Threads) -> (Results, Timing) {
+  claim result.1.threads == threads
+
   bells = List.filled_by(threads, _ => tasks.Notify.new())
   with Jobs = Board { exchange: Exchange.new(plan, engine), bells } {
     start = Clock.monotonic()
