@@ -17,6 +17,7 @@
 6. The averages at each temperature are those of the Boltzmann distribution.
 7. The way that moves are made, or that copies are shared, never changes a seed's results.
 8. The energy that a copy offers at a meeting is that of its arrangement.
+9. A run starts no more threads than were asked for, or than there are cores or copies.
 
 ## Other rules
 - Temperatures are spaced by a fixed ratio from `--coldest` to `--hottest`, which are whole kelvins.
@@ -30,5 +31,6 @@
   no `--bond` is refused.
 - Warm-up rounds count toward neither the averages nor the swap rates. A pair that never met in a
   measured round shows `-`.
-- `--threads` is an upper limit. The timing line says how many threads were used.
+- `--threads` is an upper limit. The timing line says how many threads were used. If `STET_CORES` is
+  set, it's taken as the number of cores.
 - A bad option exits with 2, and results that can't be written exit with 1.

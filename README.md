@@ -73,13 +73,14 @@ A line such as `4 threads, 0.28 s, idle 2.4%` goes to standard error, so that st
 same on any number of threads. Idle time is all that threads spend outside simulating and measuring,
 including time at a lock.
 
-Threads share the copies in one of two ways.
+A run starts no more threads than there are cores or copies. They share the copies in one of two
+ways.
 
 - **One ladder.** Any thread takes any copy that's ready.
 - **Stretches.** Each thread keeps some neighboring temperatures, and gives one up if its neighbor
   has been more idle. That's used on one thread, for rounds of under 1,000 moves, and for long runs
-  with at least 6 copies for each thread (12 for the second row above, and never for the third). It
-  starts no more threads than there are cores or copies, and its time at locks is sampled.
+  with at least 6 copies for each thread (12 for the second row above, and never for the third). Its
+  time at locks is sampled.
 
 These were measured on four cores:
 
@@ -93,8 +94,7 @@ These were measured on four cores:
 | `--sweeps 1` | 0.02 | 20% |
 | `--copies 4` | 0.14 | 50% |
 
-So give each thread at least two copies, and each round a few thousand moves. More threads than
-cores gain nothing, and dozens for each core can be much slower.
+So give each thread at least two copies, and each round a few thousand moves.
 
 ## What's proved
 

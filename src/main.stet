@@ -25,7 +25,7 @@ data Options {
   warm_up: Size?,                   // how many of the rounds aren't measured (default: a quarter)
   sweeps: Count = 20,               // moves that each atom tries in a round
   seed: u64 = 1,                    // the same seed gives the same results
-  threads: Threads?,                // how many threads (default: the cores, or the copies if fewer)
+  threads: Threads?,                // the most threads to use (never more than the cores or copies)
 }
   where coldest < hottest, "--coldest has to be below --hottest",
     (warm_up else 0) < rounds, "--warm-up has to be less than --rounds",
@@ -56,8 +56,7 @@ fn main() -> u8 {
   }
 
   core_count = cores.count()
-  threads = options.threads else min(core_count, options.copies)
-  (results, timing) = workers.run(plan, threads, core_count)
+  (results, timing) = workers.run(plan, options.threads else core_count, core_count)
   io.write_stdout(report.results_text(plan, results)) catch e {
     return io.report(1, "tempering: the results were lost: {e}")
   }

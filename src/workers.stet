@@ -32,7 +32,7 @@ pub fn run(plan: Plan, threads: Threads, core_count: Threads) -> (Results, Timin
   if suits_stretches(plan, engine, useful) {
     relay.run(plan, engine, useful)
   } else {
-    share_jobs(plan, engine, threads)
+    share_jobs(plan, engine, useful)
   }
 }
 

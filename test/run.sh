@@ -2,17 +2,20 @@
 # Runs the built program, $PROGRAM, on real threads.
 set -eu
 
+# STET_CORES lets the program start more threads than this machine has cores.
 same_on_any_threads() {
   "$PROGRAM" "$@" --threads 1 > expected
   for threads in 2 3 4 9; do
-    "$PROGRAM" "$@" --threads $threads > out
+    STET_CORES=$threads "$PROGRAM" "$@" --threads $threads > out
     diff expected out
   done
 }
 
-# The first has tiny jobs, so that threads compete at their borders, and the second keeps most asleep.
+# The first has tiny jobs, so that threads compete at their borders, and in the next two they often
+# sleep.
 same_on_any_threads --cells 2 --sweeps 1 --rounds 2000
 same_on_any_threads --copies 3 --rounds 300 --seed 7
+same_on_any_threads --copies 9 --rounds 100 --sweeps 4
 same_on_any_threads --rounds 100 --atoms Pt=2 --atoms Co=1 --atoms Ni=1 --bond Pt-Co=-60 --bond Co-Ni=25
 
 # The largest lattice, with the most elements and the strongest bonds.
