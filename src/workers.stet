@@ -27,6 +27,10 @@ pub fn run(plan: Plan, threads: Threads, core_count: Threads) -> (Results, Timin
   claim result.1.threads <= plan.kelvins.size
   claim result.1.threads <= core_count
 
+  // No work is done before the clock has started.
+  claim before Engine.new(_) { Clock.monotonic called }
+  claim before Engine.new_copy(_, _, _) { Clock.monotonic called }
+
   engine = Engine.new(plan)
   useful = min(threads, min(core_count, plan.kelvins.size))
   if suits_stretches(plan, engine, useful) {
