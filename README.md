@@ -71,12 +71,12 @@ slow/study.sh times the study that the program is tuned on. On four cores:
 
 A line such as `4 threads, 0.28 s, idle 2.4%` goes to standard error, so that standard output is the
 same on any number of threads. Idle time is all that threads spend outside simulating and measuring,
-including time at a lock.
+including making the copies and time at a lock.
 
 A run starts no more threads than there are cores or copies. They share the copies in one of two
 ways.
 
-- **One ladder.** Any thread takes any copy that's ready.
+- **One ladder.** One thread makes all the copies. Then any thread takes any that's ready.
 - **Stretches.** Each thread keeps some neighboring temperatures, and gives one up if its neighbor
   has been more idle. That's used on one thread, for rounds of under 1,000 moves, and for long runs
   with at least 6 copies for each thread (12 for the second row above, and never for the third). Its
@@ -89,8 +89,8 @@ These were measured on four cores:
 | The defaults: 24 copies, and 490 million moves | 0.28 | 3% |
 | `--threads 1` | 0.82 | 0.3% |
 | `--copies 8` | 0.14 | 5% |
-| `--copies 1000 --rounds 100` | 0.45 | 4% |
-| `--cells 25 --copies 1000 --rounds 4`, in 1.1 GB | 26 | 0.1% |
+| `--copies 1000 --rounds 100` | 0.46 | 5% |
+| `--cells 25 --copies 1000 --rounds 4`, in 1.1 GB | 29 | 6% |
 | `--sweeps 1` | 0.02 | 20% |
 | `--copies 4` | 0.14 | 50% |
 

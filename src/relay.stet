@@ -22,6 +22,7 @@ pub fn run(
   plan: Plan,
   engine: Engine,
   threads: Threads,
+  start: MonotonicTime,
   polls: Size = polls_before_sleep,
 ) -> (Results, Timing) {
   require threads <= plan.kelvins.size
@@ -31,7 +32,6 @@ pub fn run(
   var borders = List.filled_by(threads, _ => Border { post: Post.new() })
   results = Results.blank(plan.kelvins.size)
   with Borders = edit borders, Reports = Totals { results } {
-    start = Clock.monotonic()
     cores.each(threads, thread => {
       stretch = Stretch.of_thread(plan, engine, thread, threads)
       var worker = Worker { thread, bell: bells[thread], polls, stretch }

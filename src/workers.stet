@@ -14,7 +14,8 @@ pub type Threads = Int where 1 <= it <= 256  // The runtime can't start more.
 // threads.
 pub data Timing { threads: Threads, elapsed: Duration, busy: Duration }
 
-// Everything outside a job counts as idle: starting, taking the lock, sleeping and finishing early.
+// Everything outside a job counts as idle: making the copies, starting, taking the lock, sleeping
+// and finishing early.
 pub fn Timing.idle_fraction(self) -> F64? {
   available = @elapsed.float_seconds() * F64(@threads)
   if available > 0.0 { 1.0 - @busy.float_seconds() / available } else { none }
@@ -31,12 +32,13 @@ pub fn run(plan: Plan, threads: Threads, core_count: Threads) -> (Results, Timin
   claim before Engine.new(_) { Clock.monotonic called }
   claim before Engine.new_copy(_, _, _) { Clock.monotonic called }
 
+  start = Clock.monotonic()
   engine = Engine.new(plan)
   useful = min(threads, min(core_count, plan.kelvins.size))
   if suits_stretches(plan, engine, useful) {
-    relay.run(plan, engine, useful)
+    relay.run(plan, engine, useful, start)
   } else {
-    share_jobs(plan, engine, useful)
+    share_jobs(plan, engine, useful, start)
   }
 }
 
@@ -59,12 +61,16 @@ fn suits_stretches(plan: Plan, engine: Engine, threads: Threads) -> Bool {
   copies >= copies_per_thread * threads and plan.rounds >= 8 * copies
 }
 
-fn share_jobs(plan: Plan, engine: Engine, threads: Threads) -> (Results, Timing) {
+fn share_jobs(
+  plan: Plan,
+  engine: Engine,
+  threads: Threads,
+  start: MonotonicTime,
+) -> (Results, Timing) {
   claim result.1.threads == threads
 
   bells = List.filled_by(threads, _ => tasks.Notify.new())
   with Jobs = Board { exchange: Exchange.new(plan, engine), bells } {
-    start = Clock.monotonic()
     cores.each(threads, thread => work(thread, bells[thread], plan, engine))
     (Jobs.results(), Timing { threads, elapsed: Clock.monotonic() - start, busy: Jobs.busy_time() })
   }

@@ -6,7 +6,7 @@ test "racing threads give the results of a run in lockstep" {
   threads = each(1, 2, 3, 5)
   expected = run_in_lockstep(plan)
   simulate(only: [], () => {
-    expect share_jobs(plan, Engine.new(plan), threads).0 == expected
+    expect share_jobs(plan, Engine.new(plan), threads, Clock.monotonic()).0 == expected
   })
 }
 
