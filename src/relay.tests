@@ -10,3 +10,25 @@ test "racing stretches give the results of a run in lockstep" {
     expect run(plan, engine, threads, Clock.monotonic(), polls).0 == expected
   })
 }
+
+test "a thread that has waited longer than its neighbor gets one of its rungs" {
+  plan = small_plan(copies: 6, rounds: 2, seed: 1)
+  engine = Engine.new(plan)
+  (waited, sizes) = each((0s, [3, 3]), (1s, [4, 2]))
+  var pair = List.filled_by(2, thread => Worker {
+    thread,
+    bell: tasks.Notify.new(),
+    polls: 0,
+    stretch: Stretch.of_thread(plan, engine, thread, 2),
+  })
+
+  pair[0].waited = waited
+  for edit worker in pair { worker.stretch.hand_in([0, 1, 2]) }
+
+  var borders: List<Border> = [Border { post: Post.new() }]
+  with Borders = edit borders {
+    for thread in [0, 1, 0] { pair[thread].visit_borders(engine, will_sleep: false) }
+  }
+
+  expect pair.map(worker => Int(worker.stretch.jobs.size)) == sizes
+}

@@ -33,6 +33,26 @@ test "a meeting wakes one sleeper, and an offer wakes none" {
   expect board.sleepers == [2] and board.busy == 3s
 }
 
+// If it slept on, the results would still be right, but one thread would do all the work.
+test "a sleeping thread takes the copy that a meeting frees" {
+  plan = small_plan(copies: 2, rounds: 2, seed: 3)
+  engine = Engine.new(plan)
+  bells = List.filled_by(2, _ => tasks.Notify.new())
+  with Jobs = Board { exchange: Exchange.new(plan, engine), bells } {
+    var jobs = List.filled_by(2, _ => Jobs.ask(0) else panic("no job"))
+    start = Clock.monotonic()
+    (_, has_job) = tasks.all(
+      () => {
+        _ = tasks.sleep(1s)
+        while jobs.pop() is some(job) { _ = Jobs.trade(run_job(engine, plan, job), 0s) }
+      },
+      () => wait_for_job(1, bells[1]) is not none,
+    )
+
+    expect has_job and Clock.monotonic() - start == 1s
+  }
+}
+
 test "long rounds get stretches only if those can be evened out" {
   (copies, rounds, suits) = each((48, 400, true), (47, 400, false), (48, 300, false))
   plan = Plan { ..small_plan(copies, u32(rounds), seed: 2), sweeps: 20 }
