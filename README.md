@@ -34,11 +34,15 @@ With no alloy given, it simulates Pt3Co, with -60 meV for each Pt-Co bond:
 | meV/atom | The mean energy |
 | Cv/k | The heat capacity per atom, which peaks where the alloy orders |
 | swaps | How often a meeting with the next hotter temperature ended in a swap |
-| short | Warren-Cowley order: 0 for a random mix, down to -1/3 if unlike atoms attract, and positive if like atoms cluster |
+| short | Warren-Cowley order: near 0 for a random mix, down to -1/3 if unlike atoms attract, and positive if like atoms cluster |
 | long, ordering | Near 0 for a random mix, and 1 if each of the four sublattices holds one element |
 
 `long` levels off near 0.65 above, even in the ground state. With only nearest-neighbor bonds,
 ordered layers can slide past each other at no cost, and the run averages over all those stackings.
+In a random mix it's about 0.1 on 4 cells, and 0.3 on 2.
+
+There are no error bars, and nothing warns that a run is too short. Compare a few seeds, above all
+near the peak in Cv/k, and add copies where the swap rate is low.
 
 For your own alloy, give each element's share and the bonds in meV. `--help` lists the other options.
 
@@ -94,7 +98,8 @@ These were measured on four cores:
 | `--sweeps 1` | 0.02 | 20% |
 | `--copies 4` | 0.14 | 50% |
 
-So give each thread at least two copies, and each round a few thousand moves.
+So give each thread at least two copies, and each round a few thousand moves. Stretches also need
+their cores to themselves, so if you start several runs at once, divide the cores with `--threads`.
 
 ## What's proved
 
@@ -113,11 +118,13 @@ So give each thread at least two copies, and each round a few thousand moves.
 - The copy that's run at a temperature is the one that owns it.
 - When two copies meet, and a swap would give the colder temperature the lower energy, they trade
   places, whichever arrived first.
-- There's no deadlock. Until the run ends, some copy is ready or running, or some thread has a
+- Meetings can't deadlock. Until the run ends, some copy is ready or running, or some thread has a
   meeting at a border that it can take further. The shared ladder turns a thread away only if no copy
   is ready.
 - On any number of threads, and in any order, the results are those of a run in lockstep
   (src/lockstep.stet), provided that each copy's round comes out as it does there.
+
+**The timing line** never counts more threads than were asked for, or than there are cores or copies.
 
 ## Where the proofs stop
 
@@ -130,13 +137,16 @@ These are only tested.
 - **The threads themselves.** The proofs cover the steps that threads take, in every order
   (src/exchange.stet and src/interleaving.stet). src/workers.stet and src/relay.stet have to take
   those steps, lock the right border, and wake a thread that's asleep. Simulated races test that.
-- **Which moves and uphill swaps are accepted.** Moves are compared with a version that adds up every
-  bond, and mean energies with exact Boltzmann averages.
+- **Which moves and uphill swaps are accepted.** The proofs would still hold if moves were judged at
+  the wrong temperature. Moves are compared with a version that adds up every bond, and mean energies
+  with exact Boltzmann averages.
 - **Order,** which is compared with textbook structures and Pt3Co's known ground state.
 - **Reading the options,** including the bonds, and working out and printing the averages.
 - **Idle time is low.** That's tested in simulated time, and the tables above were measured by hand.
+  A script compares the timing line's seconds with the real time.
 
 The proofs don't rule out a crash. These are checked at run time, and stop the program if they fail:
 that each atom picked for a batch of 64 moves is in range, that a temperature which changes threads
 fits its new stretch, and any index or sum that isn't proved safe. Whether an alloy's bonds are round
-enough is checked at the start, and if they aren't, its moves are made one by one.
+enough is checked at the start, and if they aren't, its moves are made one by one. Nor is it proved
+that a round ends: the loops that settle a batch of moves are only tested for that.
