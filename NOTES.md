@@ -1,19 +1,9 @@
 # Notes
 
 ## Open questions
-- The spec names no lattice and no units. This program uses platinum's own, face-centered cubic,
-  with bonds between nearest neighbors only, in meV, and temperatures in kelvin. Is another needed?
-- The spec gives no figure for "low" idle time. It's taken to mean a few percent, when there are
-  several copies for each thread, a core for each thread and a few thousand moves in a round. A
-  round of one sweep on 3 or 4 cells is as short as a message between cores, and leaves 20 to 30%.
-  One copy for each thread leaves 50%, and two runs of short rounds on the same cores leave 80%.
-  Is that low enough?
-- Should a run give error bars, or warn when it hasn't settled? It does neither. With `--cells 8`,
-  seeds 1, 2 and 3 give a Cv/k of 4.3, 5.3 and 11.9 at 636 K, where swap rates are 2 to 7%.
-- Is `long` the wanted measure of ordering? Pt3Co's ground state scores about 0.65, since its layers
-  slide freely. Bonds to second neighbors would pin them.
-- Are very dilute alloys in scope? The table is per atom, to two places, so 2 Co among 2,046 Pt with
-  only a Co-Co bond show `-0.00` at every temperature. More places would change what each seed prints.
+- Is a way needed to give a ladder of more than about 14,000 temperatures? `--ladder` has no limit,
+  but Linux won't start a program with an argument over 128 KB, so a suggestion that long can't be
+  pasted. Reading it from a file would mend that.
 
 ## Rules that must always hold
 1. A seed gives identical results on any number of threads.
@@ -25,9 +15,29 @@
 7. The way that moves are made, or that copies are shared, never changes a seed's results.
 8. The energy that a copy offers at a meeting is that of its arrangement.
 9. A run starts no more threads than were asked for, or than there are cores or copies.
+10. Checking never changes a run: the output without `--check` is exactly the start of the output
+    with it.
+11. Every round trip is counted exactly once, and all of `--check`'s output is the same on any number
+    of threads.
+12. `--ladder` always accepts the suggested ladder, which keeps the run's coldest and hottest
+    temperatures.
+13. Memory doesn't grow with the rounds, with or without `--check`.
 
 ## Other rules
-- Temperatures are spaced by a fixed ratio from `--coldest` to `--hottest`, which are whole kelvins.
+- The lattice is face-centered cubic, with bonds between nearest neighbors only.
+- Without `--ladder`, temperatures are spaced by a fixed ratio from `--coldest` to `--hottest`, which
+  are whole kelvins.
+- In `--ladder`, a point needs a digit on each side, and leading zeros are allowed. Signs, exponents,
+  spaces and empty items are refused. If it's given twice, the last counts, as with `--copies`.
+- Of M measured rounds, numbered from 0, block b of ten begins at b×M/10, rounded down. A standard
+  error is the standard deviation of the blocks' values (dividing by 9), over √10. A block's Cv/k
+  takes its deviations from the mean energy of all M rounds.
+- A round trip counts only if its three rounds are all measured. A copy has to run at an end, so being
+  swapped there after the last round isn't enough.
+- The next ladder comes exactly from the kelvins and swap rates as printed. Each gap's length is 101
+  minus its swap percentage, and as many points as copies are spaced evenly along the gaps, including
+  both ends. Each is placed linearly in kelvins within its gap, and rounded to tenths, halves upward.
+  Repeats are dropped.
 - In even rounds, counting from 0, the coldest temperature meets the second, the third meets the
   fourth, and so on. Odd rounds have the other pairs. An end with no partner goes straight on.
 - A swap between equal energies is accepted.
@@ -40,4 +50,5 @@
   measured round shows `-`.
 - `--threads` is an upper limit. The timing line says how many threads were used. If `STET_CORES` is
   set, it's taken as the number of cores.
+- Results are per atom, to a fixed number of places, so a very dilute alloy can show `-0.00`.
 - A bad option exits with 2, and results that can't be written exit with 1.
