@@ -7,41 +7,58 @@ import ./alloy { Alloy, BondEnergy, Share }
 import ./exchange { Count, Plan }
 import ./lattice { Cells }
 import ./report
+import ./temperatures { Temperatures }
 import ./thermal
 import ./workers { Threads }
 
-type Kelvin = Int where it >= 1
+type WholeKelvin = Int where it >= 1
 type Copies = u32 where it >= 2
 
 // Simulates an alloy at many temperatures at once, by replica exchange.
 data Options {
-  cells: Cells = 4,                 // cubic cells along each edge, of 4 atoms each
-  atoms: List<(Text, Share)>,       // an element and its share (default: Pt=3 and Co=1)
+  cells: Cells = 4,  // cubic cells along each edge, of 4 atoms each
+  atoms: List<(Text, Share)>,  // an element and its share (default: Pt=3 and Co=1)
   bonds: List<(Text, BondEnergy)>,  // a bond's energy (default: Pt-Co=-60)
-  coldest: Kelvin = 500,            // the lowest temperature, in kelvin
-  hottest: Kelvin = 1000,           // the highest
-  copies: Copies = 24,              // how many temperatures, with a copy for each
-  rounds: Count = 4000,             // how many times each copy runs and then meets a neighbor
-  warm_up: Size?,                   // how many of the rounds aren't measured (default: a quarter)
-  sweeps: Count = 20,               // moves that each atom tries in a round
-  seed: u64 = 1,                    // the same seed gives the same results
-  threads: Threads?,                // the most threads to use (never more than the cores or copies)
+  coldest: WholeKelvin?,  // the lowest temperature, in kelvin (default: 500)
+  hottest: WholeKelvin?,  // the highest (default: 1000)
+  copies: Copies?,  // how many temperatures, with a copy for each (default: 24)
+  ladder: Temperatures?,  // each copy's temperature, in place of those three, as in 400,612.5,900
+  rounds: Count = 4000,  // how many times each copy runs and then meets a neighbor
+  warm_up: Size?,  // how many of the rounds aren't measured (default: a quarter)
+  sweeps: Count = 20,  // moves that each atom tries in a round
+  seed: u64 = 1,  // the same seed gives the same results
+  threads: Threads?,  // the most threads to use (never more than the cores or copies)
 }
-  where coldest < hottest, "--coldest has to be below --hottest",
+  where ladder is none or (coldest is none and hottest is none and copies is none),
+    "--ladder can't be used with --coldest, --hottest or --copies",
+    (coldest else default_coldest) < (hottest else default_hottest),
+    "--coldest has to be below --hottest",
     (warm_up else 0) < rounds, "--warm-up has to be less than --rounds",
     atoms.is_empty() or not bonds.is_empty(), "--atoms needs at least one --bond"
 
-Options is cli.Cli { atoms as "--atoms NAME=SHARE", bonds as "--bond PAIR=MEV" }
+Options is cli.Cli {
+  atoms as "--atoms NAME=SHARE", bonds as "--bond PAIR=MEV", ladder as "--ladder KELVINS"
+}
 
 const default_atoms: List<(Text, Share)> = [("Pt", 3), ("Co", 1)]
 const default_bonds: List<(Text, BondEnergy)> = [("Pt-Co", -60)]
+const default_coldest = 500
+const default_hottest = 1000
+const default_copies = 24
+
+fn Options.kelvins(self) -> List<F64> {
+  if @ladder is some(given) { return given.kelvins.map(kelvin => F64(kelvin)) }
+
+  (coldest, hottest) = (@coldest else default_coldest, @hottest else default_hottest)
+  thermal.geometric(F64(coldest), F64(hottest), @copies else default_copies)
+}
 
 fn Options.plan(self) -> Plan {
   atoms = if @atoms.is_empty() { default_atoms } else { @atoms }
   bonds = if @bonds.is_empty() { default_bonds } else { @bonds }
   Plan {
     alloy: Alloy.new(@cells, atoms, bonds),
-    kelvins: thermal.geometric(F64(@coldest), F64(@hottest), @copies),
+    kelvins: @kelvins(),
     warm_up: @warm_up else (@rounds / 4),
     rounds: @rounds,
     sweeps: @sweeps,

@@ -74,3 +74,38 @@ test "bad options are refused, with the reason" with scenarios {
     }
   })
 }
+
+fn expect_output(arguments: Str, output: Str) {
+  result = run_command(arguments)
+  expect result.exit_code == 0 and result.stdout == output
+}
+
+test "--ladder gives the temperatures" with scenarios {
+  with_tool(
+    () => expect_output(
+      "--cells 2 --ladder 400,612.5,900 --rounds 197 --sweeps 2",
+      """
+        24 Pt, 8 Co on an fcc lattice, seed 1
+        197 rounds of 2 sweeps, with 49 of them to warm up
+
+        kelvin  meV/atom  Cv/k  swaps   short   long  ordering
+         400.0   -180.00  0.00  87.8%  -0.333  0.657  #############
+         612.5   -178.35  0.24  36.5%  -0.321  0.652  #############
+         900.0   -166.19  0.50      -  -0.231  0.528  ###########
+
+        """,
+    )
+  )
+}
+
+test "--ladder is refused if it's bad, or beside an option that it replaces" with scenarios {
+  with_tool(() => {
+    for bad in ["500", "600,500", "500,600.25", "0.9,2", "-1,2"] {
+      expect_refusal("--ladder {bad}", "--ladder must be two or more rising kelvins")
+    }
+
+    for other in ["--copies 24", "--coldest 500", "--hottest 1000", "--coldest 2000"] {
+      expect_refusal("--ladder 500,600,700 {other}", "--ladder can't be used with")
+    }
+  })
+}
