@@ -7,7 +7,7 @@ import ./alloy { Alloy }
 import ./engine { Engine, Job, Specimen }
 import ./ladder { Ladder }
 import ./lockstep { Lockstep }
-import ./tally { Tally }
+import ./series { Series }
 
 pub type Count = u32 where it >= 1
 
@@ -20,8 +20,12 @@ pub data Plan {
   seed: u64,
 } where kelvins.size >= 2 and warm_up < rounds
 
+pub fn Plan.measured_rounds(self) -> Size { @rounds - @warm_up }
+
 // What was measured at one temperature. The meetings are those with the next hotter one.
-pub data Row { tally: Tally = Tally.new(), meetings: Size = 0, swaps: Size = 0 }
+pub data Row { series: Series, meetings: Size = 0, swaps: Size = 0 }
+
+pub fn Row.new(measured_rounds: Size) -> Row { Row { series: Series.new(measured_rounds) } }
 
 pub data Results {
   rows: List<Row>,
@@ -29,7 +33,7 @@ pub data Results {
 }
 
 pub fn Results.blank(count: Size) -> Results {
-  Results { rows: List.filled(count, Row {}), owners: List.filled(count, 0) }
+  Results { rows: List.filled(count, Row.new(0)), owners: List.filled(count, 0) }
 }
 
 pub type Exchange {
@@ -74,7 +78,7 @@ pub fn Exchange.new(plan: Plan, engine: Engine) -> Exchange {
     parked: List.filled_by(count, number => some(engine.new_copy(plan, number))),
     kelvins: plan.kelvins,
     warm_up: plan.warm_up,
-    rows: List.filled(count, Row {}),
+    rows: List.filled(count, Row.new(plan.measured_rounds())),
   }
 }
 
@@ -123,7 +127,7 @@ pub fn Exchange.hand_in(edit self, take job: Job) {
   meeting = @ladder.arrive(job.rung, job.offer)
   if not job.is_measured { return }
 
-  @rows[job.rung].tally.add(job.offer.energy, job.order)
+  @rows[job.rung].series.add(job.offer.energy, job.order)
   if meeting is some(held) {
     @rows[held.colder].meetings += 1
     @rows[held.colder].swaps += Int(held.swapped)

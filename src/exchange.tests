@@ -52,6 +52,6 @@ test "mean energies match the exact Boltzmann averages of a system small enough 
   for at, row in run_shuffled(plan, threads: 2, schedule: 1).rows {
     scale = thermal.boltzmann * kelvins[at]
     exact = energies.sum(e => e * (-e / scale).exp()) / energies.sum(e => (-e / scale).exp())
-    expect (row.tally.energy - exact).abs() < 3.0
+    expect (row.series.tally.energy - exact).abs() < 3.0
   }
 }

@@ -6,7 +6,7 @@
 import ./engine { Engine, Job, Specimen }
 import ./exchange { Plan, Results, Row }
 import ./order { Order }
-import ./tally { Tally }
+import ./series { Series }
 import ./thermal { Offer, accepts_swap }
 
 // What running one job gives.
@@ -16,6 +16,7 @@ pub spec data Lockstep {
   copies: List<Specimen>,  // as they start, by rung
   kelvins: List<F64>,
   warm_up: Int,
+  measured_rounds: Size,
   outcomes: List<List<Outcome>>,  // by round and rung
 }
 
@@ -53,10 +54,10 @@ pub spec fn Lockstep.specimen(self, round: Int, rung: Int) -> Specimen? {
   }
 }
 
-pub spec fn Lockstep.tally(self, round: Int, rung: Int) -> Tally? {
-  if round <= max(@warm_up, 0) { return Tally.new() }
+pub spec fn Lockstep.series(self, round: Int, rung: Int) -> Series? {
+  if round <= max(@warm_up, 0) { return Series.new(@measured_rounds) }
   outcome = try @outcome(round - 1, rung)
-  with_sample(try @tally(round - 1, rung), outcome.offer, outcome.order)
+  with_sample(try @series(round - 1, rung), outcome.offer, outcome.order)
 }
 
 pub spec fn Lockstep.meetings_before(self, round: Int, rung: Int) -> Int {
@@ -69,14 +70,15 @@ pub spec fn Lockstep.swaps_before(self, round: Int, rung: Int) -> Int {
   @swaps_before(round - 1, rung) + Int(@swaps(round - 1, rung))
 }
 
-fn with_sample(tally: Tally, offer: Offer, order: Order) -> Tally? {
-  var after = copy tally
+fn with_sample(series: Series, offer: Offer, order: Order) -> Series? {
+  var after = copy series
   after.add(offer.energy, order)
   after
 }
 
 pub spec fn Lockstep.starts(self, plan: Plan, engine: Engine) -> Bool {
   @warm_up == plan.warm_up
+    and @measured_rounds == plan.rounds - plan.warm_up
     and identical(@kelvins, plan.kelvins)
     and @copies.size == plan.kelvins.size
     and every number in 0..plan.kelvins.size {
@@ -109,7 +111,7 @@ pub spec fn Lockstep.has_run(self, round: Int, job: Job) -> Bool {
 
 // A copy that's waiting for its partner has been measured, but its meeting hasn't been counted.
 pub spec fn Lockstep.has_row(self, round: Int, rung: Int, is_waiting: Bool, row: Row) -> Bool {
-  identical(@tally(round + Int(is_waiting), rung), some(row.tally))
+  identical(@series(round + Int(is_waiting), rung), some(row.series))
     and row.meetings == @meetings_before(round, rung)
     and row.swaps == @swaps_before(round, rung)
 }

@@ -7,7 +7,8 @@ import ./alloy { Alloy, BondEnergy, Share }
 import ./exchange { Count, Plan }
 import ./lattice { Cells }
 import ./report
-import ./temperatures { Temperatures }
+import ./series { block_count }
+import ./temperatures { Temperatures, max_kelvin }
 import ./thermal
 import ./workers { Threads }
 
@@ -28,9 +29,14 @@ data Options {
   sweeps: Count = 20,  // moves that each atom tries in a round
   seed: u64 = 1,  // the same seed gives the same results
   threads: Threads?,  // the most threads to use (never more than the cores or copies)
+  check: Bool,  // add standard errors, round trips, warnings and a ladder for the next run
 }
   where ladder is none or (coldest is none and hottest is none and copies is none),
     "--ladder can't be used with --coldest, --hottest or --copies",
+    not check or rounds - warm_up_rounds(warm_up, rounds) >= block_count,
+    "--check needs at least 10 --rounds after the --warm-up",
+    not check or (hottest else default_hottest) <= max_kelvin,
+    "--check can't be used with --hottest above 1000000",
     (coldest else default_coldest) < (hottest else default_hottest),
     "--coldest has to be below --hottest",
     (warm_up else 0) < rounds, "--warm-up has to be less than --rounds",
@@ -46,6 +52,8 @@ const default_coldest = 500
 const default_hottest = 1000
 const default_copies = 24
 
+fn warm_up_rounds(given: Size?, rounds: Count) -> Size { given else (rounds / 4) }
+
 fn Options.kelvins(self) -> List<F64> {
   if @ladder is some(given) { return given.kelvins.map(kelvin => F64(kelvin)) }
 
@@ -53,13 +61,14 @@ fn Options.kelvins(self) -> List<F64> {
   thermal.geometric(F64(coldest), F64(hottest), @copies else default_copies)
 }
 
+// A plan has nothing of --check, so a run is the same with it or without.
 fn Options.plan(self) -> Plan {
   atoms = if @atoms.is_empty() { default_atoms } else { @atoms }
   bonds = if @bonds.is_empty() { default_bonds } else { @bonds }
   Plan {
     alloy: Alloy.new(@cells, atoms, bonds),
     kelvins: @kelvins(),
-    warm_up: @warm_up else (@rounds / 4),
+    warm_up: warm_up_rounds(@warm_up, @rounds),
     rounds: @rounds,
     sweeps: @sweeps,
     seed: @seed,
@@ -74,9 +83,9 @@ fn main() -> u8 {
 
   core_count = cores.count()
   (results, timing) = workers.run(plan, options.threads else core_count, core_count)
-  io.write_stdout(report.results_text(plan, results)) catch e {
-    return io.report(1, "tempering: the results were lost: {e}")
-  }
+  var output = report.results_text(plan, results)
+  if options.check { output += report.check_text(plan, results) }
+  io.write_stdout(output) catch e { return io.report(1, "tempering: the results were lost: {e}") }
 
   io.print_error(report.timing_text(timing))
   0

@@ -109,3 +109,29 @@ test "--ladder is refused if it's bad, or beside an option that it replaces" wit
     }
   })
 }
+
+test "--check only adds to the output, and adds the same on any threads" with scenarios {
+  with_tool(() => {
+    // With 32 sweeps, three threads share one ladder.
+    options = "--cells 2 --copies 4 --rounds 30 --sweeps {each(1, 32)}"
+    plain = run_command(options)
+    checked = run_command("{options} --check --threads 1")
+    expect checked.exit_code == 0
+    expect checked.stdout.starts_with("{plain.stdout}\nstandard errors\n")
+    expect run_command("{options} --check --threads 3").stdout == checked.stdout
+  })
+}
+
+test "--check needs ten measured rounds, and a million kelvin at most" with scenarios {
+  with_tool(() => {
+    small = "--cells 2 --copies 2 --sweeps 1 --check"
+    for few in ["--rounds 12", "--rounds 100 --warm-up 91", "--rounds 20 --warm-up 30"] {
+      expect_refusal("--cells 2 {few} --check", "--check needs at least 10")
+    }
+
+    expect_refusal("{small} --hottest 1000001", "--check can't be used with --hottest")
+    for enough in ["--rounds 13", "--rounds 10 --warm-up 0 --coldest 1 --hottest 1000000"] {
+      expect run_command("{small} {enough}").exit_code == 0
+    }
+  })
+}

@@ -56,7 +56,8 @@ pub fn run_job(engine: Engine, plan: Plan, take job: Job) -> Job {
 pub fn run_in_lockstep(plan: Plan) -> Results {
   count = plan.kelvins.size
   var copies = List.filled_by(count, number => Replica.new(plan.alloy, plan.seed, number))
-  var results = Results { rows: List.filled(count, Row {}), owners: List.filled_by(count, n => n) }
+  rows = List.filled(count, Row.new(plan.rounds - plan.warm_up))
+  var results = Results { rows, owners: List.filled_by(count, n => n) }
   rules = plan.kelvins.map(kelvin => thermal.Metropolis.new(kelvin))
   for round in 0..plan.rounds {
     is_measured = round >= plan.warm_up
@@ -65,7 +66,7 @@ pub fn run_in_lockstep(plan: Plan) -> Results {
       for _ in 0..plan.sweeps { current.sweep(plan.alloy, rules[at]) }
       offers.push(current.offer(plan.kelvins[at]))
       measured = order.measure(plan.alloy, replica.elements_by_site(plan.alloy, current.sites))
-      if is_measured { results.rows[at].tally.add(current.energy, measured) }
+      if is_measured { results.rows[at].series.add(current.energy, measured) }
     }
 
     for at in round % 2..count - 1 by 2 {

@@ -21,6 +21,28 @@ pub fn results_text(plan: Plan, results: Results) -> Text {
     + unicode.format_table(cells, [:right; 6])
 }
 
+// What --check adds after the results.
+pub fn check_text(plan: Plan, results: Results) -> Text {
+  "\nstandard errors\n" + errors_table(plan, results)
+}
+
+fn errors_table(plan: Plan, results: Results) -> Text {
+  atoms = F64(plan.alloy.atom_count())
+  var cells: List<List<Text>> = [["kelvin", "meV/atom", "Cv/k", "short", "long"]]
+  for at, row in results.rows {
+    errors = row.series.standard_errors(plan.kelvins[at])
+    cells.push([
+      plan.kelvins[at].to_fixed(1),
+      (errors.energy / atoms).to_fixed(3),
+      (errors.heat_capacity / atoms).to_fixed(3),
+      errors.short_range.to_fixed(4),
+      errors.long_range.to_fixed(4),
+    ])
+  }
+
+  unicode.format_table(cells, [:right; 5])
+}
+
 pub fn timing_text(timing: Timing) -> Text {
   idle = timing.idle_fraction().map(fraction => percent(fraction)) else "-"
   seconds = timing.elapsed.float_seconds().to_fixed(2)
@@ -28,14 +50,15 @@ pub fn timing_text(timing: Timing) -> Text {
 }
 
 fn row_cells(row: Row, kelvin: F64, atoms: Size) -> List<Text> {
+  tally = row.series.tally
   [
     kelvin.to_fixed(1),
-    (row.tally.energy / F64(atoms)).to_fixed(2),
-    (row.tally.heat_capacity(kelvin) / F64(atoms)).to_fixed(2),
+    (tally.energy / F64(atoms)).to_fixed(2),
+    (tally.heat_capacity(kelvin) / F64(atoms)).to_fixed(2),
     if row.meetings == 0 { "-" } else { percent(F64(row.swaps) / F64(row.meetings)) },
-    row.tally.short_range.to_fixed(3),
-    row.tally.long_range.to_fixed(3),
-    "#".repeat((row.tally.long_range * F64(bar_width)).round().to_int_clamped(0, bar_width)),
+    tally.short_range.to_fixed(3),
+    tally.long_range.to_fixed(3),
+    "#".repeat((tally.long_range * F64(bar_width)).round().to_int_clamped(0, bar_width)),
   ]
 }
 

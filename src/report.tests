@@ -12,10 +12,10 @@ test "the table is per atom, and the hottest row has no swap rate" {
     seed: 9,
   }
 
-  var cold = Row { meetings: 8, swaps: 1 }, hot = Row {}
-  cold.tally.add(-3200, Order { short_range: -0.3, long_range: 1.0 })
-  cold.tally.add(-3520, Order { short_range: -0.2, long_range: 0.5 })
-  hot.tally.add(-1600, Order { short_range: 0.01, long_range: 0.1 })
+  var cold = Row { ..Row.new(2), meetings: 8, swaps: 1 }, hot = Row.new(2)
+  cold.series.add(-3200, Order { short_range: -0.3, long_range: 1.0 })
+  cold.series.add(-3520, Order { short_range: -0.2, long_range: 0.5 })
+  hot.series.add(-1600, Order { short_range: 0.01, long_range: 0.1 })
   expect results_text(plan, Results { rows: [cold, hot], owners: [1, 0] }) == """
     24 Pt, 8 Co on an fcc lattice, seed 9
     3 rounds of 1 sweep, with 1 of them to warm up

@@ -19,7 +19,7 @@ type Phase =
   | posted  // Its copy is waiting at a border's Post.
   | finished
 
-data Seat { owner: Size, round: Size = 0, phase: Phase = :ready, row: Row = Row {} }
+data Seat { owner: Size, round: Size = 0, phase: Phase = :ready, row: Row }
 
 data Schedule { warm_up: Size, rounds: Size }
 
@@ -117,7 +117,7 @@ pub fn Stretch.new(plan: Plan, engine: Engine, first: Size, end: Size) -> Stretc
   var jobs = List<Job>(), seats = List<Seat>()
   for rung in first..end {
     jobs.push(Job.new(rung, plan.kelvins[rung], engine.new_copy(plan, rung), plan.warm_up == 0))
-    seats.push(Seat { owner: rung })
+    seats.push(Seat { owner: rung, row: Row.new(plan.measured_rounds()) })
   }
 
   Stretch { jobs, seats, rung_count: plan.kelvins.size, schedule: Schedule.of(plan) }
@@ -232,7 +232,7 @@ inline fn Stretch.arrive(edit self, at: Size) {
 
   (rung, round) = (@jobs[at].rung, @seats[at].round)
   if @jobs[at].is_measured {
-    @seats[at].row.tally.add(@jobs[at].offer.energy, @jobs[at].order)
+    @seats[at].row.series.add(@jobs[at].offer.energy, @jobs[at].order)
   }
 
   prove every run: Lockstep {
@@ -497,7 +497,7 @@ fn Stretch.collect(edit self, side: Side, edit post: Post) {
 }
 
 // Adds the rung that this end has just met.
-fn Stretch.adopt(edit self, side: Side, take job: Job, seat: Seat) {
+fn Stretch.adopt(edit self, side: Side, take job: Job, take seat: Seat) {
   require job.rung == beyond(@jobs[@end_at(side)].rung, side) and job.rung < @rung_count
   require seat.round == @seats[@end_at(side)].round and seat.phase is (:ready | :finished)
   require agree(job, seat, @schedule)

@@ -33,6 +33,30 @@ pub fn Tally.heat_capacity(self, kelvin: F64) -> F64 {
   @squared_deviations / F64(@samples) / (boltzmann * kelvin).powi(2)
 }
 
+// Of the whole crystal, like the tally's own.
+pub data Averages { energy: F64, heat_capacity: F64, short_range: F64, long_range: F64 }
+
+// Covers just the samples that have been added since the tally was `start`. The heat capacity takes
+// its deviations from `mean_energy`.
+pub fn Tally.averages_since(self, start: Tally, kelvin: F64, mean_energy: F64) -> Averages {
+  require start.samples < @samples
+
+  variance = @mean_since(start, tally => {
+    tally.squared_deviations + F64(tally.samples) * (tally.energy - mean_energy).powi(2)
+  })
+
+  Averages {
+    energy: @mean_since(start, tally => F64(tally.samples) * tally.energy),
+    heat_capacity: variance / (boltzmann * kelvin).powi(2),
+    short_range: @mean_since(start, tally => F64(tally.samples) * tally.short_range),
+    long_range: @mean_since(start, tally => F64(tally.samples) * tally.long_range),
+  }
+}
+
+fn Tally.mean_since(self, start: Tally, total: fn(Tally) -> F64) -> F64 {
+  (total(self) - total(start)) / F64(@samples - start.samples)
+}
+
 test "it gives the means, and a small variance beside a large energy" {
   var tally = Tally.new()
   tally.add(-300_000_002, Order { short_range: -0.25, long_range: 1.0 })
