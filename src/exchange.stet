@@ -8,6 +8,7 @@ import ./engine { Engine, Job, Specimen }
 import ./ladder { Ladder }
 import ./lockstep { Lockstep }
 import ./series { Series }
+import ./trips { Heading }
 
 pub type Count = u32 where it >= 1
 
@@ -22,10 +23,17 @@ pub data Plan {
 
 pub fn Plan.measured_rounds(self) -> Size { @rounds - @warm_up }
 
-// What was measured at one temperature. The meetings are those with the next hotter one.
-pub data Row { series: Series, meetings: Size = 0, swaps: Size = 0 }
+// What was measured at one temperature. The meetings are those with the next hotter one, and the
+// round trips are those that ended here.
+pub data Row { series: Series, meetings: Size = 0, swaps: Size = 0, round_trips: Size = 0 }
 
 pub fn Row.new(measured_rounds: Size) -> Row { Row { series: Series.new(measured_rounds) } }
+
+// Adds a measured job. `heading` is its copy's.
+pub inline fn Row.add(edit self, job: Job, edit heading: Heading, rung_count: Size) {
+  @series.add(job.offer.energy, job.order)
+  @round_trips += Int(heading.pass(job.rung, rung_count))
+}
 
 pub data Results {
   rows: List<Row>,
@@ -39,6 +47,7 @@ pub fn Results.blank(count: Size) -> Results {
 pub type Exchange {
   ladder: Ladder,
   parked: List<Specimen?>,  // by copy, and none while a job has it
+  headings: List<Heading>,  // by copy
   kelvins: List<F64>,
   warm_up: Size,
   rows: List<Row>,
@@ -76,6 +85,7 @@ pub fn Exchange.new(plan: Plan, engine: Engine) -> Exchange {
   Exchange {
     ladder: Ladder.new(count, plan.rounds),
     parked: List.filled_by(count, number => some(engine.new_copy(plan, number))),
+    headings: List.filled(count, :nowhere),
     kelvins: plan.kelvins,
     warm_up: plan.warm_up,
     rows: List.filled(count, Row.new(plan.measured_rounds())),
@@ -123,12 +133,14 @@ pub fn Exchange.hand_in(edit self, take job: Job) {
     }
   }
 
-  @parked[@ladder.rungs[job.rung].owner] = take job.specimen
-  meeting = @ladder.arrive(job.rung, job.offer)
-  if not job.is_measured { return }
+  owner = @ladder.rungs[job.rung].owner
+  if job.is_measured {
+    @rows[job.rung].add(job, edit @headings[owner], @ladder.rungs.size)
+  }
 
-  @rows[job.rung].series.add(job.offer.energy, job.order)
-  if meeting is some(held) {
+  @parked[owner] = take job.specimen
+  meeting = @ladder.arrive(job.rung, job.offer)
+  if job.is_measured and meeting is some(held) {
     @rows[held.colder].meetings += 1
     @rows[held.colder].swaps += Int(held.swapped)
   }

@@ -1,5 +1,5 @@
 import random
-import ./models { plain_energy, run_in_lockstep, run_job, small_plan }
+import ./models { mixing_plan, plain_energy, run_in_lockstep, run_job, small_plan }
 import ./thermal
 
 // Acts as several threads would, with `schedule` choosing which of them finishes next.
@@ -25,6 +25,15 @@ test "jobs in any order give the results of a run in lockstep" (
 ) {
   plan = small_plan(pairs + 1, rounds, seed)
   expect run_shuffled(plan, threads, schedule) == run_in_lockstep(plan)
+}
+
+test "so do those of a run that's long enough for round trips" {
+  plan = mixing_plan(copies: each(2, 3, 6))
+  expected = run_in_lockstep(plan)
+  expect expected.rows[0].round_trips > 0
+  for schedule in 0..5 {
+    expect run_shuffled(plan, threads: 3, u64(schedule)) == expected
+  }
 }
 
 // The energy of every way to put two atoms of element 1 and one of element 2 on 32 sites.

@@ -135,3 +135,13 @@ test "--check needs ten measured rounds, and a million kelvin at most" with scen
     }
   })
 }
+
+// Two copies swap after every even round. Both have been at the coldest by round 1, and from round
+// 3 on, one comes back there in every odd round.
+test "round trips are totaled over the copies, up to the last round" with scenarios {
+  with_tool(() => {
+    options = "--cells 2 --bond Pt-Co=0 --copies 2 --sweeps 1 --warm-up 0 --check"
+    (rounds, trips) = each((2001, "999"), (2002, "1,000"))
+    expect run_command("{options} --rounds {rounds}").stdout.contains("\nround trips: {trips}\n")
+  })
+}

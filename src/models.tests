@@ -46,6 +46,14 @@ pub fn small_plan(copies: Size, rounds: Count, seed: u64) -> Plan {
   Plan { alloy, kelvins, warm_up: rounds / 3, rounds, sweeps: 2, seed }
 }
 
+// Its temperatures are close enough for several round trips, and some swaps are still refused.
+pub fn mixing_plan(copies: Size) -> Plan {
+  Plan {
+    ..small_plan(copies, rounds: 80, seed: 3),
+    kelvins: thermal.geometric(800.0, 1200.0, copies),
+  }
+}
+
 pub fn run_job(engine: Engine, plan: Plan, take job: Job) -> Job {
   var scratch = Scratch {}, jobs: List<Job> = [job]
   engine.run(plan, edit scratch, edit jobs, [0])
@@ -59,6 +67,7 @@ pub fn run_in_lockstep(plan: Plan) -> Results {
   rows = List.filled(count, Row.new(plan.rounds - plan.warm_up))
   var results = Results { rows, owners: List.filled_by(count, n => n) }
   rules = plan.kelvins.map(kelvin => thermal.Metropolis.new(kelvin))
+  var paths = List.filled(count, List<Int>())  // by copy
   for round in 0..plan.rounds {
     is_measured = round >= plan.warm_up
     var offers = List<thermal.Offer>()
@@ -66,7 +75,10 @@ pub fn run_in_lockstep(plan: Plan) -> Results {
       for _ in 0..plan.sweeps { current.sweep(plan.alloy, rules[at]) }
       offers.push(current.offer(plan.kelvins[at]))
       measured = order.measure(plan.alloy, replica.elements_by_site(plan.alloy, current.sites))
-      if is_measured { results.rows[at].series.add(current.energy, measured) }
+      if is_measured {
+        results.rows[at].series.add(current.energy, measured)
+        paths[results.owners[at]].push(at)
+      }
     }
 
     for at in round % 2..count - 1 by 2 {
@@ -79,5 +91,13 @@ pub fn run_in_lockstep(plan: Plan) -> Results {
     }
   }
 
+  results.rows[0].round_trips = paths.sum(path => plain_round_trips(path, count - 1))
   results
+}
+
+// `path` has the rung of each of a copy's measured rounds.
+fn plain_round_trips(path: [Int], hottest: Int) -> Size {
+  var ends = path.filter(rung => rung == 0 or rung == hottest)
+  ends.dedup()
+  max(ends.count(rung => rung == 0) - 1, 0)
 }

@@ -23,7 +23,9 @@ pub fn results_text(plan: Plan, results: Results) -> Text {
 
 // What --check adds after the results.
 pub fn check_text(plan: Plan, results: Results) -> Text {
-  "\nstandard errors\n" + errors_table(plan, results)
+  round_trips = results.rows[0].round_trips
+  "\nstandard errors\n{errors_table(plan, results)}\n"
+    + "round trips: {round_trips.with_commas()}\n"
 }
 
 fn errors_table(plan: Plan, results: Results) -> Text {

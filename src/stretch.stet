@@ -8,6 +8,7 @@ import ./exchange { Plan, Results, Row }
 import ./ladder { next_meeting, partner_of }
 import ./lockstep { Lockstep }
 import ./thermal { Offer, accepts_swap }
+import ./trips { Heading }
 
 part interleaving
 
@@ -19,7 +20,13 @@ type Phase =
   | posted  // Its copy is waiting at a border's Post.
   | finished
 
-data Seat { owner: Size, round: Size = 0, phase: Phase = :ready, row: Row }
+data Seat {
+  owner: Size,
+  heading: Heading = :nowhere,  // the owner's
+  round: Size = 0,
+  phase: Phase = :ready,
+  row: Row,
+}
 
 data Schedule { warm_up: Size, rounds: Size }
 
@@ -88,7 +95,14 @@ spec fn is_downhill(own: Offer, partner: Offer, partner_is: Side) -> Bool {
 }
 
 // A copy at a Post. `idle` is how long its thread has had nothing to do, in the whole run.
-pub type Visitor { side: Side, offer: Offer, owner: Size, specimen: Specimen, idle: Duration }
+pub type Visitor {
+  side: Side,
+  offer: Offer,
+  owner: Size,
+  heading: Heading,
+  specimen: Specimen,
+  idle: Duration,
+}
 
 // A rung that changes threads.
 type Gift = Box<(Job, Seat)>
@@ -232,7 +246,8 @@ inline fn Stretch.arrive(edit self, at: Size) {
 
   (rung, round) = (@jobs[at].rung, @seats[at].round)
   if @jobs[at].is_measured {
-    @seats[at].row.series.add(@jobs[at].offer.energy, @jobs[at].order)
+    edit seat = @seats[at]
+    seat.row.add(@jobs[at], edit seat.heading, @rung_count)
   }
 
   prove every run: Lockstep {
@@ -278,6 +293,8 @@ inline fn Stretch.meet(edit self, colder: Size) {
   if swapped {
     @jobs.edit_two(colder, hotter, (a, b) => swap(edit a.specimen, edit b.specimen))
     (@seats[colder].owner, @seats[hotter].owner) = (@seats[hotter].owner, @seats[colder].owner)
+    (@seats[colder].heading, @seats[hotter].heading) =
+      (@seats[hotter].heading, @seats[colder].heading)
   }
 
   @seats[colder].leave_meeting(edit @jobs[colder], @schedule, :hotter, swapped)
@@ -439,6 +456,7 @@ inline fn Stretch.settle(edit self, side: Side, edit visitor: Visitor) -> Bool {
   if swapped {
     swap(edit @jobs[at].specimen, edit visitor.specimen)
     swap(edit @seats[at].owner, edit visitor.owner)
+    swap(edit @seats[at].heading, edit visitor.heading)
   }
 
   @seats[at].leave_meeting(edit @jobs[at], @schedule, side, swapped)
@@ -469,7 +487,8 @@ fn Stretch.leave_offer(edit self, side: Side, edit post: Post, idle: Duration) {
 
   at = @end_at(side)
   specimen = replace(edit @jobs[at].specimen, :away)
-  post.waiting = Visitor { side, offer: @jobs[at].offer, owner: @seats[at].owner, specimen, idle }
+  (owner, heading) = (@seats[at].owner, @seats[at].heading)
+  post.waiting = Visitor { side, offer: @jobs[at].offer, owner, heading, specimen, idle }
   @seats[at].phase = :posted
 }
 
@@ -488,6 +507,7 @@ fn Stretch.collect(edit self, side: Side, edit post: Post) {
   (visitor, swapped, gift) = post.settled.take() else return
   at = @end_at(side)
   @seats[at].owner = visitor.owner
+  @seats[at].heading = visitor.heading
   @jobs[at].specimen = take visitor.specimen
   @seats[at].leave_meeting(edit @jobs[at], @schedule, side, swapped)
   if take gift is some(rung) {

@@ -1,5 +1,5 @@
 import random
-import ./models { run_in_lockstep, small_plan }
+import ./models { mixing_plan, run_in_lockstep, small_plan }
 
 // Acts as several threads would, with `schedule` choosing what happens next. Their idle times are
 // made up, so that the borders move often.
@@ -33,6 +33,16 @@ test "any stretches, in any order, give the results of a run in lockstep" (
 ) {
   plan = small_plan(pairs + 1, rounds, seed)
   expect run_shuffled(plan, min(threads, pairs + 1), schedule) == run_in_lockstep(plan)
+}
+
+test "round trips are counted as in lockstep, though copies and rungs change threads" {
+  (copies, threads) = each((2, 2), (3, 1), (3, 2), (6, 3))
+  plan = mixing_plan(copies)
+  expected = run_in_lockstep(plan)
+  expect expected.rows[0].round_trips > 0
+  for schedule in 0..5 {
+    expect run_shuffled(plan, threads, u64(schedule)) == expected
+  }
 }
 
 test "the first at a border leaves its copy, and the second settles it and spares a rung" {
