@@ -1,9 +1,11 @@
 // The text that a run prints.
 import unicode
 import ./exchange { Plan, Results, Row }
+import ./temperatures { Kelvin, Percent, Tenths }
 import ./workers { Timing }
 
 const bar_width = 20
+const enough_swaps: Percent = 20
 
 pub fn results_text(plan: Plan, results: Results) -> Text {
   atoms = plan.alloy.elements.map(element => "{element.count} {element.name}").join(", ")
@@ -23,9 +25,26 @@ pub fn results_text(plan: Plan, results: Results) -> Text {
 
 // What --check adds after the results.
 pub fn check_text(plan: Plan, results: Results) -> Text {
+  kelvins = plan.kelvins.map(kelvin => Kelvin(as_printed(kelvin)))
+  swap_rates = results.rows[..results.rows.size - 1].map(
+    row => Percent(as_printed(100.0 * swap_fraction(row)))
+  )
   round_trips = results.rows[0].round_trips
   "\nstandard errors\n{errors_table(plan, results)}\n"
     + "round trips: {round_trips.with_commas()}\n"
+    + warnings_text(round_trips, kelvins, swap_rates)
+}
+
+fn warnings_text(round_trips: Size, kelvins: [Kelvin], swap_rates: [Percent]) -> Text {
+  var text = ""
+  if round_trips < kelvins.size { text += "warning: fewer round trips than copies\n" }
+  for at, rate in swap_rates {
+    if rate < enough_swaps {
+      text += "warning: few swaps between {kelvins[at]} and {kelvins[at + 1]}\n"
+    }
+  }
+
+  if text.is_empty() { "no warnings\n" } else { text }
 }
 
 fn errors_table(plan: Plan, results: Results) -> Text {
@@ -57,11 +76,19 @@ fn row_cells(row: Row, kelvin: F64, atoms: Size) -> List<Text> {
     kelvin.to_fixed(1),
     (tally.energy / F64(atoms)).to_fixed(2),
     (tally.heat_capacity(kelvin) / F64(atoms)).to_fixed(2),
-    if row.meetings == 0 { "-" } else { percent(F64(row.swaps) / F64(row.meetings)) },
+    if row.meetings == 0 { "-" } else { percent(swap_fraction(row)) },
     tally.short_range.to_fixed(3),
     tally.long_range.to_fixed(3),
     "#".repeat((tally.long_range * F64(bar_width)).round().to_int_clamped(0, bar_width)),
   ]
+}
+
+fn swap_fraction(row: Row) -> F64 { F64(row.swaps) / F64(row.meetings) }
+
+// This goes through the text, so that it can't round a near tie differently from the table.
+fn as_printed(number: F64) -> Tenths {
+  Tenths.read(number.to_fixed(1))
+    else panic("a checked run's kelvins and swap rates are small numbers")
 }
 
 fn percent(fraction: F64) -> Text { "{(100.0 * fraction).to_fixed(1)}%" }

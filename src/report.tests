@@ -28,3 +28,35 @@ test "the table is per atom, and the hottest row has no swap rate" {
 }
 
 expect timing_text(Timing { threads: 4, elapsed: 2s, busy: 6s }) == "4 threads, 2.00 s, idle 25.0%"
+
+// Three copies, whose pairs each met 10,000 times.
+fn check_lines(round_trips: Size, swaps: [Size; 2]) -> List<Text> {
+  kelvins = [500.0, 707.25, 1000.0]
+  plan = Plan { alloy: pt3co(2), kelvins, warm_up: 0, rounds: 10, sweeps: 1, seed: 1 }
+  var rows = List.filled(3, Row.new(10))
+  for edit row in rows {
+    for _ in 0..10 {
+      row.series.add(0, Order { short_range: 0.0, long_range: 0.0 })
+    }
+  }
+
+  rows[0].round_trips = round_trips
+  for at, count in swaps { (rows[at].meetings, rows[at].swaps) = (10_000, count) }
+  check_text(plan, Results { rows, owners: [0, 1, 2] }).lines().map(line => "{line}")
+}
+
+fn warnings(round_trips: Size, swaps: [Size; 2]) -> List<Text> {
+  check_lines(round_trips, swaps).filter(line => line.contains("warning"))
+}
+
+test "a trip for each copy is enough, and so is a swap rate that prints as 20.0%" {
+  expect warnings(round_trips: 3, swaps: [2000, 1996]) == ["no warnings"]
+}
+
+test "the warning on round trips comes first, and then those on swaps, from the coldest" {
+  expect warnings(round_trips: 2, swaps: [1994, 0]) == [
+    "warning: fewer round trips than copies",
+    "warning: few swaps between 500.0 and 707.3",
+    "warning: few swaps between 707.3 and 1000.0",
+  ]
+}

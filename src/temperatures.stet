@@ -4,6 +4,7 @@ pub const max_kelvin = 1_000_000
 
 pub type Tenths = Decimal(1)
 pub type Kelvin = Tenths where 1 <= it <= max_kelvin
+pub type Percent = Tenths where 0 <= it <= 100
 
 // Just the ladders that --ladder takes.
 pub type Temperatures { pub readonly kelvins: List<Kelvin> }
