@@ -33,6 +33,7 @@ pub fn check_text(plan: Plan, results: Results) -> Text {
   "\nstandard errors\n{errors_table(plan, results)}\n"
     + "round trips: {round_trips.with_commas()}\n"
     + warnings_text(round_trips, kelvins, swap_rates)
+    + "next: --ladder {temperatures.suggest(kelvins, swap_rates).text()}\n"
 }
 
 fn warnings_text(round_trips: Size, kelvins: [Kelvin], swap_rates: [Percent]) -> Text {

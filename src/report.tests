@@ -60,3 +60,10 @@ test "the warning on round trips comes first, and then those on swaps, from the 
     "warning: few swaps between 707.3 and 1000.0",
   ]
 }
+
+// By hand: the lengths are 88.6 and 51, and 69.8 / 88.6 of the way from 500 to 707.3 is 663.31.
+// With 707.25 and 12.36%, it would be 663.247. As a float, 12.35 is just short, and prints as 12.3.
+test "the next ladder comes from the numbers as they're printed" {
+  (swaps, middle) = each((1236, "663.3"), (1235, "663.2"))
+  expect check_lines(round_trips: 3, [swaps, 5000]).last() == "next: --ladder 500.0,{middle},1000.0"
+}

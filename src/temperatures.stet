@@ -36,3 +36,35 @@ fn read_kelvin(text: Str) -> Kelvin? {
   if place.size != 1 or whole > max_kelvin { return none }
   Kelvin.of(Tenths.units(10 * whole + try place.parse_digits(10)))
 }
+
+// The ladder to try after a run, which crowds the temperatures where swaps were rare. `swap_rates`
+// has one for each gap. Close neighbors can print alike, so `kelvins` may have repeats.
+pub fn suggest(kelvins: [Kelvin], swap_rates: [Percent]) -> Temperatures {
+  require kelvins.size == swap_rates.size + 1
+  require kelvins.is_sorted() and kelvins[0] < kelvins[swap_rates.size]
+
+  // Lengths are multiplied by the number of gaps, to make the step between points a whole number.
+  gaps = swap_rates.size
+  step = swap_rates.sum(rate => gap_length(rate))
+  var points = List<Kelvin>(), along = 0
+  for at, rate in swap_rates {
+    length = gap_length(rate) * gaps
+    while along < length {
+      points.push(between(kelvins[at], kelvins[at + 1], along, length))
+      along += step
+    }
+
+    along -= length
+  }
+
+  points.push(kelvins[gaps])
+  points.dedup()
+  Temperatures { kelvins: points }
+}
+
+fn gap_length(swap_rate: Percent) -> Int { (101 - swap_rate).units }
+
+fn between(colder: Kelvin, hotter: Kelvin, along: Int, length: Int) -> Kelvin {
+  rise = (hotter - colder).mul_div(along, length, :half_up) else panic("a point is within its gap")
+  colder + rise
+}
