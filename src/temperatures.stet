@@ -1,4 +1,5 @@
 // A ladder's temperatures as a person writes them, such as 400,612.5,900.
+part proofs/temperatures
 
 pub const max_kelvin = 1_000_000
 
@@ -17,8 +18,16 @@ pub Temperatures is Shown, FromText {
   fn text(self) -> Text { @kelvins.map(kelvin => kelvin.text()).join(",") }
 
   fn read(text: Str) -> Temperatures? {
+    claim every ladder: Temperatures {
+      if spells(text.parts(','), ladder.kelvins) { result?.kelvins == ladder.kelvins }
+    }
+
     var kelvins = List<Kelvin>()
-    for item in text.split(',') {
+    for at, item in text.split(',').list() {
+      invariant every ladder: Temperatures {
+        if spells(text.parts(','), ladder.kelvins) { kelvins == ladder.kelvins[..at] }
+      }
+
       kelvin = try read_kelvin(item)
       if kelvins.last() is some(colder) and colder >= kelvin { return none }
       kelvins.push(kelvin)
@@ -28,8 +37,17 @@ pub Temperatures is Shown, FromText {
   }
 }
 
+// --ladder takes any ladder that's printed, and gets the same temperatures from it.
+pub proof fn reads_back(ladder: Temperatures) {
+  claim Temperatures.read(ladder.text())?.kelvins == ladder.kelvins
+}
+
 // `Tenths.read` would also take +400, 4e2, 400. and 400.50.
 fn read_kelvin(text: Str) -> Kelvin? {
+  claim every kelvin: Kelvin {
+    if text == fixed_point_text(kelvin.units, 1) { result == kelvin }
+  }
+
   (before, after) = text.cut('.')
   place = after else "0"
   whole = try before.parse_digits(10)
@@ -42,14 +60,25 @@ fn read_kelvin(text: Str) -> Kelvin? {
 pub fn suggest(kelvins: [Kelvin], swap_rates: [Percent]) -> Temperatures {
   require kelvins.size == swap_rates.size + 1
   require kelvins.is_sorted() and kelvins[0] < kelvins[swap_rates.size]
+  claim result.kelvins.first() == kelvins.first() and result.kelvins.last() == kelvins.last()
 
   // Lengths are multiplied by the number of gaps, to make the step between points a whole number.
   gaps = swap_rates.size
   step = swap_rates.sum(rate => gap_length(rate))
   var points = List<Kelvin>(), along = 0
   for at, rate in swap_rates {
+    invariant along >= 0 and are_placed(points, kelvins[0], kelvins[at], along)
+
     length = gap_length(rate) * gaps
     while along < length {
+      invariant along >= 0
+        and are_placed(
+          points,
+          kelvins[0],
+          between(kelvins[at], kelvins[at + 1], min(along, length), length),
+          along,
+        )
+
       points.push(between(kelvins[at], kelvins[at + 1], along, length))
       along += step
     }
