@@ -58,12 +58,13 @@ pub type Exchange {
 
 // Each rung is as it would be at the same point of its own round in lockstep.
 spec fn Exchange.follows(self, run: Lockstep) -> Bool {
-  run.copies.size == @ladder.rungs.size == @rows.size
+  run.copies.size == @ladder.rungs.size == @rows.size == @headings.size
     and run.warm_up == @warm_up
     and identical(run.kelvins, @kelvins)
     and every at, rung in @ladder.rungs {
       rung.owner == run.owner(rung.round, at)
         and run.has_row(rung.round, at, rung.phase is :offered(_), @rows[at])
+        and run.has_heading(rung.round, at, rung.phase is :offered(_), @headings[rung.owner])
         and if @parked[rung.owner] is some(specimen) {
           if rung.phase is :offered(offer) {
             run.gives(rung.round, at, specimen, offer)

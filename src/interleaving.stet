@@ -114,6 +114,7 @@ spec fn follows(run: Lockstep, job: Job, seat: Seat, is_done: Bool) -> Bool {
     and run.has_row(seat.round, job.rung, seat.is_waiting(), seat.row)
     and if seat.phase is not :posted {
       seat.owner == run.owner(seat.round, job.rung)
+        and run.has_heading(seat.round, job.rung, seat.is_waiting(), seat.heading)
         and if is_done or seat.phase is :offered {
           run.has_run(seat.round, job)
         } else {
@@ -139,11 +140,15 @@ spec fn Post.follows(self, run: Lockstep, side: Side, end: Edge) -> Bool {
 }
 
 spec fn Visitor.arrives(self, run: Lockstep, round: Int, rung: Int) -> Bool {
-  @owner == run.owner(round, rung) and run.gives(round, rung, @specimen, @offer)
+  @owner == run.owner(round, rung)
+    and run.has_heading(round, rung, true, @heading)
+    and run.gives(round, rung, @specimen, @offer)
 }
 
 spec fn Visitor.leaves(self, run: Lockstep, round: Int, rung: Int) -> Bool {
-  @owner == run.owner(round + 1, rung) and identical(run.specimen(round + 1, rung), some(@specimen))
+  @owner == run.owner(round + 1, rung)
+    and @heading == run.heading(round + 1, rung)
+    and identical(run.specimen(round + 1, rung), some(@specimen))
 }
 
 spec fn Stretch.follows_with(self, run: Lockstep, side: Side, post: Post, far: Edge) -> Bool {

@@ -8,6 +8,7 @@ import ./exchange { Plan, Results, Row }
 import ./order { Order }
 import ./series { Series }
 import ./thermal { Offer, accepts_swap }
+import ./trips { Heading }
 
 // What running one job gives.
 pub spec data Outcome { specimen: Specimen, offer: Offer, order: Order }
@@ -54,6 +55,12 @@ pub spec fn Lockstep.specimen(self, round: Int, rung: Int) -> Specimen? {
   }
 }
 
+pub spec fn Lockstep.heading(self, round: Int, rung: Int) -> Heading {
+  if round <= max(@warm_up, 0) { return :nowhere }
+  source = @source(round - 1, rung)
+  @heading(round - 1, source).after(source, @copies.size)
+}
+
 pub spec fn Lockstep.series(self, round: Int, rung: Int) -> Series? {
   if round <= max(@warm_up, 0) { return Series.new(@measured_rounds) }
   outcome = try @outcome(round - 1, rung)
@@ -68,6 +75,11 @@ pub spec fn Lockstep.meetings_before(self, round: Int, rung: Int) -> Int {
 pub spec fn Lockstep.swaps_before(self, round: Int, rung: Int) -> Int {
   if round <= max(@warm_up, 0) { return 0 }
   @swaps_before(round - 1, rung) + Int(@swaps(round - 1, rung))
+}
+
+pub spec fn Lockstep.trips_before(self, round: Int, rung: Int) -> Int {
+  if round <= max(@warm_up, 0) { return 0 }
+  @trips_before(round - 1, rung) + Int(rung == 0 and @heading(round - 1, rung) is :coldest)
 }
 
 fn with_sample(series: Series, offer: Offer, order: Order) -> Series? {
@@ -114,6 +126,19 @@ pub spec fn Lockstep.has_row(self, round: Int, rung: Int, is_waiting: Bool, row:
   identical(@series(round + Int(is_waiting), rung), some(row.series))
     and row.meetings == @meetings_before(round, rung)
     and row.swaps == @swaps_before(round, rung)
+    and row.round_trips == @trips_before(round + Int(is_waiting), rung)
+}
+
+pub spec fn Lockstep.has_heading(
+  self,
+  round: Int,
+  rung: Int,
+  is_waiting: Bool,
+  heading: Heading,
+) -> Bool {
+  before = @heading(round, rung)
+  heading
+    == if is_waiting and round >= @warm_up { before.after(rung, @copies.size) } else { before }
 }
 
 pub spec fn Lockstep.ends_with(self, rounds: Int, rung: Int, results: Results) -> Bool {
