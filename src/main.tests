@@ -303,3 +303,10 @@ test "a check of temperatures so close that two print alike" with scenarios {
       """,
   )
 }
+
+test "--help lists --ladder and --check" with scenarios {
+  with_tool(() => {
+    help = run_command("--help").stdout
+    expect help.contains("\n  --ladder KELVINS ") and help.contains("\n  --check ")
+  })
+}

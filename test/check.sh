@@ -1,0 +1,31 @@
+#!/bin/sh
+# Runs --check in the built program, $PROGRAM, on real threads.
+set -eu
+
+end_kelvins() {
+  awk 'NR == 5 { print $1 } END { print $1 }' "$1"
+}
+
+checks() {
+  "$PROGRAM" "$@" > plain
+  "$PROGRAM" "$@" --check --threads 1 > expected
+  head -c "$(wc -c < plain)" expected | diff plain -
+  for threads in 2 3 4 9; do
+    STET_CORES=$threads "$PROGRAM" "$@" --check --threads $threads > out
+    diff expected out
+  done
+
+  "$PROGRAM" --cells 2 --rounds 1 --sweeps 1 --ladder "$(sed -n 's/^next: --ladder //p' out)" > next
+  test "$(end_kelvins next)" = "$(end_kelvins plain)"
+}
+
+# The first has stretches whose borders move, and the second shares one ladder.
+checks --cells 2 --sweeps 1 --rounds 2000
+grep -q '^round trips: [1-9]' out
+checks --cells 2 --sweeps 32 --rounds 300 --copies 9
+grep -q '^round trips: [1-9]' out
+
+# The widest range, and the narrowest ones at its two ends.
+checks --cells 2 --sweeps 1 --rounds 13 --copies 1000 --coldest 1 --hottest 1000000
+checks --cells 2 --sweeps 1 --rounds 13 --copies 100 --coldest 1 --hottest 2
+checks --cells 2 --sweeps 1 --rounds 13 --copies 100 --coldest 999999 --hottest 1000000
