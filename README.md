@@ -41,13 +41,88 @@ With no alloy given, it simulates Pt3Co, with -60 meV for each Pt-Co bond:
 ordered layers can slide past each other at no cost, and the run averages over all those stackings.
 In a random mix it's about 0.1 on 4 cells, and 0.3 on 2.
 
-There are no error bars, and nothing warns that a run is too short. Compare a few seeds, above all
-near the peak in Cv/k, and add copies where the swap rate is low.
-
 For your own alloy, give each element's share and the bonds in meV. `--help` lists the other options.
 
     tmp/tempering --atoms Pt=2 --atoms Co=1 --atoms Ni=1 \
       --bond Pt-Co=-60 --bond Pt-Ni=-40 --bond Co-Ni=-20 --coldest 200 --seed 7 --threads 3
+
+To place the temperatures yourself, give `--ladder 400,612.5,900` in place of `--coldest`, `--hottest`
+and `--copies`. It takes two or more, strictly rising, from 1 to 1,000,000 kelvin, in digits with at
+most one decimal place.
+
+## Checking a run
+
+`--check` adds standard errors, round trips, warnings and a ladder for the next run. It doesn't change
+the run. It needs at least 10 rounds after the warm-up, and no temperature above 1,000,000 kelvin.
+
+    tmp/tempering --cells 6 --check
+
+These are the rows near the peak in Cv/k, where the alloy orders:
+
+    kelvin  meV/atom  Cv/k  swaps   short   long  ordering
+     ...
+     617.4   -174.71  0.98  46.3%  -0.294  0.596  ############
+     636.3   -172.15  2.83  14.7%  -0.275  0.549  ###########
+     655.8   -164.25  3.58  45.3%  -0.217  0.287  ######
+     675.9   -161.26  0.74  64.7%  -0.195  0.178  ####
+     ...
+
+    standard errors
+    kelvin  meV/atom   Cv/k   short    long
+     ...
+     617.4     0.042  0.038  0.0003  0.0061
+     636.3     0.165  0.245  0.0012  0.0056
+     655.8     0.272  0.350  0.0020  0.0113
+     675.9     0.039  0.042  0.0003  0.0022
+     ...
+
+    round trips: 14
+    warning: fewer round trips than copies
+    warning: few swaps between 636.3 and 655.8
+    next: --ladder 500.0,521.8,540.4,558.5,576.6,593.1,607.9,621.1,632.5,641.3,648.7,656.4,668.3,682.6,702.2,725.1,749.7,776.4,805.5,836.9,872.7,911.8,953.7,1000.0
+
+- **Standard errors** come from the spread among ten blocks of the measured rounds.
+- **A round trip** takes a copy from the coldest temperature to the hottest and back, after the
+  warm-up. That's how cold copies get unstuck.
+- **Warnings** are for fewer round trips than copies, and for each swap rate below 20.0%. The exit
+  code is still 0.
+- **The next ladder** keeps both ends, and crowds the temperatures where swaps are rare.
+
+Here few copies get across the gap above 636.3 K, so the 24 of them make only 14 trips. Paste the
+suggestion into a second run:
+
+    tmp/tempering --cells 6 --check \
+      --ladder 500.0,521.8,540.4,558.5,576.6,593.1,607.9,621.1,632.5,641.3,648.7,656.4,668.3,682.6,702.2,725.1,749.7,776.4,805.5,836.9,872.7,911.8,953.7,1000.0
+
+It prints:
+
+    kelvin  meV/atom  Cv/k  swaps   short   long  ordering
+     ...
+     632.5   -172.78  2.29  63.2%  -0.280  0.567  ###########
+     641.3   -170.42  4.49  58.3%  -0.262  0.500  ##########
+     648.7   -167.13  5.72  58.7%  -0.238  0.392  ########
+     656.4   -163.95  3.43  63.1%  -0.214  0.275  ######
+     ...
+
+    standard errors
+    kelvin  meV/atom   Cv/k   short    long
+     ...
+     632.5     0.091  0.130  0.0007  0.0069
+     641.3     0.184  0.196  0.0014  0.0056
+     648.7     0.186  0.144  0.0014  0.0077
+     656.4     0.115  0.148  0.0009  0.0046
+     ...
+
+    round trips: 39
+    no warnings
+    next: --ladder 500.0,521.1,542.4,...
+
+Now every pair swaps over half the time, and the same work makes 39 trips. It also finds a Cv/k of 5.7
+at 648.7 K, a peak that the first ladder stepped over.
+
+**Errors are too small in a run that hasn't settled,** since a copy that's stuck gives much the same
+value in every block. **And `no warnings` doesn't prove that a run has settled.** Compare a few seeds
+and a longer run, above all near the peak in Cv/k.
 
 ## Speed
 
@@ -70,6 +145,9 @@ slow/study.sh times the study that the program is tuned on. On four cores:
 | Pt3Co on 3 cells, 200,000 rounds of 1 sweep | 0.56 | 30% | 2.5 MB |
 | Pt3Co on 4 cells, 150,000 rounds of 1 sweep | 0.67 | 19% | 2.5 MB |
 | Pt2CoNi on 8 cells, 48 copies, 1,000 rounds of 10 sweeps | 0.69 | 3% | 2.9 MB |
+
+Every run keeps its blocks and counts its trips, which costs too little to measure and takes no lock
+of its own. `--check` only prints them. A checked run of 10 million rounds on 2 cells takes 2.5 MB.
 
 ## Idle time
 
@@ -124,6 +202,15 @@ their cores to themselves, so if you start several runs at once, divide the core
 - On any number of threads, and in any order, the results are those of a run in lockstep
   (src/lockstep.stet), provided that each copy's round comes out as it does there.
 
+**Checking:**
+
+- Every round trip is counted exactly once (src/trips.stet), and the count and the blocks are the same
+  on any number of threads. Both have the same proviso, that each round comes out as in lockstep.
+- A temperature never keeps more than ten blocks, however long the run.
+- A suggested ladder has the first and last of the kelvins that it's made from. `--ladder`'s reader
+  accepts its text, and gets the same temperatures (src/temperatures.stet). But Linux limits an
+  argument to 128 KB, which may be too little for a ladder of over 14,000.
+
 **The timing line** never counts more threads than were asked for, or than there are cores or copies.
 
 ## Where the proofs stop
@@ -142,11 +229,16 @@ These are only tested.
   with exact Boltzmann averages.
 - **Order,** which is compared with textbook structures and Pt3Co's known ground state.
 - **Reading the options,** including the bonds, and working out and printing the averages.
+- **The rest of `--check`.** The errors and the suggestion's inner temperatures are compared with plain
+  versions. Examples cover the warnings, the printing, that the suggestion is made from the table's own
+  numbers, that the output without `--check` is the start of the output with it, and what `--ladder`
+  refuses.
 - **Idle time is low.** That's tested in simulated time, and the tables above were measured by hand.
   A script compares the timing line's seconds with the real time.
 
 The proofs don't rule out a crash. These are checked at run time, and stop the program if they fail:
 that each atom picked for a batch of 64 moves is in range, that a temperature which changes threads
-fits its new stretch, and any index or sum that isn't proved safe. Whether an alloy's bonds are round
-enough is checked at the start, and if they aren't, its moves are made one by one. Nor is it proved
-that a round ends: the loops that settle a batch of moves are only tested for that.
+fits its new stretch, that a checked run's printed kelvins are in range and in order, and any index or
+sum that isn't proved safe. Whether an alloy's bonds are round enough is checked at the start, and if
+they aren't, its moves are made one by one. Nor is it proved that a round ends: the loops that settle
+a batch of moves are only tested for that.
