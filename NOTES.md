@@ -1,9 +1,9 @@
 # Notes
 
 ## Open questions
-- Is a way needed to give a ladder of more than about 14,000 temperatures? `--ladder` has no limit,
-  but Linux won't start a program with an argument over 128 KB, so a suggestion that long can't be
-  pasted. Reading it from a file would mend that.
+- With both `--save` and `--check`, should the `lowest:` line come last? The ticket for `--save` says
+  that the output ends with it, but that would break rule 10. So it comes straight after the table,
+  and what `--check` adds follows it. To put it last, rule 10 would need an exception.
 
 ## Rules that must always hold
 1. A seed gives identical results on any number of threads.
@@ -21,7 +21,11 @@
     of threads.
 12. `--ladder` always accepts the suggested ladder, which keeps the run's coldest and hottest
     temperatures.
-13. Memory doesn't grow with the rounds, with or without `--check`.
+13. Memory doesn't grow with the rounds, with or without `--check` and `--save`.
+14. The saved file has exactly the alloy's atoms, one on each site, and their bonds add up to the
+    printed energy.
+15. No copy ends a round with a lower energy than that.
+16. Saving never changes the table.
 
 ## Other rules
 - The lattice is face-centered cubic, with bonds between nearest neighbors only.
@@ -38,6 +42,10 @@
   minus its swap percentage, and as many points as copies are spaced evenly along the gaps, including
   both ends. Each is placed linearly in kelvins within its gap, and rounded to tenths, halves upward.
   Repeats are dropped.
+- Of equally low arrangements, `--save` keeps the one from the earliest round, and within a round the
+  one at the coldest temperature. So which is "first" doesn't depend on the threads.
+- FILE is written after the results are printed, even if they couldn't be. It's replaced whole or not
+  at all, so its folder has to be writable. An empty name and `-` are refused.
 - In even rounds, counting from 0, the coldest temperature meets the second, the third meets the
   fourth, and so on. Odd rounds have the other pairs. An end with no partner goes straight on.
 - A swap between equal energies is accepted.
@@ -51,4 +59,4 @@
 - `--threads` is an upper limit. The timing line says how many threads were used. If `STET_CORES` is
   set, it's taken as the number of cores.
 - Results are per atom, to a fixed number of places, so a very dilute alloy can show `-0.00`.
-- A bad option exits with 2, and results that can't be written exit with 1.
+- A bad option exits with 2, and results or a FILE that can't be written exit with 1.
