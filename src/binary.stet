@@ -222,6 +222,11 @@ fn spot_of(alloy: Alloy, site: Size) -> Spot {
   u8(64 * (x / 2) + 8 * y + z)
 }
 
+fn site_at(spot: Spot, cells: Cells) -> Site {
+  (y, z) = (Int(spot) / 8 % 8, Int(spot) % 8)
+  lattice.site_at((2 * (Int(spot) / 64) + (y + z) % 2, y, z), cells)
+}
+
 // Six bits that are enough to tell a spot's x.
 inline fn x_key(spot: Spot) -> u8 { ((spot >> 2) & high_half) | (spot & low_half) }
 
@@ -247,6 +252,10 @@ pub Binary is Kernel {
     }
 
     crystal
+  }
+
+  fn unpack(self, alloy: Alloy, crystal: [u8]) -> List<Site> {
+    List.filled_by(@atoms, atom => site_at(crystal[batch_size + atom], alloy.lattice.cells))
   }
 
   inline fn load(self, edit desk: Desk, crystal: [u8]) {

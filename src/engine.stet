@@ -4,6 +4,7 @@ import ./alloy { Alloy }
 import ./crystal { Atom }
 import ./exchange { Plan }
 import ./kernel { Bench, Driver, Packed }
+import ./lattice { Site }
 import ./order { Order }
 import ./planes { Planes }
 import ./quanta { Quanta }
@@ -17,6 +18,9 @@ pub type Engine =
 
 // A copy, in its engine's form. It's away while it waits for another thread.
 pub type Specimen = plain(Box<Replica>) | packed(Packed) | away
+
+// Where a copy's atoms were. It stays in its engine's form, so that it's quick to take.
+pub type Snapshot = plain(sites: List<Site>) | packed(crystal: List<u8>)
 
 // One copy's round at one temperature. Running it fills in the offer, and the order if it's
 // measured.
@@ -49,6 +53,14 @@ pub inline fn Job.packed(self) -> edit Packed {
   match edit @specimen {
     :packed(packed) => packed
     :plain(_) | :away => panic("the job has no packed copy")
+  }
+}
+
+pub fn Specimen.snapshot(self) -> Snapshot {
+  match self {
+    :plain(plain) => :plain(plain.sites)
+    :packed(packed) => :packed(packed.crystal)
+    :away => panic("the copy is away")
   }
 }
 
@@ -127,6 +139,16 @@ pub fn Engine.new_copy(self, plan: Plan, number: Size) -> Specimen {
     :plain(_) => :plain(Box.of(Replica.new(plan.alloy, plan.seed, number)))
     :planes(driver, kernel) => :packed(driver.new_copy(kernel, plan.alloy, plan.seed, number))
     :binary(driver, kernel) => :packed(driver.new_copy(kernel, plan.alloy, plan.seed, number))
+  }
+}
+
+// Returns each atom's site.
+pub fn Engine.sites_in(self, alloy: Alloy, snapshot: Snapshot) -> List<Site> {
+  match (self, snapshot) {
+    (:plain(_), :plain(sites)) => sites
+    (:planes(_, kernel), :packed(crystal)) => kernel.unpack(alloy, crystal)
+    (:binary(_, kernel), :packed(crystal)) => kernel.unpack(alloy, crystal)
+    else => panic("the snapshot is of another engine's copy")
   }
 }
 

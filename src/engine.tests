@@ -1,6 +1,5 @@
 import random
-import ./models { pt2coni, small_plan }
-import ./lattice
+import ./models { pt2coni, pt3co, run_job, small_plan }
 
 fn plan_of(alloy: Alloy, kelvins: [F64], sweeps: exchange.Count, seed: u64) -> Plan {
   Plan { alloy, kelvins, warm_up: 0, rounds: 3, sweeps, seed }
@@ -97,6 +96,23 @@ test "a job's outcome doesn't depend on its group, or on what its thread ran bef
   plan = plan_of(alloy, kelvins, sweeps: if rng.chance(0.25) { 16 } else { 1 }, seed: seed)
   batched = Engine.batched(plan) else panic("no kernel suits the plan")
   expect scattered_history(batched, plan, edit rng) == history(Engine.one_by_one(plan), plan)
+}
+
+fn sites_after_a_round(engine: Engine, plan: Plan) -> List<Site> {
+  job = run_job(engine, plan, Job.new(0, plan.kelvins[0], engine.new_copy(plan, 0), false))
+  engine.sites_in(plan.alloy, job.specimen.snapshot())
+}
+
+test "a snapshot has every atom where the plain sweep leaves it, on every lattice" {
+  cells = each(2..=8)
+  alloy = each(pt3co(cells), pt2coni(cells))
+  plan = plan_of(alloy, [900.0, 1000.0], sweeps: 1, seed: 1)
+  var plain = Replica.new(alloy, plan.seed, 0)
+  plain.sweep(alloy, Metropolis.new(900.0))
+
+  batched = Engine.batched(plan) else panic("no kernel suits the plan")
+  expect sites_after_a_round(batched, plan) == plain.sites
+  expect sites_after_a_round(Engine.one_by_one(plan), plan) == plain.sites
 }
 
 test "the sample plans reach every engine" {

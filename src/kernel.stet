@@ -56,6 +56,9 @@ pub trait Kernel {
       @is_packed(result, atoms_at(alloy, sites))
     }
 
+  // The reverse of `pack`.
+  unpack(self, alloy: Alloy, crystal: [u8]) -> List<lattice.Site>
+
   load(self, edit desk: Self.Desk, crystal: [u8])
     claim every atoms: List<Atom> {
       if @is_packed(crystal, atoms) { @holds(desk, atoms, 0) }
@@ -97,7 +100,7 @@ pub trait Kernel {
 
 // A copy, in a kernel's form. It's unique, so only one thread at a time can hold it.
 pub unique type Packed {
-  crystal: List<u8>,
+  pub readonly crystal: List<u8>,
   energy: Int,
   draws: Draws,
   pub readonly atoms: ProofOnly<List<Atom>>,  // what the crystal's bytes stand for

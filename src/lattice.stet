@@ -151,7 +151,7 @@ pub fn position_of(site: Size, cells: Cells) -> Point {
   (x + 2 * (cell % cells), y + 2 * (cell / cells % cells), z + 2 * (cell / cells / cells))
 }
 
-fn site_at(point: Point, cells: Cells) -> Site {
+pub fn site_at(point: Point, cells: Cells) -> Site {
   spec place = as_place(point)
   claim if place.is_site(cells) {
     result < site_count(cells) and place_of(result, cells) == place

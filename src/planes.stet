@@ -267,6 +267,11 @@ fn spot_of(alloy: Alloy, site: Size, element: Size) -> Spot {
   u16(plane_bits * element + 1024 * (x % 2) + 64 * z + 8 * (y / 2) + x / 2)
 }
 
+fn site_at(spot: Spot, cells: Cells) -> Site {
+  (odd, z) = (Int(spot) / 1024 % 2, Int(spot) / 64 % 16)
+  lattice.site_at((2 * (Int(spot) % 8) + odd, 2 * (Int(spot) / 8 % 8) + (odd + z) % 2, z), cells)
+}
+
 // An atom's spot once it has taken another's site.
 inline fn moved(spot: Spot, other: Spot) -> Spot {
   claim atom_at(result) == Atom { ..atom_at(spot), place: atom_at(other).place }
@@ -293,6 +298,11 @@ pub Planes is Kernel {
     }
 
     crystal
+  }
+
+  fn unpack(self, alloy: Alloy, crystal: [u8]) -> List<Site> {
+    spots = crystal[plane_bits / 8 * @elements..]
+    List.filled_by(@atoms, atom => site_at(spots.load_le16(2 * atom), alloy.lattice.cells))
   }
 
   inline fn load(self, edit desk: Desk, crystal: [u8]) {
