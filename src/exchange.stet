@@ -7,6 +7,7 @@ import ./alloy { Alloy }
 import ./engine { Engine, Job, Specimen }
 import ./ladder { Ladder }
 import ./lockstep { Lockstep }
+import ./lowest { Lowest }
 import ./series { Series }
 import ./trips { Heading }
 
@@ -19,15 +20,27 @@ pub data Plan {
   rounds: Count,       // including those
   sweeps: Count,       // in each round
   seed: u64,
+  keeps_lowest: Bool = false,
 } where kelvins.size >= 2 and warm_up < rounds
 
 pub fn Plan.measured_rounds(self) -> Size { @rounds - @warm_up }
 
 // What was measured at one temperature. The meetings are those with the next hotter one, and the
 // round trips are those that ended here.
-pub data Row { series: Series, meetings: Size = 0, swaps: Size = 0, round_trips: Size = 0 }
+pub data Row {
+  series: Series,
+  meetings: Size = 0,
+  swaps: Size = 0,
+  round_trips: Size = 0,
+  lowest: Lowest,  // This alone covers the warm-up too.
+}
 
-pub fn Row.new(measured_rounds: Size) -> Row { Row { series: Series.new(measured_rounds) } }
+pub fn Row.new(measured_rounds: Size, keeps_lowest: Bool = false) -> Row {
+  Row {
+    series: Series.new(measured_rounds),
+    lowest: if keeps_lowest { :unseen } else { :unwanted },
+  }
+}
 
 // Adds a measured job. `heading` is its copy's.
 pub inline fn Row.add(edit self, job: Job, edit heading: Heading, rung_count: Size) {
@@ -89,7 +102,7 @@ pub fn Exchange.new(plan: Plan, engine: Engine) -> Exchange {
     headings: List.filled(count, :nowhere),
     kelvins: plan.kelvins,
     warm_up: plan.warm_up,
-    rows: List.filled(count, Row.new(plan.measured_rounds())),
+    rows: List.filled(count, Row.new(plan.measured_rounds(), plan.keeps_lowest)),
   }
 }
 
@@ -134,7 +147,8 @@ pub fn Exchange.hand_in(edit self, take job: Job) {
     }
   }
 
-  owner = @ladder.rungs[job.rung].owner
+  ladder.Rung { owner, round, .. } = @ladder.rungs[job.rung]
+  @rows[job.rung].lowest.add(job, round)
   if job.is_measured {
     @rows[job.rung].add(job, edit @headings[owner], @ladder.rungs.size)
   }

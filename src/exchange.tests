@@ -1,5 +1,7 @@
 import random
-import ./models { mixing_plan, plain_energy, run_in_lockstep, run_job, small_plan }
+import ./models {
+  expect_textbook_lowest, mixing_plan, plain_energy, run_in_lockstep, run_job, small_plan,
+}
 import ./thermal
 
 // Acts as several threads would, with `schedule` choosing which of them finishes next.
@@ -34,6 +36,17 @@ test "so do those of a run that's long enough for round trips" {
   for schedule in 0..5 {
     expect run_shuffled(plan, threads: 3, u64(schedule)) == expected
   }
+}
+
+test "jobs in any order find the same lowest arrangement, and change nothing else" (
+  pairs: Few,
+  rounds: Few,
+  threads: Few,
+  seed: u64,
+  schedule: u64,
+) {
+  plan = Plan { ..small_plan(pairs + 1, 2 * rounds, seed), keeps_lowest: true }
+  expect_textbook_lowest(plan, run_shuffled(plan, threads, schedule))
 }
 
 // The energy of every way to put two atoms of element 1 and one of element 2 on 32 sites.

@@ -82,7 +82,7 @@ fn main() -> u8 {
   }
 
   core_count = cores.count()
-  (results, timing) = workers.run(plan, options.threads else core_count, core_count)
+  (results, timing, _) = workers.run(plan, options.threads else core_count, core_count)
   var output = report.results_text(plan, results)
   if options.check { output += report.check_text(plan, results) }
   io.write_stdout(output) catch e { return io.report(1, "tempering: the results were lost: {e}") }

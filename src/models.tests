@@ -2,6 +2,7 @@
 import ./alloy { Alloy }
 import ./engine { Scratch, Engine, Job }
 import ./exchange { Count, Plan, Results, Row }
+import ./lowest { Found }
 import ./order
 import ./replica { Replica }
 import ./thermal
@@ -60,20 +61,35 @@ pub fn run_job(engine: Engine, plan: Plan, take job: Job) -> Job {
   jobs.remove(0)
 }
 
-// The textbook method has one thread. All the copies run, then all the pairs meet, and so on.
-pub fn run_in_lockstep(plan: Plan) -> Results {
+pub fn run_in_lockstep(plan: Plan) -> Results { textbook_run(plan).0 }
+
+// For a plan that keeps its lowest. All the other results have to be those of a run that doesn't.
+pub fn expect_textbook_lowest(plan: Plan, results: Results) {
+  (expected, endings) = textbook_run(plan)
+  least = endings.map(ending => ending.energy).min()
+  first = endings.first_where(ending => ending.energy == least) else panic("no round ended")
+  expect lowest.find(results, plan.alloy, Engine.new(plan)) == first
+  expect Results { ..results, rows: results.rows.map(row => Row { ..row, lowest: :unwanted }) }
+    == expected
+}
+
+// The textbook method has one thread. All the copies run, then all the pairs meet, and so on. It
+// also lists how each copy ended each round, in that order.
+fn textbook_run(plan: Plan) -> (Results, List<Found>) {
   count = plan.kelvins.size
   var copies = List.filled_by(count, number => Replica.new(plan.alloy, plan.seed, number))
   rows = List.filled(count, Row.new(plan.rounds - plan.warm_up))
   var results = Results { rows, owners: List.filled_by(count, n => n) }
   rules = plan.kelvins.map(kelvin => thermal.Metropolis.new(kelvin))
   var paths = List.filled(count, List<Int>())  // by copy
+  var endings = List<Found>()
   for round in 0..plan.rounds {
     is_measured = round >= plan.warm_up
     var offers = List<thermal.Offer>()
     for at, edit current in copies {
       for _ in 0..plan.sweeps { current.sweep(plan.alloy, rules[at]) }
       offers.push(current.offer(plan.kelvins[at]))
+      endings.push(Found { energy: current.energy, round, rung: at, sites: current.sites })
       measured = order.measure(plan.alloy, replica.elements_by_site(plan.alloy, current.sites))
       if is_measured {
         results.rows[at].series.add(current.energy, measured)
@@ -92,7 +108,7 @@ pub fn run_in_lockstep(plan: Plan) -> Results {
   }
 
   results.rows[0].round_trips = paths.sum(path => plain_round_trips(path, count - 1))
-  results
+  (results, endings)
 }
 
 // `path` has the rung of each of a copy's measured rounds.

@@ -131,7 +131,7 @@ pub fn Stretch.new(plan: Plan, engine: Engine, first: Size, end: Size) -> Stretc
   var jobs = List<Job>(), seats = List<Seat>()
   for rung in first..end {
     jobs.push(Job.new(rung, plan.kelvins[rung], engine.new_copy(plan, rung), plan.warm_up == 0))
-    seats.push(Seat { owner: rung, row: Row.new(plan.measured_rounds()) })
+    seats.push(Seat { owner: rung, row: Row.new(plan.measured_rounds(), plan.keeps_lowest) })
   }
 
   Stretch { jobs, seats, rung_count: plan.kelvins.size, schedule: Schedule.of(plan) }
@@ -245,6 +245,7 @@ inline fn Stretch.arrive(edit self, at: Size) {
   }
 
   (rung, round) = (@jobs[at].rung, @seats[at].round)
+  @seats[at].row.lowest.add(@jobs[at], round)
   if @jobs[at].is_measured {
     edit seat = @seats[at]
     seat.row.add(@jobs[at], edit seat.heading, @rung_count)

@@ -1,5 +1,5 @@
 import random
-import ./models { mixing_plan, run_in_lockstep, small_plan }
+import ./models { expect_textbook_lowest, mixing_plan, run_in_lockstep, small_plan }
 
 // Acts as several threads would, with `schedule` choosing what happens next. Their idle times are
 // made up, so that the borders move often.
@@ -43,6 +43,17 @@ test "round trips are counted as in lockstep, though copies and rungs change thr
   for schedule in 0..5 {
     expect run_shuffled(plan, threads, u64(schedule)) == expected
   }
+}
+
+test "any stretches find the same lowest arrangement, and change nothing else" (
+  pairs: Few,
+  rounds: Few,
+  threads: Few,
+  seed: u64,
+  schedule: u64,
+) {
+  plan = Plan { ..small_plan(pairs + 1, 2 * rounds, seed), keeps_lowest: true }
+  expect_textbook_lowest(plan, run_shuffled(plan, min(threads, pairs + 1), schedule))
 }
 
 test "the first at a border leaves its copy, and the second settles it and spares a rung" {

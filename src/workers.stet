@@ -6,6 +6,7 @@ import cores
 import tasks
 import ./engine { Scratch, Engine, Job }
 import ./exchange { Exchange, Plan, Results }
+import ./lowest { Found }
 import ./relay
 
 pub type Threads = Int where 1 <= it <= 256  // The runtime can't start more.
@@ -21,7 +22,7 @@ pub fn Timing.idle_fraction(self) -> F64? {
   if available > 0.0 { 1.0 - @busy.float_seconds() / available } else { none }
 }
 
-pub fn run(plan: Plan, threads: Threads, core_count: Threads) -> (Results, Timing) {
+pub fn run(plan: Plan, threads: Threads, core_count: Threads) -> (Results, Timing, Found?) {
   // Every thread was asked for, and there's a copy and a core for each. One without a core could be
   // paused while it holds a lock, and hold up all the rest.
   claim result.1.threads <= threads
@@ -35,11 +36,14 @@ pub fn run(plan: Plan, threads: Threads, core_count: Threads) -> (Results, Timin
   start = Clock.monotonic()
   engine = Engine.new(plan)
   useful = min(threads, min(core_count, plan.kelvins.size))
-  if suits_stretches(plan, engine, useful) {
+  (results, timing) = if suits_stretches(plan, engine, useful) {
     relay.run(plan, engine, useful, start)
   } else {
     share_jobs(plan, engine, useful, start)
   }
+
+  found = lowest.find(results, plan.alloy, engine)
+  (results, timing, found)
 }
 
 // A round of fewer moves than this takes less time than passing it between cores does.

@@ -1,4 +1,4 @@
-import ./models { run_in_lockstep, run_job, small_plan }
+import ./models { expect_textbook_lowest, run_in_lockstep, run_job, small_plan }
 
 // With 5 threads for 4 copies some always sleep, so a lost wake would hang this.
 test "racing threads give the results of a run in lockstep" {
@@ -8,6 +8,21 @@ test "racing threads give the results of a run in lockstep" {
   simulate(only: [], () => {
     expect share_jobs(plan, Engine.new(plan), threads, Clock.monotonic()).0 == expected
   })
+}
+
+test "racing threads agree on which of many equally low arrangements came first" {
+  cold = [100.0, 110.0, 120.0, 130.0]
+  plan = Plan { ..small_plan(copies: 4, rounds: 6, seed: 3), kelvins: cold, keeps_lowest: true }
+  (engine, start) = (Engine.new(plan), Clock.monotonic())
+  simulate(only: [], () => {
+    expect_textbook_lowest(plan, share_jobs(plan, engine, 3, start).0)
+    expect_textbook_lowest(plan, relay.run(plan, engine, 3, start, polls: 0).0)
+  })
+}
+
+test "a run keeps no arrangement unless it's asked to" {
+  plan = Plan { ..small_plan(copies: 2, rounds: 1, seed: 3), keeps_lowest: each(false, true) }
+  expect (run(plan, threads: 1, core_count: 1).2 is not none) == plan.keeps_lowest
 }
 
 test "idle time is what's left of every thread's time" {
