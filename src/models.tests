@@ -35,6 +35,48 @@ pub fn plain_energy(alloy: Alloy, occupants: [u8]) -> Int {
   twice / 2
 }
 
+// Reads a saved file as another program would, with bonds between atoms 1.96 * sqrt(2) apart. It
+// has to have the alloy's atoms, one on each site, in order.
+pub fn energy_of_file(alloy: Alloy, file: Str) -> Int {
+  (lines, edge) = (file.lines(), 392 * alloy.lattice.cells)
+  side = (F64(edge) / 100.0).to_fixed(2)
+  expect file.ends_with("\n") and lines[0] == "{alloy.atom_count()}"
+  expect lines[1] == "Lattice=\"{side} 0 0 0 {side} 0 0 0 {side}\""
+
+  var elements = List<Size>(), places = List<List<Int>>()
+  for line in lines[2..] {
+    words = line.split(' ').list()
+    place = words[1..].map(word => hundredths(word))
+    expect place.size == 3 and place.sum() % 392 == 0
+    expect place.all(at => 0 <= at < edge and at % 196 == 0)
+    if places.last() is some(previous) { expect previous < place }
+    elements.push(alloy.elements.find_where(own => own.name == words[0]) else panic("no element"))
+    places.push(place)
+  }
+
+  for number, element in alloy.elements {
+    expect elements.count(own => own == number) == element.count
+  }
+
+  var energy = 0
+  for a in 0..places.size {
+    for b in 0..a {
+      gaps = [0, 1, 2].map(axis => (places[a][axis] - places[b][axis]).abs())
+      if gaps.sum(gap => min(gap, edge - gap).pow(2)) == 2 * 196 * 196 {
+        energy += alloy.bonds[elements[a]][elements[b]]
+      }
+    }
+  }
+
+  energy
+}
+
+fn hundredths(word: Str) -> Int {
+  (whole, some(places)) = word.cut('.') else panic("a length has no point")
+  expect places.size == 2
+  "{whole}{places}".to_int() else panic("a length isn't a number")
+}
+
 // The seed also chooses among three alloys, one for each engine.
 pub fn small_plan(copies: Size, rounds: Count, seed: u64) -> Plan {
   kelvins = thermal.geometric(500.0, 2000.0, copies)
