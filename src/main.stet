@@ -10,7 +10,8 @@ import ./report
 import ./series { block_count }
 import ./temperatures { Temperatures, max_kelvin }
 import ./thermal
-import ./workers { Threads }
+import ./workers { Threads, Timing }
+import ./xyz
 
 type WholeKelvin = Int where it >= 1
 type Copies = u32 where it >= 2
@@ -30,6 +31,7 @@ data Options {
   seed: u64 = 1,  // the same seed gives the same results
   threads: Threads?,  // the most threads to use (never more than the cores or copies)
   check: Bool,  // add standard errors, round trips, warnings and a ladder for the next run
+  save: cli.File?,  // write the arrangement with the lowest energy to FILE, as extended XYZ
 }
   where ladder is none or (coldest is none and hottest is none and copies is none),
     "--ladder can't be used with --coldest, --hottest or --copies",
@@ -43,7 +45,10 @@ data Options {
     atoms.is_empty() or not bonds.is_empty(), "--atoms needs at least one --bond"
 
 Options is cli.Cli {
-  atoms as "--atoms NAME=SHARE", bonds as "--bond PAIR=MEV", ladder as "--ladder KELVINS"
+  atoms as "--atoms NAME=SHARE",
+  bonds as "--bond PAIR=MEV",
+  ladder as "--ladder KELVINS",
+  save as "--save FILE"
 }
 
 const default_atoms: List<(Text, Share)> = [("Pt", 3), ("Co", 1)]
@@ -72,6 +77,7 @@ fn Options.plan(self) -> Plan {
     rounds: @rounds,
     sweeps: @sweeps,
     seed: @seed,
+    keeps_lowest: @save is not none,
   }
 }
 
@@ -82,9 +88,26 @@ fn main() -> u8 {
   }
 
   core_count = cores.count()
-  (results, timing, _) = workers.run(plan, options.threads else core_count, core_count)
+  (results, timing, lowest) = workers.run(plan, options.threads else core_count, core_count)
   var output = report.results_text(plan, results)
+  if lowest is some(found) { output += report.lowest_text(plan, found) }
+
+  // This comes last, so that the output without --check is the start of the output with it.
   if options.check { output += report.check_text(plan, results) }
+
+  // If either the results or the file can't be written, the other still is.
+  var exit_code = print_results(output, timing)
+  if options.save is some(file) {
+    found = lowest else panic("a run that saves keeps its lowest")
+    io.save_or_print(file.path(), add => add(xyz.text(plan.alloy, found.sites))) catch e {
+      exit_code = io.report(1, "tempering: the arrangement wasn't saved: {e}")
+    }
+  }
+
+  exit_code
+}
+
+fn print_results(output: Str, timing: Timing) -> u8 {
   io.write_stdout(output) catch e { return io.report(1, "tempering: the results were lost: {e}") }
 
   io.print_error(report.timing_text(timing))

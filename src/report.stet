@@ -1,6 +1,7 @@
 // The text that a run prints.
 import unicode
 import ./exchange { Plan, Results, Row }
+import ./lowest { Found }
 import ./temperatures { Kelvin, Percent, Tenths }
 import ./workers { Timing }
 
@@ -21,6 +22,13 @@ pub fn results_text(plan: Plan, results: Results) -> Text {
   "{atoms} on an fcc lattice, seed {plan.seed}\n"
     + "{rounds} of {sweeps}, with {plan.warm_up.with_commas()} of them to warm up\n\n"
     + unicode.format_table(cells, [:right; 6])
+}
+
+// What --save adds after the results.
+pub fn lowest_text(plan: Plan, found: Found) -> Text {
+  per_atom = F64(found.energy) / F64(plan.alloy.atom_count())
+  "\nlowest: {found.energy.with_commas()} meV ({per_atom.to_fixed(2)} meV/atom), "
+    + "at {plan.kelvins[found.rung].to_fixed(1)} kelvin in round {(found.round + 1).with_commas()}\n"
 }
 
 // What --check adds after the results.
