@@ -326,7 +326,7 @@ fn expect_saving(arguments: Str, alloy: Alloy, energy: Int, output: Str) {
 }
 
 const uneven_options =
-  "--atoms Pt=2 --atoms Co=1 --atoms Ni=1" + " --bond Pt-Co=-61 --bond Pt-Ni=-43 --bond Co-Ni=-17"
+  "--atoms Pt=2 --atoms Co=1 --atoms Ni=1 --bond Pt-Co=-61 --bond Pt-Ni=-43 --bond Co-Ni=-17"
 
 fn uneven_alloy() -> Alloy {
   Alloy.new(2, [("Pt", 2), ("Co", 1), ("Ni", 1)], [("Pt-Co", -61), ("Pt-Ni", -43), ("Co-Ni", -17)])

@@ -1,0 +1,65 @@
+#!/bin/sh
+# Runs --save in the built program, $PROGRAM, on real threads and real files.
+set -eu
+
+# Prints a file's Pt atoms, its Co atoms, and the pairs of those that are nearest neighbors.
+census() {
+  awk '
+    NR == 2 { sides = int($5 / 1.96 + 0.5) }
+    NR > 2 { at[int($2 / 1.96 + 0.5), int($3 / 1.96 + 0.5), int($4 / 1.96 + 0.5)] = $1 }
+    END {
+      for (x = 0; x < sides; x++) for (y = 0; y < sides; y++) for (z = 0; z < sides; z++) {
+        if ((x + y + z) % 2) continue
+        count[at[x, y, z]]++
+        if (at[x, y, z] != "Co") continue
+        for (i = -1; i <= 1; i++) for (j = -1; j <= 1; j++) for (k = -1; k <= 1; k++) {
+          if (i * i + j * j + k * k != 2) continue
+          pairs += at[(x + i + sides) % sides, (y + j + sides) % sides, (z + k + sides) % sides] == "Pt"
+        }
+      }
+      print count["Pt"], count["Co"], pairs
+    }
+  ' "$1"
+}
+
+# The alloy is the default one, Pt3Co with -60 meV for each unlike pair.
+saves() {
+  cells=$1
+  shift
+  "$PROGRAM" --cells "$cells" "$@" > plain
+  "$PROGRAM" --cells "$cells" "$@" --save expected.xyz --threads 1 > expected
+  head -n -2 expected | diff plain -
+  for threads in 2 4 9; do
+    STET_CORES=$threads "$PROGRAM" --cells "$cells" "$@" --save out.xyz --threads $threads > out
+    diff expected out
+    cmp expected.xyz out.xyz
+  done
+
+  cobalt=$((cells * cells * cells))
+  energy=$(awk '$1 == "lowest:" { print $2 }' out | tr -d ,)
+  test "$(wc -l < out.xyz)" -eq $((4 * cobalt + 2))
+  test "$(census out.xyz)" = "$((3 * cobalt)) $cobalt $((energy / -60))"
+}
+
+# Many copies tie in the first two, on stretches and on one ladder. The last two are the largest
+# lattices of the planes and of the plain engine.
+saves 2 --sweeps 1 --rounds 2000
+saves 2 --sweeps 32 --rounds 100 --copies 9
+saves 8 --sweeps 1 --rounds 20 --copies 4
+saves 25 --sweeps 1 --rounds 3 --copies 4
+
+# If either the file or the results can't be written, the other still is.
+"$PROGRAM" --cells 2 --rounds 4 --save expected.xyz > expected
+mkdir folder
+for file in missing/low.xyz folder /dev/full; do
+  status=0
+  "$PROGRAM" --cells 2 --rounds 4 --save $file > out 2> err || status=$?
+  test $status -eq 1
+  diff expected out
+  grep -qF "\"$file\"" err
+done
+
+status=0
+"$PROGRAM" --cells 2 --rounds 4 --save out.xyz > /dev/full || status=$?
+test $status -eq 1
+cmp expected.xyz out.xyz
