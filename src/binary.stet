@@ -223,6 +223,8 @@ fn spot_of(alloy: Alloy, site: Size) -> Spot {
 }
 
 fn site_at(spot: Spot, cells: Cells) -> Site {
+  claim if place_at(spot).is_site(cells) { lattice.place_of(result, cells) == place_at(spot) }
+
   (y, z) = (Int(spot) / 8 % 8, Int(spot) % 8)
   lattice.site_at((2 * (Int(spot) / 64) + (y + z) % 2, y, z), cells)
 }

@@ -57,10 +57,19 @@ pub inline fn Job.packed(self) -> edit Packed {
 }
 
 pub fn Specimen.snapshot(self) -> Snapshot {
+  claim result.is_of(self)
+
   match self {
     :plain(plain) => :plain(plain.sites)
     :packed(packed) => :packed(packed.crystal)
     :away => panic("the copy is away")
+  }
+}
+
+pub spec fn Snapshot.is_of(self, specimen: Specimen) -> Bool {
+  match self {
+    :plain(sites) => specimen is :plain(plain) and plain.sites == sites
+    :packed(crystal) => specimen is :packed(packed) and packed.crystal == crystal
   }
 }
 
@@ -144,6 +153,13 @@ pub fn Engine.new_copy(self, plan: Plan, number: Size) -> Specimen {
 
 // Returns each atom's site.
 pub fn Engine.sites_in(self, alloy: Alloy, snapshot: Snapshot) -> List<Site> {
+  // Every atom is where it was in the copy.
+  claim every specimen: Specimen {
+    if @suits(alloy) and @is_sound(alloy, specimen) and snapshot.is_of(specimen) {
+      replica.atoms_at(alloy, result) == specimen.atoms(alloy)
+    }
+  }
+
   match (self, snapshot) {
     (:plain(_), :plain(sites)) => sites
     (:planes(_, kernel), :packed(crystal)) => kernel.unpack(alloy, crystal)

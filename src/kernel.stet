@@ -58,6 +58,11 @@ pub trait Kernel {
 
   // The reverse of `pack`.
   unpack(self, alloy: Alloy, crystal: [u8]) -> List<lattice.Site>
+    claim every atoms: List<Atom> {
+      if identical(alloy, @model().alloy) and @is_packed(crystal, atoms) {
+        atoms_at(alloy, result) == atoms
+      }
+    }
 
   load(self, edit desk: Self.Desk, crystal: [u8])
     claim every atoms: List<Atom> {

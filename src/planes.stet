@@ -268,6 +268,9 @@ fn spot_of(alloy: Alloy, site: Size, element: Size) -> Spot {
 }
 
 fn site_at(spot: Spot, cells: Cells) -> Site {
+  spec place = atom_at(spot).place
+  claim if place.is_site(cells) { lattice.place_of(result, cells) == place }
+
   (odd, z) = (Int(spot) / 1024 % 2, Int(spot) / 64 % 16)
   lattice.site_at((2 * (Int(spot) % 8) + odd, 2 * (Int(spot) / 8 % 8) + (odd + z) % 2, z), cells)
 }
