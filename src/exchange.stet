@@ -36,10 +36,7 @@ pub data Row {
 }
 
 pub fn Row.new(measured_rounds: Size, keeps_lowest: Bool = false) -> Row {
-  Row {
-    series: Series.new(measured_rounds),
-    lowest: if keeps_lowest { :unseen } else { :unwanted },
-  }
+  Row { series: Series.new(measured_rounds), lowest: Lowest.new(keeps_lowest) }
 }
 
 // Adds a measured job. `heading` is its copy's.
@@ -169,7 +166,8 @@ pub fn Exchange.results(self) -> Results {
   require @is_finished()
   claim every run: Lockstep {
     if @follows(run) {
-      every rung in 0..run.copies.size { run.ends_with(@ladder.rounds, rung, result) }
+      result.rows.size == run.copies.size
+        and every rung in 0..run.copies.size { run.ends_with(@ladder.rounds, rung, result) }
     }
   }
 

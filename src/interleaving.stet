@@ -265,7 +265,8 @@ pub fn Interleaving.visit(edit self, thread: Size, side: Side, idle: Duration) {
 pub fn Interleaving.results(self) -> Results {
   claim every run: Lockstep {
     if @follows(run) {
-      every rung in 0..@rung_count { run.ends_with(@schedule.rounds, rung, result) }
+      result.rows.size == run.copies.size
+        and every rung in 0..@rung_count { run.ends_with(@schedule.rounds, rung, result) }
     }
   }
 

@@ -5,6 +5,7 @@
 // agree.
 import ./engine { Engine, Job, Specimen }
 import ./exchange { Plan, Results, Row }
+import ./lowest { Low, Lowest }
 import ./order { Order }
 import ./series { Series }
 import ./thermal { Offer, accepts_swap }
@@ -18,6 +19,7 @@ pub spec data Lockstep {
   kelvins: List<F64>,
   warm_up: Int,
   measured_rounds: Size,
+  keeps_lowest: Bool,
   outcomes: List<List<Outcome>>,  // by round and rung
 }
 
@@ -82,6 +84,31 @@ pub spec fn Lockstep.trips_before(self, round: Int, rung: Int) -> Int {
   @trips_before(round - 1, rung) + Int(rung == 0 and @heading(round - 1, rung) is :coldest)
 }
 
+// Whether the round that `low` names did end with that energy and that arrangement.
+pub spec fn Lockstep.reaches(self, low: Low) -> Bool {
+  @outcome(low.round, low.rung) is some(outcome)
+    and outcome.offer.energy == low.energy
+    and low.snapshot.is_of(outcome.specimen)
+}
+
+// Whether this is the lowest that a rung's first rounds end with, and the earliest of any equals.
+pub spec fn Lockstep.has_lowest(self, rounds: Int, rung: Int, kept: Lowest) -> Bool {
+  opaque
+  match kept {
+    :unwanted => not @keeps_lowest
+    :unseen => @keeps_lowest and rounds == 0
+    :seen(low) => @keeps_lowest
+      and low.rung == rung
+      and low.round < rounds
+      and @reaches(low.value)
+      and every round in 0..rounds {
+        @outcome(round, rung) is some(other)
+          and low.energy <= other.offer.energy
+          and if round < low.round { low.energy < other.offer.energy }
+      }
+  }
+}
+
 fn with_sample(series: Series, offer: Offer, order: Order) -> Series? {
   var after = copy series
   after.add(offer.energy, order)
@@ -91,6 +118,7 @@ fn with_sample(series: Series, offer: Offer, order: Order) -> Series? {
 pub spec fn Lockstep.starts(self, plan: Plan, engine: Engine) -> Bool {
   @warm_up == plan.warm_up
     and @measured_rounds == plan.rounds - plan.warm_up
+    and @keeps_lowest == plan.keeps_lowest
     and identical(@kelvins, plan.kelvins)
     and @copies.size == plan.kelvins.size
     and every number in 0..plan.kelvins.size {
@@ -127,6 +155,7 @@ pub spec fn Lockstep.has_row(self, round: Int, rung: Int, is_waiting: Bool, row:
     and row.meetings == @meetings_before(round, rung)
     and row.swaps == @swaps_before(round, rung)
     and row.round_trips == @trips_before(round + Int(is_waiting), rung)
+    and @has_lowest(round + Int(is_waiting), rung, row.lowest)
 }
 
 pub spec fn Lockstep.has_heading(

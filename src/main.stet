@@ -82,6 +82,10 @@ fn Options.plan(self) -> Plan {
 }
 
 fn main() -> u8 {
+  // A refused command leaves the file alone.
+  claim if result == 2 { io.save_or_print never called }
+  claim never uses files except [io.save_or_print]
+
   options = cli.read<Options>("tempering") catch e { return cli.report(e) }
   plan = options.plan() catch problem {
     return cli.report(cli.invalid("tempering", problem.message()))
