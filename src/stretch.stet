@@ -251,6 +251,8 @@ inline fn Stretch.arrive(edit self, at: Size) {
     seat.row.add(@jobs[at], edit seat.heading, @rung_count)
   }
 
+  // A row has no say in where the copies are. Without this step, that takes a long search.
+  prove every owner: Size { @count_of(owner) == before.count_of(owner) }
   prove every run: Lockstep {
     every rest: List<Size> {
       if before.follows(run, [at] + rest) { has_arrived(run, @jobs[at], @seats[at]) }
