@@ -124,6 +124,32 @@ at 648.7 K, a peak that the first ladder stepped over.
 value in every block. **And `no warnings` doesn't prove that a run has settled.** Compare a few seeds
 and a longer run, above all near the peak in Cv/k.
 
+## Saving the lowest arrangement
+
+`--save FILE` keeps the arrangement with the lowest energy that any copy has at the end of any round,
+including the warm-up. Of equals, it keeps the one from the earliest round, and then from the coldest
+temperature. It doesn't change the table.
+
+    tmp/tempering --copies 12 --coldest 450 --save low.xyz
+
+A blank line and this one follow the table. What `--check` adds comes after them.
+
+    lowest: -46,080 meV (-180.00 meV/atom), at 520.3 kelvin in round 6
+
+That's the temperature at which the copy ran the round, and rounds count from 1. The file is in
+extended XYZ form, and replaces anything that was there:
+
+    256
+    Lattice="15.68 0 0 0 15.68 0 0 0 15.68"
+    Pt 0.00 0.00 0.00
+    Pt 0.00 0.00 3.92
+    Pt 0.00 0.00 7.84
+    ...
+
+It has the number of atoms, the crystal's edges, and each atom's element, x, y and z, in rising order
+of x, then y, then z. Lengths are in ångströms, and a cell's edge is always platinum's 3.92. If the
+file can't be written, the results are still printed, standard error names it, and the exit code is 1.
+
 ## Speed
 
 A seed's results are the same whichever of these makes its moves. The times are for one core with
@@ -148,6 +174,10 @@ slow/study.sh times the study that the program is tuned on. On four cores:
 
 Every run keeps its blocks and counts its trips, which costs too little to measure and takes no lock
 of its own. `--check` only prints them. A checked run of 10 million rounds on 2 cells takes 2.5 MB.
+
+With `--save`, each temperature copies its crystal whenever it reaches a new low. That adds a few
+percent to the time at most, and takes no lock of its own. Memory grows with the copies and not the
+rounds: `--cells 25 --copies 1000` takes 1.2 GB in place of 1.1.
 
 ## Idle time
 
@@ -211,6 +241,16 @@ their cores to themselves, so if you start several runs at once, divide the core
   accepts its text, and gets the same temperatures (src/temperatures.stet). But Linux limits an
   argument to 128 KB, which may be too little for a ladder of over 14,000.
 
+**Saving** (src/lowest.stet). The first two have the same proviso, and hold on any number of threads.
+
+- No copy ends a round, even in the warm-up, with a lower energy than the one that's kept. None has an
+  equal one in an earlier round, or at a colder temperature in the same round.
+- What's kept is the arrangement that a copy had in the round and at the temperature that it names. It
+  has exactly the alloy's atoms, one on each site, and their bonds add up to its energy.
+- The list that the file is written from has just those atoms, in order (src/xyz.stet). Turning it into
+  text is only tested.
+- A command that's refused with exit code 2 writes no file.
+
 **The timing line** never counts more threads than were asked for, or than there are cores or copies.
 
 ## Where the proofs stop
@@ -233,6 +273,10 @@ These are only tested.
   versions. Examples cover the warnings, the printing, that the suggestion is made from the table's own
   numbers, that the output without `--check` is the start of the output with it, and what `--ladder`
   refuses.
+- **The rest of `--save`.** Saved files are read back, up to the largest lattice, to count their atoms
+  and add up their bonds. Examples cover the `lowest:` line and a file that can't be written. That saving
+  never changes the table rests on a round coming out the same, and runs are compared with it and
+  without.
 - **Idle time is low.** That's tested in simulated time, and the tables above were measured by hand.
   A script compares the timing line's seconds with the real time.
 
