@@ -14,9 +14,18 @@ test "racing threads agree on which of many equally low arrangements came first"
   cold = [100.0, 110.0, 120.0, 130.0]
   plan = Plan { ..small_plan(copies: 4, rounds: 6, seed: 3), kelvins: cold, keeps_lowest: true }
   (engine, start) = (Engine.new(plan), Clock.monotonic())
+  alone = relay.run(plan, engine, 1, start).0
+  expect_textbook_lowest(plan, alone)
+
+  has_stretches = each(false, true)
   simulate(only: [], () => {
-    expect_textbook_lowest(plan, share_jobs(plan, engine, 3, start).0)
-    expect_textbook_lowest(plan, relay.run(plan, engine, 3, start, polls: 0).0)
+    (results, _) = if has_stretches {
+      relay.run(plan, engine, 3, start, polls: 0)
+    } else {
+      share_jobs(plan, engine, 3, start)
+    }
+
+    expect results == alone
   })
 }
 
