@@ -211,59 +211,63 @@ their cores to themselves, so if you start several runs at once, divide the core
 
 ## What's proved
 
-**Atoms and energy,** whichever way the moves are made:
+The proofs cover the steps that threads take, in every order and on any number of threads, whether
+they share one ladder or keep stretches. That the real threads take those steps is only tested.
 
-- Each element gets exactly its share of the sites (src/alloy.stet).
+A rule marked † also assumes that a copy's round comes out the same whichever thread runs it, and
+beside whichever other copies. That's only tested too.
+
+**Atoms and energy,** whichever way the moves are made (src/alloy.stet and src/engine.stet):
+
+- Each element gets exactly its share of the sites.
 - Each copy starts with exactly those atoms, one on every site, and has them after every round.
-- The energy that it offers is that of its arrangement: the sum of the bonds between every two atoms
-  that touch. So nothing is lost where the inner loops' sums wrap. src/crystal.stet defines this, and
-  `Engine.run` claims it.
+- The energy that a copy brings to a meeting is exactly that of its arrangement: the sum of the bonds
+  between every two atoms that touch.
 
-**Meetings,** whether threads share one ladder or keep stretches:
+**Meetings** (src/ladder.stet, src/exchange.stet, src/stretch.stet and src/interleaving.stet):
 
-- Every temperature has exactly one owner, and no copy owns two. That holds while a copy waits at a
-  border, and while a temperature changes threads.
+- Every temperature has exactly one owner, and no copy owns two. That holds even while a copy waits
+  for another thread, or a temperature changes threads.
 - The copy that's run at a temperature is the one that owns it.
 - When two copies meet, and a swap would give the colder temperature the lower energy, they trade
   places, whichever arrived first.
-- Meetings can't deadlock. Until the run ends, some copy is ready or running, or some thread has a
-  meeting at a border that it can take further. The shared ladder turns a thread away only if no copy
-  is ready.
-- On any number of threads, and in any order, the results are those of a run in lockstep
-  (src/lockstep.stet), provided that each copy's round comes out as it does there.
+- Meetings can't deadlock: until the run ends, some thread has a step that it can take. On one
+  ladder, a thread that asks for work gets some if any copy is ready.
+- A seed gives the same results on any number of threads.† They're those of the textbook method, in
+  which all the copies run, then all the pairs meet, and so on (src/lockstep.stet).
 
-**Checking:**
+**Checking** (src/trips.stet, src/series.stet and src/temperatures.stet):
 
-- Every round trip is counted exactly once (src/trips.stet), and the count and the blocks are the same
-  on any number of threads. Both have the same proviso, that each round comes out as in lockstep.
+- Every round trip is counted exactly once.†
+- The round trips, and the blocks that the errors come from, are the same on any number of threads.†
 - A temperature never keeps more than ten blocks, however long the run.
-- A suggested ladder has the first and last of the kelvins that it's made from. `--ladder`'s reader
-  accepts its text, and gets the same temperatures (src/temperatures.stet). But Linux limits an
-  argument to 128 KB, which may be too little for a ladder of over 14,000.
+- A suggested ladder keeps the coldest and hottest of the temperatures that it's made from, and
+  `--ladder` reads it back exactly. But Linux limits an argument to 128 KB, which may be too little
+  for a ladder of over 14,000 temperatures.
 
-**Saving** (src/lowest.stet). The first two have the same proviso, and hold on any number of threads.
+**Saving** (src/lowest.stet and src/xyz.stet):
 
-- No copy ends a round, even in the warm-up, with a lower energy than the one that's kept. None has an
-  equal one in an earlier round, or at a colder temperature in the same round.
-- What's kept is the arrangement that a copy had in the round and at the temperature that it names. It
-  has exactly the alloy's atoms, one on each site, and their bonds add up to its energy.
-- The list that the file is written from has just those atoms, in order (src/xyz.stet). Turning it into
-  text is only tested.
+- No copy ends a round, even in the warm-up, with a lower energy than the one that's kept. Of equals,
+  the one that's kept is from the earliest round, and then the coldest temperature.†
+- What's kept is the arrangement that a copy really had, in that round and at that temperature. It has
+  exactly the alloy's atoms, one on each site, and their bonds add up to its energy.†
+- The list that the file is written from has just those atoms, in order. Turning it into text is only
+  tested.
 - A command that's refused with exit code 2 writes no file.
 
-**The timing line** never counts more threads than were asked for, or than there are cores or copies.
+**The timing line's count of threads** is never more than were asked for, or than there are cores or
+copies. It isn't proved that just that many are started.
 
 ## Where the proofs stop
 
 These are only tested.
 
-- **A round comes out the same** whichever thread runs it, beside whichever other copies, and however
-  its moves are made. That's the rest of the rule that a seed gives identical results. Generated
-  alloys are run in random groups and compared with moves made one by one. The built program is
-  compared on 1 to 9 threads, and with what it printed before it was tuned.
-- **The threads themselves.** The proofs cover the steps that threads take, in every order
-  (src/exchange.stet and src/interleaving.stet). src/workers.stet and src/relay.stet have to take
-  those steps, lock the right border, and wake a thread that's asleep. Simulated races test that.
+- **A round comes out the same (†),** on any thread and however its moves are made. Generated alloys
+  are run in random groups and compared with moves made one by one. The built program is compared on
+  up to 9 threads, and with what it printed before it was tuned.
+- **The threads themselves.** src/workers.stet and src/relay.stet have to take the proved steps, hold
+  the right lock, and wake a thread that's asleep. A slip there could hang a run or change its results.
+  Simulated races test that.
 - **Which moves and uphill swaps are accepted.** The proofs would still hold if moves were judged at
   the wrong temperature. Moves are compared with a version that adds up every bond, and mean energies
   with exact Boltzmann averages.
@@ -280,9 +284,15 @@ These are only tested.
 - **Idle time is low.** That's tested in simulated time, and the tables above were measured by hand.
   A script compares the timing line's seconds with the real time.
 
-The proofs don't rule out a crash. These are checked at run time, and stop the program if they fail:
-that each atom picked for a batch of 64 moves is in range, that a temperature which changes threads
-fits its new stretch, that a checked run's printed kelvins are in range and in order, and any index or
-sum that isn't proved safe. Whether an alloy's bonds are round enough is checked at the start, and if
-they aren't, its moves are made one by one. Nor is it proved that a round ends: the loops that settle
-a batch of moves are only tested for that.
+That memory as a whole doesn't grow with the rounds was only measured by hand.
+
+It's only tested that every round comes to an end. Nor do the proofs rule out a crash. These are
+checked as the program runs, and stop it if they fail:
+
+- Each atom that's picked for a batch of moves is in range.
+- A temperature that changes threads fits its new stretch.
+- A checked run's printed kelvins are in range and in order.
+- Any index or sum that isn't proved safe is in range.
+
+Whether an alloy's bonds are round enough for batches is checked at the start. If they aren't, its
+moves are made one by one.
