@@ -1,9 +1,7 @@
 # Notes
 
 ## Open questions
-- With both `--save` and `--check`, should the `lowest:` line come last? The ticket for `--save` says
-  that the output ends with it, but that would break rule 10. So it comes straight after the table,
-  and what `--check` adds follows it. To put it last, rule 10 would need an exception.
+None.
 
 ## Rules that must always hold
 1. A seed gives identical results on any number of threads.
