@@ -63,3 +63,10 @@ status=0
 "$PROGRAM" --cells 2 --rounds 4 --save out.xyz > /dev/full || status=$?
 test $status -eq 1
 cmp expected.xyz out.xyz
+
+# If FILE is where standard output goes, the arrangement follows the results, and nothing is replaced.
+cat expected expected.xyz > both
+"$PROGRAM" --cells 2 --rounds 4 --save out > out
+diff both out
+"$PROGRAM" --cells 2 --rounds 4 --save out >> out
+cat both both | diff - out
