@@ -81,6 +81,13 @@ fn Options.plan(self) -> Plan {
   }
 }
 
+fn stdout_path() -> Path { "/dev/stdout" }
+
+// The printed results are never replaced: a file is saved only if it isn't where they went.
+claim before io.save_or_print(out, _) {
+  if out is some(path) { io.is_same_file(path, stdout_path()) returned false }
+}
+
 fn main() -> u8 {
   // A refused command leaves the file alone.
   claim if result == 2 { io.save_or_print never called }

@@ -66,7 +66,21 @@ cmp expected.xyz out.xyz
 
 # If FILE is where standard output goes, the arrangement follows the results, and nothing is replaced.
 cat expected expected.xyz > both
-"$PROGRAM" --cells 2 --rounds 4 --save out > out
-diff both out
-"$PROGRAM" --cells 2 --rounds 4 --save out >> out
-cat both both | diff - out
+ln out hard
+ln -s out soft
+ln -s . here
+for file in out ./out "$PWD/out" folder/../out here/out hard soft /dev/stdout /dev/fd/3; do
+  "$PROGRAM" --cells 2 --rounds 4 --save "$file" > out 3>> out
+  diff both out
+  "$PROGRAM" --cells 2 --rounds 4 --save "$file" >> out 3>> out
+  cat both both | diff - out
+done
+
+test hard -ef out
+"$PROGRAM" --cells 2 --rounds 4 --save /dev/stdout | diff both -
+
+# Any other FILE is replaced, even one with the same name and contents.
+cp expected folder/out
+"$PROGRAM" --cells 2 --rounds 4 --save folder/out > out
+diff expected out
+cmp expected.xyz folder/out
