@@ -24,6 +24,7 @@ None.
     printed energy.
 15. No copy ends a round with a lower energy than that.
 16. Saving never changes the table.
+17. A run that exits with 0 has lost neither its results nor the arrangement that it was asked to save.
 
 ## Other rules
 - The lattice is face-centered cubic, with bonds between nearest neighbors only.
@@ -42,8 +43,9 @@ None.
   Repeats are dropped.
 - Of equally low arrangements, `--save` keeps the one from the earliest round, and within a round the
   one at the coldest temperature. So which is "first" doesn't depend on the threads.
-- FILE is written after the results are printed, even if they couldn't be. It's replaced whole or not
-  at all, so its folder has to be writable. An empty name and `-` are refused.
+- FILE is written after the results are printed, even if they couldn't be. Unless it's where standard
+  output goes at that moment, it's replaced whole or not at all, so its folder has to be writable. If
+  looking that up fails, nothing is saved. An empty name and `-` are refused.
 - In even rounds, counting from 0, the coldest temperature meets the second, the third meets the
   fourth, and so on. Odd rounds have the other pairs. An end with no partner goes straight on.
 - A swap between equal energies is accepted.

@@ -150,6 +150,10 @@ It has the number of atoms, the crystal's edges, and each atom's element, x, y a
 of x, then y, then z. Lengths are in ångströms, and a cell's edge is always platinum's 3.92. If the
 file can't be written, the results are still printed, standard error names it, and the exit code is 1.
 
+If FILE is the file that standard output goes to, under any name, nothing is replaced, and the
+arrangement is printed after the results. So `--save out >> out` adds both to `out`. The program can't
+see past a pipe, so don't save to the file that `| tee` writes.
+
 ## Speed
 
 A seed's results are the same whichever of these makes its moves. The times are for one core with
@@ -254,6 +258,8 @@ beside whichever other copies. That's only tested too.
 - The list that the file is written from has just those atoms, in order. Turning it into text is only
   tested.
 - A command that's refused with exit code 2 writes no file.
+- A file is replaced only after the system has said that it isn't where standard output goes. That the
+  arrangement is otherwise printed is only tested.
 
 **The timing line's count of threads** is never more than were asked for, or than there are cores or
 copies. It isn't proved that just that many are started.

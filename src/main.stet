@@ -91,7 +91,7 @@ claim before io.save_or_print(out, _) {
 fn main() -> u8 {
   // A refused command leaves the file alone.
   claim if result == 2 { io.save_or_print never called }
-  claim never uses files except [io.save_or_print]
+  claim never uses files except [io.is_same_file, io.save_or_print]
 
   options = cli.read<Options>("tempering") catch e { return cli.report(e) }
   plan = options.plan() catch problem {
@@ -110,7 +110,7 @@ fn main() -> u8 {
   var exit_code = print_results(output, timing)
   if options.save is some(file) {
     found = lowest else panic("a run that saves keeps its lowest")
-    io.save_or_print(file.path(), add => add(xyz.text(plan.alloy, found.sites))) catch e {
+    save_arrangement(file.path(), xyz.text(plan.alloy, found.sites)) catch e {
       exit_code = io.report(1, "tempering: the arrangement wasn't saved: {e}")
     }
   }
@@ -123,4 +123,9 @@ fn print_results(output: Str, timing: Timing) -> u8 {
 
   io.print_error(report.timing_text(timing))
   0
+}
+
+fn save_arrangement(file: Path, text: Str) {
+  out: Path? = if io.is_same_file(file, stdout_path()) { none } else { file }
+  io.save_or_print(out, add => add(text))
 }

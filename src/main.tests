@@ -487,3 +487,36 @@ test "--save only adds a line, which --check follows, and saves the same on any 
     expect read_file("other.xyz") == saved_file()
   })
 }
+
+test "--save /dev/stdout prints the arrangement after all the results" with scenarios {
+  with_tool(() => {
+    options = "--cells 2 --copies 3 --rounds 17 --sweeps 1 --check --seed 1"
+    results = """
+      24 Pt, 8 Co on an fcc lattice, seed 1
+      17 rounds of 1 sweep, with 4 of them to warm up
+
+      kelvin  meV/atom  Cv/k  swaps   short   long  ordering
+       500.0   -177.40  0.39  28.6%  -0.314  0.573  ###########
+       707.1   -169.90  0.31  50.0%  -0.259  0.627  #############
+      1000.0   -160.38  0.13      -  -0.188  0.486  ##########
+
+      lowest: -5,760 meV (-180.00 meV/atom), at 500.0 kelvin in round 8
+
+      standard errors
+      kelvin  meV/atom   Cv/k   short    long
+       500.0     1.718  0.179  0.0127  0.0137
+       707.1     1.972  0.113  0.0146  0.0462
+      1000.0     1.659  0.026  0.0123  0.0480
+
+      round trips: 0
+      warning: fewer round trips than copies
+      next: --ladder 500.0,676.5,1000.0
+
+      """
+    expect run_command("{options} --save low.xyz").stdout == results
+    expect energy_of_file(pt3co(2), saved_file()) == -5760
+
+    result = run_command("{options} --save /dev/stdout")
+    expect result.exit_code == 0 and result.stdout == results + saved_file()
+  })
+}
