@@ -520,3 +520,20 @@ test "--save /dev/stdout prints the arrangement after all the results" with scen
     expect result.exit_code == 0 and result.stdout == results + saved_file()
   })
 }
+
+test "more than 10,000 temperatures are refused, with the option and the limit" with scenarios {
+  with_tool(() => {
+    small = "--cells 2 --rounds 1 --sweeps 1"
+    for copies in ["5000000000", "99999999999999999999", "4000000000", "10001"] {
+      expect_refusal("{small} --copies {copies}", "--copies must be 2 to 10000 ")
+    }
+
+    expect_refusal(
+      "--cells 2 --copies 20000 --coldest 100000 --hottest 1000000 --rounds 20 --sweeps 1 --check",
+      "--copies must be 2 to 10000 ",
+    )
+
+    ladder = List.filled_by(10_001, below => "{below + 1}").join(",")
+    expect_refusal("{small} --ladder {ladder}", "--ladder must be 2 to 10000 ")
+  })
+}
