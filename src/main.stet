@@ -8,7 +8,7 @@ import ./exchange { Count, Plan }
 import ./lattice { Cells }
 import ./report
 import ./series { block_count }
-import ./temperatures { Temperatures, max_kelvin }
+import ./temperatures { Temperatures, max_count, max_kelvin }
 import ./thermal
 import ./workers { Threads, Timing }
 import ./xyz
@@ -60,6 +60,8 @@ const default_copies = 24
 fn warm_up_rounds(given: Size?, rounds: Count) -> Size { given else (rounds / 4) }
 
 fn Options.kelvins(self) -> List<F64> {
+  claim 2 <= result.size <= max_count
+
   if @ladder is some(given) { return given.kelvins.map(kelvin => F64(kelvin)) }
 
   (coldest, hottest) = (@coldest else default_coldest, @hottest else default_hottest)

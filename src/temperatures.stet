@@ -2,6 +2,7 @@
 part proofs/temperatures
 
 pub const max_kelvin = 1_000_000
+pub const max_count = 10_000  // of a run's temperatures
 
 pub type Tenths = Decimal(1)
 pub type Kelvin = Tenths where 1 <= it <= max_kelvin
@@ -41,6 +42,9 @@ pub Temperatures is Shown, FromText {
 pub proof fn reads_back(ladder: Temperatures) {
   claim Temperatures.read(ladder.text())?.kelvins == ladder.kelvins
 }
+
+// Linux takes an argument of under 128 KB.
+pub proof fn can_be_pasted(ladder: Temperatures) { claim ladder.text().size < 128 * 1024 }
 
 // `Tenths.read` would also take +400, 4e2, 400. and 400.50.
 fn read_kelvin(text: Str) -> Kelvin? {
