@@ -17,8 +17,8 @@ None.
     with it.
 11. Every round trip is counted exactly once, and all of `--check`'s output is the same on any number
     of threads.
-12. `--ladder` always accepts the suggested ladder, which keeps the run's coldest and hottest
-    temperatures.
+12. A suggested ladder can always be pasted into a command, and `--ladder` accepts it. It keeps the
+    run's coldest and hottest temperatures.
 13. Memory doesn't grow with the rounds, with or without `--check` and `--save`.
 14. The saved file has exactly the alloy's atoms, one on each site, and their bonds add up to the
     printed energy.
@@ -32,6 +32,7 @@ None.
   are whole kelvins.
 - In `--ladder`, a point needs a digit on each side, and leading zeros are allowed. Signs, exponents,
   spaces and empty items are refused. If it's given twice, the last counts, as with `--copies`.
+- A run within the limit of 10,000 temperatures may still run out of memory.
 - Of M measured rounds, numbered from 0, block b of ten begins at b×M/10, rounded down. A standard
   error is the standard deviation of the blocks' values (dividing by 9), over √10. A block's Cv/k
   takes its deviations from the mean energy of all M rounds.

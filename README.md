@@ -47,8 +47,11 @@ For your own alloy, give each element's share and the bonds in meV. `--help` lis
       --bond Pt-Co=-60 --bond Pt-Ni=-40 --bond Co-Ni=-20 --coldest 200 --seed 7 --threads 3
 
 To place the temperatures yourself, give `--ladder 400,612.5,900` in place of `--coldest`, `--hottest`
-and `--copies`. It takes two or more, strictly rising, from 1 to 1,000,000 kelvin, in digits with at
-most one decimal place.
+and `--copies`. They have to be strictly rising, from 1 to 1,000,000 kelvin, in digits with at most one
+decimal place.
+
+A run has 2 to 10,000 temperatures, whether by `--copies` or by `--ladder`. More are refused with exit
+code 2.
 
 ## Checking a run
 
@@ -246,8 +249,9 @@ beside whichever other copies. That's only tested too.
 - The round trips, and the blocks that the errors come from, are the same on any number of threads.†
 - A temperature never keeps more than ten blocks, however long the run.
 - A suggested ladder keeps the coldest and hottest of the temperatures that it's made from, and
-  `--ladder` reads it back exactly. But Linux limits an argument to 128 KB, which may be too little
-  for a ladder of over 14,000 temperatures.
+  `--ladder` reads it back exactly. It's shorter than the 128 KB that Linux allows an argument.
+- The options never give more than 10,000 temperatures. That just that many are accepted, and how more
+  are refused, is only tested.
 
 **Saving** (src/lowest.stet and src/xyz.stet):
 
@@ -297,7 +301,7 @@ checked as the program runs, and stop it if they fail:
 
 - Each atom that's picked for a batch of moves is in range.
 - A temperature that changes threads fits its new stretch.
-- A checked run's printed kelvins are in range and in order.
+- A checked run's printed kelvins are in range and in order, and there are at most 10,000.
 - Any index or sum that isn't proved safe is in range.
 
 Whether an alloy's bonds are round enough for batches is checked at the start. If they aren't, its

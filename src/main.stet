@@ -14,7 +14,20 @@ import ./workers { Threads, Timing }
 import ./xyz
 
 type WholeKelvin = Int where it >= 1
-type Copies = u32 where it >= 2
+
+// It reads itself, since std/cli wouldn't give the limit for a number that's beyond an Int.
+type Copies { count: Int } where 2 <= count <= max_count
+
+Copies is Shown, FromText {
+  misfit = "must be 2 to 10000"
+
+  fn text(self) -> Text { "{@count}" }
+
+  fn read(text: Str) -> Copies? {
+    count = try text.to_int()
+    if 2 <= count <= max_count { Copies { count } } else { none }
+  }
+}
 
 // Simulates an alloy at many temperatures at once, by replica exchange.
 data Options {
@@ -23,8 +36,8 @@ data Options {
   bonds: List<(Text, BondEnergy)>,  // a bond's energy (default: Pt-Co=-60)
   coldest: WholeKelvin?,  // the lowest temperature, in kelvin (default: 500)
   hottest: WholeKelvin?,  // the highest (default: 1000)
-  copies: Copies?,  // how many temperatures, with a copy for each (default: 24)
-  ladder: Temperatures?,  // each copy's temperature, in place of those three, as in 400,612.5,900
+  copies: Copies?,  // how many temperatures, with a copy for each (2 to 10000) (default: 24)
+  ladder: Temperatures?,  // 2 to 10000 temperatures, in place of those three, as in 400,612.5,900
   rounds: Count = 4000,  // how many times each copy runs and then meets a neighbor
   warm_up: Size?,  // how many of the rounds aren't measured (default: a quarter)
   sweeps: Count = 20,  // moves that each atom tries in a round
@@ -47,6 +60,7 @@ data Options {
 Options is cli.Cli {
   atoms as "--atoms NAME=SHARE",
   bonds as "--bond PAIR=MEV",
+  copies as "--copies N",
   ladder as "--ladder KELVINS",
   save as "--save FILE"
 }
@@ -65,7 +79,7 @@ fn Options.kelvins(self) -> List<F64> {
   if @ladder is some(given) { return given.kelvins.map(kelvin => F64(kelvin)) }
 
   (coldest, hottest) = (@coldest else default_coldest, @hottest else default_hottest)
-  thermal.geometric(F64(coldest), F64(hottest), @copies else default_copies)
+  thermal.geometric(F64(coldest), F64(hottest), @copies?.count else default_copies)
 }
 
 // A plan has nothing of --check, so a run is the same with it or without.

@@ -102,7 +102,7 @@ test "--ladder gives the temperatures" with scenarios {
 test "--ladder is refused if it's bad, or beside an option that it replaces" with scenarios {
   with_tool(() => {
     for bad in ["500", "600,500", "500,600.25", "0.9,2", "-1,2"] {
-      expect_refusal("--ladder {bad}", "--ladder must be two or more rising kelvins")
+      expect_refusal("--ladder {bad}", "--ladder must be 2 to 10000 rising kelvins")
     }
 
     for other in ["--copies 24", "--coldest 500", "--hottest 1000", "--coldest 2000"] {
@@ -310,6 +310,15 @@ test "--help lists --ladder, --check and --save" with scenarios {
     help = run_command("--help").stdout
     expect help.contains("\n  --ladder KELVINS ") and help.contains("\n  --check ")
     expect help.contains("\n  --save FILE ")
+  })
+}
+
+test "--help gives the limit on temperatures" with scenarios {
+  with_tool(() => {
+    lines = run_command("--help").stdout.lines()
+    for option in ["  --copies N ", "  --ladder KELVINS "] {
+      expect lines.any(line => line.starts_with(option) and line.contains("2 to {max_count}"))
+    }
   })
 }
 

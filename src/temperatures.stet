@@ -10,11 +10,11 @@ pub type Percent = Tenths where 0 <= it <= 100
 
 // Just the ladders that --ladder takes.
 pub type Temperatures { pub readonly kelvins: List<Kelvin> }
-  claim @kelvins.size >= 2
+  claim 2 <= @kelvins.size <= max_count
   claim every at in 1..@kelvins.size { @kelvins[at - 1] < @kelvins[at] }
 
 pub Temperatures is Shown, FromText {
-  misfit = "must be two or more rising kelvins, from 1 to 1000000 with at most one decimal place, such as 400,612.5,900"
+  misfit = "must be 2 to 10000 rising kelvins, from 1 to 1000000 with at most one decimal place, such as 400,612.5,900"
 
   fn text(self) -> Text { @kelvins.map(kelvin => kelvin.text()).join(",") }
 
@@ -34,7 +34,7 @@ pub Temperatures is Shown, FromText {
       kelvins.push(kelvin)
     }
 
-    if kelvins.size >= 2 { Temperatures { kelvins } } else { none }
+    if 2 <= kelvins.size <= max_count { Temperatures { kelvins } } else { none }
   }
 }
 
@@ -44,7 +44,13 @@ pub proof fn reads_back(ladder: Temperatures) {
 }
 
 // Linux takes an argument of under 128 KB.
-pub proof fn can_be_pasted(ladder: Temperatures) { claim ladder.text().size < 128 * 1024 }
+pub proof fn can_be_pasted(ladder: Temperatures) {
+  claim ladder.text().size < 128 * 1024
+
+  items = ladder.kelvins.map(kelvin => kelvin.text())
+  prove every at in 0..items.size { items[at].size <= 9 } by { is_short(ladder.kelvins[at]) }
+  joined_is_short(items)
+}
 
 // `Tenths.read` would also take +400, 4e2, 400. and 400.50.
 fn read_kelvin(text: Str) -> Kelvin? {
@@ -62,7 +68,7 @@ fn read_kelvin(text: Str) -> Kelvin? {
 // The ladder to try after a run, which crowds the temperatures where swaps were rare. `swap_rates`
 // has one for each gap. Close neighbors can print alike, so `kelvins` may have repeats.
 pub fn suggest(kelvins: [Kelvin], swap_rates: [Percent]) -> Temperatures {
-  require kelvins.size == swap_rates.size + 1
+  require kelvins.size == swap_rates.size + 1 <= max_count
   require kelvins.is_sorted() and kelvins[0] < kelvins[swap_rates.size]
   claim result.kelvins.first() == kelvins.first() and result.kelvins.last() == kelvins.last()
 
@@ -72,6 +78,7 @@ pub fn suggest(kelvins: [Kelvin], swap_rates: [Percent]) -> Temperatures {
   var points = List<Kelvin>(), along = 0
   for at, rate in swap_rates {
     invariant along >= 0 and are_placed(points, kelvins[0], kelvins[at], along)
+    invariant along < step and points.size * step == length_of(swap_rates[..at]) * gaps + along
 
     length = gap_length(rate) * gaps
     while along < length {
@@ -82,6 +89,8 @@ pub fn suggest(kelvins: [Kelvin], swap_rates: [Percent]) -> Temperatures {
           between(kelvins[at], kelvins[at + 1], min(along, length), length),
           along,
         )
+      invariant along < length + step
+        and points.size * step == length_of(swap_rates[..at]) * gaps + along
 
       points.push(between(kelvins[at], kelvins[at + 1], along, length))
       along += step
@@ -90,6 +99,7 @@ pub fn suggest(kelvins: [Kelvin], swap_rates: [Percent]) -> Temperatures {
     along -= length
   }
 
+  prove points.size <= gaps
   points.push(kelvins[gaps])
   points.dedup()
   Temperatures { kelvins: points }

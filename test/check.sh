@@ -29,3 +29,11 @@ grep -q '^round trips: [1-9]' out
 checks --cells 2 --sweeps 1 --rounds 13 --copies 1000 --coldest 1 --hottest 1000000
 checks --cells 2 --sweeps 1 --rounds 13 --copies 100 --coldest 1 --hottest 2
 checks --cells 2 --sweeps 1 --rounds 13 --copies 100 --coldest 999999 --hottest 1000000
+
+# The most temperatures, with the most digits, give the longest ladder that has to be pasted.
+most="--cells 2 --sweeps 1 --rounds 10 --warm-up 0 --check"
+"$PROGRAM" $most --copies 10000 --coldest 100000 --hottest 1000000 > out
+ladder=$(sed -n 's/^next: --ladder //p' out)
+test ${#ladder} -eq 90000
+"$PROGRAM" --cells 2 --sweeps 1 --rounds 1 --ladder "$ladder" > next
+test "$(wc -l < next)" -eq 10004

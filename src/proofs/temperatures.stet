@@ -12,3 +12,15 @@ spec fn spells(items: [[u8]], kelvins: [Kelvin]) -> Bool {
   items.size == kelvins.size
     and every at, kelvin in kelvins { items[at] == fixed_point_text(kelvin.units, 1) }
 }
+
+spec fn length_of(swap_rates: [Percent]) -> Int { swap_rates.sum(rate => gap_length(rate)) }
+
+proof fn is_short(kelvin: Kelvin) { claim kelvin.text().size <= 9 }
+
+proof fn joined_is_short(items: [Text]) {
+  require every item in items { item.size <= 9 }
+  claim items.join(",").size <= 10 * items.size
+  decreases items.size
+
+  if items.size > 0 { joined_is_short(items[..items.size - 1]) }
+}
