@@ -546,3 +546,21 @@ test "more than 10,000 temperatures are refused, with the option and the limit" 
     expect_refusal("{small} --ladder {ladder}", "--ladder must be 2 to 10000 ")
   })
 }
+
+test "without --threads, a run of tiny rounds gets one thread" with scenarios {
+  with_tool(() => {
+    result = run_command("--cells 2 --copies 4 --rounds 3001 --sweeps 1 --seed 1")
+    expect result.exit_code == 0 and result.stderr.starts_with("1 thread, ")
+    expect result.stdout == """
+      24 Pt, 8 Co on an fcc lattice, seed 1
+      3,001 rounds of 1 sweep, with 750 of them to warm up
+
+      kelvin  meV/atom  Cv/k  swaps   short   long  ordering
+       500.0   -179.60  0.08  82.1%  -0.330  0.691  ##############
+       630.0   -177.11  0.38  56.4%  -0.312  0.657  #############
+       793.7   -169.60  0.60  52.2%  -0.256  0.564  ###########
+      1000.0   -161.14  0.33      -  -0.194  0.466  #########
+
+      """
+  })
+}
