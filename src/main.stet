@@ -114,8 +114,7 @@ fn main() -> u8 {
     return cli.report(cli.invalid("tempering", problem.message()))
   }
 
-  core_count = cores.count()
-  (results, timing, lowest) = workers.run(plan, options.threads else core_count, core_count)
+  (results, timing, lowest) = workers.run(plan, options.threads, cores.count())
   var output = report.results_text(plan, results)
   if lowest is some(found) { output += report.lowest_text(plan, found) }
 

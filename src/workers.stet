@@ -22,12 +22,25 @@ pub fn Timing.idle_fraction(self) -> F64? {
   if available > 0.0 { 1.0 - @busy.float_seconds() / available } else { none }
 }
 
-pub fn run(plan: Plan, threads: Threads, core_count: Threads) -> (Results, Timing, Found?) {
-  // Every thread was asked for, and there's a copy and a core for each. One without a core could be
-  // paused while it holds a lock, and hold up all the rest.
-  claim result.1.threads <= threads
+// With fewer moves than this in a round, a thread costs more in meetings than it saves.
+const moves_per_thread = 128
+
+pub fn run(plan: Plan, threads: Threads?, core_count: Threads) -> (Results, Timing, Found?) {
+  // There's a copy and a core for each thread. One without a core could be paused while it holds a
+  // lock, and hold up all the rest.
   claim result.1.threads <= plan.kelvins.size
   claim result.1.threads <= core_count
+
+  // Within those limits, a run gets the threads that it asks for.
+  spec most = min(core_count, plan.kelvins.size)
+  claim if threads is some(asked) { result.1.threads == min(asked, most) }
+
+  // If it doesn't ask, each thread has enough to do, and it gets all that would.
+  spec moves = plan.kelvins.size * plan.alloy.atom_count() * plan.sweeps
+  claim if threads is none {
+    (result.1.threads == 1 or moves >= moves_per_thread * result.1.threads)
+      and (result.1.threads == most or moves < moves_per_thread * (result.1.threads + 1))
+  }
 
   // No work is done before the clock has started.
   claim before Engine.new(_) { Clock.monotonic called }
@@ -35,7 +48,7 @@ pub fn run(plan: Plan, threads: Threads, core_count: Threads) -> (Results, Timin
 
   start = Clock.monotonic()
   engine = Engine.new(plan)
-  useful = min(threads, min(core_count, plan.kelvins.size))
+  useful = min(threads else core_count, min(core_count, plan.kelvins.size))
   (results, timing) = if suits_stretches(plan, engine, useful) {
     relay.run(plan, engine, useful, start)
   } else {
