@@ -12,7 +12,8 @@ None.
 6. In a long enough run, the averages at each temperature are those of the Boltzmann distribution.
 7. The way that moves are made, or that copies are shared, never changes a seed's results.
 8. The energy that a copy offers at a meeting is that of its arrangement.
-9. A run starts no more threads than were asked for, or than there are cores or copies.
+9. A run starts no more threads than were asked for, or than there are cores or copies. Without
+   `--threads`, it starts none that its rounds are too small to gain from, by the rule in README.md.
 10. Checking never changes a run: the output without `--check` is exactly the start of the output
     with it.
 11. Every round trip is counted exactly once, and all of `--check`'s output is the same on any number

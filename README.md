@@ -192,12 +192,20 @@ A line such as `4 threads, 0.28 s, idle 2.4%` goes to standard error, so that st
 same on any number of threads. Idle time is all that threads spend outside simulating and measuring,
 including making the copies and time at a lock.
 
-A run starts no more threads than there are cores or copies. They share the copies in one of two
-ways.
+**Without `--threads`, a run gets one thread for every 128 moves in a round,** rounded down, and at
+least one. A round's moves are copies × atoms × sweeps, and there are 4 × cells³ atoms. So
+`--cells 2 --copies 4 --sweeps 1` gets one thread, and the defaults get every core, up to 24. With
+`--threads` or without, a run starts no more threads than there are cores or copies.
+
+**If you start several runs at once, or the machine is busy, divide the cores by hand.** For four
+seeds on four cores, give each `--threads 1`. The rule can't tell what else is running, and threads
+that have to share their cores can make a run of short rounds tens of times slower.
+
+Threads share the copies in one of two ways.
 
 - **One ladder.** One thread makes all the copies. Then any thread takes any that's ready.
 - **Stretches.** Each thread keeps some neighboring temperatures, and gives one up if its neighbor
-  has been more idle. That's used on one thread, for rounds of under 1,000 moves, and for long runs
+  has been more idle. That's used on one thread, for rounds of under 1,000 moves a copy, and for long runs
   with at least 6 copies for each thread (12 for the second row above, and never for the third). Its
   time at locks is sampled.
 
@@ -213,8 +221,7 @@ These were measured on four cores:
 | `--sweeps 1` | 0.02 | 20% |
 | `--copies 4` | 0.14 | 50% |
 
-So give each thread at least two copies, and each round a few thousand moves. Stretches also need
-their cores to themselves, so if you start several runs at once, divide the cores with `--threads`.
+So give each thread at least two copies, and each round a few thousand moves.
 
 ## What's proved
 
@@ -265,8 +272,9 @@ beside whichever other copies. That's only tested too.
 - A file is replaced only after the system has said that it isn't where standard output goes. That the
   arrangement is otherwise printed is only tested.
 
-**The timing line's count of threads** is never more than were asked for, or than there are cores or
-copies. It isn't proved that just that many are started.
+**The timing line's count of threads** is the number that was asked for, or else the one that the rule
+above gives, but never more than there are cores or copies. It isn't proved that just that many are
+started, and where threads begin to pay was measured by hand.
 
 ## Where the proofs stop
 

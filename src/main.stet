@@ -42,8 +42,9 @@ data Options {
   warm_up: Size?,  // how many of the rounds aren't measured (default: a quarter)
   sweeps: Count = 20,  // moves that each atom tries in a round
   seed: u64 = 1,  // the same seed gives the same results
-  threads: Threads?,  // the most threads to use (never more than the cores or copies)
-  check: Bool,  // add standard errors, round trips, warnings and a ladder for the next run
+  // the most threads to use, up to the cores or copies (default: one per 128 moves in a round)
+  threads: Threads?,
+  check: Bool,      // add standard errors, round trips, warnings and a ladder for the next run
   save: cli.File?,  // write the arrangement with the lowest energy to FILE, as extended XYZ
 }
   where ladder is none or (coldest is none and hottest is none and copies is none),

@@ -48,7 +48,7 @@ pub fn run(plan: Plan, threads: Threads?, core_count: Threads) -> (Results, Timi
 
   start = Clock.monotonic()
   engine = Engine.new(plan)
-  useful = min(threads else core_count, min(core_count, plan.kelvins.size))
+  useful = min(threads else threads_worth_starting(plan), min(core_count, plan.kelvins.size))
   (results, timing) = if suits_stretches(plan, engine, useful) {
     relay.run(plan, engine, useful, start)
   } else {
@@ -57,6 +57,10 @@ pub fn run(plan: Plan, threads: Threads?, core_count: Threads) -> (Results, Timi
 
   found = lowest.find(results, plan.alloy, engine)
   (results, timing, found)
+}
+
+fn threads_worth_starting(plan: Plan) -> Int {
+  max(plan.kelvins.size * plan.alloy.atom_count() * plan.sweeps / moves_per_thread, 1)
 }
 
 // A round of fewer moves than this takes less time than passing it between cores does.

@@ -1,4 +1,4 @@
-import ./models { expect_textbook_lowest, run_in_lockstep, run_job, small_plan }
+import ./models { expect_textbook_lowest, pt3co, run_in_lockstep, run_job, small_plan }
 
 // With 5 threads for 4 copies some always sleep, so a lost wake would hang this.
 test "racing threads give the results of a run in lockstep" {
@@ -32,6 +32,26 @@ test "racing threads agree on which of many equally low arrangements came first"
 test "a run keeps no arrangement unless it's asked to" {
   plan = Plan { ..small_plan(copies: 2, rounds: 1, seed: 3), keeps_lowest: each(false, true) }
   expect (run(plan, threads: 1, core_count: 1).2 is not none) == plan.keeps_lowest
+}
+
+// The last three are README.md's study and the defaults.
+test "the threads that are worth starting go by all the copies' moves in a round" {
+  (cells, copies, sweeps, threads) = each(
+    (2, 2, 1, 1),
+    (2, 7, 1, 1),
+    (2, 8, 1, 2),
+    (2, 4, 3, 3),
+    (3, 24, 1, 4),
+    (4, 24, 1, 4),
+    (4, 24, 20, 4),
+  )
+  plan = Plan { ..small_plan(copies, rounds: 1, seed: 3), alloy: pt3co(cells), sweeps: u32(sweeps) }
+  expect run(plan, threads: none, core_count: 4).1.threads == threads
+}
+
+test "a run of tiny rounds still gets the threads that it asks for" {
+  plan = Plan { ..small_plan(copies: 4, rounds: 1, seed: 3), sweeps: 1 }
+  expect run(plan, threads: 4, core_count: 4).1.threads == 4
 }
 
 test "idle time is what's left of every thread's time" {
