@@ -25,7 +25,27 @@ for atoms in "Pt=1 Pd=1 Co=1 Ni=1 Fe=1 Cu=1" "Pt=2 Co=1 Ni=1"; do
   compare "$options=-20" "$options=-21"
 done
 
-options="--cells 2 --rounds 600 --atoms Co=8 --bond Pt-Co=-60"
-compare "$options --atoms Pt=24" "$options --atoms Pt=23 --atoms X=1 --bond X-Co=-61"
+# Pt fills the sites that the others leave. In the twin, one Pt gives way to an X that's much like it.
+alloy() {
+  left=$sites
+  options="--cells $cells --rounds $((12000 / sites)) $ladder --bond Pt-Co=-60"
+  for element in "$@"; do
+    left=$((left - ${element#*=}))
+    options="$options --atoms $element"
+  done
+
+  compare "$options --atoms Pt=$left" "$options --atoms Pt=$((left - 1)) --atoms X=1 --bond X-Co=-61"
+}
+
+# A batch's time depends on the lattice, the elements, and how many of its moves are accepted.
+for cells in 2 3 4 5 8; do
+  sites=$((4 * cells * cells * cells))
+  for kelvins in "100 200" "500 1000" "1300 1390" "50000 100000"; do
+    ladder="--coldest ${kelvins% *} --hottest ${kelvins#* }"
+    for cobalt in 1 $((sites / 8)) $((sites / 4)) $((sites / 2)); do alloy Co=$cobalt; done
+    alloy Co=$((sites / 4)) Ni=$((sites / 4))
+    alloy $(printf "%s=$((sites / 7)) " Co Ni Fe Cu Pd Rh)
+  done
+done
 
 exit $status
