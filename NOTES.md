@@ -10,7 +10,8 @@ None.
 4. A swap that would give the colder temperature the lower energy is always accepted.
 5. A copy waits only for its partner, and never holds a thread while it waits.
 6. In a long enough run, the averages at each temperature are those of the Boltzmann distribution.
-7. The way that moves are made, or that copies are shared, never changes a seed's results.
+7. The way that moves are made, or that copies are shared, never changes a seed's results. Nor does
+   whether the processor has AVX-512.
 8. The energy that a copy offers at a meeting is that of its arrangement.
 9. A run starts no more threads than were asked for, or than there are cores or copies. Without
    `--threads`, it starts none that its rounds are too small to gain from, by the rule in README.md.
@@ -60,5 +61,7 @@ None.
   measured round shows `-`.
 - `--threads` is an upper limit. The timing line says how many threads were used. If `STET_CORES` is
   set, it's taken as the number of cores.
+- Without AVX-512, no alloy takes much longer than its moves would one by one. slow/batches.sh takes
+  that to mean 1.4 times as long.
 - Results are per atom, to a fixed number of places, so a very dilute alloy can show `-0.00`.
 - A bad option exits with 2, and results or a FILE that can't be written exit with 1.

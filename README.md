@@ -159,19 +159,42 @@ see past a pipe, so don't save to the file that `| tee` writes.
 
 ## Speed
 
-A seed's results are the same whichever of these makes its moves. The times are for one core with
-AVX-512. With only AVX2, the first takes 7 to 10 ns, and the second about as long as the third.
+A seed's results are the same whichever of these makes its moves.
 
-| Alloy | Its moves are made | A move |
-|-|-|-:|
-| Two elements, on up to 4 cells | 64 at a time, in src/binary.stet | 2 ns |
-| Two elements, or more with round bonds, on up to 8 cells | 64 at a time, in src/planes.stet | 2.7 ns |
-| Any other | One by one, in src/replica.stet | 13 ns |
+| Alloy | With AVX-512, its moves are made |
+|-|-|
+| Two elements, on up to 4 cells | 64 at a time, in src/binary.stet |
+| Two elements, or more with round bonds, on up to 8 cells | 64 at a time, in src/planes.stet |
+| Any other | One by one, in src/replica.stet |
 
 Bonds are round if they're small multiples of one number, as -60, -40 and -20 are. The second row
 also needs 48 atoms besides those of the commonest element.
 
-slow/study.sh times the study that the program is tuned on. On four cores:
+Without AVX-512, batches seldom pay, so moves are made one by one, whether or not the bonds are round.
+The exception is two elements on 4 or 8 cells, each with at least a quarter of the atoms, if kT at the
+hottest temperature is at most |2 A-B - A-A - B-B|. For the default alloy that's up to 1,392 kelvin.
+Batches there take about as long near that limit, and as little as half as long on a cold ladder.
+
+These are nanoseconds a move, on one thread, with the default ladder and sweeps. They were measured on
+a busy, shared Xeon, and a quiet machine can be two or three times as quick.
+
+| Alloy | With AVX-512 | With only AVX2 |
+|-|-:|-:|
+| Pt3Co on 2 cells | 10 | 22 |
+| Pt3Co on 3 cells | 5 | 22 |
+| Pt3Co on 4 cells | 4 | 23 |
+| Pt3Co on 8 cells | 7 | 22 |
+| Pt3Co on 9 cells | 28 | 27 |
+| Pt2CoNi on 3 cells | 20 | 33 |
+| Pt2CoNi on 8 cells | 7 | 29 |
+| Pt2CoNi on 4 cells, with `Co-Ni=-21` | 29 | 28 |
+| Six elements on 3 cells, with round bonds | 27 | 37 |
+| The same, with `Co-Ni=-21` | 39 | 39 |
+
+The last column is from `stet build --no-avx512`, on the same processor. slow/batches.sh checks on
+such a build that no kind of alloy takes much longer than its moves would one by one.
+
+slow/study.sh times the study that the program is tuned on. On four quiet cores with AVX-512:
 
 | Run | Seconds | Idle | Memory |
 |-|-:|-:|-:|
@@ -206,10 +229,10 @@ Threads share the copies in one of two ways.
 - **One ladder.** One thread makes all the copies. Then any thread takes any that's ready.
 - **Stretches.** Each thread keeps some neighboring temperatures, and gives one up if its neighbor
   has been more idle. That's used on one thread, for rounds of under 1,000 moves a copy, and for long runs
-  with at least 6 copies for each thread (12 for the second row above, and never for the third). Its
+  with at least 6 copies for each thread (12 in src/planes.stet, and never for moves made one by one). Its
   time at locks is sampled.
 
-These were measured on four cores:
+These were measured on four quiet cores with AVX-512:
 
 | Options | Seconds | Idle |
 |-|-:|-:|
@@ -282,7 +305,8 @@ These are only tested.
 
 - **A round comes out the same (†),** on any thread and however its moves are made. Generated alloys
   are run in random groups and compared with moves made one by one. The built program is compared on
-  up to 9 threads, and with what it printed before it was tuned.
+  up to 9 threads, and with what it printed before it was tuned. Examples are run both as if with
+  AVX-512 and as if without.
 - **The threads themselves.** src/workers.stet and src/relay.stet have to take the proved steps, hold
   the right lock, and wake a thread that's asleep. A slip there could hang a run or change its results.
   Simulated races test that.
@@ -301,6 +325,7 @@ These are only tested.
   without.
 - **Idle time is low.** That's tested in simulated time, and the tables above were measured by hand.
   A script compares the timing line's seconds with the real time.
+- **Which way of making moves is quicker.** That was only timed.
 
 That memory as a whole doesn't grow with the rounds was only measured by hand.
 

@@ -18,7 +18,7 @@ import ./rows {
 
 part proofs/binary_tables, proofs/binary_desk
 
-const max_cells = 4
+pub const max_cells = 4
 const max_atoms = 256
 
 type FewCells = Cells where it <= max_cells

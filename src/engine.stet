@@ -1,4 +1,5 @@
 // Runs copies' rounds, in the fastest way that suits the alloy. Every way gives the same results.
+import chip { VectorWidth }
 import ./binary { Binary }
 import ./alloy { Alloy }
 import ./crystal { Atom }
@@ -116,13 +117,27 @@ pub spec fn Engine.has_run(self, alloy: Alloy, job: Job) -> Bool {
 // planes are slower than the plain way.
 const fewest_choices = 48
 
-pub fn Engine.new(plan: Plan) -> Engine {
+pub fn Engine.new(plan: Plan, width: VectorWidth) -> Engine {
   claim result.suits(plan.alloy)
+
+  if width is not :bytes64 and not suits_narrow_batches(plan) { return Engine.one_by_one(plan) }
 
   engine = Engine.batched(plan) else return Engine.one_by_one(plan)
   is_crowded =
     plan.alloy.elements.any(element => plan.alloy.atom_count() - element.count < fewest_choices)
   if engine is :planes(_, _) and is_crowded { Engine.one_by_one(plan) } else { engine }
+}
+
+// Without AVX-512, a batch's lookups and steps cost several times as much. They then pay only for
+// two elements, on a lattice that fills a kernel's rows, and if most moves are rejected. That takes
+// plenty of each element, and a ladder that's cold beside the energy of mixing them.
+fn suits_narrow_batches(plan: Plan) -> Bool {
+  (alloy, hottest) = (plan.alloy, plan.kelvins[plan.kelvins.size - 1])
+  mixing = 2 * Int(alloy.bonds[0][1]) - alloy.bonds[0][0] - alloy.bonds[1][1]
+  alloy.elements.size == 2
+    and (alloy.lattice.cells == binary.max_cells or alloy.lattice.cells == planes.max_cells)
+    and alloy.elements.all(element => 4 * element.count >= alloy.atom_count())
+    and thermal.boltzmann * hottest <= F64(mixing.abs())
 }
 
 pub fn Engine.one_by_one(plan: Plan) -> Engine {

@@ -116,7 +116,32 @@ test "a snapshot has every atom where the plain sweep leaves it, on every lattic
 }
 
 test "the sample plans reach every engine" {
-  expect Engine.new(small_plan(2, 1, seed: 0)) is :binary(_, _)
-  expect Engine.new(small_plan(2, 1, seed: 1)) is :plain(_)
-  expect Engine.new(small_plan(2, 1, seed: 2)) is :planes(_, _)
+  expect Engine.new(small_plan(2, 1, seed: 0), :bytes64) is :binary(_, _)
+  expect Engine.new(small_plan(2, 1, seed: 1), :bytes64) is :plain(_)
+  expect Engine.new(small_plan(2, 1, seed: 2), :bytes64) is :planes(_, _)
+}
+
+fn narrow_engine(alloy: Alloy, hottest: F64) -> Engine {
+  Engine.new(plan_of(alloy, [1.0, hottest], sweeps: 1, seed: 1), :bytes32)
+}
+
+test "without AVX-512, batches are kept where they're quicker" {
+  expect narrow_engine(pt3co(4), 1390.0) is :binary(_, _)
+  expect narrow_engine(pt3co(8), 1390.0) is :planes(_, _)
+}
+
+test "and moves are made one by one on other lattices, or for more elements" {
+  expect narrow_engine(pt3co(each(2, 3, 5, 6, 7, 9)), 1000.0) is :plain(_)
+  expect narrow_engine(pt2coni(each(3, 4, 8)), 1000.0) is :plain(_)
+}
+
+test "or if many would be accepted, in a hot, dilute or indifferent alloy" {
+  cells = each(4, 8)
+  expect narrow_engine(pt3co(cells), 1400.0) is :plain(_)
+
+  dilute = Alloy.new(cells, [("Pt", 7), ("Co", 1)], [("Pt-Co", -60)])
+  expect narrow_engine(dilute, 1000.0) is :plain(_)
+
+  indifferent = Alloy.new(cells, [("Pt", 1), ("Co", 1)], [("Pt-Co", -60), ("Pt-Pt", -120)])
+  expect narrow_engine(indifferent, 2.0) is :plain(_)
 }

@@ -115,7 +115,7 @@ fn main() -> u8 {
     return cli.report(cli.invalid("tempering", problem.message()))
   }
 
-  (results, timing, lowest) = workers.run(plan, options.threads, cores.count())
+  (results, timing, lowest) = workers.run(plan, options.threads, cores.count(), Chip.vector_width())
   var output = report.results_text(plan, results)
   if lowest is some(found) { output += report.lowest_text(plan, found) }
 

@@ -76,9 +76,15 @@ test "bad options are refused, with the reason" with scenarios {
   })
 }
 
+// The test is tried with AVX-512 and without, which often choose different engines.
+fn run_on_each_processor(arguments: Str) -> CommandResult {
+  Chip.vector_width.answer_next(each(:bytes64, :bytes32))
+  run_command(arguments)
+}
+
 fn expect_output(arguments: Str, output: Str) {
   with_tool(() => {
-    result = run_command(arguments)
+    result = run_on_each_processor(arguments)
     expect result.exit_code == 0 and result.stdout == output
   })
 }
@@ -328,7 +334,7 @@ fn saved_file() -> Text { read_file("low.xyz") else panic("nothing was saved") }
 fn expect_saving(arguments: Str, alloy: Alloy, energy: Int, output: Str) {
   with_tool(() => {
     write_file("low.xyz", "an older file\n".repeat(1000))
-    result = run_command("{arguments} --save low.xyz")
+    result = run_on_each_processor("{arguments} --save low.xyz")
     expect result.exit_code == 0 and result.stdout == output
     expect energy_of_file(alloy, saved_file()) == energy
   })
@@ -489,7 +495,7 @@ test "--save only adds a line, which --check follows, and saves the same on any 
     options = "--cells 2 --copies 4 --rounds 14 --sweeps {each(1, 32)}"
     table_text = run_command(options).stdout
     checks = run_command("{options} --check").stdout[table_text.size..]
-    saving = run_command("{options} --save low.xyz --threads 1").stdout
+    saving = run_on_each_processor("{options} --save low.xyz --threads 1").stdout
     expect saving.starts_with("{table_text}\nlowest: ")
 
     expect run_command("{options} --save other.xyz --check --threads 3").stdout == saving + checks
@@ -563,4 +569,24 @@ test "without --threads, a run of tiny rounds gets one thread" with scenarios {
 
       """
   })
+}
+
+test "six elements with round bonds give the same results with AVX-512 and without" with scenarios {
+  expect_output(
+    "--cells 3 --threads 1 --copies 5 --rounds 31 --sweeps 3 --atoms Pt=1 --atoms Pd=1"
+      + " --atoms Co=1 --atoms Ni=1 --atoms Fe=1 --atoms Cu=1 --bond Pt-Co=-60 --bond Pt-Ni=-40"
+      + " --bond Co-Ni=-20 --seed 1",
+    """
+      18 Pt, 18 Pd, 18 Co, 18 Ni, 18 Fe, 18 Cu on an fcc lattice, seed 1
+      31 rounds of 3 sweeps, with 7 of them to warm up
+
+      kelvin  meV/atom  Cv/k  swaps   short   long  ordering
+       500.0    -64.95  0.34  25.0%   0.007  0.199  ####
+       594.6    -60.09  0.26   8.3%   0.011  0.167  ###
+       707.1    -55.78  0.17  50.0%  -0.004  0.182  ####
+       840.9    -53.53  0.19  75.0%  -0.004  0.159  ###
+      1000.0    -51.20  0.12      -  -0.011  0.172  ###
+
+      """,
+  )
 }

@@ -2,6 +2,7 @@
 //
 // A thread holds the lock only to hand in one job and take the next. It sleeps only if no copy
 // anywhere on the ladder is ready, and never for one particular partner.
+import chip { VectorWidth }
 import cores
 import tasks
 import ./engine { Scratch, Engine, Job }
@@ -25,7 +26,12 @@ pub fn Timing.idle_fraction(self) -> F64? {
 // With fewer moves than this in a round, a thread costs more in meetings than it saves.
 const moves_per_thread = 128
 
-pub fn run(plan: Plan, threads: Threads?, core_count: Threads) -> (Results, Timing, Found?) {
+pub fn run(
+  plan: Plan,
+  threads: Threads?,
+  core_count: Threads,
+  width: VectorWidth,
+) -> (Results, Timing, Found?) {
   // There's a copy and a core for each thread. One without a core could be paused while it holds a
   // lock, and hold up all the rest.
   claim result.1.threads <= plan.kelvins.size
@@ -43,11 +49,11 @@ pub fn run(plan: Plan, threads: Threads?, core_count: Threads) -> (Results, Timi
   }
 
   // No work is done before the clock has started.
-  claim before Engine.new(_) { Clock.monotonic called }
+  claim before Engine.new(_, _) { Clock.monotonic called }
   claim before Engine.new_copy(_, _, _) { Clock.monotonic called }
 
   start = Clock.monotonic()
-  engine = Engine.new(plan)
+  engine = Engine.new(plan, width)
   useful = min(threads else threads_worth_starting(plan), min(core_count, plan.kelvins.size))
   (results, timing) = if suits_stretches(plan, engine, useful) {
     relay.run(plan, engine, useful, start)
