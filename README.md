@@ -280,8 +280,8 @@ beside whichever other copies. That's only tested too.
 - A temperature never keeps more than ten blocks, however long the run.
 - A suggested ladder keeps the coldest and hottest of the temperatures that it's made from, and
   `--ladder` reads it back exactly. It's shorter than the 128 KB that Linux allows an argument.
-- The options never give more than 10,000 temperatures. That just that many are accepted, and how more
-  are refused, is only tested.
+- The options never give more than 10,000 temperatures. Accepting 10,000, and the message and exit code
+  for more, are only tested.
 
 **Saving** (src/lowest.stet and src/xyz.stet):
 
@@ -292,8 +292,8 @@ beside whichever other copies. That's only tested too.
 - The list that the file is written from has just those atoms, in order. Turning it into text is only
   tested.
 - A command that's refused with exit code 2 writes no file.
-- A file is replaced only after the system has said that it isn't where standard output goes. That the
-  arrangement is otherwise printed is only tested.
+- A file is replaced only after it has been compared with /dev/stdout, and found to be another. That
+  the arrangement is printed if they're the same is only tested.
 
 **The timing line's count of threads** is the number that was asked for, or else the one that the rule
 above gives, but never more than there are cores or copies. It isn't proved that just that many are
