@@ -183,9 +183,7 @@ proof fn line_is_right(geometry: Geometry, planes: [u64], element: Int, place: P
   prove around.offsets[number] == geometry.offset(place, half, line)
     and around.bits[half] == geometry.x_bits[half][place.x]
 
-  prove around.bits[half] == bits_around(place.x, half, cells) by {
-    prove are_offsets_at(geometry, place.x)
-  }
+  prove around.bits[half] == bits_around(place.x, half, cells)
 
   ones_around(
     byte_in(planes, 256 * element + 128 * half + (around.offsets[number] & 127)),

@@ -142,7 +142,6 @@ proof fn refresh_is_sound(tables: Planes, before: [u64], after: [u64], atoms: [A
   } by {
     if spot / plane_bits == own {
       left_over_is_right(tables, before, atoms, own, spot % plane_bits, tables.elements)
-      prove atom_at(spot % plane_bits).place == atom_at(spot).place
     }
   }
 }
