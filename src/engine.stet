@@ -1,5 +1,4 @@
 // Runs copies' rounds, in the fastest way that suits the alloy. Every way gives the same results.
-import chip { VectorWidth }
 import ./binary { Binary }
 import ./alloy { Alloy }
 import ./crystal { Atom }
@@ -16,6 +15,8 @@ pub type Engine =
   | plain(rules: List<Metropolis>)  // by rung
   | planes(Driver, Planes)
   | binary(Driver, Binary)
+
+pub type Processor = with_avx512 | without_avx512
 
 // A copy, in its engine's form. It's away while it waits for another thread.
 pub type Specimen = plain(Box<Replica>) | packed(Packed) | away
@@ -117,10 +118,12 @@ pub spec fn Engine.has_run(self, alloy: Alloy, job: Job) -> Bool {
 // planes are slower than the plain way.
 const fewest_choices = 48
 
-pub fn Engine.new(plan: Plan, width: VectorWidth) -> Engine {
+pub fn Engine.new(plan: Plan, processor: Processor) -> Engine {
   claim result.suits(plan.alloy)
 
-  if width is not :bytes64 and not suits_narrow_batches(plan) { return Engine.one_by_one(plan) }
+  if processor is :without_avx512 and not suits_narrow_batches(plan) {
+    return Engine.one_by_one(plan)
+  }
 
   engine = Engine.batched(plan) else return Engine.one_by_one(plan)
   is_crowded =

@@ -116,13 +116,13 @@ test "a snapshot has every atom where the plain sweep leaves it, on every lattic
 }
 
 test "the sample plans reach every engine" {
-  expect Engine.new(small_plan(2, 1, seed: 0), :bytes64) is :binary(_, _)
-  expect Engine.new(small_plan(2, 1, seed: 1), :bytes64) is :plain(_)
-  expect Engine.new(small_plan(2, 1, seed: 2), :bytes64) is :planes(_, _)
+  expect Engine.new(small_plan(2, 1, seed: 0), :with_avx512) is :binary(_, _)
+  expect Engine.new(small_plan(2, 1, seed: 1), :with_avx512) is :plain(_)
+  expect Engine.new(small_plan(2, 1, seed: 2), :with_avx512) is :planes(_, _)
 }
 
 fn narrow_engine(alloy: Alloy, hottest: F64) -> Engine {
-  Engine.new(plan_of(alloy, [1.0, hottest], sweeps: 1, seed: 1), :bytes32)
+  Engine.new(plan_of(alloy, [1.0, hottest], sweeps: 1, seed: 1), :without_avx512)
 }
 
 test "without AVX-512, batches are kept where they're quicker" {

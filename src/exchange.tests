@@ -6,7 +6,7 @@ import ./thermal
 
 // Acts as several threads would, with `schedule` choosing which of them finishes next.
 fn run_shuffled(plan: Plan, threads: Int, schedule: u64) -> Results {
-  engine = Engine.new(plan, :bytes64)
+  engine = Engine.new(plan, :with_avx512)
   var exchange = Exchange.new(plan, engine), jobs = List<Job>(), rng = random.new(schedule)
   while not exchange.is_finished() {
     while jobs.size < threads { jobs.push(exchange.next_job() else break) }

@@ -4,6 +4,7 @@ import cli
 import cores
 import io
 import ./alloy { Alloy, BondEnergy, Share }
+import ./engine { Processor }
 import ./exchange { Count, Plan }
 import ./lattice { Cells }
 import ./report
@@ -115,7 +116,13 @@ fn main() -> u8 {
     return cli.report(cli.invalid("tempering", problem.message()))
   }
 
-  (results, timing, lowest) = workers.run(plan, options.threads, cores.count(), Chip.vector_width())
+  processor: Processor = if Chip.vector_width() is :bytes64 {
+    :with_avx512
+  } else {
+    :without_avx512
+  }
+
+  (results, timing, lowest) = workers.run(plan, options.threads, cores.count(), processor)
   var output = report.results_text(plan, results)
   if lowest is some(found) { output += report.lowest_text(plan, found) }
 

@@ -110,7 +110,7 @@ pub fn expect_textbook_lowest(plan: Plan, results: Results) {
   (expected, endings) = textbook_run(plan)
   least = endings.map(ending => ending.energy).min()
   first = endings.first_where(ending => ending.energy == least) else panic("no round ended")
-  expect lowest.find(results, plan.alloy, Engine.new(plan, :bytes64)) == first
+  expect lowest.find(results, plan.alloy, Engine.new(plan, :with_avx512)) == first
   expect Results { ..results, rows: results.rows.map(row => Row { ..row, lowest: :unwanted }) }
     == expected
 }

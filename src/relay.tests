@@ -3,7 +3,7 @@ import ./models { run_in_lockstep, small_plan }
 // With no polls a thread sleeps at once, so a lost wake would hang this.
 test "racing stretches give the results of a run in lockstep" {
   plan = small_plan(copies: 5, rounds: 4, seed: 3)
-  engine = Engine.new(plan, :bytes64)
+  engine = Engine.new(plan, :with_avx512)
   (threads, polls) = (each(1, 2, 3, 5), each(0, 2))
   expected = run_in_lockstep(plan)
   simulate(only: [], () => {
@@ -13,7 +13,7 @@ test "racing stretches give the results of a run in lockstep" {
 
 test "a thread that has waited longer than its neighbor gets one of its rungs" {
   plan = small_plan(copies: 6, rounds: 2, seed: 1)
-  engine = Engine.new(plan, :bytes64)
+  engine = Engine.new(plan, :with_avx512)
   (waited, sizes) = each((0s, [3, 3]), (1s, [4, 2]))
   var pair = List.filled_by(2, thread => Worker {
     thread,

@@ -4,7 +4,7 @@ import ./models { expect_textbook_lowest, mixing_plan, run_in_lockstep, small_pl
 // Acts as several threads would, with `schedule` choosing what happens next. Their idle times are
 // made up, so that the borders move often.
 fn run_shuffled(plan: Plan, threads: Size, schedule: u64) -> Results {
-  engine = Engine.new(plan, :bytes64)
+  engine = Engine.new(plan, :with_avx512)
   var all = Interleaving.new(plan, engine, threads)
   var scratch = Scratch {}, ready = List<Size>(), rng = random.new(schedule)
   while not all.stretches.all(stretch => stretch.is_finished()) {
@@ -58,7 +58,7 @@ test "any stretches find the same lowest arrangement, and change nothing else" (
 
 test "the first at a border leaves its copy, and the second settles it and spares a rung" {
   plan = small_plan(copies: 6, rounds: 2, seed: 1)
-  engine = Engine.new(plan, :bytes64)
+  engine = Engine.new(plan, :with_avx512)
   var cold = Stretch.new(plan, engine, 0, 3), hot = Stretch.new(plan, engine, 3, 6)
   var post = Post.new()
   cold.jobs[2].offer = Offer { kelvin: 1.0, energy: 5, draw: 1.0 }
@@ -78,7 +78,7 @@ test "the first at a border leaves its copy, and the second settles it and spare
 
 test "there's no barrier: while a border's partner stalls, distant rungs run ahead" {
   plan = small_plan(copies: 8, rounds: 100, seed: 1)
-  var stretch = Stretch.new(plan, Engine.new(plan, :bytes64), 1, 8), ready = List<Size>()
+  var stretch = Stretch.new(plan, Engine.new(plan, :with_avx512), 1, 8), ready = List<Size>()
   while not stretch.is_stuck() {
     stretch.list_ready(edit ready)
     for at in ready { stretch.arrive(at) }
@@ -91,7 +91,7 @@ test "there's no barrier: while a border's partner stalls, distant rungs run ahe
 // the coldest, so with fixed borders the threads would be idle over a quarter of the time.
 test "borders move until four threads with 48 uneven copies are idle under 5% of the time" {
   plan = small_plan(copies: 48, rounds: 400, seed: 1)
-  engine = Engine.new(plan, :bytes64)
+  engine = Engine.new(plan, :with_avx512)
   var stretches = List.filled_by(4, n => Stretch.new(plan, engine, 12 * n, 12 * n + 12))
   var posts = List.filled_by(5, _ => Post.new()), running = List.filled(4, List<Size>())
   var free_at = [0; 4], idle = [0; 4], now = 0

@@ -2,10 +2,9 @@
 //
 // A thread holds the lock only to hand in one job and take the next. It sleeps only if no copy
 // anywhere on the ladder is ready, and never for one particular partner.
-import chip { VectorWidth }
 import cores
 import tasks
-import ./engine { Scratch, Engine, Job }
+import ./engine { Scratch, Engine, Job, Processor }
 import ./exchange { Exchange, Plan, Results }
 import ./lowest { Found }
 import ./relay
@@ -30,7 +29,7 @@ pub fn run(
   plan: Plan,
   threads: Threads?,
   core_count: Threads,
-  width: VectorWidth,
+  processor: Processor,
 ) -> (Results, Timing, Found?) {
   // There's a copy and a core for each thread. One without a core could be paused while it holds a
   // lock, and hold up all the rest.
@@ -53,7 +52,7 @@ pub fn run(
   claim before Engine.new_copy(_, _, _) { Clock.monotonic called }
 
   start = Clock.monotonic()
-  engine = Engine.new(plan, width)
+  engine = Engine.new(plan, processor)
   useful = min(threads else threads_worth_starting(plan), min(core_count, plan.kelvins.size))
   (results, timing) = if suits_stretches(plan, engine, useful) {
     relay.run(plan, engine, useful, start)

@@ -6,14 +6,15 @@ test "racing threads give the results of a run in lockstep" {
   threads = each(1, 2, 3, 5)
   expected = run_in_lockstep(plan)
   simulate(only: [], () => {
-    expect share_jobs(plan, Engine.new(plan, :bytes64), threads, Clock.monotonic()).0 == expected
+    expect share_jobs(plan, Engine.new(plan, :with_avx512), threads, Clock.monotonic()).0
+      == expected
   })
 }
 
 test "racing threads agree on which of many equally low arrangements came first" {
   cold = [100.0, 110.0, 120.0, 130.0]
   plan = Plan { ..small_plan(copies: 4, rounds: 6, seed: 3), kelvins: cold, keeps_lowest: true }
-  (engine, start) = (Engine.new(plan, :bytes64), Clock.monotonic())
+  (engine, start) = (Engine.new(plan, :with_avx512), Clock.monotonic())
   alone = relay.run(plan, engine, 1, start).0
   expect_textbook_lowest(plan, alone)
 
@@ -31,7 +32,8 @@ test "racing threads agree on which of many equally low arrangements came first"
 
 test "a run keeps no arrangement unless it's asked to" {
   plan = Plan { ..small_plan(copies: 2, rounds: 1, seed: 3), keeps_lowest: each(false, true) }
-  expect (run(plan, threads: 1, core_count: 1, width: :bytes64).2 is not none) == plan.keeps_lowest
+  expect (run(plan, threads: 1, core_count: 1, processor: :with_avx512).2 is not none)
+    == plan.keeps_lowest
 }
 
 // The last three are README.md's study and the defaults.
@@ -46,12 +48,12 @@ test "the threads that are worth starting go by all the copies' moves in a round
     (4, 24, 20, 4),
   )
   plan = Plan { ..small_plan(copies, rounds: 1, seed: 3), alloy: pt3co(cells), sweeps: u32(sweeps) }
-  expect run(plan, threads: none, core_count: 4, width: :bytes64).1.threads == threads
+  expect run(plan, threads: none, core_count: 4, processor: :with_avx512).1.threads == threads
 }
 
 test "a run of tiny rounds still gets the threads that it asks for" {
   plan = Plan { ..small_plan(copies: 4, rounds: 1, seed: 3), sweeps: 1 }
-  expect run(plan, threads: 4, core_count: 4, width: :bytes64).1.threads == 4
+  expect run(plan, threads: 4, core_count: 4, processor: :with_avx512).1.threads == 4
 }
 
 test "idle time is what's left of every thread's time" {
@@ -61,7 +63,7 @@ test "idle time is what's left of every thread's time" {
 
 test "a meeting wakes one sleeper, and an offer wakes none" {
   plan = small_plan(copies: 2, rounds: 2, seed: 3)
-  engine = Engine.new(plan, :bytes64)
+  engine = Engine.new(plan, :with_avx512)
   var board = Board {
     exchange: Exchange.new(plan, engine),
     bells: List.filled_by(4, _ => tasks.Notify.new()),
@@ -80,7 +82,7 @@ test "a meeting wakes one sleeper, and an offer wakes none" {
 // If it slept on, the results would still be right, but one thread would do all the work.
 test "a sleeping thread takes the copy that a meeting frees" {
   plan = small_plan(copies: 2, rounds: 2, seed: 3)
-  engine = Engine.new(plan, :bytes64)
+  engine = Engine.new(plan, :with_avx512)
   bells = List.filled_by(2, _ => tasks.Notify.new())
   with Jobs = Board { exchange: Exchange.new(plan, engine), bells } {
     var jobs = List.filled_by(2, _ => Jobs.ask(0) else panic("no job"))
@@ -100,6 +102,6 @@ test "a sleeping thread takes the copy that a meeting frees" {
 test "long rounds get stretches only if those can be evened out" {
   (copies, rounds, suits) = each((48, 400, true), (47, 400, false), (48, 300, false))
   plan = Plan { ..small_plan(copies, u32(rounds), seed: 2), sweeps: 20 }
-  expect suits_stretches(plan, Engine.new(plan, :bytes64), threads: 4) == suits
-  expect suits_stretches(Plan { ..plan, sweeps: 1 }, Engine.new(plan, :bytes64), threads: 4)
+  expect suits_stretches(plan, Engine.new(plan, :with_avx512), threads: 4) == suits
+  expect suits_stretches(Plan { ..plan, sweeps: 1 }, Engine.new(plan, :with_avx512), threads: 4)
 }
