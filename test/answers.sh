@@ -1,8 +1,8 @@
 #!/bin/sh
 # A seed's results mustn't change. These checksums are of what the program printed before it was
 # tuned, and a run is chaotic, so one different move would show. A development build has no AVX-512,
-# and makes most of these moves one by one. So after changing a kernel, also run this with PROGRAM
-# set to a plain build.
+# and makes most of these moves one by one. So after changing a kernel, run this with --thorough,
+# which optimizes the build.
 set -eu
 
 # The cases run side by side, since a development build has no vectors, and is slow.
