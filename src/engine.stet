@@ -2,10 +2,10 @@
 import ./binary { Binary }
 import ./alloy { Alloy }
 import ./crystal { Atom }
-import ./exchange { Plan }
 import ./kernel { Bench, Driver, Packed }
 import ./lattice { Site }
 import ./order { Order }
+import ./plan { Plan }
 import ./planes { Planes }
 import ./quanta { Quanta }
 import ./replica { Replica }

@@ -1,7 +1,8 @@
 import random
 import ./models { pt2coni, pt3co, run_job, small_plan }
+import ./plan { Count }
 
-fn plan_of(alloy: Alloy, kelvins: [F64], sweeps: exchange.Count, seed: u64) -> Plan {
+fn plan_of(alloy: Alloy, kelvins: [F64], sweeps: Count, seed: u64) -> Plan {
   Plan { alloy, kelvins, warm_up: 0, rounds: 3, sweeps, seed }
 }
 

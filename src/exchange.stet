@@ -3,56 +3,12 @@
 // Jobs may be run and handed in in any order, and the results are the same. A job depends only on
 // its copy, which has its own random numbers, a meeting only on its two offers, and each
 // temperature's rounds come one after another.
-import ./alloy { Alloy }
 import ./engine { Engine, Job, Specimen }
 import ./ladder { Ladder }
 import ./lockstep { Lockstep }
-import ./lowest { Lowest }
-import ./series { Series }
+import ./plan { Plan }
+import ./results { Results, Row }
 import ./trips { Heading }
-
-pub type Count = u32 where it >= 1
-
-pub data Plan {
-  alloy: Alloy,
-  kelvins: List<F64>,  // from coldest to hottest
-  warm_up: Size,       // the first rounds, which aren't measured
-  rounds: Count,       // including those
-  sweeps: Count,       // in each round
-  seed: u64,
-  keeps_lowest: Bool = false,
-} where kelvins.size >= 2 and warm_up < rounds
-
-pub fn Plan.measured_rounds(self) -> Size { @rounds - @warm_up }
-
-// What was measured at one temperature. The meetings are those with the next hotter one, and the
-// round trips are those that ended here.
-pub data Row {
-  series: Series,
-  meetings: Size = 0,
-  swaps: Size = 0,
-  round_trips: Size = 0,
-  lowest: Lowest,  // This alone covers the warm-up too.
-}
-
-pub fn Row.new(measured_rounds: Size, keeps_lowest: Bool = false) -> Row {
-  Row { series: Series.new(measured_rounds), lowest: Lowest.new(keeps_lowest) }
-}
-
-// Adds a measured job. `heading` is its copy's.
-pub inline fn Row.add(edit self, job: Job, edit heading: Heading, rung_count: Size) {
-  @series.add(job.offer.energy, job.order)
-  @round_trips += Int(heading.pass(job.rung, rung_count))
-}
-
-pub data Results {
-  rows: List<Row>,
-  owners: List<Size>,  // the copy that ended at each temperature
-}
-
-pub fn Results.blank(count: Size) -> Results {
-  Results { rows: List.filled(count, Row.new(0)), owners: List.filled(count, 0) }
-}
 
 pub type Exchange {
   ladder: Ladder,

@@ -3,6 +3,7 @@ import ./models {
   expect_textbook_lowest, mixing_plan, plain_energy, run_in_lockstep, run_job, small_plan,
 }
 import ./thermal
+import ./alloy { Alloy }
 
 // Acts as several threads would, with `schedule` choosing which of them finishes next.
 fn run_shuffled(plan: Plan, threads: Int, schedule: u64) -> Results {

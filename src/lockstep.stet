@@ -4,9 +4,10 @@
 // comes back as it would in lockstep, then each is handed out as it would be, and the results
 // agree.
 import ./engine { Engine, Job, Specimen }
-import ./exchange { Plan, Results, Row }
 import ./lowest { Low, Lowest }
 import ./order { Order }
+import ./plan { Plan }
+import ./results { Results, Row }
 import ./series { Series }
 import ./thermal { Offer, accepts_swap }
 import ./trips { Heading }

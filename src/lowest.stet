@@ -5,10 +5,10 @@
 import ./alloy { Alloy }
 import ./crystal
 import ./engine { Engine, Job, Snapshot }
-import ./exchange { Results }
 import ./lattice { Site }
 import ./lockstep { Lockstep }
 import ./replica { atoms_at }
+import ./results { Results }
 
 // How one round ended at one temperature. Rounds count from 0, including the warm-up.
 pub data Low { energy: Int, round: Size, rung: Size, snapshot: Snapshot }

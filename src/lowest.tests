@@ -1,5 +1,5 @@
-import ./exchange { Row }
 import ./models { small_plan }
+import ./results { Row }
 
 // Returns the energy, round and rung that are found, given the energies by rung and round.
 fn found_among(energies: [List<Int>]) -> (Int, Size, Size)? {

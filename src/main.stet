@@ -5,8 +5,8 @@ import cores
 import io
 import ./alloy { Alloy, BondEnergy, Share }
 import ./engine { Processor }
-import ./exchange { Count, Plan }
 import ./lattice { Cells }
+import ./plan { Count, Plan }
 import ./report
 import ./series { block_count }
 import ./temperatures { Temperatures, max_count, max_kelvin }

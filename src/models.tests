@@ -1,10 +1,11 @@
 // Sample alloys, and slow, obvious versions of the physics, for the other tests to compare with.
 import ./alloy { Alloy }
 import ./engine { Scratch, Engine, Job }
-import ./exchange { Count, Plan, Results, Row }
 import ./lowest { Found }
 import ./order
+import ./plan { Count, Plan }
 import ./replica { Replica }
+import ./results { Results, Row }
 import ./thermal
 
 pub fn pt3co(cells: Int) -> Alloy { Alloy.new(cells, [("Pt", 3), ("Co", 1)], [("Pt-Co", -60)]) }

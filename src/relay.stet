@@ -6,7 +6,8 @@
 import cores
 import tasks
 import ./engine { Engine, Scratch }
-import ./exchange { Plan, Results }
+import ./plan { Plan }
+import ./results { Results }
 import ./stretch { Post, Side, Stretch, border_of }
 import ./workers { Threads, Timing }
 

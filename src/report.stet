@@ -1,7 +1,8 @@
 // The text that a run prints.
 import unicode
-import ./exchange { Plan, Results, Row }
 import ./lowest { Found }
+import ./plan { Plan }
+import ./results { Results, Row }
 import ./temperatures { Kelvin, Percent, Tenths }
 import ./workers { Timing }
 

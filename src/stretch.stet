@@ -4,9 +4,10 @@
 // its offer, and the second settles it. But most meetings are inside a stretch, and need no lock.
 // Only one across its border goes through a Post, which the two threads share.
 import ./engine { Engine, Job, Scratch, Specimen }
-import ./exchange { Plan, Results, Row }
 import ./ladder { next_meeting, partner_of }
 import ./lockstep { Lockstep }
+import ./plan { Plan }
+import ./results { Results, Row }
 import ./thermal { Offer, accepts_swap }
 import ./trips { Heading }
 

@@ -1,6 +1,6 @@
 // Round trips, from the coldest temperature to the hottest and back.
-import ./exchange { Results }
 import ./lockstep { Lockstep }
+import ./results { Results }
 
 part proofs/trips
 

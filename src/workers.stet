@@ -5,9 +5,11 @@
 import cores
 import tasks
 import ./engine { Scratch, Engine, Job, Processor }
-import ./exchange { Exchange, Plan, Results }
+import ./exchange { Exchange }
 import ./lowest { Found }
+import ./plan { Plan }
 import ./relay
+import ./results { Results }
 
 pub type Threads = Int where 1 <= it <= 256  // The runtime can't start more.
 
