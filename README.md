@@ -307,7 +307,7 @@ These are only tested.
   are run in random groups and compared with moves made one by one. The built program is compared on
   up to 9 threads, and with what it printed before it was tuned. Examples are run both as if with
   AVX-512 and as if without.
-- **The threads themselves.** src/workers.stet and src/relay.stet have to take the proved steps, hold
+- **The threads themselves.** src/board.stet and src/relay.stet have to take the proved steps, hold
   the right lock, and wake a thread that's asleep. A slip there could hang a run or change its results.
   Simulated races test that.
 - **Which moves and uphill swaps are accepted.** The proofs would still hold if moves were judged at

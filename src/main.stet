@@ -9,9 +9,10 @@ import ./lattice { Cells }
 import ./plan { Count, Plan }
 import ./report
 import ./series { block_count }
+import ./sharing
 import ./temperatures { Temperatures, max_count, max_kelvin }
 import ./thermal
-import ./workers { Threads, Timing }
+import ./timing { Threads, Timing }
 import ./xyz
 
 type WholeKelvin = Int where it >= 1
@@ -122,17 +123,17 @@ fn main() -> u8 {
     :without_avx512
   }
 
-  (results, timing, lowest) = workers.run(plan, options.threads, cores.count(), processor)
-  var output = report.results_text(plan, results)
-  if lowest is some(found) { output += report.lowest_text(plan, found) }
+  run = sharing.run(plan, options.threads, cores.count(), processor)
+  var output = report.results_text(plan, run.results)
+  if run.lowest is some(found) { output += report.lowest_text(plan, found) }
 
   // This comes last, so that the output without --check is the start of the output with it.
-  if options.check { output += report.check_text(plan, results) }
+  if options.check { output += report.check_text(plan, run.results) }
 
   // If either the results or the file can't be written, the other still is.
-  var exit_code = print_results(output, timing)
+  var exit_code = print_results(output, run.timing)
   if options.save is some(file) {
-    found = lowest else panic("a run that saves keeps its lowest")
+    found = run.lowest else panic("a run that saves keeps its lowest")
     save_arrangement(file.path(), xyz.text(plan.alloy, found.sites)) catch e {
       exit_code = io.report(1, "tempering: the arrangement wasn't saved: {e}")
     }

@@ -9,7 +9,7 @@ import ./engine { Engine, Scratch }
 import ./plan { Plan }
 import ./results { Results }
 import ./stretch { Post, Side, Stretch, border_of }
-import ./workers { Threads, Timing }
+import ./timing { Threads, TimedResults, Timing }
 
 // Waking a thread takes longer than most waits do. But on a busy machine, a longer spin would keep
 // the core from the very thread that's being waited for.
@@ -25,9 +25,9 @@ pub fn run(
   threads: Threads,
   start: MonotonicTime,
   polls: Size = polls_before_sleep,
-) -> (Results, Timing) {
+) -> TimedResults {
   require threads <= plan.kelvins.size
-  claim result.1.threads == threads
+  claim result.timing.threads == threads
 
   bells = List.filled_by(threads, _ => tasks.Notify.new())
   var borders = List.filled_by(threads, _ => Border { post: Post.new() })
@@ -40,10 +40,10 @@ pub fn run(
       Reports.add(worker.stretch, busy)
     })
 
-    (
-      Reports.results(),
-      Timing { threads, elapsed: Clock.monotonic() - start, busy: Reports.busy_time() },
-    )
+    TimedResults {
+      results: Reports.results(),
+      timing: Timing { threads, elapsed: Clock.monotonic() - start, busy: Reports.busy_time() },
+    }
   }
 }
 

@@ -7,7 +7,7 @@ test "racing stretches give the results of a run in lockstep" {
   (threads, polls) = (each(1, 2, 3, 5), each(0, 2))
   expected = run_in_lockstep(plan)
   simulate(only: [], () => {
-    expect run(plan, engine, threads, Clock.monotonic(), polls).0 == expected
+    expect run(plan, engine, threads, Clock.monotonic(), polls).results == expected
   })
 }
 

@@ -4,7 +4,7 @@ import ./lowest { Found }
 import ./plan { Plan }
 import ./results { Results, Row }
 import ./temperatures { Kelvin, Percent, Tenths }
-import ./workers { Timing }
+import ./timing { Timing }
 
 const bar_width = 20
 const enough_swaps: Percent = 20
