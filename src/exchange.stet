@@ -101,16 +101,10 @@ pub fn Exchange.hand_in(edit self, take job: Job) {
   }
 
   ladder.Rung { owner, round, .. } = @ladder.rungs[job.rung]
-  @rows[job.rung].lowest.add(job, round)
-  if job.is_measured {
-    @rows[job.rung].add(job, edit @headings[owner], @ladder.rungs.size)
-  }
-
+  @rows[job.rung].add_round(job, round, edit @headings[owner], @ladder.rungs.size)
   @parked[owner] = take job.specimen
-  meeting = @ladder.arrive(job.rung, job.offer)
-  if job.is_measured and meeting is some(held) {
-    @rows[held.colder].meetings += 1
-    @rows[held.colder].swaps += Int(held.swapped)
+  if @ladder.arrive(job.rung, job.offer) is some(meeting) {
+    @rows[meeting.colder].add_meeting(job.is_measured, meeting.swapped)
   }
 }
 

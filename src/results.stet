@@ -18,10 +18,27 @@ pub fn Row.new(measured_rounds: Size, keeps_lowest: Bool = false) -> Row {
   Row { series: Series.new(measured_rounds), lowest: Lowest.new(keeps_lowest) }
 }
 
-// Adds a measured job. `heading` is its copy's.
-pub inline fn Row.add(edit self, job: Job, edit heading: Heading, rung_count: Size) {
-  @series.add(job.offer.energy, job.order)
-  @round_trips += Int(heading.pass(job.rung, rung_count))
+// Records a job that has been run at this temperature. `heading` is its copy's.
+pub inline fn Row.add_round(
+  edit self,
+  job: Job,
+  round: Size,
+  edit heading: Heading,
+  rung_count: Size,
+) {
+  @lowest.add(job, round)
+  if job.is_measured {
+    @series.add(job.offer.energy, job.order)
+    @round_trips += Int(heading.pass(job.rung, rung_count))
+  }
+}
+
+// Records a meeting with the next hotter temperature.
+pub inline fn Row.add_meeting(edit self, is_measured: Bool, swapped: Bool) {
+  if is_measured {
+    @meetings += 1
+    @swaps += Int(swapped)
+  }
 }
 
 pub data Results {

@@ -246,11 +246,8 @@ inline fn Stretch.arrive(edit self, at: Size) {
   }
 
   (rung, round) = (@jobs[at].rung, @seats[at].round)
-  @seats[at].row.lowest.add(@jobs[at], round)
-  if @jobs[at].is_measured {
-    edit seat = @seats[at]
-    seat.row.add(@jobs[at], edit seat.heading, @rung_count)
-  }
+  edit seat = @seats[at]
+  seat.row.add_round(@jobs[at], round, edit seat.heading, @rung_count)
 
   // A row has no say in where the copies are. Without this step, that takes a long search.
   prove every owner: Size { @count_of(owner) == before.count_of(owner) }
@@ -313,11 +310,7 @@ inline fn Seat.leave_meeting(
   partner: Side,
   swapped: Bool,
 ) {
-  if partner is :hotter and job.is_measured {
-    @row.meetings += 1
-    @row.swaps += Int(swapped)
-  }
-
+  if partner is :hotter { @row.add_meeting(job.is_measured, swapped) }
   @advance(edit job, schedule)
 }
 
