@@ -50,13 +50,12 @@ spec fn Post.joins(self, colder: Edge, hotter: Edge, schedule: Schedule) -> Bool
     and @visitors_from(:colder) == Int(hotter.is_posted)
     and below.rung + 1 == above.rung
     and below.meeting == above.meeting
-    and if @settled is some((visitor, _, some(gift))) {
-      end = if visitor.side is :hotter { colder } else { hotter }
-      (job, seat) = gift.value
-      job.rung == @collected(visitor.side, end).rung
-        and seat.round == end.meeting + 1
-        and not seat.is_waiting()
-        and agree(job, seat, schedule)
+    and if @settled is some(settled) and settled.gift is some(gift) {
+      end = if settled.visitor.side is :hotter { colder } else { hotter }
+      gift.job.rung == @collected(settled.visitor.side, end).rung
+        and gift.seat.round == end.meeting + 1
+        and not gift.seat.is_waiting()
+        and agree(gift.job, gift.seat, schedule)
     }
 }
 
@@ -74,13 +73,13 @@ spec fn Stretch.keeps_edge(self, before: Stretch, side: Side) -> Bool {
 }
 
 spec fn Post.visitors_from(self, side: Side) -> Int {
-  Int(@waiting?.side == side) + Int(@settled?.0.side == side)
+  Int(@waiting?.side == side) + Int(@is_settled_for(side))
 }
 
 spec fn Post.collected(self, side: Side, end: Edge) -> Edge {
-  (visitor, _, gift) = @settled else return end
-  if visitor.side != side { return end }
-  if gift is none {
+  settled = @settled else return end
+  if settled.visitor.side != side { return end }
+  if settled.gift is none {
     return Edge { rung: end.rung, meeting: end.meeting + 2, is_posted: false }
   }
 
@@ -95,8 +94,8 @@ spec fn Stretch.count_of(self, owner: Int) -> Int {
 
 spec fn Post.count_of(self, owner: Int) -> Int {
   Int(@waiting is some(visitor) and visitor.owner == owner)
-    + Int(@settled is some((visitor, _, _)) and visitor.owner == owner)
-    + Int(@settled is some((_, _, some(gift))) and gift.value.1.owner == owner)
+    + Int(@settled is some(settled) and settled.visitor.owner == owner)
+    + Int(@settled is some(settled) and settled.gift is some(gift) and gift.seat.owner == owner)
 }
 
 // Each rung is as it would be at the same point of its own round in lockstep. `done` lists the jobs
@@ -132,10 +131,10 @@ spec fn Post.follows(self, run: Lockstep, side: Side, end: Edge) -> Bool {
   (if @waiting is some(visitor) and visitor.side == side {
     visitor.arrives(run, end.meeting, end.rung)
   })
-    and if @settled is some((visitor, swapped, gift)) and visitor.side == side {
-      visitor.leaves(run, end.meeting, end.rung)
-        and (side is :colder or swapped == run.swaps(end.meeting, end.rung))
-        and if gift is some(given) { follows(run, given.value.0, given.value.1, is_done: false) }
+    and if @settled is some(settled) and settled.visitor.side == side {
+      settled.visitor.leaves(run, end.meeting, end.rung)
+        and (side is :colder or settled.swapped == run.swaps(end.meeting, end.rung))
+        and if settled.gift is some(gift) { follows(run, gift.job, gift.seat, is_done: false) }
     }
 }
 
@@ -296,7 +295,7 @@ spec fn Interleaving.can_go_on(self, thread: Int) -> Bool {
 }
 
 spec fn Stretch.has_business(self, side: Side, post: Post) -> Bool {
-  @is_meeting(side) and (@seats[@end_at(side)].phase is :offered or post.settled?.0.side == side)
+  @is_meeting(side) and (@seats[@end_at(side)].phase is :offered or post.is_settled_for(side))
 }
 
 // Stretches can't deadlock: while any rung is unfinished, some thread can go on.

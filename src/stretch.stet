@@ -106,11 +106,18 @@ pub type Visitor {
 }
 
 // A rung that changes threads.
-type Gift = Box<(Job, Seat)>
+data Gift { job: Job, seat: Seat }
+
+// How a meeting ended, for the thread that arrived first to collect.
+data Settlement {
+  visitor: Visitor,  // with the other rung's copy, if they swapped
+  swapped: Bool,
+  gift: Box<Gift>?,
+}
 
 pub type Post {
   waiting: Visitor? = none,
-  settled: (Visitor, Bool, Gift?)? = none,  // whether it swapped, and a rung to take home
+  settled: Settlement? = none,
   balance: Duration = 0s,  // how much more idle the colder thread was, when the border last moved
 }
 
@@ -153,6 +160,8 @@ pub fn Stretch.of_thread(plan: Plan, engine: Engine, thread: Size, threads: Size
 pub fn border_of(thread: Size, side: Side) -> Int { thread - Int(side is :colder) }
 
 pub fn Post.new() -> Post { Post {} }
+
+fn Post.is_settled_for(self, side: Side) -> Bool { @settled?.visitor.side == side }
 
 // Lists the jobs that can be run now, by their places in `jobs`.
 pub fn Stretch.list_ready(self, edit ready: List<Size>) {
@@ -382,11 +391,11 @@ pub fn Stretch.visit(edit self, side: Side, edit post: Post, idle: Duration) -> 
   claim if seat.phase is :offered
       and old post.waiting is some(first)
       and is_downhill(job.offer, first.offer, side) {
-    post.settled is some((left, true, gift))
-      and left.is_copy(first.side, seat.owner, job.specimen)
-      and if gift is some(given) {
-        given.value.0.rung == job.rung
-          and holds(given.value.0, given.value.1, first.owner, first.specimen)
+    post.settled is some(settled)
+      and settled.swapped
+      and settled.visitor.is_copy(first.side, seat.owner, job.specimen)
+      and if settled.gift is some(gift) {
+        gift.job.rung == job.rung and holds(gift.job, gift.seat, first.owner, first.specimen)
       } else {
         @holds(job.rung, first.owner, first.specimen)
       }
@@ -394,11 +403,11 @@ pub fn Stretch.visit(edit self, side: Side, edit post: Post, idle: Duration) -> 
 
   // The first rung then gets the copy that was left for it, and a rung that's given keeps its own.
   claim if seat.phase is :posted
-      and old post.settled is some((left, _, gift))
-      and left.side == side {
-    @holds(job.rung, left.owner, left.specimen)
-      and if gift is some(given) {
-        @holds(given.value.0.rung, given.value.1.owner, given.value.0.specimen)
+      and old post.settled is some(settled)
+      and settled.visitor.side == side {
+    @holds(job.rung, settled.visitor.owner, settled.visitor.specimen)
+      and if settled.gift is some(gift) {
+        @holds(gift.job.rung, gift.seat.owner, gift.job.specimen)
       }
   }
 
@@ -414,7 +423,7 @@ pub fn Stretch.visit(edit self, side: Side, edit post: Post, idle: Duration) -> 
 
   swapped = @settle(side, edit visitor)
 
-  var gift: Gift? = none
+  var gift: Box<Gift>? = none
   balance = if side is :hotter { idle - visitor.idle } else { visitor.idle - idle }
   hunger = if side is :hotter { post.balance - balance } else { balance - post.balance }
   if hunger > patience and @seats.size > 1 {
@@ -425,7 +434,7 @@ pub fn Stretch.visit(edit self, side: Side, edit post: Post, idle: Duration) -> 
     if @is_meeting(side) { @leave_offer(side, edit post, idle) }
   }
 
-  post.settled = (visitor, swapped, gift)
+  post.settled = Settlement { visitor, swapped, gift }
   true
 }
 
@@ -460,16 +469,16 @@ inline fn Stretch.settle(edit self, side: Side, edit visitor: Visitor) -> Bool {
   swapped
 }
 
-fn Stretch.give_up(edit self, side: Side) -> Gift {
+fn Stretch.give_up(edit self, side: Side) -> Box<Gift> {
   proved require @seats.size > 1
   claim every run: Lockstep {
     if (old self).follows(run, []) {
-      @follows(run, []) and follows(run, result.value.0, result.value.1, is_done: false)
+      @follows(run, []) and follows(run, result.job, result.seat, is_done: false)
     }
   }
 
   at = @end_at(side)
-  Box.of((@jobs.remove(at), @seats.remove(at)))
+  Box.of(Gift { job: @jobs.remove(at), seat: @seats.remove(at) })
 }
 
 fn Stretch.leave_offer(edit self, side: Side, edit post: Post, idle: Duration) {
@@ -499,16 +508,16 @@ fn Stretch.collect(edit self, side: Side, edit post: Post) {
   }
 
   // What's settled may still be the meeting before, which the other thread has yet to collect.
-  if post.settled?.0.side != side { return }
+  if not post.is_settled_for(side) { return }
 
-  (visitor, swapped, gift) = post.settled.take() else return
+  Settlement { visitor, swapped, gift } = post.settled.take() else return
   at = @end_at(side)
   @seats[at].owner = visitor.owner
   @seats[at].heading = visitor.heading
   @jobs[at].specimen = take visitor.specimen
   @seats[at].leave_meeting(edit @jobs[at], @schedule, side, swapped)
-  if take gift is some(rung) {
-    (job, seat) = take rung.value
+  if take gift is some(given) {
+    Gift { job, seat } = take given.value
     @adopt(side, job, seat)
   }
 }
