@@ -118,11 +118,24 @@ data Settlement {
 pub type Post {
   waiting: Visitor? = none,
   settled: Settlement? = none,
-  balance: Duration = 0s,  // how much more idle the colder thread was, when the border last moved
+  idle_at_last_move: [Duration; 2] = [0s; 2],  // each thread's, by the Side that it visits from
 }
 
-// A thread that has been idle this much longer than its neighbor is given one of its rungs.
+pub fn Post.new() -> Post { Post {} }
+
+fn Post.is_settled_for(self, side: Side) -> Bool { @settled?.visitor.side == side }
+
 const patience = 10us
+
+// A visitor's thread is due a rung if, since the border last moved, it has been idle for over
+// `patience` longer than its neighbor. `side` and `idle` are that neighbor's.
+fn Post.is_due_a_rung(self, visitor: Visitor, side: Side, idle: Duration) -> Bool {
+  @idle_since_last_move(visitor.side, visitor.idle) > @idle_since_last_move(side, idle) + patience
+}
+
+fn Post.idle_since_last_move(self, side: Side, idle: Duration) -> Duration {
+  idle - @idle_at_last_move[Int(side)]
+}
 
 pub fn Stretch.new(plan: Plan, engine: Engine, first: Size, end: Size) -> Stretch {
   require first < end
@@ -158,10 +171,6 @@ pub fn Stretch.of_thread(plan: Plan, engine: Engine, thread: Size, threads: Size
 
 // A border has the number of the thread on its colder side.
 pub fn border_of(thread: Size, side: Side) -> Int { thread - Int(side is :colder) }
-
-pub fn Post.new() -> Post { Post {} }
-
-fn Post.is_settled_for(self, side: Side) -> Bool { @settled?.visitor.side == side }
 
 // Lists the jobs that can be run now, by their places in `jobs`.
 pub fn Stretch.list_ready(self, edit ready: List<Size>) {
@@ -424,11 +433,10 @@ pub fn Stretch.visit(edit self, side: Side, edit post: Post, idle: Duration) -> 
   swapped = @settle(side, edit visitor)
 
   var gift: Box<Gift>? = none
-  balance = if side is :hotter { idle - visitor.idle } else { visitor.idle - idle }
-  hunger = if side is :hotter { post.balance - balance } else { balance - post.balance }
-  if hunger > patience and @seats.size > 1 {
+  if post.is_due_a_rung(visitor, side, idle) and @seats.size > 1 {
     gift = @give_up(side)
-    post.balance = balance
+    post.idle_at_last_move[Int(side)] = idle
+    post.idle_at_last_move[Int(visitor.side)] = visitor.idle
 
     // The next rung may have left its offer for the one that has just gone.
     if @is_meeting(side) { @leave_offer(side, edit post, idle) }

@@ -76,6 +76,37 @@ test "the first at a border leaves its copy, and the second settles it and spare
   expect (cold.seats + hot.seats).map(seat => seat.owner) == [0, 1, 3, 2, 4, 5]
 }
 
+// Two new stretches meet at the Post, with these idle times. The first to arrive is at its `side`
+// end.
+fn first_gets_a_rung(
+  edit post: Post,
+  side: Side,
+  first_idle: Duration,
+  second_idle: Duration,
+) -> Bool {
+  plan = small_plan(copies: 6, rounds: 2, seed: 1)
+  engine = Engine.new(plan, :with_avx512)
+  (thread, other_side) = if side is :hotter { (0, Side.colder) } else { (1, Side.hotter) }
+  var first = Stretch.of_thread(plan, engine, thread, 2)
+  var second = Stretch.of_thread(plan, engine, 1 - thread, 2)
+  first.arrive(first.end_at(side))
+  second.arrive(second.end_at(other_side))
+  _ = first.visit(side, edit post, first_idle)
+  _ = second.visit(other_side, edit post, second_idle)
+  _ = first.visit(side, edit post, first_idle)
+  first.jobs.size == 4
+}
+
+test "a border moves either way, and only for idle time since it last moved" {
+  side = each(Side.all)
+  var post = Post.new()
+  expect not first_gets_a_rung(edit post, side, patience * 2, patience)
+  expect first_gets_a_rung(edit post, side, patience * 3, patience)
+  expect not first_gets_a_rung(edit post, side, patience * 4, patience)
+  expect not first_gets_a_rung(edit post, side, patience * 4, patience * 6)
+  expect first_gets_a_rung(edit post, side, patience * 10, patience * 6)
+}
+
 test "there's no barrier: while a border's partner stalls, distant rungs run ahead" {
   plan = small_plan(copies: 8, rounds: 100, seed: 1)
   var stretch = Stretch.new(plan, Engine.new(plan, :with_avx512), 1, 8), ready = List<Size>()
