@@ -1,6 +1,6 @@
 #!/bin/sh
 # Without AVX-512, no alloy may take much longer than its moves would one by one. Run it as
-# `stet build --no-avx512 -o tmp/narrow && PROGRAM=tmp/narrow slow/batches.sh`, on a quiet machine.
+# `stet build --no-avx512 -o tmp/main && PROGRAM=tmp/main slow/batches.sh`, on a quiet machine.
 set -eu
 status=0
 
@@ -10,10 +10,10 @@ seconds() { "$PROGRAM" --threads 1 "$@" 2>&1 > /dev/null | awk '{ print $3 }'; }
 compare() {
   for _ in 1 2 3 4 5; do echo "$(seconds $1) $(seconds $2)"; done | awk -v options="$1" '
     NR == 1 || $1 < round { round = $1 }
-    NR == 1 || $2 < plain { plain = $2 }
+    NR == 1 || $2 < one_by_one { one_by_one = $2 }
     END {
-      is_ok = plain > 0 && round > 0 && round <= 1.4 * plain
-      print (is_ok ? "ok  " : "SLOW"), round, "s against", plain, "s:", options
+      is_ok = one_by_one > 0 && round > 0 && round <= 1.4 * one_by_one
+      print (is_ok ? "ok  " : "SLOW"), round, "s against", one_by_one, "s:", options
       exit !is_ok
     }
   ' || status=1

@@ -1,6 +1,6 @@
 #!/bin/sh
 # The study that the program is tuned on. Run it as `PROGRAM=tmp/main slow/study.sh`.
-# Each run prints its time, and its results have to be those that the plain program printed.
+# Each run prints its time, and its results have to be those from before the program was tuned.
 set -eu
 
 study() {

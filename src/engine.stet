@@ -12,17 +12,17 @@ import ./replica { Replica }
 import ./thermal { Metropolis, Offer }
 
 pub type Engine =
-  | plain(rules: List<Metropolis>)  // by rung
+  | one_by_one(rules: List<Metropolis>)  // by rung
   | planes(Driver, Planes)
   | binary(Driver, Binary)
 
 pub type Processor = with_avx512 | without_avx512
 
 // A copy, in its engine's form. It's away while it waits for another thread.
-pub type Specimen = plain(Box<Replica>) | packed(Packed) | away
+pub type Specimen = unpacked(Box<Replica>) | packed(Packed) | away
 
 // Where a copy's atoms were. It stays in its engine's form, so that it's quick to take.
-pub type Snapshot = plain(sites: List<Site>) | packed(crystal: List<u8>)
+pub type Snapshot = unpacked(sites: List<Site>) | packed(crystal: List<u8>)
 
 // One copy's round at one temperature. Running it fills in the offer, and the order if it's
 // measured.
@@ -54,7 +54,7 @@ pub spec fn are_same_rounds(before: [Job], after: [Job], chosen: [Size]) -> Bool
 pub inline fn Job.packed(self) -> edit Packed {
   match edit @specimen {
     :packed(packed) => packed
-    :plain(_) | :away => panic("the job has no packed copy")
+    :unpacked(_) | :away => panic("the job has no packed copy")
   }
 }
 
@@ -62,7 +62,7 @@ pub fn Specimen.snapshot(self) -> Snapshot {
   claim result.is_of(self)
 
   match self {
-    :plain(plain) => :plain(plain.sites)
+    :unpacked(unpacked) => :unpacked(unpacked.sites)
     :packed(packed) => :packed(packed.crystal)
     :away => panic("the copy is away")
   }
@@ -70,14 +70,14 @@ pub fn Specimen.snapshot(self) -> Snapshot {
 
 pub spec fn Snapshot.is_of(self, specimen: Specimen) -> Bool {
   match self {
-    :plain(sites) => specimen is :plain(plain) and plain.sites == sites
+    :unpacked(sites) => specimen is :unpacked(unpacked) and unpacked.sites == sites
     :packed(crystal) => specimen is :packed(packed) and packed.crystal == crystal
   }
 }
 
 pub spec fn Specimen.atoms(self, alloy: Alloy) -> [Atom] {
   match self {
-    :plain(plain) => replica.atoms_at(alloy, plain.sites)
+    :unpacked(unpacked) => replica.atoms_at(alloy, unpacked.sites)
     :packed(packed) => packed.atoms
     :away => []
   }
@@ -85,7 +85,7 @@ pub spec fn Specimen.atoms(self, alloy: Alloy) -> [Atom] {
 
 pub spec fn Engine.suits(self, alloy: Alloy) -> Bool {
   match self {
-    :plain(_) => true
+    :one_by_one(_) => true
     :planes(driver, kernel) =>
       driver.suits(kernel.model()) and identical(alloy, kernel.model().alloy)
     :binary(driver, kernel) =>
@@ -96,7 +96,7 @@ pub spec fn Engine.suits(self, alloy: Alloy) -> Bool {
 // The copy is in this engine's form, and all that it stores agrees with where its atoms are.
 pub spec fn Engine.is_sound(self, alloy: Alloy, specimen: Specimen) -> Bool {
   match self {
-    :plain(_) => specimen is :plain(plain) and plain.is_sound(alloy)
+    :one_by_one(_) => specimen is :unpacked(unpacked) and unpacked.is_sound(alloy)
     :planes(_, kernel) => specimen is :packed(packed) and packed.is_sound(kernel)
     :binary(_, kernel) => specimen is :packed(packed) and packed.is_sound(kernel)
   }
@@ -115,20 +115,20 @@ pub spec fn Engine.has_run(self, alloy: Alloy, job: Job) -> Bool {
 }
 
 // With fewer atoms than this to pick among, so many of a batch's moves pick the same one that the
-// planes are slower than the plain way.
+// planes are slower than moves made one by one.
 const fewest_choices = 48
 
 pub fn Engine.new(plan: Plan, processor: Processor) -> Engine {
   claim result.suits(plan.alloy)
 
   if processor is :without_avx512 and not suits_narrow_batches(plan) {
-    return Engine.one_by_one(plan)
+    return Engine.new_one_by_one(plan)
   }
 
-  engine = Engine.batched(plan) else return Engine.one_by_one(plan)
+  engine = Engine.batched(plan) else return Engine.new_one_by_one(plan)
   is_crowded =
     plan.alloy.elements.any(element => plan.alloy.atom_count() - element.count < fewest_choices)
-  if engine is :planes(_, _) and is_crowded { Engine.one_by_one(plan) } else { engine }
+  if engine is :planes(_, _) and is_crowded { Engine.new_one_by_one(plan) } else { engine }
 }
 
 // Without AVX-512, a batch's lookups and steps cost several times as much. They then pay only for
@@ -143,8 +143,8 @@ fn suits_narrow_batches(plan: Plan) -> Bool {
     and thermal.boltzmann * hottest <= F64(mixing.abs())
 }
 
-pub fn Engine.one_by_one(plan: Plan) -> Engine {
-  :plain(plan.kelvins.map(kelvin => Metropolis.new(kelvin)))
+pub fn Engine.new_one_by_one(plan: Plan) -> Engine {
+  :one_by_one(plan.kelvins.map(kelvin => Metropolis.new(kelvin)))
 }
 
 fn Engine.batched(plan: Plan) -> Engine? {
@@ -163,7 +163,7 @@ pub fn Engine.new_copy(self, plan: Plan, number: Size) -> Specimen {
   claim if @suits(plan.alloy) { @is_sound(plan.alloy, result) }
 
   match self {
-    :plain(_) => :plain(Box.of(Replica.new(plan.alloy, plan.seed, number)))
+    :one_by_one(_) => :unpacked(Box.of(Replica.new(plan.alloy, plan.seed, number)))
     :planes(driver, kernel) => :packed(driver.new_copy(kernel, plan.alloy, plan.seed, number))
     :binary(driver, kernel) => :packed(driver.new_copy(kernel, plan.alloy, plan.seed, number))
   }
@@ -179,7 +179,7 @@ pub fn Engine.sites_in(self, alloy: Alloy, snapshot: Snapshot) -> List<Site> {
   }
 
   match (self, snapshot) {
-    (:plain(_), :plain(sites)) => sites
+    (:one_by_one(_), :unpacked(sites)) => sites
     (:planes(_, kernel), :packed(crystal)) => kernel.unpack(alloy, crystal)
     (:binary(_, kernel), :packed(crystal)) => kernel.unpack(alloy, crystal)
     else => panic("the snapshot is of another engine's copy")
@@ -197,7 +197,7 @@ pub fn Engine.prefetch(self, job: Job) {
 // as many steps as the hottest does.
 pub fn Engine.group_size(self) -> Size {
   match self {
-    :plain(_) => 1
+    :one_by_one(_) => 1
     :planes(_, _) => 2
     :binary(_, _) => 8
   }
@@ -231,30 +231,30 @@ fn Engine.run_group(self, plan: Plan, edit scratch: Scratch, edit jobs: [Job], g
   }
 
   match self {
-    :plain(rules) => for count, member in group {
+    :one_by_one(rules) => for count, member in group {
       invariant are_same_rounds(old jobs, jobs, group[..count])
       invariant if @can_run(plan.alloy, old jobs, group) {
         every done in 0..count { @has_run(plan.alloy, jobs[group[done]]) }
       }
 
-      jobs[member].run_plainly(plan, rules)
+      jobs[member].run_one_by_one(plan, rules)
     }
     :planes(driver, kernel) => driver.run(kernel, plan.alloy, edit scratch.planes, edit jobs, group)
     :binary(driver, kernel) => driver.run(kernel, plan.alloy, edit scratch.binary, edit jobs, group)
   }
 }
 
-fn Job.run_plainly(edit self, plan: Plan, rules: [Metropolis]) {
+fn Job.run_one_by_one(edit self, plan: Plan, rules: [Metropolis]) {
   claim identical(@offer.kelvin, old @offer.kelvin)
-  spec was_sound = (old @specimen) is :plain(before) and before.is_sound(plan.alloy)
+  spec was_sound = (old @specimen) is :unpacked(before) and before.is_sound(plan.alloy)
   claim if was_sound {
-    @specimen is :plain(after) and after.is_sound(plan.alloy) and @offer.energy == after.energy
+    @specimen is :unpacked(after) and after.is_sound(plan.alloy) and @offer.energy == after.energy
   }
 
-  :plain(plain) = edit @specimen else panic("the job has no plain copy")
-  for _ in 0..plan.sweeps { plain.sweep(plan.alloy, rules[@rung]) }
-  @offer = plain.offer(@offer.kelvin)
+  :unpacked(unpacked) = edit @specimen else panic("the job has no unpacked copy")
+  for _ in 0..plan.sweeps { unpacked.sweep(plan.alloy, rules[@rung]) }
+  @offer = unpacked.offer(@offer.kelvin)
   if @is_measured {
-    @order = order.measure(plan.alloy, replica.elements_by_site(plan.alloy, plain.sites))
+    @order = order.measure(plan.alloy, replica.elements_by_site(plan.alloy, unpacked.sites))
   }
 }

@@ -19,9 +19,9 @@ fn history(engine: Engine, plan: Plan) -> List<(Offer, Order)> {
   given
 }
 
-fn expect_plain_history(plan: Plan) {
+fn expect_one_by_one_history(plan: Plan) {
   batched = Engine.batched(plan) else panic("no kernel suits the plan")
-  expect history(batched, plan) == history(Engine.one_by_one(plan), plan)
+  expect history(batched, plan) == history(Engine.new_one_by_one(plan), plan)
 }
 
 // Its counts are uneven, and its bonds are round enough for a kernel.
@@ -43,12 +43,12 @@ fn any_alloy(edit rng: random.Rng, cells: Int, elements: Int) -> Alloy {
   Alloy.new(cells, shares, bonds)
 }
 
-test "a kernel gives the plain engine's offers and order, on any alloy" (seed: u64) {
+test "a kernel gives the offers and order of moves made one by one, on any alloy" (seed: u64) {
   var rng = random.new(seed)
   (cells, elements) = (rng.between(2, 5), rng.between(2, 8))
   alloy = any_alloy(edit rng, cells, elements)
   kelvins = [1.0, F64(rng.between(2, 3000)), 1e6]
-  expect_plain_history(plan_of(alloy, kelvins, u32(rng.between(1, 3)), seed))
+  expect_one_by_one_history(plan_of(alloy, kelvins, u32(rng.between(1, 3)), seed))
 }
 
 test "so does the kernel for two elements" (seed: u64) {
@@ -56,17 +56,17 @@ test "so does the kernel for two elements" (seed: u64) {
   cells = rng.between(2, 4)
   alloy = any_alloy(edit rng, cells, elements: 2)
   kelvins = [1.0, F64(rng.between(2, 20_000)), 1e6]
-  expect_plain_history(plan_of(alloy, kelvins, u32(rng.between(1, 3)), seed))
+  expect_one_by_one_history(plan_of(alloy, kelvins, u32(rng.between(1, 3)), seed))
 }
 
 test "so does the kernel for more, on every lattice that it takes" {
-  expect_plain_history(plan_of(pt2coni(each(2..=8)), [300.0, 1000.0], sweeps: 1, seed: 1))
+  expect_one_by_one_history(plan_of(pt2coni(each(2..=8)), [300.0, 1000.0], sweeps: 1, seed: 1))
 }
 
 test "so it does with the widest couplings that fit in a byte" {
   bonds: List<(Text, alloy.BondEnergy)> = [("A-B", 100), ("B-C", 500), ("A-C", -400), ("D-D", 100)]
   widest = Alloy.new(3, [("A", 1), ("B", 1), ("C", 1), ("D", 1)], bonds)
-  expect_plain_history(plan_of(widest, [1.0, 20_000.0, 1e6], sweeps: 10, seed: 1))
+  expect_one_by_one_history(plan_of(widest, [1.0, 20_000.0, 1e6], sweeps: 10, seed: 1))
 }
 
 // The same as `history`, but each round is cut into random groups, on either of two threads'
@@ -96,7 +96,7 @@ test "a job's outcome doesn't depend on its group, or on what its thread ran bef
   kelvins = thermal.geometric(10.0, 1e5, rng.between(2, 10))
   plan = plan_of(alloy, kelvins, sweeps: if rng.chance(0.25) { 16 } else { 1 }, seed: seed)
   batched = Engine.batched(plan) else panic("no kernel suits the plan")
-  expect scattered_history(batched, plan, edit rng) == history(Engine.one_by_one(plan), plan)
+  expect scattered_history(batched, plan, edit rng) == history(Engine.new_one_by_one(plan), plan)
 }
 
 fn sites_after_a_round(engine: Engine, plan: Plan) -> List<Site> {
@@ -104,21 +104,21 @@ fn sites_after_a_round(engine: Engine, plan: Plan) -> List<Site> {
   engine.sites_in(plan.alloy, job.specimen.snapshot())
 }
 
-test "a snapshot has every atom where the plain sweep leaves it, on every lattice" {
+test "a snapshot has every atom where Replica.sweep leaves it, on every lattice" {
   cells = each(2..=8)
   alloy = each(pt3co(cells), pt2coni(cells))
   plan = plan_of(alloy, [900.0, 1000.0], sweeps: 1, seed: 1)
-  var plain = Replica.new(alloy, plan.seed, 0)
-  plain.sweep(alloy, Metropolis.new(900.0))
+  var unpacked = Replica.new(alloy, plan.seed, 0)
+  unpacked.sweep(alloy, Metropolis.new(900.0))
 
   batched = Engine.batched(plan) else panic("no kernel suits the plan")
-  expect sites_after_a_round(batched, plan) == plain.sites
-  expect sites_after_a_round(Engine.one_by_one(plan), plan) == plain.sites
+  expect sites_after_a_round(batched, plan) == unpacked.sites
+  expect sites_after_a_round(Engine.new_one_by_one(plan), plan) == unpacked.sites
 }
 
 test "the sample plans reach every engine" {
   expect Engine.new(small_plan(2, 1, seed: 0), :with_avx512) is :binary(_, _)
-  expect Engine.new(small_plan(2, 1, seed: 1), :with_avx512) is :plain(_)
+  expect Engine.new(small_plan(2, 1, seed: 1), :with_avx512) is :one_by_one(_)
   expect Engine.new(small_plan(2, 1, seed: 2), :with_avx512) is :planes(_, _)
 }
 
@@ -132,17 +132,17 @@ test "without AVX-512, batches are kept where they're quicker" {
 }
 
 test "and moves are made one by one on other lattices, or for more elements" {
-  expect narrow_engine(pt3co(each(2, 3, 5, 6, 7, 9)), 1000.0) is :plain(_)
-  expect narrow_engine(pt2coni(each(3, 4, 8)), 1000.0) is :plain(_)
+  expect narrow_engine(pt3co(each(2, 3, 5, 6, 7, 9)), 1000.0) is :one_by_one(_)
+  expect narrow_engine(pt2coni(each(3, 4, 8)), 1000.0) is :one_by_one(_)
 }
 
 test "or if many would be accepted, in a hot, dilute or indifferent alloy" {
   cells = each(4, 8)
-  expect narrow_engine(pt3co(cells), 1400.0) is :plain(_)
+  expect narrow_engine(pt3co(cells), 1400.0) is :one_by_one(_)
 
   dilute = Alloy.new(cells, [("Pt", 7), ("Co", 1)], [("Pt-Co", -60)])
-  expect narrow_engine(dilute, 1000.0) is :plain(_)
+  expect narrow_engine(dilute, 1000.0) is :one_by_one(_)
 
   indifferent = Alloy.new(cells, [("Pt", 1), ("Co", 1)], [("Pt-Co", -60), ("Pt-Pt", -120)])
-  expect narrow_engine(indifferent, 2.0) is :plain(_)
+  expect narrow_engine(indifferent, 2.0) is :one_by_one(_)
 }

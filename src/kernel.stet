@@ -177,12 +177,12 @@ pub fn batches_of(alloy: Alloy) -> List<Batch> {
 pub fn Driver.new_copy(self, kernel: any Kernel, alloy: Alloy, seed: u64, number: Size) -> Packed {
   claim if identical(alloy, kernel.model().alloy) { result.is_sound(kernel) }
 
-  plain = Replica.new(alloy, seed, number)
+  unpacked = Replica.new(alloy, seed, number)
   Packed {
-    crystal: kernel.pack(alloy, plain.sites),
-    energy: plain.energy,
-    draws: Draws.new(@layout, plain.rng),
-    atoms: proof_only(atoms_at(alloy, plain.sites)),
+    crystal: kernel.pack(alloy, unpacked.sites),
+    energy: unpacked.energy,
+    draws: Draws.new(@layout, unpacked.rng),
+    atoms: proof_only(atoms_at(alloy, unpacked.sites)),
   }
 }
 

@@ -4,31 +4,31 @@ import ./planes { Planes }
 import ./thermal { Metropolis }
 
 // A Replica is proved to keep one atom on every site, and so its count of each element.
-fn expect_plain_crystal<K: Kernel>(kernel: K, alloy: Alloy, seed: u64, first_row_mask: u8) {
+fn expect_one_by_one_crystal<K: Kernel>(kernel: K, alloy: Alloy, seed: u64, first_row_mask: u8) {
   driver = Driver.new(alloy, quanta_of(alloy), [900.0], sweeps: 3) else panic("no driver")
   packed = driver.new_copy(kernel, alloy, seed, 0)
   var jobs: List<Job> = [Job.new(0, 900.0, :packed(packed), is_measured: false)]
   var bench: Bench<K.Desk> = Bench {}
   driver.run(kernel, alloy, edit bench, edit jobs, [0])
 
-  var plain = Replica.new(alloy, seed, 0)
-  for _ in 0..3 { plain.sweep(alloy, Metropolis.new(900.0)) }
+  var unpacked = Replica.new(alloy, seed, 0)
+  for _ in 0..3 { unpacked.sweep(alloy, Metropolis.new(900.0)) }
 
   var crystal = copy jobs[0].packed().crystal
   for edit byte in crystal[..batch_size] { byte &= first_row_mask }
-  expect crystal == kernel.pack(alloy, plain.sites)
+  expect crystal == kernel.pack(alloy, unpacked.sites)
 }
 
 fn quanta_of(alloy: Alloy) -> Quanta { Quanta.of(alloy) else panic("no quanta") }
 
-test "the planes leave every atom where the plain sweep does" (seed: u64) {
+test "the planes leave every atom where Replica.sweep does" (seed: u64) {
   alloy = pt2coni(2 + Int(seed % 3))
-  expect_plain_crystal(Planes.new(alloy, quanta_of(alloy)), alloy, seed, first_row_mask: 0xff)
+  expect_one_by_one_crystal(Planes.new(alloy, quanta_of(alloy)), alloy, seed, first_row_mask: 0xff)
 }
 
 // The low halves of its lines mean nothing.
 test "so does the kernel for two elements" (seed: u64) {
   alloy = pt3co(2 + Int(seed % 3))
   kernel = Binary.of(alloy, quanta_of(alloy)) else panic("no kernel")
-  expect_plain_crystal(kernel, alloy, seed, first_row_mask: 0xf0)
+  expect_one_by_one_crystal(kernel, alloy, seed, first_row_mask: 0xf0)
 }

@@ -4,7 +4,8 @@
 // Atoms never change element, so no move can change a count, and the chance of picking a pair
 // doesn't depend on where they are, as detailed balance needs.
 //
-// This is the plain way, which takes any alloy. The kernels have to give its results exactly.
+// Here the moves are made one by one, for any alloy. The kernels have to give exactly these
+// results.
 import random
 import ./alloy { Alloy, max_elements }
 import ./crystal { Atom, is_crystal }

@@ -72,7 +72,7 @@ fn suits_stretches(plan: Plan, engine: Engine, threads: Threads) -> Bool {
   copies_per_thread = match engine {
     :binary(_, _) => 6
     :planes(_, _) => 12
-    :plain(_) => return false
+    :one_by_one(_) => return false
   }
 
   copies = plan.kelvins.size

@@ -42,7 +42,7 @@ saves() {
 }
 
 # Many copies tie in the first two, on stretches and on one ladder. The last two are the largest
-# lattices of the planes and of the plain engine.
+# lattices of the planes and of moves made one by one.
 saves 2 --sweeps 1 --rounds 2000
 saves 2 --sweeps 32 --rounds 100 --copies 9
 saves 8 --sweeps 1 --rounds 20 --copies 4
