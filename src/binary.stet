@@ -92,17 +92,21 @@ pub type Desk {
 }
   claim @here[batch_size] == @there[batch_size]
 
-// Returns none if this kernel doesn't suit the alloy.
-pub fn Binary.of(alloy: Alloy, quanta: Quanta) -> Binary? {
+// The coupling of two elements is one quantum, unless mixing them takes no energy at all.
+pub fn Binary.takes(alloy: Alloy, quanta: Quanta) -> Bool {
+  alloy.elements.size == 2
+    and alloy.lattice.cells <= max_cells
+    and quanta.coupling(alloy, 0, 1, 1).abs() == 1
+}
+
+pub fn Binary.new(alloy: Alloy, quanta: Quanta) -> Binary {
+  require Binary.takes(alloy, quanta)
   proved require quanta.suit(alloy)
-  claim if result is some(binary) { identical(binary.bonding, Bonding { alloy, quanta }) }
+  claim identical(result.bonding, Bonding { alloy, quanta })
 
-  cells = try FewCells.of(alloy.lattice.cells)
   sign = quanta.coupling(alloy, 0, 1, 1)
-  if alloy.elements.size != 2 or sign.abs() != 1 { return none }
-
   Binary {
-    tables: Tables.new(cells),
+    tables: Tables.new(alloy.lattice.cells),
     atoms: alloy.atom_count(),
     reversed: if sign < 0 { u64.max_value() } else { 0 },
     twice_unmixed: neighbor_count

@@ -1,6 +1,7 @@
-// Runs copies' rounds, in the fastest way that suits the alloy. Every way gives the same results.
-import ./binary { Binary }
+// Runs copies' rounds, in the way that choice.stet picks. Every way gives the same results.
 import ./alloy { Alloy }
+import ./binary { Binary }
+import ./choice { Choice, Processor }
 import ./crystal { Atom }
 import ./kernel { Bench, Driver, Packed }
 import ./lattice { Site }
@@ -15,8 +16,6 @@ pub type Engine =
   | one_by_one(rules: List<Metropolis>)  // by rung
   | planes(Driver, Planes)
   | binary(Driver, Binary)
-
-pub type Processor = with_avx512 | without_avx512
 
 // A copy, in its engine's form. It's away while it waits for another thread.
 pub type Specimen = unpacked(Box<Replica>) | packed(Packed) | away
@@ -114,49 +113,30 @@ pub spec fn Engine.has_run(self, alloy: Alloy, job: Job) -> Bool {
     and crystal.has_energy(alloy, job.specimen.atoms(alloy), job.offer.energy)
 }
 
-// With fewer atoms than this to pick among, so many of a batch's moves pick the same one that the
-// planes are slower than moves made one by one.
-const fewest_choices = 48
-
 pub fn Engine.new(plan: Plan, processor: Processor) -> Engine {
   claim result.suits(plan.alloy)
 
-  if processor is :without_avx512 and not suits_narrow_batches(plan) {
-    return Engine.new_one_by_one(plan)
+  Engine.of(choice.quickest(plan, processor), plan) else Engine.new_one_by_one(plan)
+}
+
+// Returns none if a kernel is chosen, but a temperature is too absurd for `Quanta.allowances`.
+fn Engine.of(chosen: Choice, plan: Plan) -> Engine? {
+  proved require chosen.takes(plan.alloy)
+  claim if result is some(engine) { engine.suits(plan.alloy) }
+
+  match chosen {
+    :one_by_one => Engine.new_one_by_one(plan)
+    :planes(quanta) => :planes(try driver_for(plan, quanta), Planes.new(plan.alloy, quanta))
+    :binary(quanta) => :binary(try driver_for(plan, quanta), Binary.new(plan.alloy, quanta))
   }
-
-  engine = Engine.batched(plan) else return Engine.new_one_by_one(plan)
-  is_crowded =
-    plan.alloy.elements.any(element => plan.alloy.atom_count() - element.count < fewest_choices)
-  if engine is :planes(_, _) and is_crowded { Engine.new_one_by_one(plan) } else { engine }
 }
 
-// Without AVX-512, a batch's lookups and steps cost several times as much. They then pay only for
-// two elements, on a lattice that fills a kernel's rows, and if most moves are rejected. That takes
-// plenty of each element, and a ladder that's cold beside the energy of mixing them.
-fn suits_narrow_batches(plan: Plan) -> Bool {
-  (alloy, hottest) = (plan.alloy, plan.kelvins[plan.kelvins.size - 1])
-  mixing = 2 * Int(alloy.bonds[0][1]) - alloy.bonds[0][0] - alloy.bonds[1][1]
-  alloy.elements.size == 2
-    and (alloy.lattice.cells == binary.max_cells or alloy.lattice.cells == planes.max_cells)
-    and alloy.elements.all(element => 4 * element.count >= alloy.atom_count())
-    and thermal.boltzmann * hottest <= F64(mixing.abs())
-}
-
-pub fn Engine.new_one_by_one(plan: Plan) -> Engine {
+fn Engine.new_one_by_one(plan: Plan) -> Engine {
   :one_by_one(plan.kelvins.map(kelvin => Metropolis.new(kelvin)))
 }
 
-fn Engine.batched(plan: Plan) -> Engine? {
-  claim if result is some(engine) { engine.suits(plan.alloy) }
-
-  if plan.alloy.lattice.cells > planes.max_cells { return none }
-
-  quanta = try Quanta.of(plan.alloy)
-  driver = try Driver.new(plan.alloy, quanta, plan.kelvins, plan.sweeps)
-  if Binary.of(plan.alloy, quanta) is some(kernel) { return :binary(driver, kernel) }
-
-  :planes(driver, Planes.new(plan.alloy, quanta))
+fn driver_for(plan: Plan, quanta: Quanta) -> Driver? {
+  Driver.new(plan.alloy, quanta, plan.kelvins, plan.sweeps)
 }
 
 pub fn Engine.new_copy(self, plan: Plan, number: Size) -> Specimen {

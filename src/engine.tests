@@ -6,6 +6,13 @@ fn plan_of(alloy: Alloy, kelvins: [F64], sweeps: Count, seed: u64) -> Plan {
   Plan { alloy, kelvins, warm_up: 0, rounds: 3, sweeps, seed }
 }
 
+// An engine with a kernel, even where moves made one by one would be quicker.
+fn batched(plan: Plan) -> Engine {
+  quanta = Quanta.of(plan.alloy) else panic("the bonds aren't round")
+  chosen: Choice = if Binary.takes(plan.alloy, quanta) { :binary(quanta) } else { :planes(quanta) }
+  Engine.of(chosen, plan) else panic("a temperature has no allowances")
+}
+
 // Runs all the copies as one group, and lists all that their rounds give.
 fn history(engine: Engine, plan: Plan) -> List<(Offer, Order)> {
   group: List<Size> = List.filled_by(plan.kelvins.size, rung => rung)
@@ -20,8 +27,7 @@ fn history(engine: Engine, plan: Plan) -> List<(Offer, Order)> {
 }
 
 fn expect_one_by_one_history(plan: Plan) {
-  batched = Engine.batched(plan) else panic("no kernel suits the plan")
-  expect history(batched, plan) == history(Engine.new_one_by_one(plan), plan)
+  expect history(batched(plan), plan) == history(Engine.new_one_by_one(plan), plan)
 }
 
 // Its counts are uneven, and its bonds are round enough for a kernel.
@@ -95,8 +101,8 @@ test "a job's outcome doesn't depend on its group, or on what its thread ran bef
   alloy = any_alloy(edit rng, cells, elements)
   kelvins = thermal.geometric(10.0, 1e5, rng.between(2, 10))
   plan = plan_of(alloy, kelvins, sweeps: if rng.chance(0.25) { 16 } else { 1 }, seed: seed)
-  batched = Engine.batched(plan) else panic("no kernel suits the plan")
-  expect scattered_history(batched, plan, edit rng) == history(Engine.new_one_by_one(plan), plan)
+  expect scattered_history(batched(plan), plan, edit rng)
+    == history(Engine.new_one_by_one(plan), plan)
 }
 
 fn sites_after_a_round(engine: Engine, plan: Plan) -> List<Site> {
@@ -111,8 +117,7 @@ test "a snapshot has every atom where Replica.sweep leaves it, on every lattice"
   var unpacked = Replica.new(alloy, plan.seed, 0)
   unpacked.sweep(alloy, Metropolis.new(900.0))
 
-  batched = Engine.batched(plan) else panic("no kernel suits the plan")
-  expect sites_after_a_round(batched, plan) == unpacked.sites
+  expect sites_after_a_round(batched(plan), plan) == unpacked.sites
   expect sites_after_a_round(Engine.new_one_by_one(plan), plan) == unpacked.sites
 }
 
@@ -120,29 +125,4 @@ test "the sample plans reach every engine" {
   expect Engine.new(small_plan(2, 1, seed: 0), :with_avx512) is :binary(_, _)
   expect Engine.new(small_plan(2, 1, seed: 1), :with_avx512) is :one_by_one(_)
   expect Engine.new(small_plan(2, 1, seed: 2), :with_avx512) is :planes(_, _)
-}
-
-fn narrow_engine(alloy: Alloy, hottest: F64) -> Engine {
-  Engine.new(plan_of(alloy, [1.0, hottest], sweeps: 1, seed: 1), :without_avx512)
-}
-
-test "without AVX-512, batches are kept where they're quicker" {
-  expect narrow_engine(pt3co(4), 1390.0) is :binary(_, _)
-  expect narrow_engine(pt3co(8), 1390.0) is :planes(_, _)
-}
-
-test "and moves are made one by one on other lattices, or for more elements" {
-  expect narrow_engine(pt3co(each(2, 3, 5, 6, 7, 9)), 1000.0) is :one_by_one(_)
-  expect narrow_engine(pt2coni(each(3, 4, 8)), 1000.0) is :one_by_one(_)
-}
-
-test "or if many would be accepted, in a hot, dilute or indifferent alloy" {
-  cells = each(4, 8)
-  expect narrow_engine(pt3co(cells), 1400.0) is :one_by_one(_)
-
-  dilute = Alloy.new(cells, [("Pt", 7), ("Co", 1)], [("Pt-Co", -60)])
-  expect narrow_engine(dilute, 1000.0) is :one_by_one(_)
-
-  indifferent = Alloy.new(cells, [("Pt", 1), ("Co", 1)], [("Pt-Co", -60), ("Pt-Pt", -120)])
-  expect narrow_engine(indifferent, 2.0) is :one_by_one(_)
 }

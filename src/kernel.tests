@@ -29,6 +29,6 @@ test "the planes leave every atom where Replica.sweep does" (seed: u64) {
 // The low halves of its lines mean nothing.
 test "so does the kernel for two elements" (seed: u64) {
   alloy = pt3co(2 + Int(seed % 3))
-  kernel = Binary.of(alloy, quanta_of(alloy)) else panic("no kernel")
+  kernel = Binary.new(alloy, quanta_of(alloy))
   expect_one_by_one_crystal(kernel, alloy, seed, first_row_mask: 0xf0)
 }

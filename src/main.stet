@@ -4,7 +4,7 @@ import cli
 import cores
 import io
 import ./alloy { Alloy, BondEnergy, Share }
-import ./engine { Processor }
+import ./choice { Processor }
 import ./lattice { Cells }
 import ./plan { Count, Plan }
 import ./report

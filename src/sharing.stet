@@ -1,7 +1,8 @@
 // Chooses how many threads a run gets, and how they share its copies. Either they all take jobs
 // from one ladder (board.stet), or each keeps a stretch of it (relay.stet).
 import ./board
-import ./engine { Engine, Processor }
+import ./choice { Processor }
+import ./engine { Engine }
 import ./lowest { Found }
 import ./plan { Plan }
 import ./relay
