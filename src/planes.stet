@@ -539,12 +539,6 @@ inline fn Planes.first_changes(
   changes
 }
 
-inline fn in_registers(at: Positions) -> Positions {
-  claim result == at
-
-  [row(k => at[0][k]), row(k => at[1][k]), row(k => at[2][k])]
-}
-
 // What each move has to do with the one in `lane`.
 inline fn Planes.relate(
   self,
@@ -600,7 +594,7 @@ inline fn Planes.toggle_unshared(self, edit desk: Desk, batch: Batch) -> Moves {
   claim deals.is_within(result, old desk.pending)
   claim if deals.is_within(old desk.pending, batch.moves) { @stays_true(old desk, desk, batch) }
 
-  (here, there) = (in_registers(desk.here), in_registers(desk.there))
+  (here, there) = (desk.here, desk.there)
   kinds = row(k => desk.kinds[k])
   var changes = row(k => desk.changes[k]), left = desk.pending
   prove identical(desk.midway(changes, left), desk)

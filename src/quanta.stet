@@ -121,7 +121,7 @@ pub inline fn Allowances.of(self, coins: WideRow, moves: Moves, exact_coin: fn(I
     doubts ^= doubt
   }
 
-  row(k => allowed[k])
+  allowed
 }
 
 // Returns none if the rest of the coin matters.
