@@ -88,7 +88,6 @@ pub type Desk {
   changes: Row = [0; batch_size],  // signed
   allowed: Row = [0; batch_size],
   pending: Moves = 0,
-  _to_whole_vectors: [u64; 7] = [0; 7],
 }
   claim @here[batch_size] == @there[batch_size]
 

@@ -108,11 +108,16 @@ pub inline fn Draws.start_sweep(edit self, layout: Layout) {
   }
 }
 
+// This is six sweeps on up to 3 cells, and three on 4. So it's about a short round, after which the
+// copy may change threads again. The exact number matters little.
+const lanes_to_prefetch = 6
+
 // Starts to load the next few sweeps, which may be in another core's cache.
 pub fn Draws.prefetch(self, layout: Layout) {
   @block.offers.prefetch(0)
   first = @lane + layout.lanes_per_sweep
-  for at in first * layout.stride..min(first + 6, lane_count) * layout.stride by tile_size {
+  end = min(first + lanes_to_prefetch, lane_count)
+  for at in first * layout.stride..end * layout.stride by tile_size {
     @numbers.prefetch(at)
     @numbers.prefetch(lane_count * layout.stride + at)
   }

@@ -24,6 +24,7 @@ pub const max_cells = 8
 type FewCells = Cells where it <= max_cells
 
 const plane_bits = 2048
+const plane_bytes = plane_bits / 8
 const plane_words = plane_bits / 64
 
 // An atom's bit among all the planes. From the top, it has 3 bits of element, then x % 2, 4 bits of
@@ -100,7 +101,6 @@ pub type Desk {
   made: Moves = 0,
   pending: Moves = 0,
   spots: List<Spot> = List.filled(plane_bits + batch_size, 0),  // by atom
-  _to_whole_vectors: [u64; 3] = [0; 3],
 }
   claim are_paired(@here, @there, @both)
 
@@ -282,21 +282,23 @@ inline fn moved(spot: Spot, other: Spot) -> Spot {
   spot ^ ((spot ^ other) & (plane_bits - 1))
 }
 
+// A packed crystal is its planes, and then its spots, which start at this byte.
+inline fn Planes.spots_start(self) -> Size { plane_bytes * @elements }
+
 pub Planes is Kernel {
   fn new_desk(self) -> Desk { Desk {} }
 
-  // A crystal is its planes, and then its spots.
   fn pack(self, alloy: Alloy, sites: [Site]) -> List<u8> {
     spec atoms = atoms_at(alloy, sites)
     spec is_sound = identical(alloy, @bonding.alloy) and is_crystal(alloy, atoms)
-    var crystal = List<u8>.filled(plane_bits / 8 * @elements + 2 * @atoms, 0)
+    var crystal = List<u8>.filled(@spots_start() + 2 * @atoms, 0)
     for atom, site in sites {
       invariant if is_sound { @lists(crystal, atoms[..atom], 0) }
 
       spec before = crystal
       spot = spot_of(alloy, site, alloy.element_of[atom])
       crystal[spot / 8] |= 1 << (spot % 8)
-      crystal.store_le16(plane_bits / 8 * @elements + 2 * atom, spot)
+      crystal.store_le16(@spots_start() + 2 * atom, spot)
       proof if is_sound { one_more_packed(self, before, crystal, atoms, atom, spot) }
     }
 
@@ -304,7 +306,7 @@ pub Planes is Kernel {
   }
 
   fn unpack(self, alloy: Alloy, crystal: [u8]) -> List<Site> {
-    spots = crystal[plane_bits / 8 * @elements..]
+    spots = crystal[@spots_start()..]
     List.filled_by(@atoms, atom => site_at(spots.load_le16(2 * atom), alloy.lattice.cells))
   }
 
@@ -316,7 +318,7 @@ pub Planes is Kernel {
       desk.planes[word] = crystal.load_le64(8 * word)
     }
 
-    spots = crystal[plane_bits / 8 * @elements..][..2 * @atoms]
+    spots = crystal[@spots_start()..][..2 * @atoms]
     for atom in 0..@atoms {
       invariant atom <= desk.spots.size
         and every done in 0..atom { desk.spots[done] == spot_in(spots, 2 * done) }
@@ -335,7 +337,7 @@ pub Planes is Kernel {
       crystal.store_le64(8 * word, desk.planes[word])
     }
 
-    edit spots = crystal[plane_bits / 8 * @elements..][..2 * @atoms]
+    edit spots = crystal[@spots_start()..][..2 * @atoms]
     for atom in 0..@atoms {
       invariant atom <= desk.spots.size
         and every done in 0..atom { desk.spots[done] == spot_in(spots, 2 * done) }
@@ -771,8 +773,11 @@ inline fn Geometry.lines_around(self, at: Positions) -> Lines {
       }
     }
 
+    // `ys` and `zs` make a 3 by 3 square of lines, around the site's own. Its corners have 0 or 2
+    // for both. If it's numbered row by row from 0, its sides are the odd ones: 1, 3, 5 and 7.
+    odd = 2 * line + 1
     corner = row(k => ys[line / 2 * 2][k] | zs[line % 2 * 2][k])
-    side = row(k => ys[(2 * line + 1) / 3][k] | zs[(2 * line + 1) % 3][k])
+    side = row(k => ys[odd / 3][k] | zs[odd % 3][k])
     prove every k in 0..batch_size {
       @offset(place_in(at, k), 0, line) == (if has(is_odd, k) { side[k] } else { corner[k] })
         and @offset(place_in(at, k), 1, line) == (if has(is_odd, k) { corner[k] } else { side[k] })
@@ -799,7 +804,10 @@ inline fn Desk.count(self, element: Size, lines: Lines) -> Row {
   var counts = row(_ => 0)
   for half in 0..2 {
     bytes = half_as_bytes(plane, half)
-    prove every at, byte in bytes { byte == byte_in(@planes, 256 * element + 128 * half + at) }
+    prove every at, byte in bytes {
+      byte == byte_in(@planes, plane_bytes * element + 128 * half + at)
+    }
+
     for line in 0..4 {
       invariant every k in 0..batch_size {
         counts[k] == lines.lane(k).count(@planes, element, 4 * half + line)

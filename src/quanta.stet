@@ -70,7 +70,6 @@ pub type Allowances {
   edges: [u8; 256],    // 0 if the low byte doesn't matter
   by_low: [u8; 256],   // if the high byte is 0, where most of the chances are
   chances: List<F64>,  // of a rise of 1, 2 and so on
-  _to_whole_vectors: [u64; 5] = [0; 5],
 }
 
 // In a table, where the byte isn't enough to tell.

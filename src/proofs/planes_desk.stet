@@ -113,7 +113,10 @@ spec fn Planes.is_true(self, move: Move, deal: Deal, made: Moves, k: Lane) -> Bo
 
 // It's 1 if an element's plane has this place.
 spec fn mark(planes: [u64], element: Int, at: Place) -> Int {
-  rows.bit(byte_in(planes, 256 * element + 128 * (at.x % 2) + 8 * at.z + at.y / 2), at.x / 2)
+  rows.bit(
+    byte_in(planes, plane_bytes * element + 128 * (at.x % 2) + 8 * at.z + at.y / 2),
+    at.x / 2,
+  )
 }
 
 proof fn mark_is_right(
@@ -186,7 +189,7 @@ proof fn line_is_right(geometry: Geometry, planes: [u64], element: Int, place: P
   prove around.bits[half] == bits_around(place.x, half, cells)
 
   ones_around(
-    byte_in(planes, 256 * element + 128 * half + (around.offsets[number] & 127)),
+    byte_in(planes, plane_bytes * element + 128 * half + (around.offsets[number] & 127)),
     place.x,
     half,
     cells,

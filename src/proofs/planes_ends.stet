@@ -16,7 +16,7 @@ spec fn Planes.lists(self, crystal: [u8], atoms: [Atom], stale: Int) -> Bool {
     }
   })
     and every number, atom in atoms {
-      atom_at(spot_in(crystal, 256 * @elements + 2 * number)) == atom
+      atom_at(spot_in(crystal, @spots_start() + 2 * number)) == atom
     }
 }
 
@@ -28,7 +28,7 @@ proof fn one_more_packed(
   count: Int,
   spot: Spot,
 ) {
-  at = 256 * tables.elements + 2 * count
+  at = tables.spots_start() + 2 * count
 
   require 0 <= count < atoms.size and atoms.all_distinct(atom => atom.place)
   require atoms[count] == atom_at(spot)
@@ -54,10 +54,10 @@ proof fn one_more_packed(
 
 spec fn Planes.are_alike(self, desk: Desk, crystal: [u8]) -> Bool {
   @atoms <= desk.spots.size
-    and 256 * @elements <= crystal.size
-    and (every at in 0..256 * @elements { byte_in(desk.planes, at) == crystal[at] })
+    and @spots_start() <= crystal.size
+    and (every at in 0..@spots_start() { byte_in(desk.planes, at) == crystal[at] })
     and every number in 0..@atoms {
-      desk.spots[number] == spot_in(crystal, 256 * @elements + 2 * number)
+      desk.spots[number] == spot_in(crystal, @spots_start() + 2 * number)
     }
 }
 

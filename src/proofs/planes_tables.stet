@@ -160,14 +160,16 @@ spec fn Around.count(self, planes: [u64], element: Int, end: Int) -> Int {
 
   if not (0 < end <= 8) { return 0 }
   half = (end - 1) / 4
-  @count(planes, element, end - 1)
-    + ones(byte_in(planes, 256 * element + 128 * half + (@offsets[end - 1] & 127)), @bits[half])
+  @count(planes, element, end - 1) + ones(
+    byte_in(planes, plane_bytes * element + 128 * half + (@offsets[end - 1] & 127)),
+    @bits[half],
+  )
 }
 
 proof fn one_more_line(lines: Lines, k: Lane, planes: [u64], element: Int, half: Int, line: Int) {
   require 0 <= half < 2 and 0 <= line < 4
 
-  byte = byte_in(planes, 256 * element + 128 * half + (lines.offsets[half][line][k] & 127))
+  byte = byte_in(planes, plane_bytes * element + 128 * half + (lines.offsets[half][line][k] & 127))
   claim lines.lane(k).count(planes, element, 4 * half + line + 1)
     == lines.lane(k).count(planes, element, 4 * half + line) + ones(byte, lines.bits[half][k])
 }
