@@ -1,4 +1,4 @@
-import ./models { ternary }
+import ./models { pt2coni }
 
 fn expect_plain_draws(alloy: Alloy, take rng: random.Rng, sweeps_per_round: Size, sweeps: Size) {
   layout = Layout.new(alloy, sweeps_per_round)
@@ -25,11 +25,21 @@ fn expect_plain_draws(alloy: Alloy, take rng: random.Rng, sweeps_per_round: Size
 }
 
 test "the numbers are the Rng's own, however rounds and blocks line up" (seed: u64, shape: u8) {
-  expect_plain_draws(ternary(2 + shape % 4), random.new(seed), 1 + shape % 11, sweeps: 50)
+  expect_plain_draws(
+    pt2coni(2 + shape % 4, :all_different),
+    random.new(seed),
+    1 + shape % 11,
+    sweeps: 50,
+  )
 }
 
 test "so they are where a sweep takes eight or sixteen lanes, and doesn't fill the last" {
-  expect_plain_draws(ternary(each(6..=8)), random.new(1), sweeps_per_round: each(1, 2), sweeps: 6)
+  expect_plain_draws(
+    pt2coni(each(6..=8), :all_different),
+    random.new(1),
+    sweeps_per_round: each(1, 2),
+    sweeps: 6,
+  )
 }
 
 // The generator that reaches this state after one more draw.
@@ -47,5 +57,5 @@ test "a pick that the Rng rejects is drawn again, and all that follows moves up"
   var rng = random.Rng.from_stand_in((0x1234_5678_9abc_def1, 0, 0xfedc_ba98_7654_3211, 77))
     else panic("zero")
   for _ in 0..each(0, 100, 700) { rng = step_back(rng) }
-  expect_plain_draws(ternary(each(3, 5)), rng, sweeps_per_round: 5, sweeps: 36)
+  expect_plain_draws(pt2coni(each(3, 5), :all_different), rng, sweeps_per_round: 5, sweeps: 36)
 }

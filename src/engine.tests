@@ -66,7 +66,9 @@ test "so does the kernel for two elements" (seed: u64) {
 }
 
 test "so does the kernel for more, on every lattice that it takes" {
-  expect_one_by_one_history(plan_of(pt2coni(each(2..=8)), [300.0, 1000.0], sweeps: 1, seed: 1))
+  expect_one_by_one_history(
+    plan_of(pt2coni(each(2..=8), :round), [300.0, 1000.0], sweeps: 1, seed: 1)
+  )
 }
 
 test "so it does with the widest couplings that fit in a byte" {
@@ -112,7 +114,7 @@ fn sites_after_a_round(engine: Engine, plan: Plan) -> List<Site> {
 
 test "a snapshot has every atom where Replica.sweep leaves it, on every lattice" {
   cells = each(2..=8)
-  alloy = each(pt3co(cells), pt2coni(cells))
+  alloy = each(pt3co(cells), pt2coni(cells, :round))
   plan = plan_of(alloy, [900.0, 1000.0], sweeps: 1, seed: 1)
   var unpacked = Replica.new(alloy, plan.seed, 0)
   unpacked.sweep(alloy, Metropolis.new(900.0))

@@ -22,7 +22,7 @@ fn expect_one_by_one_crystal<K: Kernel>(kernel: K, alloy: Alloy, seed: u64, firs
 fn quanta_of(alloy: Alloy) -> Quanta { Quanta.of(alloy) else panic("no quanta") }
 
 test "the planes leave every atom where Replica.sweep does" (seed: u64) {
-  alloy = pt2coni(2 + Int(seed % 3))
+  alloy = pt2coni(2 + Int(seed % 3), :round)
   expect_one_by_one_crystal(Planes.new(alloy, quanta_of(alloy)), alloy, seed, first_row_mask: 0xff)
 }
 

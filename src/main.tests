@@ -343,10 +343,6 @@ fn expect_saving(arguments: Str, alloy: Alloy, energy: Int, output: Str) {
 const uneven_options =
   "--atoms Pt=2 --atoms Co=1 --atoms Ni=1 --bond Pt-Co=-61 --bond Pt-Ni=-43 --bond Co-Ni=-17"
 
-fn uneven_alloy() -> Alloy {
-  Alloy.new(2, [("Pt", 2), ("Co", 1), ("Ni", 1)], [("Pt-Co", -61), ("Pt-Ni", -43), ("Co-Ni", -17)])
-}
-
 test "the lowest is found in the last round" with scenarios {
   expect_saving("--copies 4 --rounds 12 --sweeps 2", pt3co(4), -44_280, """
     192 Pt, 64 Co on an fcc lattice, seed 1
@@ -367,7 +363,7 @@ test "the lowest is found at a middle temperature" with scenarios {
   expect_saving(
     "--cells 5 --atoms Pt=2 --atoms Co=1 --atoms Ni=1 --bond Pt-Co=-60 --bond Pt-Ni=-40"
       + " --bond Co-Ni=-20 --ladder 600,612.5,625 --rounds 10 --sweeps 2 --seed 3",
-    pt2coni(5),
+    pt2coni(5, :round),
     -98_080,
     """
       250 Pt, 125 Co, 125 Ni on an fcc lattice, seed 3
@@ -388,7 +384,7 @@ test "the lowest is found in the warm-up, at the hottest" with scenarios {
   expect_saving(
     "--cells 2 {uneven_options} --ladder 3000,3500,4000 --rounds 40 --warm-up 30"
       + " --sweeps 1 --seed 18",
-    uneven_alloy(),
+    pt2coni(2, :uneven),
     -6405,
     """
       16 Pt, 8 Co, 8 Ni on an fcc lattice, seed 18
@@ -408,7 +404,7 @@ test "the lowest is found in the warm-up, at the hottest" with scenarios {
 test "the lowest is found after a thousand rounds" with scenarios {
   expect_saving(
     "--cells 2 {uneven_options} --ladder 5000,9000 --rounds 1500 --sweeps 1 --seed 2",
-    uneven_alloy(),
+    pt2coni(2, :uneven),
     -6616,
     """
       16 Pt, 8 Co, 8 Ni on an fcc lattice, seed 2

@@ -1,5 +1,5 @@
 // Sample alloys, and slow, obvious versions of the physics, for the other tests to compare with.
-import ./alloy { Alloy }
+import ./alloy { Alloy, BondEnergy }
 import ./engine { Scratch, Engine, Job }
 import ./lowest { Found }
 import ./order
@@ -10,21 +10,26 @@ import ./thermal
 
 pub fn pt3co(cells: Int) -> Alloy { Alloy.new(cells, [("Pt", 3), ("Co", 1)], [("Pt-Co", -60)]) }
 
-pub fn pt2coni(cells: Int) -> Alloy {
-  Alloy.new(
-    cells,
-    [("Pt", 2), ("Co", 1), ("Ni", 1)],
-    [("Pt-Co", -60), ("Pt-Ni", -40), ("Co-Ni", -20)],
-  )
-}
+pub type SampleBonds =
+  | round  // A kernel takes these, and neither of the others.
+  | uneven
+  | all_different  // Every pair has an energy of its own, so that using the wrong one shows.
 
-// No two of its bonds are the same, so that using the wrong one shows.
-pub fn ternary(cells: Int) -> Alloy {
-  Alloy.new(
-    cells,
-    [("Pt", 2), ("Co", 1), ("Ni", 1)],
-    [("Pt-Pt", -7), ("Pt-Co", -60), ("Pt-Ni", -31), ("Co-Co", 13), ("Co-Ni", 22), ("Ni-Ni", -3)],
-  )
+pub fn pt2coni(cells: Int, bonds: SampleBonds) -> Alloy {
+  energies: List<(Text, BondEnergy)> = match bonds {
+    :round => [("Pt-Co", -60), ("Pt-Ni", -40), ("Co-Ni", -20)]
+    :uneven => [("Pt-Co", -61), ("Pt-Ni", -43), ("Co-Ni", -17)]
+    :all_different => [
+      ("Pt-Pt", -7),
+      ("Pt-Co", -60),
+      ("Pt-Ni", -31),
+      ("Co-Co", 13),
+      ("Co-Ni", 22),
+      ("Ni-Ni", -3),
+    ]
+  }
+
+  Alloy.new(cells, [("Pt", 2), ("Co", 1), ("Ni", 1)], energies)
 }
 
 pub fn plain_energy(alloy: Alloy, occupants: [u8]) -> Int {
@@ -83,8 +88,8 @@ pub fn small_plan(copies: Size, rounds: Count, seed: u64) -> Plan {
   kelvins = thermal.geometric(500.0, 2000.0, copies)
   alloy = match seed % 3 {
     0 => pt3co(2)
-    1 => ternary(2)
-    else => pt2coni(3)
+    1 => pt2coni(2, :all_different)
+    else => pt2coni(3, :round)
   }
 
   Plan { alloy, kelvins, warm_up: rounds / 3, rounds, sweeps: 2, seed }

@@ -1,4 +1,4 @@
-import ./models { pt3co, ternary }
+import ./models { pt2coni, pt3co }
 import ./replica { Replica }
 
 fn ptco(cells: Int) -> Alloy { Alloy.new(cells, [("Pt", 1), ("Co", 1)], []) }
@@ -14,7 +14,8 @@ test "the textbook structures L1_2 and L1_0 have their textbook order" {
 }
 
 test "three elements can be fully ordered too" {
-  expect order_of(ternary(2), site => [0, 1, 0, 2][sublattice_of(site)]) == ("-0.333", "1.000")
+  expect order_of(pt2coni(2, :all_different), site => [0, 1, 0, 2][sublattice_of(site)])
+    == ("-0.333", "1.000")
 }
 
 // Of the 8 layers, the 4 at a boundary have 4 unlike neighbors in 12, so a sixth of bonds are

@@ -1,11 +1,11 @@
 import random
-import ./models { pt2coni, pt3co, ternary }
+import ./models { pt2coni, pt3co }
 
 test "round bonds have a large quantum, and uneven ones have none that's any use" {
   expect Quanta.of(pt3co(2)) == Quanta { size: 120, largest_rise: 12 }
-  expect Quanta.of(pt2coni(2)) == Quanta { size: 40, largest_rise: 36 }
+  expect Quanta.of(pt2coni(2, :round)) == Quanta { size: 40, largest_rise: 36 }
   expect Quanta.of(Alloy.new(2, [("A", 1), ("B", 1)], [])) == Quanta { size: 1, largest_rise: 0 }
-  expect Quanta.of(ternary(2)) is none
+  expect Quanta.of(pt2coni(2, :all_different)) is none
 }
 
 // Trading an A for a B, two neighbors' couplings differ by up to 10 or 11 quanta.

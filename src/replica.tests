@@ -1,4 +1,4 @@
-import ./models { plain_energy, ternary }
+import ./models { plain_energy, pt2coni }
 
 // The plain version of a sweep makes each trade, adds up every bond again, and may then undo it.
 fn plain_sweep(alloy: Alloy, edit sites: [Site], edit rng: random.Rng, kelvin: F64) {
@@ -31,10 +31,12 @@ fn expect_plain_sweeps(alloy: Alloy, seed: u64, kelvin: F64, sweeps: Int) {
 }
 
 test "a sweep makes the plain version's moves, and keeps each count" (seed: u64, kelvin: u16) {
-  expect_plain_sweeps(ternary(2), seed, F64(kelvin) + 1.0, sweeps: 2)
+  expect_plain_sweeps(pt2coni(2, :all_different), seed, F64(kelvin) + 1.0, sweeps: 2)
 }
 
-test "so it does on a larger lattice" { expect_plain_sweeps(ternary(3), 1, 700.0, sweeps: 3) }
+test "so it does on a larger lattice" {
+  expect_plain_sweeps(pt2coni(3, :all_different), 1, 700.0, sweeps: 3)
+}
 
 test "so it does with the most elements and the strongest bonds" {
   names = ["A", "B", "C", "D", "E", "F", "G", "H"][..each(2, 8)].map(name => "{name}")
@@ -51,7 +53,7 @@ test "so it does with the most elements and the strongest bonds" {
 }
 
 test "copies and seeds start differently" {
-  first = Replica.new(ternary(2), 1, 0).sites
-  expect first != Replica.new(ternary(2), 1, 1).sites
-  expect first != Replica.new(ternary(2), 2, 0).sites
+  first = Replica.new(pt2coni(2, :all_different), 1, 0).sites
+  expect first != Replica.new(pt2coni(2, :all_different), 1, 1).sites
+  expect first != Replica.new(pt2coni(2, :all_different), 2, 0).sites
 }
