@@ -1,18 +1,18 @@
-import ./models { run_in_lockstep, run_job, small_plan }
+import ./models { engine_for, run_in_lockstep, run_job, small_plan }
 
 // With 5 threads for 4 copies some always sleep, so a lost wake would hang this.
 test "racing threads give the results of a run in lockstep" {
-  plan = small_plan(copies: 4, rounds: 4, seed: 3)
+  plan = small_plan(:binary, copies: 4, rounds: 4, seed: 3)
   threads = each(1, 2, 3, 5)
   expected = run_in_lockstep(plan)
   simulate(only: [], () => {
-    expect run(plan, Engine.new(plan, :with_avx512), threads, Clock.monotonic()).results == expected
+    expect run(plan, engine_for(plan), threads, Clock.monotonic()).results == expected
   })
 }
 
 test "a meeting wakes one sleeper, and an offer wakes none" {
-  plan = small_plan(copies: 2, rounds: 2, seed: 3)
-  engine = Engine.new(plan, :with_avx512)
+  plan = small_plan(:binary, copies: 2, rounds: 2, seed: 3)
+  engine = engine_for(plan)
   var board = Board {
     exchange: Exchange.new(plan, engine),
     bells: List.filled_by(4, _ => tasks.Notify.new()),
@@ -30,8 +30,8 @@ test "a meeting wakes one sleeper, and an offer wakes none" {
 
 // If it slept on, the results would still be right, but one thread would do all the work.
 test "a sleeping thread takes the copy that a meeting frees" {
-  plan = small_plan(copies: 2, rounds: 2, seed: 3)
-  engine = Engine.new(plan, :with_avx512)
+  plan = small_plan(:binary, copies: 2, rounds: 2, seed: 3)
+  engine = engine_for(plan)
   bells = List.filled_by(2, _ => tasks.Notify.new())
   with Jobs = Board { exchange: Exchange.new(plan, engine), bells } {
     var jobs = List.filled_by(2, _ => Jobs.ask(0) else panic("no job"))

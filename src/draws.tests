@@ -24,13 +24,15 @@ fn expect_plain_draws(alloy: Alloy, take rng: random.Rng, sweeps_per_round: Size
   }
 }
 
-test "the numbers are the Rng's own, however rounds and blocks line up" (seed: u64, shape: u8) {
-  expect_plain_draws(
-    pt2coni(2 + shape % 4, :all_different),
-    random.new(seed),
-    1 + shape % 11,
-    sweeps: 50,
-  )
+type FewCells = Int where 2 <= it <= 5
+type FewSweeps = Int where 1 <= it <= 11
+
+test "the numbers are the Rng's own, however rounds and blocks line up" (
+  cells: FewCells,
+  sweeps_per_round: FewSweeps,
+  seed: u64,
+) {
+  expect_plain_draws(pt2coni(cells, :all_different), random.new(seed), sweeps_per_round, sweeps: 50)
 }
 
 test "so they are where a sweep takes eight or sixteen lanes, and doesn't fill the last" {

@@ -1,5 +1,5 @@
 import random
-import ./models { pt2coni, pt3co, run_job, small_plan }
+import ./models { pt2coni, pt3co, run_job }
 import ./plan { Count }
 
 fn plan_of(alloy: Alloy, kelvins: [F64], sweeps: Count, seed: u64) -> Plan {
@@ -121,10 +121,4 @@ test "a snapshot has every atom where Replica.sweep leaves it, on every lattice"
 
   expect sites_after_a_round(batched(plan), plan) == unpacked.sites
   expect sites_after_a_round(Engine.new_one_by_one(plan), plan) == unpacked.sites
-}
-
-test "the sample plans reach every engine" {
-  expect Engine.new(small_plan(2, 1, seed: 0), :with_avx512) is :binary(_, _)
-  expect Engine.new(small_plan(2, 1, seed: 1), :with_avx512) is :one_by_one(_)
-  expect Engine.new(small_plan(2, 1, seed: 2), :with_avx512) is :planes(_, _)
 }

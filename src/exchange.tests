@@ -1,13 +1,14 @@
 import random
 import ./models {
-  expect_textbook_lowest, mixing_plan, plain_energy, run_in_lockstep, run_job, small_plan,
+  EngineKind, engine_for, expect_textbook_lowest, mixing_plan, plain_energy, run_in_lockstep,
+  run_job, small_plan,
 }
 import ./thermal
 import ./alloy { Alloy }
 
 // Acts as several threads would, with `schedule` choosing which of them finishes next.
 fn run_shuffled(plan: Plan, threads: Int, schedule: u64) -> Results {
-  engine = Engine.new(plan, :with_avx512)
+  engine = engine_for(plan)
   var exchange = Exchange.new(plan, engine), jobs = List<Job>(), rng = random.new(schedule)
   while not exchange.is_finished() {
     while jobs.size < threads { jobs.push(exchange.next_job() else break) }
@@ -20,13 +21,14 @@ fn run_shuffled(plan: Plan, threads: Int, schedule: u64) -> Results {
 type Few = u8 where 1 <= it <= 6
 
 test "jobs in any order give the results of a run in lockstep" (
+  kind: EngineKind,
   pairs: Few,
   rounds: Few,
   threads: Few,
   seed: u64,
   schedule: u64,
 ) {
-  plan = small_plan(pairs + 1, rounds, seed)
+  plan = small_plan(kind, pairs + 1, rounds, seed)
   expect run_shuffled(plan, threads, schedule) == run_in_lockstep(plan)
 }
 
@@ -40,13 +42,14 @@ test "so do those of a run that's long enough for round trips" {
 }
 
 test "jobs in any order find the same lowest arrangement, and change nothing else" (
+  kind: EngineKind,
   pairs: Few,
   rounds: Few,
   threads: Few,
   seed: u64,
   schedule: u64,
 ) {
-  plan = Plan { ..small_plan(pairs + 1, 2 * rounds, seed), keeps_lowest: true }
+  plan = Plan { ..small_plan(kind, pairs + 1, 2 * rounds, seed), keeps_lowest: true }
   expect_textbook_lowest(plan, run_shuffled(plan, threads, schedule))
 }
 

@@ -1,5 +1,5 @@
 import ./binary { Binary }
-import ./models { pt2coni, pt3co }
+import ./models { SmallCells, pt2coni, pt3co }
 import ./planes { Planes }
 import ./thermal { Metropolis }
 
@@ -21,14 +21,14 @@ fn expect_one_by_one_crystal<K: Kernel>(kernel: K, alloy: Alloy, seed: u64, firs
 
 fn quanta_of(alloy: Alloy) -> Quanta { Quanta.of(alloy) else panic("no quanta") }
 
-test "the planes leave every atom where Replica.sweep does" (seed: u64) {
-  alloy = pt2coni(2 + Int(seed % 3), :round)
+test "the planes leave every atom where Replica.sweep does" (cells: SmallCells, seed: u64) {
+  alloy = pt2coni(cells, :round)
   expect_one_by_one_crystal(Planes.new(alloy, quanta_of(alloy)), alloy, seed, first_row_mask: 0xff)
 }
 
 // The low halves of its lines mean nothing.
-test "so does the kernel for two elements" (seed: u64) {
-  alloy = pt3co(2 + Int(seed % 3))
+test "so does the kernel for two elements" (cells: SmallCells, seed: u64) {
+  alloy = pt3co(cells)
   kernel = Binary.new(alloy, quanta_of(alloy))
   expect_one_by_one_crystal(kernel, alloy, seed, first_row_mask: 0xf0)
 }

@@ -1,10 +1,10 @@
-import ./models { small_plan }
+import ./models { engine_for, small_plan }
 import ./results { Row }
 
 // Returns the energy, round and rung that are found, given the energies by rung and round.
 fn found_among(energies: [List<Int>]) -> (Int, Size, Size)? {
-  plan = small_plan(energies.size, rounds: 1, seed: 0)
-  engine = Engine.new(plan, :with_avx512)
+  plan = small_plan(:binary, energies.size, rounds: 1, seed: 0)
+  engine = engine_for(plan)
   var rows = List.filled(energies.size, Row.new(1, keeps_lowest: true))
   for rung, edit row in rows {
     var job = Job.new(rung, plan.kelvins[rung], engine.new_copy(plan, rung), is_measured: false)

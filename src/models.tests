@@ -8,6 +8,8 @@ import ./replica { Replica }
 import ./results { Results, Row }
 import ./thermal
 
+pub type SmallCells = Int where 2 <= it <= 4
+
 pub fn pt3co(cells: Int) -> Alloy { Alloy.new(cells, [("Pt", 3), ("Co", 1)], [("Pt-Co", -60)]) }
 
 pub type SampleBonds =
@@ -83,22 +85,33 @@ fn hundredths(word: Str) -> Int {
   "{whole}{places}".to_int() else panic("a length isn't a number")
 }
 
-// The seed also chooses among three alloys, one for each engine.
-pub fn small_plan(copies: Size, rounds: Count, seed: u64) -> Plan {
+// Tests run as if with AVX-512, since only that gives small alloys to the kernels.
+pub fn engine_for(plan: Plan) -> Engine { Engine.new(plan, :with_avx512) }
+
+pub type EngineKind = one_by_one | planes | binary
+
+// Its alloy is one for which `engine_for` gives this kind of engine.
+pub fn small_plan(kind: EngineKind, copies: Size, rounds: Count, seed: u64) -> Plan {
   kelvins = thermal.geometric(500.0, 2000.0, copies)
-  alloy = match seed % 3 {
-    0 => pt3co(2)
-    1 => pt2coni(2, :all_different)
-    else => pt2coni(3, :round)
+  alloy = match kind {
+    :one_by_one => pt2coni(2, :all_different)
+    :planes => pt2coni(3, :round)
+    :binary => pt3co(2)
   }
 
   Plan { alloy, kelvins, warm_up: rounds / 3, rounds, sweeps: 2, seed }
 }
 
+test "a small plan gets the kind of engine that it names" {
+  expect engine_for(small_plan(:one_by_one, copies: 2, rounds: 1, seed: 1)) is :one_by_one(_)
+  expect engine_for(small_plan(:planes, copies: 2, rounds: 1, seed: 1)) is :planes(_, _)
+  expect engine_for(small_plan(:binary, copies: 2, rounds: 1, seed: 1)) is :binary(_, _)
+}
+
 // Its temperatures are close enough for several round trips, and some swaps are still refused.
 pub fn mixing_plan(copies: Size) -> Plan {
   Plan {
-    ..small_plan(copies, rounds: 80, seed: 3),
+    ..small_plan(:binary, copies, rounds: 80, seed: 3),
     kelvins: thermal.geometric(800.0, 1200.0, copies),
   }
 }
@@ -116,7 +129,7 @@ pub fn expect_textbook_lowest(plan: Plan, results: Results) {
   (expected, endings) = textbook_run(plan)
   least = endings.map(ending => ending.energy).min()
   first = endings.first_where(ending => ending.energy == least) else panic("no round ended")
-  expect lowest.find(results, plan.alloy, Engine.new(plan, :with_avx512)) == first
+  expect lowest.find(results, plan.alloy, engine_for(plan)) == first
   expect Results { ..results, rows: results.rows.map(row => Row { ..row, lowest: :unwanted }) }
     == expected
 }

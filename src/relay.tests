@@ -1,9 +1,9 @@
-import ./models { run_in_lockstep, small_plan }
+import ./models { engine_for, run_in_lockstep, small_plan }
 
 // With no polls a thread sleeps at once, so a lost wake would hang this.
 test "racing stretches give the results of a run in lockstep" {
-  plan = small_plan(copies: 5, rounds: 4, seed: 3)
-  engine = Engine.new(plan, :with_avx512)
+  plan = small_plan(:binary, copies: 5, rounds: 4, seed: 3)
+  engine = engine_for(plan)
   (threads, polls) = (each(1, 2, 3, 5), each(0, 2))
   expected = run_in_lockstep(plan)
   simulate(only: [], () => {
@@ -12,8 +12,8 @@ test "racing stretches give the results of a run in lockstep" {
 }
 
 test "a thread that has waited longer than its neighbor gets one of its rungs" {
-  plan = small_plan(copies: 6, rounds: 2, seed: 1)
-  engine = Engine.new(plan, :with_avx512)
+  plan = small_plan(:one_by_one, copies: 6, rounds: 2, seed: 1)
+  engine = engine_for(plan)
   (waited, sizes) = each((0s, [3, 3]), (1s, [4, 2]))
   var pair = List.filled_by(2, thread => Worker {
     thread,

@@ -1,9 +1,14 @@
-import ./models { expect_textbook_lowest, pt3co, small_plan }
+import ./models { engine_for, expect_textbook_lowest, pt3co, small_plan }
 
 test "racing threads agree on which of many equally low arrangements came first" {
   cold = [100.0, 110.0, 120.0, 130.0]
-  plan = Plan { ..small_plan(copies: 4, rounds: 6, seed: 3), kelvins: cold, keeps_lowest: true }
-  (engine, start) = (Engine.new(plan, :with_avx512), Clock.monotonic())
+  plan = Plan {
+    ..small_plan(:binary, copies: 4, rounds: 6, seed: 3),
+    kelvins: cold,
+    keeps_lowest: true,
+  }
+
+  (engine, start) = (engine_for(plan), Clock.monotonic())
   alone = relay.run(plan, engine, 1, start).results
   expect_textbook_lowest(plan, alone)
 
@@ -20,7 +25,11 @@ test "racing threads agree on which of many equally low arrangements came first"
 }
 
 test "a run keeps no arrangement unless it's asked to" {
-  plan = Plan { ..small_plan(copies: 2, rounds: 1, seed: 3), keeps_lowest: each(false, true) }
+  plan = Plan {
+    ..small_plan(:binary, copies: 2, rounds: 1, seed: 3),
+    keeps_lowest: each(false, true),
+  }
+
   expect (run(plan, threads: 1, core_count: 1, processor: :with_avx512).lowest is not none)
     == plan.keeps_lowest
 }
@@ -36,18 +45,23 @@ test "the threads that are worth starting go by all the copies' moves in a round
     (4, 24, 1, 4),
     (4, 24, 20, 4),
   )
-  plan = Plan { ..small_plan(copies, rounds: 1, seed: 3), alloy: pt3co(cells), sweeps: u32(sweeps) }
+  plan = Plan {
+    ..small_plan(:binary, copies, rounds: 1, seed: 3),
+    alloy: pt3co(cells),
+    sweeps: u32(sweeps),
+  }
+
   expect run(plan, threads: none, core_count: 4, processor: :with_avx512).timing.threads == threads
 }
 
 test "a run of tiny rounds still gets the threads that it asks for" {
-  plan = Plan { ..small_plan(copies: 4, rounds: 1, seed: 3), sweeps: 1 }
+  plan = Plan { ..small_plan(:binary, copies: 4, rounds: 1, seed: 3), sweeps: 1 }
   expect run(plan, threads: 4, core_count: 4, processor: :with_avx512).timing.threads == 4
 }
 
 test "long rounds get stretches only if those can be evened out" {
   (copies, rounds, suits) = each((48, 400, true), (47, 400, false), (48, 300, false))
-  plan = Plan { ..small_plan(copies, u32(rounds), seed: 2), sweeps: 20 }
-  expect suits_stretches(plan, Engine.new(plan, :with_avx512), threads: 4) == suits
-  expect suits_stretches(Plan { ..plan, sweeps: 1 }, Engine.new(plan, :with_avx512), threads: 4)
+  plan = Plan { ..small_plan(:planes, copies, u32(rounds), seed: 2), sweeps: 20 }
+  expect suits_stretches(plan, engine_for(plan), threads: 4) == suits
+  expect suits_stretches(Plan { ..plan, sweeps: 1 }, engine_for(plan), threads: 4)
 }

@@ -1,10 +1,12 @@
 import random
-import ./models { expect_textbook_lowest, mixing_plan, run_in_lockstep, small_plan }
+import ./models {
+  EngineKind, engine_for, expect_textbook_lowest, mixing_plan, run_in_lockstep, small_plan,
+}
 
 // Acts as several threads would, with `schedule` choosing what happens next. Their idle times are
 // made up, so that the borders move often.
 fn run_shuffled(plan: Plan, threads: Size, schedule: u64) -> Results {
-  engine = Engine.new(plan, :with_avx512)
+  engine = engine_for(plan)
   var all = Interleaving.new(plan, engine, threads)
   var scratch = Scratch {}, ready = List<Size>(), rng = random.new(schedule)
   while not all.stretches.all(stretch => stretch.is_finished()) {
@@ -25,13 +27,14 @@ fn run_shuffled(plan: Plan, threads: Size, schedule: u64) -> Results {
 type Few = u8 where 1 <= it <= 6
 
 test "any stretches, in any order, give the results of a run in lockstep" (
+  kind: EngineKind,
   pairs: Few,
   rounds: Few,
   threads: Few,
   seed: u64,
   schedule: u64,
 ) {
-  plan = small_plan(pairs + 1, rounds, seed)
+  plan = small_plan(kind, pairs + 1, rounds, seed)
   expect run_shuffled(plan, min(threads, pairs + 1), schedule) == run_in_lockstep(plan)
 }
 
@@ -46,19 +49,20 @@ test "round trips are counted as in lockstep, though copies and rungs change thr
 }
 
 test "any stretches find the same lowest arrangement, and change nothing else" (
+  kind: EngineKind,
   pairs: Few,
   rounds: Few,
   threads: Few,
   seed: u64,
   schedule: u64,
 ) {
-  plan = Plan { ..small_plan(pairs + 1, 2 * rounds, seed), keeps_lowest: true }
+  plan = Plan { ..small_plan(kind, pairs + 1, 2 * rounds, seed), keeps_lowest: true }
   expect_textbook_lowest(plan, run_shuffled(plan, min(threads, pairs + 1), schedule))
 }
 
 test "the first at a border leaves its copy, and the second settles it and spares a rung" {
-  plan = small_plan(copies: 6, rounds: 2, seed: 1)
-  engine = Engine.new(plan, :with_avx512)
+  plan = small_plan(:one_by_one, copies: 6, rounds: 2, seed: 1)
+  engine = engine_for(plan)
   var cold = Stretch.new(plan, engine, 0, 3), hot = Stretch.new(plan, engine, 3, 6)
   var post = Post.new()
   cold.jobs[2].offer = Offer { kelvin: 1.0, energy: 5, draw: 1.0 }
@@ -84,8 +88,8 @@ fn first_gets_a_rung(
   first_idle: Duration,
   second_idle: Duration,
 ) -> Bool {
-  plan = small_plan(copies: 6, rounds: 2, seed: 1)
-  engine = Engine.new(plan, :with_avx512)
+  plan = small_plan(:one_by_one, copies: 6, rounds: 2, seed: 1)
+  engine = engine_for(plan)
   (thread, other_side) = if side is :hotter { (0, Side.colder) } else { (1, Side.hotter) }
   var first = Stretch.of_thread(plan, engine, thread, 2)
   var second = Stretch.of_thread(plan, engine, 1 - thread, 2)
@@ -108,8 +112,8 @@ test "a border moves either way, and only for idle time since it last moved" {
 }
 
 test "there's no barrier: while a border's partner stalls, distant rungs run ahead" {
-  plan = small_plan(copies: 8, rounds: 100, seed: 1)
-  var stretch = Stretch.new(plan, Engine.new(plan, :with_avx512), 1, 8), ready = List<Size>()
+  plan = small_plan(:one_by_one, copies: 8, rounds: 100, seed: 1)
+  var stretch = Stretch.new(plan, engine_for(plan), 1, 8), ready = List<Size>()
   while not stretch.is_stuck() {
     stretch.list_ready(edit ready)
     for at in ready { stretch.arrive(at) }
@@ -121,8 +125,8 @@ test "there's no barrier: while a border's partner stalls, distant rungs run ahe
 // Time is simulated here, in ticks of a microsecond. The hottest jobs take three times as long as
 // the coldest, so with fixed borders the threads would be idle over a quarter of the time.
 test "borders move until four threads with 48 uneven copies are idle under 5% of the time" {
-  plan = small_plan(copies: 48, rounds: 400, seed: 1)
-  engine = Engine.new(plan, :with_avx512)
+  plan = small_plan(:one_by_one, copies: 48, rounds: 400, seed: 1)
+  engine = engine_for(plan)
   var stretches = List.filled_by(4, n => Stretch.new(plan, engine, 12 * n, 12 * n + 12))
   var posts = List.filled_by(5, _ => Post.new()), running = List.filled(4, List<Size>())
   var free_at = [0; 4], idle = [0; 4], now = 0

@@ -1,4 +1,4 @@
-import ./models { energy_of_file, pt2coni, pt3co }
+import ./models { SmallCells, energy_of_file, pt2coni, pt3co }
 import ./replica { Replica }
 
 expect [0, 1, 2, 23, 50].map(at => length(at)) == ["0.00", "1.96", "3.92", "45.08", "98.00"]
@@ -22,8 +22,11 @@ test "ordered Pt3Co has a Co at each corner, and a Pt on each face" {
 }
 
 // From 4 cells on, some coordinates pass 10, where the order of their text isn't theirs.
-test "a file has the alloy's atoms, in order, and their bonds add up to its energy" (seed: u64) {
-  alloy = pt2coni(2 + Int(seed % 3), :all_different)
+test "a file has the alloy's atoms, in order, and their bonds add up to its energy" (
+  cells: SmallCells,
+  seed: u64,
+) {
+  alloy = pt2coni(cells, :all_different)
   scattered = Replica.new(alloy, seed, 0)
   expect energy_of_file(alloy, text(alloy, scattered.sites)) == scattered.energy
 }
