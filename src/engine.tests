@@ -13,17 +13,36 @@ fn batched(plan: Plan) -> Engine {
   Engine.of(chosen, plan) else panic("a temperature has no allowances")
 }
 
-// Runs all the copies as one group, and lists all that their rounds give.
-fn history(engine: Engine, plan: Plan) -> List<(Offer, Order)> {
-  group: List<Size> = List.filled_by(plan.kelvins.size, rung => rung)
-  var jobs = group.map(rung => Job.new(rung, plan.kelvins[rung], engine.new_copy(plan, rung), true))
-  var scratch = Scratch {}, given = List<(Offer, Order)>()
+// Lists all that the copies' rounds give. `run_round` has to run every job once.
+fn history_by(engine: Engine, plan: Plan, run_round: fn(edit [Job])) -> List<(Offer, Order)> {
+  var jobs =
+    rungs_of(plan).map(rung => Job.new(rung, plan.kelvins[rung], engine.new_copy(plan, rung), true))
+  var given = List<(Offer, Order)>()
   for _ in 0..plan.rounds {
-    engine.run(plan, edit scratch, edit jobs, group)
+    run_round(edit jobs)
     for job in jobs { given.push((job.offer, job.order)) }
   }
 
   given
+}
+
+fn rungs_of(plan: Plan) -> List<Size> { List.filled_by(plan.kelvins.size, rung => rung) }
+
+// Runs all the copies as one group.
+fn history(engine: Engine, plan: Plan) -> List<(Offer, Order)> {
+  var scratch = Scratch {}
+  history_by(engine, plan, (edit jobs) => engine.run(plan, edit scratch, edit jobs, rungs_of(plan)))
+}
+
+// Cuts each round into random groups, and runs each on either of two threads' scratch.
+fn scattered_history(engine: Engine, plan: Plan, edit rng: random.Rng) -> List<(Offer, Order)> {
+  var rungs = rungs_of(plan), scratches = [Scratch {}, Scratch {}]
+  history_by(engine, plan, (edit jobs) => {
+    rng.shuffle(edit rungs)
+    for group in rungs.chunks(rng.between(1, rungs.size)) {
+      engine.run(plan, edit scratches[rng.below(2)], edit jobs, group)
+    }
+  })
 }
 
 fn expect_one_by_one_history(plan: Plan) {
@@ -75,24 +94,6 @@ test "so it does with the widest couplings that fit in a byte" {
   bonds: List<(Text, alloy.BondEnergy)> = [("A-B", 100), ("B-C", 500), ("A-C", -400), ("D-D", 100)]
   widest = Alloy.new(3, [("A", 1), ("B", 1), ("C", 1), ("D", 1)], bonds)
   expect_one_by_one_history(plan_of(widest, [1.0, 20_000.0, 1e6], sweeps: 10, seed: 1))
-}
-
-// The same as `history`, but each round is cut into random groups, on either of two threads'
-// scratch.
-fn scattered_history(engine: Engine, plan: Plan, edit rng: random.Rng) -> List<(Offer, Order)> {
-  var order: List<Size> = List.filled_by(plan.kelvins.size, rung => rung)
-  var jobs = order.map(rung => Job.new(rung, plan.kelvins[rung], engine.new_copy(plan, rung), true))
-  var scratches = [Scratch {}, Scratch {}], given = List<(Offer, Order)>()
-  for _ in 0..plan.rounds {
-    rng.shuffle(edit order)
-    for group in order.chunks(rng.between(1, order.size)) {
-      engine.run(plan, edit scratches[rng.below(2)], edit jobs, group)
-    }
-
-    for job in jobs { given.push((job.offer, job.order)) }
-  }
-
-  given
 }
 
 // The proofs about threads take this for granted. With 16 sweeps, copies also borrow the room for

@@ -1,13 +1,10 @@
 import random
-import ./models {
-  EngineKind, engine_for, expect_textbook_lowest, mixing_plan, plain_energy, run_in_lockstep,
-  run_job, small_plan,
-}
+import ./models { engine_for, plain_energy, run_job }
 import ./thermal
 import ./alloy { Alloy }
 
 // Acts as several threads would, with `schedule` choosing which of them finishes next.
-fn run_shuffled(plan: Plan, threads: Int, schedule: u64) -> Results {
+pub fn run_shuffled(plan: Plan, threads: Int, schedule: u64) -> Results {
   engine = engine_for(plan)
   var exchange = Exchange.new(plan, engine), jobs = List<Job>(), rng = random.new(schedule)
   while not exchange.is_finished() {
@@ -16,41 +13,6 @@ fn run_shuffled(plan: Plan, threads: Int, schedule: u64) -> Results {
   }
 
   exchange.results()
-}
-
-type Few = u8 where 1 <= it <= 6
-
-test "jobs in any order give the results of a run in lockstep" (
-  kind: EngineKind,
-  pairs: Few,
-  rounds: Few,
-  threads: Few,
-  seed: u64,
-  schedule: u64,
-) {
-  plan = small_plan(kind, pairs + 1, rounds, seed)
-  expect run_shuffled(plan, threads, schedule) == run_in_lockstep(plan)
-}
-
-test "so do those of a run that's long enough for round trips" {
-  plan = mixing_plan(copies: each(2, 3, 6))
-  expected = run_in_lockstep(plan)
-  expect expected.rows[0].round_trips > 0
-  for schedule in 0..5 {
-    expect run_shuffled(plan, threads: 3, u64(schedule)) == expected
-  }
-}
-
-test "jobs in any order find the same lowest arrangement, and change nothing else" (
-  kind: EngineKind,
-  pairs: Few,
-  rounds: Few,
-  threads: Few,
-  seed: u64,
-  schedule: u64,
-) {
-  plan = Plan { ..small_plan(kind, pairs + 1, 2 * rounds, seed), keeps_lowest: true }
-  expect_textbook_lowest(plan, run_shuffled(plan, threads, schedule))
 }
 
 // The energy of every way to put two atoms of element 1 and one of element 2 on 32 sites.

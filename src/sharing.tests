@@ -1,4 +1,56 @@
-import ./models { engine_for, expect_textbook_lowest, pt3co, small_plan }
+import ./exchange
+import ./models {
+  EngineKind, engine_for, expect_textbook_lowest, mixing_plan, pt3co, run_in_lockstep, small_plan,
+}
+import ./stretch
+
+type Way = one_ladder | stretches
+type Few = u8 where 1 <= it <= 6
+
+fn run_shuffled(way: Way, plan: Plan, threads: Size, schedule: u64) -> Results {
+  match way {
+    :one_ladder => exchange.run_shuffled(plan, threads, schedule)
+    :stretches => stretch.run_shuffled(plan, min(threads, plan.kelvins.size), schedule)
+  }
+}
+
+test "either way of sharing, in any order, gives the results of a run in lockstep" (
+  kind: EngineKind,
+  pairs: Few,
+  rounds: Few,
+  threads: Few,
+  seed: u64,
+  schedule: u64,
+) {
+  plan = small_plan(kind, pairs + 1, rounds, seed)
+  expected = run_in_lockstep(plan)
+  expect run_shuffled(:one_ladder, plan, threads, schedule) == expected
+  expect run_shuffled(:stretches, plan, threads, schedule) == expected
+}
+
+test "either way of sharing counts round trips as a run in lockstep does" {
+  way = each(Way.all)
+  (copies, threads) = each((2, 3), (3, 1), (3, 2), (3, 3), (6, 3))
+  plan = mixing_plan(copies)
+  expected = run_in_lockstep(plan)
+  expect expected.rows[0].round_trips > 0
+  for schedule in 0..5 {
+    expect run_shuffled(way, plan, threads, u64(schedule)) == expected
+  }
+}
+
+test "either way of sharing finds the textbook's lowest arrangement, and changes nothing else" (
+  kind: EngineKind,
+  pairs: Few,
+  rounds: Few,
+  threads: Few,
+  seed: u64,
+  schedule: u64,
+) {
+  plan = Plan { ..small_plan(kind, pairs + 1, 2 * rounds, seed), keeps_lowest: true }
+  expect_textbook_lowest(plan, run_shuffled(:one_ladder, plan, threads, schedule))
+  expect_textbook_lowest(plan, run_shuffled(:stretches, plan, threads, schedule))
+}
 
 test "racing threads agree on which of many equally low arrangements came first" {
   cold = [100.0, 110.0, 120.0, 130.0]
@@ -12,12 +64,11 @@ test "racing threads agree on which of many equally low arrangements came first"
   alone = relay.run(plan, engine, 1, start).results
   expect_textbook_lowest(plan, alone)
 
-  has_stretches = each(false, true)
+  way = each(Way.all)
   simulate(only: [], () => {
-    raced = if has_stretches {
-      relay.run(plan, engine, 3, start, polls: 0)
-    } else {
-      board.run(plan, engine, 3, start)
+    raced = match way {
+      :one_ladder => board.run(plan, engine, 3, start)
+      :stretches => relay.run(plan, engine, 3, start, polls: 0)
     }
 
     expect raced.results == alone

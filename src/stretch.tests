@@ -1,11 +1,9 @@
 import random
-import ./models {
-  EngineKind, engine_for, expect_textbook_lowest, mixing_plan, run_in_lockstep, small_plan,
-}
+import ./models { engine_for, small_plan }
 
 // Acts as several threads would, with `schedule` choosing what happens next. Their idle times are
 // made up, so that the borders move often.
-fn run_shuffled(plan: Plan, threads: Size, schedule: u64) -> Results {
+pub fn run_shuffled(plan: Plan, threads: Size, schedule: u64) -> Results {
   engine = engine_for(plan)
   var all = Interleaving.new(plan, engine, threads)
   var scratch = Scratch {}, ready = List<Size>(), rng = random.new(schedule)
@@ -22,42 +20,6 @@ fn run_shuffled(plan: Plan, threads: Size, schedule: u64) -> Results {
   }
 
   all.results()
-}
-
-type Few = u8 where 1 <= it <= 6
-
-test "any stretches, in any order, give the results of a run in lockstep" (
-  kind: EngineKind,
-  pairs: Few,
-  rounds: Few,
-  threads: Few,
-  seed: u64,
-  schedule: u64,
-) {
-  plan = small_plan(kind, pairs + 1, rounds, seed)
-  expect run_shuffled(plan, min(threads, pairs + 1), schedule) == run_in_lockstep(plan)
-}
-
-test "round trips are counted as in lockstep, though copies and rungs change threads" {
-  (copies, threads) = each((2, 2), (3, 1), (3, 2), (6, 3))
-  plan = mixing_plan(copies)
-  expected = run_in_lockstep(plan)
-  expect expected.rows[0].round_trips > 0
-  for schedule in 0..5 {
-    expect run_shuffled(plan, threads, u64(schedule)) == expected
-  }
-}
-
-test "any stretches find the same lowest arrangement, and change nothing else" (
-  kind: EngineKind,
-  pairs: Few,
-  rounds: Few,
-  threads: Few,
-  seed: u64,
-  schedule: u64,
-) {
-  plan = Plan { ..small_plan(kind, pairs + 1, 2 * rounds, seed), keeps_lowest: true }
-  expect_textbook_lowest(plan, run_shuffled(plan, min(threads, pairs + 1), schedule))
 }
 
 test "the first at a border leaves its copy, and the second settles it and spares a rung" {
