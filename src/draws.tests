@@ -35,7 +35,7 @@ test "the numbers are the Rng's own, however rounds and blocks line up" (
   expect_plain_draws(pt2coni(cells, :all_different), random.new(seed), sweeps_per_round, sweeps: 50)
 }
 
-test "so they are where a sweep takes eight or sixteen lanes, and doesn't fill the last" {
+test "the numbers are the Rng's own where a sweep takes 8 or 16 lanes, and doesn't fill the last" {
   expect_plain_draws(
     pt2coni(each(6..=8), :all_different),
     random.new(1),

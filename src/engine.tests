@@ -76,7 +76,7 @@ test "a kernel gives the offers and order of moves made one by one, on any alloy
   expect_one_by_one_history(plan_of(alloy, kelvins, u32(rng.between(1, 3)), seed))
 }
 
-test "so does the kernel for two elements" (seed: u64) {
+test "the binary kernel agrees with moves made one by one, on any two elements" (seed: u64) {
   var rng = random.new(seed)
   cells = rng.between(2, 4)
   alloy = any_alloy(edit rng, cells, elements: 2)
@@ -84,13 +84,13 @@ test "so does the kernel for two elements" (seed: u64) {
   expect_one_by_one_history(plan_of(alloy, kelvins, u32(rng.between(1, 3)), seed))
 }
 
-test "so does the kernel for more, on every lattice that it takes" {
+test "the planes agree with moves made one by one, on every lattice that they take" {
   expect_one_by_one_history(
     plan_of(pt2coni(each(2..=8), :round), [300.0, 1000.0], sweeps: 1, seed: 1)
   )
 }
 
-test "so it does with the widest couplings that fit in a byte" {
+test "the planes agree with moves made one by one, with the widest couplings that fit in a byte" {
   bonds: List<(Text, alloy.BondEnergy)> = [("A-B", 100), ("B-C", 500), ("A-C", -400), ("D-D", 100)]
   widest = Alloy.new(3, [("A", 1), ("B", 1), ("C", 1), ("D", 1)], bonds)
   expect_one_by_one_history(plan_of(widest, [1.0, 20_000.0, 1e6], sweeps: 10, seed: 1))

@@ -27,7 +27,7 @@ test "the planes leave every atom where Replica.sweep does" (cells: SmallCells, 
 }
 
 // The low halves of its lines mean nothing.
-test "so does the kernel for two elements" (cells: SmallCells, seed: u64) {
+test "the binary kernel leaves every atom where Replica.sweep does" (cells: SmallCells, seed: u64) {
   alloy = pt3co(cells)
   kernel = Binary.new(alloy, quanta_of(alloy))
   expect_one_by_one_crystal(kernel, alloy, seed, first_row_mask: 0xf0)

@@ -20,7 +20,7 @@ test "the output depends on the seed, and not on the threads" with scenarios {
 }
 
 // Its rounds are long enough for three threads to share one ladder, where one keeps a stretch.
-test "nor does it depend on how the copies are shared" with scenarios {
+test "the output doesn't depend on how the copies are shared" with scenarios {
   with_tool(() => {
     long_rounds = "--cells 2 --copies 5 --rounds 6 --warm-up 4 --sweeps 32"
     one = run_command("{long_rounds} --threads 1")
@@ -37,7 +37,7 @@ test "a shared ladder starts no more threads than there are copies" with scenari
 }
 
 // If all bonds are alike, each atom has six bonds' worth of energy however they're arranged.
-test "it simulates the alloy that it's given, and equal energies always swap" with scenarios {
+test "a run simulates the alloy that it's given, and equal energies always swap" with scenarios {
   with_tool(() => {
     bonds = "--bond Pt-Pt=-5 --bond Rh-Pt=-5 --bond Rh-Rh=-5"
     result =

@@ -13,7 +13,7 @@ test "the textbook structures L1_2 and L1_0 have their textbook order" {
   expect order_of(ptco(3), site => sublattice_of(site) % 2) == ("-0.333", "1.000")
 }
 
-test "three elements can be fully ordered too" {
+test "three elements can be fully ordered" {
   expect order_of(pt2coni(2, :all_different), site => [0, 1, 0, 2][sublattice_of(site)])
     == ("-0.333", "1.000")
 }
@@ -24,7 +24,7 @@ test "two slabs of pure metal cluster, and have no long-range order" {
   expect order_of(ptco(4), site => Int(site >= 128)) == ("0.667", "0.000")
 }
 
-test "a random mix has little of either" {
+test "a random mix has little order, at short range or long" {
   mix = pt3co(8)
   order = measure(mix, replica.elements_by_site(mix, Replica.new(mix, 1, 0).sites))
   expect order.short_range.abs() < 0.03 and order.long_range < 0.1

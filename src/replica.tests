@@ -30,15 +30,15 @@ fn expect_plain_sweeps(alloy: Alloy, seed: u64, kelvin: F64, sweeps: Int) {
   }
 }
 
-test "a sweep makes the plain version's moves, and keeps each count" (seed: u64, kelvin: u16) {
+test "a sweep makes plain_sweep's moves, and keeps each count" (seed: u64, kelvin: u16) {
   expect_plain_sweeps(pt2coni(2, :all_different), seed, F64(kelvin) + 1.0, sweeps: 2)
 }
 
-test "so it does on a larger lattice" {
+test "a sweep makes plain_sweep's moves on 3 cells" {
   expect_plain_sweeps(pt2coni(3, :all_different), 1, 700.0, sweeps: 3)
 }
 
-test "so it does with the most elements and the strongest bonds" {
+test "a sweep makes plain_sweep's moves with the most elements and the strongest bonds" {
   names = ["A", "B", "C", "D", "E", "F", "G", "H"][..each(2, 8)].map(name => "{name}")
   sign: i16 = each(-1, 1)
   var bonds = List<(Text, alloy.BondEnergy)>()

@@ -49,7 +49,7 @@ fn warnings(round_trips: Size, swaps: [Size; 2]) -> List<Text> {
   check_lines(round_trips, swaps).filter(line => line.contains("warning"))
 }
 
-test "a trip for each copy is enough, and so is a swap rate that prints as 20.0%" {
+test "there's no warning with a trip for each copy, and swap rates that print as 20.0%" {
   expect warnings(round_trips: 3, swaps: [2000, 1996]) == ["no warnings"]
 }
 

@@ -33,7 +33,7 @@ test "temperatures crowd into a gap with few swaps" {
 // The middle point is three quarters of the way along the first gap, at 1.45.
 expect suggest([1, 1.6, 2], [99, 100]).text() == "1.0,1.5,2.0"
 
-test "repeats are dropped, even at the ends" {
+test "a suggestion drops repeated temperatures, even at the ends" {
   expect suggest([1, 1, 1.1, 2, 2], [50, 50, 50, 50]).text() == "1.0,1.1,2.0"
 }
 

@@ -3,7 +3,7 @@ test "temperatures rise by a fixed ratio, from one end to the other" {
     == ["100.000000", "200.000000", "400.000000", "800.000000"]
 }
 
-test "the tables agree with exp" {
+test "Metropolis's tables agree with exp" {
   kelvin = each(1.0, 300.0, 1e6)
   metropolis = Metropolis.new(kelvin)
   for rise in 0..65_536 by 37 {
@@ -20,7 +20,7 @@ test "an uphill swap is accepted with its Boltzmann chance" {
   expect not accepts_swap(Offer { kelvin: 500.0, energy: -1000, draw: 0.3134 }, hotter)
 }
 
-test "a tie is accepted, even with the worst draw" {
+test "a swap between equal energies is accepted, even with the worst draw" {
   offer = Offer { kelvin: 500.0, energy: 7, draw: 1.0 }
   expect accepts_swap(offer, Offer { ..offer, kelvin: 1000.0 })
 }
