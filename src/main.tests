@@ -67,6 +67,22 @@ test "--ladder gives the temperatures" with scenarios {
   )
 }
 
+test "the last --ladder counts, and may have leading zeros" with scenarios {
+  expect_output(
+    "--cells 2 --ladder 100,200 --ladder 0450,0700.5,01000 --rounds 19 --sweeps 2 --seed 1",
+    """
+      24 Pt, 8 Co on an fcc lattice, seed 1
+      19 rounds of 2 sweeps, with 4 of them to warm up
+
+      kelvin  meV/atom  Cv/k  swaps   short   long  ordering
+       450.0   -178.50  0.31  62.5%  -0.322  0.871  #################
+       700.5   -171.00  0.94  28.6%  -0.267  0.604  ############
+      1000.0   -162.75  0.10      -  -0.206  0.487  ##########
+
+      """,
+  )
+}
+
 test "six elements with round bonds give the same results with AVX-512 and without" with scenarios {
   expect_output(
     "--cells 3 --threads 1 --copies 5 --rounds 31 --sweeps 3 --atoms Pt=1 --atoms Pd=1"
@@ -82,6 +98,58 @@ test "six elements with round bonds give the same results with AVX-512 and witho
        707.1    -55.78  0.17  50.0%  -0.004  0.182  ####
        840.9    -53.53  0.19  75.0%  -0.004  0.159  ###
       1000.0    -51.20  0.12      -  -0.011  0.172  ###
+
+      """,
+  )
+}
+
+test "a run takes eight elements, the strongest bonds and the widest ladder" with scenarios {
+  expect_output(
+    "--cells 2 --atoms Pt=1 --atoms Pd=1 --atoms Rh=1 --atoms Ir=1 --atoms Ru=1 --atoms Co=1"
+      + " --atoms Ni=1 --atoms Cu=1 --bond Pt-Pt=-1000 --bond Pd-Pt=1000 --bond Cu-Ni=-333"
+      + " --ladder 1,5000,1000000 --rounds 15 --sweeps 2 --seed 1",
+    """
+      4 Pt, 4 Pd, 4 Rh, 4 Ir, 4 Ru, 4 Co, 4 Ni, 4 Cu on an fcc lattice, seed 1
+      15 rounds of 2 sweeps, with 3 of them to warm up
+
+         kelvin  meV/atom        Cv/k  swaps   short   long  ordering
+            1.0   -305.42  5475644.59   0.0%   0.003  0.287  ######
+         5000.0   -207.38        0.13   0.0%   0.002  0.292  ######
+      1000000.0     74.72        0.00      -  -0.030  0.313  ######
+
+      """,
+  )
+}
+
+test "a very dilute alloy's energy prints as -0.00" with scenarios {
+  expect_output(
+    "--cells 9 --atoms Pt=2915 --atoms Co=1 --bond Pt-Co=-1 --copies 2 --rounds 4 --sweeps 1"
+      + " --seed 1",
+    """
+      2915 Pt, 1 Co on an fcc lattice, seed 1
+      4 rounds of 1 sweep, with 1 of them to warm up
+
+      kelvin  meV/atom  Cv/k   swaps   short   long  ordering
+       500.0     -0.00  0.00  100.0%  -0.000  0.032  #
+      1000.0     -0.00  0.00       -  -0.000  0.032  #
+
+      """,
+  )
+}
+
+test "a pair that never meets in a measured round has no swap rate" with scenarios {
+  expect_output(
+    "--cells 2 --copies 5 --rounds 4 --warm-up 3 --sweeps 1 --seed 1",
+    """
+      24 Pt, 8 Co on an fcc lattice, seed 1
+      4 rounds of 1 sweep, with 3 of them to warm up
+
+      kelvin  meV/atom  Cv/k   swaps   short   long  ordering
+       500.0   -180.00  0.00       -  -0.333  0.577  ############
+       594.6   -180.00  0.00    0.0%  -0.333  0.577  ############
+       707.1   -161.25  0.00       -  -0.194  0.354  #######
+       840.9   -168.75  0.00  100.0%  -0.250  0.612  ############
+      1000.0   -168.75  0.00       -  -0.250  0.456  #########
 
       """,
   )

@@ -13,6 +13,8 @@ test "a bad alloy is refused" with scenarios {
     expect_refusal("--cells 26", "--cells")
     expect_refusal("--atoms Pt=1 --atoms Co=1", "--atoms needs at least one --bond")
     expect_refusal("--atoms Pt=2 --atoms Co=1 --bond Pt-Co=1", "don't divide the 256 sites")
+    expect_refusal("--cells 2 --atoms Pt=2 --atoms Co=1 --bond Pt-Co=-60", "shares")
+    expect_refusal("--cells 2 --bond Pt-Co=-60 --bond Co-Pt=-60", "twice")
     expect_refusal("--bond Pt-Ni=1", "isn't two of the alloy's elements")
     expect_refusal("--bond Pt-Co=1001", "--bond")
   })

@@ -1,7 +1,7 @@
 // What --save prints and writes.
 import server/scenarios { read_file, run_command, write_file }
 import /src/alloy { Alloy }
-import /src/main { run_on_each_processor, with_tool }
+import /src/main { expect_output, run_on_each_processor, with_tool }
 import /src/models { energy_of_file, pt2coni, pt3co }
 
 fn saved_file() -> Text { read_file("low.xyz") else panic("nothing was saved") }
@@ -192,6 +192,60 @@ test "the lowest of a single round is above zero" with scenarios {
       1000.0     52.78  0.00      -  0.062  0.221  ####
 
       lowest: 4,350 meV (40.28 meV/atom), at 500.0 kelvin in round 1
+
+      """,
+  )
+}
+
+test "if every arrangement ties, the first round's coldest is saved" with scenarios {
+  expect_output(
+    "--cells 2 --bond Pt-Pt=-5 --bond Pt-Co=-5 --bond Co-Co=-5 --copies 4 --rounds 9"
+      + " --sweeps 1 --threads 4 --seed 1 --save /dev/stdout",
+    """
+      24 Pt, 8 Co on an fcc lattice, seed 1
+      9 rounds of 1 sweep, with 2 of them to warm up
+
+      kelvin  meV/atom  Cv/k   swaps   short   long  ordering
+       500.0    -30.00  0.00  100.0%  -0.016  0.315  ######
+       630.0    -30.00  0.00  100.0%  -0.063  0.328  #######
+       793.7    -30.00  0.00  100.0%  -0.036  0.307  ######
+      1000.0    -30.00  0.00       -   0.004  0.262  #####
+
+      lowest: -960 meV (-30.00 meV/atom), at 500.0 kelvin in round 1
+      32
+      Lattice="7.84 0 0 0 7.84 0 0 0 7.84"
+      Co 0.00 0.00 0.00
+      Pt 0.00 0.00 3.92
+      Co 0.00 1.96 1.96
+      Co 0.00 1.96 5.88
+      Pt 0.00 3.92 0.00
+      Co 0.00 3.92 3.92
+      Co 0.00 5.88 1.96
+      Co 0.00 5.88 5.88
+      Pt 1.96 0.00 1.96
+      Pt 1.96 0.00 5.88
+      Pt 1.96 1.96 0.00
+      Pt 1.96 1.96 3.92
+      Pt 1.96 3.92 1.96
+      Co 1.96 3.92 5.88
+      Pt 1.96 5.88 0.00
+      Pt 1.96 5.88 3.92
+      Pt 3.92 0.00 0.00
+      Pt 3.92 0.00 3.92
+      Pt 3.92 1.96 1.96
+      Pt 3.92 1.96 5.88
+      Pt 3.92 3.92 0.00
+      Pt 3.92 3.92 3.92
+      Pt 3.92 5.88 1.96
+      Pt 3.92 5.88 5.88
+      Pt 5.88 0.00 1.96
+      Pt 5.88 0.00 5.88
+      Pt 5.88 1.96 0.00
+      Pt 5.88 1.96 3.92
+      Pt 5.88 3.92 1.96
+      Co 5.88 3.92 5.88
+      Pt 5.88 5.88 0.00
+      Pt 5.88 5.88 3.92
 
       """,
   )

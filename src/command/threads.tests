@@ -1,6 +1,6 @@
 // How many threads a command gets, and that its output doesn't depend on them.
 import server/scenarios { run_command }
-import /src/main { short_run, with_tool }
+import /src/main { expect_output, short_run, with_tool }
 
 test "the output depends on the seed, and not on the threads" with scenarios {
   with_tool(() => {
@@ -48,4 +48,20 @@ test "without --threads, a run of tiny rounds gets one thread" with scenarios {
 
       """
   })
+}
+
+test "three threads with a copy each give the known results on 8 cells" with scenarios {
+  expect_output(
+    "--cells 8 --copies 3 --rounds 9 --sweeps 2 --threads 3 --seed 1",
+    """
+      1536 Pt, 512 Co on an fcc lattice, seed 1
+      9 rounds of 2 sweeps, with 2 of them to warm up
+
+      kelvin  meV/atom  Cv/k  swaps   short   long  ordering
+       500.0   -165.03  1.03   0.0%  -0.222  0.196  ####
+       707.1   -158.72  0.40   0.0%  -0.176  0.072  #
+      1000.0   -154.43  0.06      -  -0.144  0.076  ##
+
+      """,
+  )
 }
