@@ -1,6 +1,7 @@
 #!/bin/sh
 # Runs --check in the built program, $PROGRAM, on real threads.
 set -eu
+. "$(dirname "$0")/helpers.sh"
 
 end_kelvins() {
   awk 'NR == 5 { print $1 } END { print $1 }' "$1"
@@ -8,12 +9,8 @@ end_kelvins() {
 
 checks() {
   "$PROGRAM" "$@" > plain
-  "$PROGRAM" "$@" --check --threads 1 > expected
-  head -c "$(wc -c < plain)" expected | diff plain -
-  for threads in 2 3 4 9; do
-    STET_CORES=$threads "$PROGRAM" "$@" --check --threads $threads > out
-    diff expected out
-  done
+  same_on_any_threads "$@" --check
+  head -c "$(wc -c < plain)" out | diff plain -
 
   "$PROGRAM" --cells 2 --rounds 1 --sweeps 1 --ladder "$(sed -n 's/^next: --ladder //p' out)" > next
   test "$(end_kelvins next)" = "$(end_kelvins plain)"

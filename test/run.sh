@@ -1,15 +1,7 @@
 #!/bin/sh
 # Runs the built program, $PROGRAM, on real threads.
 set -eu
-
-# STET_CORES lets the program start more threads than this machine has cores.
-same_on_any_threads() {
-  "$PROGRAM" "$@" --threads 1 > expected
-  for threads in 2 3 4 9; do
-    STET_CORES=$threads "$PROGRAM" "$@" --threads $threads > out
-    diff expected out
-  done
-}
+. "$(dirname "$0")/helpers.sh"
 
 # The first has tiny jobs, so that threads compete at their borders, and in the next two they often
 # sleep.

@@ -1,6 +1,7 @@
 #!/bin/sh
 # Runs --save in the built program, $PROGRAM, on real threads and real files.
 set -eu
+. "$(dirname "$0")/helpers.sh"
 
 # Prints a file's Pt atoms, its Co atoms, and the pairs of those that are nearest neighbors.
 census() {
@@ -27,18 +28,13 @@ saves() {
   cells=$1
   shift
   "$PROGRAM" --cells "$cells" "$@" > plain
-  "$PROGRAM" --cells "$cells" "$@" --save expected.xyz --threads 1 > expected
-  head -n -2 expected | diff plain -
-  for threads in 2 4 9; do
-    STET_CORES=$threads "$PROGRAM" --cells "$cells" "$@" --save out.xyz --threads $threads > out
-    diff expected out
-    cmp expected.xyz out.xyz
-  done
+  same_on_any_threads --cells "$cells" "$@" --save saved.xyz
+  head -n -2 out | diff plain -
 
   cobalt=$((cells * cells * cells))
   energy=$(awk '$1 == "lowest:" { print $2 }' out | tr -d ,)
-  test "$(wc -l < out.xyz)" -eq $((4 * cobalt + 2))
-  test "$(census out.xyz)" = "$((3 * cobalt)) $cobalt $((energy / -60))"
+  test "$(wc -l < saved.xyz)" -eq $((4 * cobalt + 2))
+  test "$(census saved.xyz)" = "$((3 * cobalt)) $cobalt $((energy / -60))"
 }
 
 # Many copies tie in the first two, on stretches and on one ladder. The last two are the largest
