@@ -1,16 +1,42 @@
 # tempering
 
-A replica exchange runner for platinum alloys. It simulates copies of a small face-centered cubic
-crystal at a ladder of temperatures, and lets neighbors trade temperatures so that cold copies don't
-get stuck. There's no barrier across the ladder: a copy that reaches a meeting first leaves its
-offer and frees its thread, and its partner completes the exchange.
+This command shows at what temperature a platinum alloy's atoms fall into order. You give it the
+elements and the energies of the bonds between them, and it prints the alloy's energy, heat capacity
+and order at each of a range of temperatures.
+
+A cold simulation easily gets stuck in one arrangement. So the program uses *replica exchange*: it
+simulates many copies of the alloy at once, each at its own temperature, and lets neighbors trade
+temperatures. A stuck copy can then warm up, come loose and cool down again.
+
+## How a run works
+
+- The **crystal** is face-centered cubic. It's a cube with `--cells` cells along each edge, and four
+  atoms in each cell. Only nearest neighbors have bonds.
+- The **ladder** is the list of temperatures, from the coldest to the hottest. There's one **copy** of
+  the crystal at each.
+- A **move** tries to make two atoms of different elements trade sites, within one copy. It's always
+  accepted if it doesn't raise the energy. Otherwise it's left to chance, and is likelier in a hotter
+  copy.
+- A **sweep** is one move for each atom.
+- In a **round**, a copy makes `--sweeps` sweeps, and then **meets** the copy at a neighboring
+  temperature. The two may **swap** temperatures, and always do if that gives the colder one the lower
+  energy.
+- The **warm-up** is the first rounds, which are left out of the averages. It's a quarter of the
+  `--rounds`, unless you give `--warm-up`.
+
+The copies are shared among a few threads, and there's no barrier across the ladder. A copy that
+reaches a meeting first leaves its offer and frees its thread, and its partner completes the exchange.
+A seed gives the same results on any number of threads.
 
 ## Running it
+
+Build the program and run it, from the project's top folder:
 
     stet build -o tmp/tempering
     tmp/tempering --copies 12 --coldest 450
 
-With no alloy given, it simulates Pt3Co, with -60 meV for each Pt-Co bond:
+With no alloy given, it simulates Pt3Co, with -60 meV for each Pt-Co bond. This run has 12
+temperatures, from 450 to 1,000 kelvin. Within a few seconds, it prints:
 
     192 Pt, 64 Co on an fcc lattice, seed 1
     4,000 rounds of 20 sweeps, with 1,000 of them to warm up
@@ -31,15 +57,22 @@ With no alloy given, it simulates Pt3Co, with -60 meV for each Pt-Co bond:
 
 | Column | Meaning |
 |-|-|
+| kelvin | The temperature |
 | meV/atom | The mean energy |
 | Cv/k | The heat capacity per atom, which peaks where the alloy orders |
 | swaps | How often a meeting with the next hotter temperature ended in a swap |
 | short | Warren-Cowley order: near 0 for a random mix, down to -1/3 if unlike atoms attract, and positive if like atoms cluster |
 | long, ordering | Near 0 for a random mix, and 1 if each of the four sublattices holds one element |
 
-`long` levels off near 0.65 above, even in the ground state. With only nearest-neighbor bonds,
+Here Cv/k peaks at 646.9 kelvin, so the alloy is ordered below about that temperature, and mixed above
+it.
+
+`long` levels off near 0.65, even in the ground state. With only nearest-neighbor bonds,
 ordered layers can slide past each other at no cost, and the run averages over all those stackings.
 In a random mix it's about 0.1 on 4 cells, and 0.3 on 2.
+
+A line such as `4 threads, 0.40 s, idle 3.1%` also goes to standard error. It's the only part of the
+output that differs from run to run.
 
 For your own alloy, give each element's share and the bonds in meV. `--help` lists the other options.
 
@@ -157,102 +190,12 @@ If FILE is the file that standard output goes to, under any name, nothing is rep
 arrangement is printed after the results. So `--save out >> out` adds both to `out`. The program can't
 see past a pipe, so don't save to the file that `| tee` writes.
 
-## Speed
-
-A seed's results are the same whichever of these makes its moves.
-
-| Alloy | With AVX-512, its moves are made |
-|-|-|
-| Two elements, on up to 4 cells | 64 at a time, in src/binary.stet |
-| Two elements, or more with round bonds, on up to 8 cells | 64 at a time, in src/planes.stet |
-| Any other | One by one, in src/replica.stet |
-
-Bonds are round if they're small multiples of one number, as -60, -40 and -20 are. The second row
-also needs 48 atoms besides those of the commonest element.
-
-Without AVX-512, batches seldom pay, so moves are made one by one, whether or not the bonds are round.
-The exception is two elements on 4 or 8 cells, each with at least a quarter of the atoms, if kT at the
-hottest temperature is at most |2 A-B - A-A - B-B|. For the default alloy that's up to 1,392 kelvin.
-Batches there take about as long near that limit, and as little as half as long on a cold ladder.
-
-These are nanoseconds a move, on one thread, with the default ladder and sweeps. They were measured on
-a busy, shared Xeon, and a quiet machine can be two or three times as quick.
-
-| Alloy | With AVX-512 | With only AVX2 |
-|-|-:|-:|
-| Pt3Co on 2 cells | 10 | 22 |
-| Pt3Co on 3 cells | 5 | 22 |
-| Pt3Co on 4 cells | 4 | 23 |
-| Pt3Co on 8 cells | 7 | 22 |
-| Pt3Co on 9 cells | 28 | 27 |
-| Pt2CoNi on 3 cells | 20 | 33 |
-| Pt2CoNi on 8 cells | 7 | 29 |
-| Pt2CoNi on 4 cells, with `Co-Ni=-21` | 29 | 28 |
-| Six elements on 3 cells, with round bonds | 27 | 37 |
-| The same, with `Co-Ni=-21` | 39 | 39 |
-
-The last column is from `stet build --no-avx512`, on the same processor. slow/batches.sh checks on
-such a build that no kind of alloy takes much longer than its moves would one by one.
-
-slow/study.sh times the study that the program is tuned on. On four quiet cores with AVX-512:
-
-| Run | Seconds | Idle | Memory |
-|-|-:|-:|-:|
-| Pt3Co on 3 cells, 200,000 rounds of 1 sweep | 0.56 | 30% | 2.5 MB |
-| Pt3Co on 4 cells, 150,000 rounds of 1 sweep | 0.67 | 19% | 2.5 MB |
-| Pt2CoNi on 8 cells, 48 copies, 1,000 rounds of 10 sweeps | 0.69 | 3% | 2.9 MB |
-
-Every run keeps its blocks and counts its trips, which costs too little to measure and takes no lock
-of its own. `--check` only prints them. A checked run of 10 million rounds on 2 cells takes 2.5 MB.
-
-With `--save`, each temperature copies its crystal whenever it reaches a new low. That adds a few
-percent to the time at most, and takes no lock of its own. Memory grows with the copies and not the
-rounds: `--cells 25 --copies 1000` takes 1.2 GB in place of 1.1.
-
-## Idle time
-
-A line such as `4 threads, 0.28 s, idle 2.4%` goes to standard error, so that standard output is the
-same on any number of threads. Idle time is all that threads spend outside simulating and measuring,
-including making the copies and time at a lock.
-
-**Without `--threads`, a run gets one thread for every 128 moves in a round,** rounded down, and at
-least one. A round's moves are copies × atoms × sweeps, and there are 4 × cells³ atoms. So
-`--cells 2 --copies 4 --sweeps 1` gets one thread, and the defaults get every core, up to 24. With
-`--threads` or without, a run starts no more threads than there are cores or copies.
-
-**If you start several runs at once, or the machine is busy, divide the cores by hand.** For four
-seeds on four cores, give each `--threads 1`. The rule can't tell what else is running, and threads
-that have to share their cores can make a run of short rounds tens of times slower.
-
-Threads share the copies in one of two ways.
-
-- **One ladder.** One thread makes all the copies. Then any thread takes any that's ready.
-- **Stretches.** Each thread keeps some neighboring temperatures, and gives one up if its neighbor
-  has been more idle. That's used on one thread, for rounds of under 1,000 moves a copy, and for long runs
-  with at least 6 copies for each thread (12 in src/planes.stet, and never for moves made one by one). Its
-  time at locks is sampled.
-
-These were measured on four quiet cores with AVX-512:
-
-| Options | Seconds | Idle |
-|-|-:|-:|
-| The defaults: 24 copies, and 490 million moves | 0.28 | 3% |
-| `--threads 1` | 0.82 | 0.3% |
-| `--copies 8` | 0.14 | 5% |
-| `--copies 1000 --rounds 100` | 0.46 | 5% |
-| `--cells 25 --copies 1000 --rounds 4`, in 1.1 GB | 29 | 6% |
-| `--sweeps 1` | 0.02 | 20% |
-| `--copies 4` | 0.14 | 50% |
-
-So give each thread at least two copies, and each round a few thousand moves.
-
 ## What's proved
 
-The proofs cover the steps that threads take, in every order and on any number of threads, whether
-they share one ladder or keep stretches. That the real threads take those steps is only tested.
-
-A rule marked † also assumes that a copy's round comes out the same whichever thread runs it, and
-beside whichever other copies. That's only tested too.
+`stet prove` checks these statements. The proofs cover the steps that threads take, in every order, on
+any number of threads, and however they share the copies. A statement marked † also assumes that a
+copy's round comes out the same whichever thread runs it, and beside whichever other copies. The next
+section lists that assumption, and all else that the proofs leave out.
 
 **Atoms and energy,** whichever way the moves are made (src/alloy.stet and src/engine.stet):
 
@@ -268,8 +211,8 @@ beside whichever other copies. That's only tested too.
 - The copy that's run at a temperature is the one that owns it.
 - When two copies meet, and a swap would give the colder temperature the lower energy, they trade
   places, whichever arrived first.
-- Meetings can't deadlock: until the run ends, some thread has a step that it can take. On one
-  ladder, a thread that asks for work gets some if any copy is ready.
+- Meetings can't deadlock: until the run ends, some thread has a step that it can take. Where threads
+  share one ladder, a thread that asks for work gets some if any copy is ready.
 - A seed gives the same results on any number of threads.† They're those of the textbook method, in
   which all the copies run, then all the pairs meet, and so on (src/lockstep.stet).
 
@@ -280,62 +223,139 @@ beside whichever other copies. That's only tested too.
 - A temperature never keeps more than ten blocks, however long the run.
 - A suggested ladder keeps the coldest and hottest of the temperatures that it's made from, and
   `--ladder` reads it back exactly. It's shorter than the 128 KB that Linux allows an argument.
-- The options never give more than 10,000 temperatures. Accepting 10,000, and the message and exit code
-  for more, are only tested.
 
-**Saving** (src/lowest.stet and src/xyz.stet):
+**Saving** (src/lowest.stet, src/xyz.stet and src/main.stet):
 
 - No copy ends a round, even in the warm-up, with a lower energy than the one that's kept. Of equals,
   the one that's kept is from the earliest round, and then the coldest temperature.†
 - What's kept is the arrangement that a copy really had, in that round and at that temperature. It has
   exactly the alloy's atoms, one on each site, and their bonds add up to its energy.†
-- The list that the file is written from has just those atoms, in order. Turning it into text is only
-  tested.
+- The list that the file is written from has just those atoms, in order.
 - A command that's refused with exit code 2 writes no file.
-- A file is replaced only after it has been compared with /dev/stdout, and found to be another. That
-  the arrangement is printed if they're the same is only tested.
+- A file is replaced only after it has been compared with /dev/stdout, and found to be another.
 
-**The timing line's count of threads** is the number that was asked for, or else the one that the rule
-above gives, but never more than there are cores or copies. It isn't proved that just that many are
-started, and where threads begin to pay was measured by hand.
+**Limits** (src/main.stet and src/sharing.stet):
 
-## Where the proofs stop
+- The options never give more than 10,000 temperatures.
+- The timing line's count of threads is the number that was asked for, or else the one that the rule
+  under "Threads" gives, but never more than there are cores or copies.
 
-These are only tested.
+## What's only tested
+
+`stet test --scripts` runs the tests.
 
 - **A round comes out the same (†),** on any thread and however its moves are made. Generated alloys
   are run in random groups and compared with moves made one by one. The built program is compared on
   up to 9 threads, and with what it printed before it was tuned. Examples are run both as if with
   AVX-512 and as if without.
-- **The threads themselves.** src/board.stet and src/relay.stet have to take the proved steps, hold
-  the right lock, and wake a thread that's asleep. A slip there could hang a run or change its results.
-  Simulated races test that.
-- **Which moves and uphill swaps are accepted.** The proofs would still hold if moves were judged at
-  the wrong temperature. Moves are compared with a version that adds up every bond, and mean energies
+- **The real threads take the proved steps.** src/board.stet and src/relay.stet also have to start as
+  many as the timing line says, hold the right lock, and wake a thread that's asleep. A slip there could
+  hang a run or change its results, which simulated races look for.
+- **The right moves and uphill swaps are accepted.** The proofs would still hold if moves were judged
+  at the wrong temperature. Moves are compared with a version that adds up every bond, and mean energies
   with exact Boltzmann averages.
-- **Order,** which is compared with textbook structures and Pt3Co's known ground state.
-- **Reading the options,** including the bonds, and working out and printing the averages.
-- **The rest of `--check`.** The errors and the suggestion's inner temperatures are compared with plain
-  versions. Examples cover the warnings, the printing, that the suggestion is made from the table's own
-  numbers, that the output without `--check` is the start of the output with it, and what `--ladder`
-  refuses.
-- **The rest of `--save`.** Saved files are read back, up to the largest lattice, to count their atoms
-  and add up their bonds. Examples cover the `lowest:` line and a file that can't be written. That saving
-  never changes the table rests on a round coming out the same, and runs are compared with it and
-  without.
-- **Idle time is low.** That's tested in simulated time, and the tables above were measured by hand.
-  A script compares the timing line's seconds with the real time.
-- **Which way of making moves is quicker.** That was only timed.
+- **Order is measured correctly.** It's compared with textbook structures and Pt3Co's known ground
+  state.
+- **The options are read correctly, and the averages are worked out and printed correctly.** Examples
+  cover the bonds, what `--ladder` refuses, that 10,000 temperatures are accepted, and the message and
+  exit code for more.
+- **The rest of `--check` is right.** The errors and the suggestion's inner temperatures are compared
+  with plain versions. Examples cover the warnings, the printing, that the suggestion is made from the
+  table's own numbers, and that the output without `--check` is the start of the output with it.
+- **The rest of `--save` is right,** including the file's text. Saved files are read back, up to the
+  largest lattice, to count their atoms and add up their bonds. Examples cover the `lowest:` line, a file
+  that can't be written, and printing the arrangement if FILE is where standard output goes. Runs with
+  `--save` and without are compared, to see that it never changes the table.
+- **Idle time is low.** That's tested in simulated time. A script compares the timing line's seconds
+  with the real time.
+- **Every round comes to an end, and the program doesn't crash.** These are checked as it runs, and
+  stop it if they fail:
+  - Each atom that's picked for a batch of moves is in range.
+  - A temperature that changes threads fits beside the new thread's own.
+  - A checked run's printed kelvins are in range and in order, and there are at most 10,000.
+  - Any index or sum that isn't proved safe is in range.
 
-That memory as a whole doesn't grow with the rounds was only measured by hand.
+Three things were only measured by hand: which way of making moves is quicker, where more threads begin
+to pay, and that memory as a whole doesn't grow with the rounds.
 
-It's only tested that every round comes to an end. Nor do the proofs rule out a crash. These are
-checked as the program runs, and stop it if they fail:
+## Threads
 
-- Each atom that's picked for a batch of moves is in range.
-- A temperature that changes threads fits its new stretch.
-- A checked run's printed kelvins are in range and in order, and there are at most 10,000.
-- Any index or sum that isn't proved safe is in range.
+**Without `--threads`, a run gets one thread for every 128 moves in a round,** rounded down, and at
+least one. A round's moves are copies × atoms × sweeps, and there are 4 × cells³ atoms. So
+`--cells 2 --copies 4 --sweeps 1` gets one thread, and the defaults get every core, up to 24. With
+`--threads` or without, a run starts no more threads than there are cores or copies. The timing line
+says how many it used.
 
-Whether an alloy's bonds are round enough for batches is checked at the start. If they aren't, its
-moves are made one by one.
+**If you start several runs at once, or the machine is busy, divide the cores by hand.** For four
+seeds on four cores, give each `--threads 1`. The rule can't tell what else is running, and threads
+that have to share their cores can make a run of short rounds tens of times slower.
+
+The timing line's idle time is all that threads spend outside simulating and measuring, including making
+the copies and time at a lock. To keep it low, give each thread at least two copies, and each copy's
+round a few thousand moves.
+
+Threads share the copies in one of two ways.
+
+- **They share one ladder.** One thread makes all the copies. Then any thread takes any that's ready.
+- **Each keeps a stretch** of neighboring temperatures, and gives one up if its neighbor has been more
+  idle. That's used on one thread, for rounds of under 1,000 moves a copy, and for long runs with at
+  least 6 copies for each thread (12 in src/planes.stet, and never for moves made one by one). Its time
+  at locks is sampled.
+
+## Speed
+
+The program has three ways of making moves, which the code calls *engines*. It chooses one by itself,
+and a seed's results are the same whichever it is.
+
+| Alloy | With AVX-512, its moves are made |
+|-|-|
+| Two elements, on up to 4 cells | In batches of 64, in src/binary.stet |
+| Two elements, or more with round bonds, on up to 8 cells | In batches of 64, in src/planes.stet |
+| Any other | One by one, in src/replica.stet |
+
+Bonds are round if they're small multiples of one number, as -60, -40 and -20 are. That's checked at the
+start of each run. The second row also needs 48 atoms besides those of the commonest element.
+
+Without AVX-512, batches seldom pay, so moves are made one by one, whether or not the bonds are round.
+The exception is two elements on 4 or 8 cells, each with at least a quarter of the atoms, if kT at the
+hottest temperature is at most |2 A-B - A-A - B-B|. For the default alloy that's up to 1,392 kelvin.
+Batches there take about as long near that limit, and as little as half as long on a cold ladder.
+
+These times were all measured together, on four cores of a busy, shared Xeon. Each is the median of five
+runs, and a quiet machine can be two or three times as quick. The last column is from
+`stet build --no-avx512`, on the same processor.
+
+| Options | Millions of moves | Seconds | Idle | Seconds without AVX-512 |
+|-|-:|-:|-:|-:|
+| The defaults | 492 | 0.8 | 18% | 3.2 |
+| `--threads 1` | 492 | 2.3 | 0% | 11.0 |
+| `--copies 8` | 164 | 0.3 | 3% | 0.8 |
+| `--copies 4` | 82 | 0.3 | 47% | 0.8 |
+| `--cells 3 --sweeps 1 --rounds 200000` | 518 | 2.2 | 60% | 7.0 |
+| `--cells 8 --rounds 500` | 492 | 0.9 | 1% | 3.4 |
+| `--cells 9 --rounds 500` | 700 | 5.0 | 0% | 5.8 |
+| The `--atoms` and `--bond` options for Pt2CoNi above | 492 | 2.3 | 7% | 4.8 |
+| The same, with `Co-Ni=-21`, which isn't round | 492 | 4.7 | 1% | 4.8 |
+
+A run on a few cells takes about 3 MB. Memory grows with the copies and their atoms, and not with the
+rounds. `--cells 25 --copies 1000` takes 1.1 GB, or 1.2 GB with `--save`.
+
+`--check` adds no time, since every run keeps its blocks and counts its trips. With `--save`, each
+temperature copies its crystal whenever it reaches a new low, which adds a few percent at most.
+
+## Where things are in the code
+
+| To change | Start at |
+|-|-|
+| The options, or what's printed and saved | main.stet, report.stet and xyz.stet |
+| What a run is given, or what it records | plan.stet and results.stet |
+| The number of threads, or the choice of how they share | sharing.stet |
+| How threads share one ladder | board.stet, and below it exchange.stet and ladder.stet |
+| How threads keep stretches | relay.stet, and below it stretch.stet |
+| The choice of engine | choice.stet |
+| How moves are made | engine.stet, and below it replica.stet and kernel.stet |
+
+Those files are in src/, each beside its tests. The whole command is tested in src/main.tests and
+src/command/, and the built program by the scripts in test/. Two scripts in slow/ are run by hand.
+slow/study.sh times the study that the program is tuned on, and slow/batches.sh checks that without
+AVX-512, no kind of alloy takes much longer than its moves would one by one.

@@ -4,8 +4,7 @@
 // Atoms never change element, so no move can change a count, and the chance of picking a pair
 // doesn't depend on where they are, as detailed balance needs.
 //
-// Here the moves are made one by one, for any alloy. The kernels have to give exactly these
-// results.
+// Here moves are made one by one, for any alloy. The kernels have to give exactly these results.
 import random
 import ./alloy { Alloy, max_elements }
 import ./crystal { Atom, is_crystal }
