@@ -73,7 +73,7 @@ spec fn Stretch.keeps_edge(self, before: Stretch, side: Side) -> Bool {
 }
 
 spec fn Post.visitors_from(self, side: Side) -> Int {
-  Int(@waiting?.side == side) + Int(@is_settled_for(side))
+  Int(@waiting?.side == side) + Int(@settled?.visitor.side == side)
 }
 
 spec fn Post.collected(self, side: Side, end: Edge) -> Edge {
@@ -295,7 +295,8 @@ spec fn Interleaving.can_go_on(self, thread: Int) -> Bool {
 }
 
 spec fn Stretch.has_business(self, side: Side, post: Post) -> Bool {
-  @is_meeting(side) and (@seats[@end_at(side)].phase is :offered or post.is_settled_for(side))
+  @is_meeting(side)
+    and (@seats[@end_at(side)].phase is :offered or post.settled?.visitor.side == side)
 }
 
 // Stretches can't deadlock: while any rung is unfinished, some thread can go on.

@@ -123,8 +123,6 @@ pub type Post {
 
 pub fn Post.new() -> Post { Post {} }
 
-fn Post.is_settled_for(self, side: Side) -> Bool { @settled?.visitor.side == side }
-
 const patience = 10us
 
 // A visitor's thread is due a rung if, since the border last moved, it has been idle for over
@@ -516,7 +514,7 @@ fn Stretch.collect(edit self, side: Side, edit post: Post) {
   }
 
   // What's settled may still be the meeting before, which the other thread has yet to collect.
-  if not post.is_settled_for(side) { return }
+  if post.settled?.visitor.side != side { return }
 
   Settlement { visitor, swapped, gift } = post.settled.take() else return
   at = @end_at(side)
